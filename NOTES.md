@@ -1,0 +1,28 @@
+# Notes
+
+## Open questions
+The brief leaves these open. Each says what the app does today.
+
+- **Is an allowance rounded for each piece, or for each line?** For each line of the parts list. Four brackets of 11 g at 10% get 5 g, and not 8 g. The likely total adds up the rounded lines.
+- **May the broker see a customer's parts?** Yes, since they have to judge requests. They can't change them.
+- **May a customer see how much of the rocket is unbooked?** No. With two customers, it would give away the other's booking. So a request is never refused for being more than is left. A broker who grants only part of one may still hint at it.
+- **What if a satellite outgrows its booking?** The part or the growth percentage is saved anyway, since the list has to tell the truth. The team and the broker are shown how far over it is.
+- **Must a less certain stage have a larger percentage?** No. The broker is warned, but may set each from 0% to 100%.
+
+## Rules that must always hold
+
+### Who may see and do what
+- **A visitor** can only sign in, create an account or reset a password.
+- **A customer** sees each launch's name, rocket, date and growth percentages, and can ask for a place on one. That starts a satellite, with them as its team.
+- **A satellite's team** sees its parts, booking and history. Only they can change its parts, ask for more mass, withdraw a request or give mass back.
+- **A broker** sees every satellite. Only a broker can add or change a launch, set its growth percentages, grant or decline a request, cancel a booking, or change a team. A broker never acts for a team, even one that they were on.
+- **An admin** is a broker who also gives out roles.
+
+### Mass
+- The bookings on a rocket never total more than its capacity, even when two increases are granted at the same moment, or the capacity is lowered.
+- A booking only grows when the broker grants a request, and by no more than was asked. No request is granted twice.
+- Nobody can give back mass that their likely total needs.
+- An allowance is rounded up to a whole gram, and never down.
+- The part that we say to weigh next frees at least as much allowance as any other would.
+- Customers never see each other's parts or bookings, or anything that's worked out from them.
+- No booking changes after its launch day.
