@@ -1,0 +1,11 @@
+// The rows that the server saves. A form shows the message that follows each `where`.
+import time
+
+pub type UserName = Text
+  where not it.is_blank() and it.char_count() <= 100, "Enter a name of up to 100 characters."
+
+pub type Name = Text
+  where not it.is_blank() and it.char_count() <= 60, "Enter a name of up to 60 characters."
+
+// What every customer may know about a launch.
+pub data Launch { name: Name, rocket: Name, date: time.Date }
