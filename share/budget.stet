@@ -1,0 +1,91 @@
+// What a parts list adds up to, and what weighing would do about it. The server and the page both
+// use this, so they can't disagree.
+must only panic explicitly
+
+import ./mass { Grams, Growth, Stage }
+import ./part { Part, Parts }
+
+// The mass that a satellite is likely to have once it's built.
+pub fn likely_total(parts: Parts, growth: Growth) -> Size {
+  claim result == parts.sum(line => line.listed() + line.allowance(growth))
+
+  // Rounding never makes a satellite look lighter than its exact total.
+  claim result * 1000
+    >= parts.sum(line => line.listed() * (1000 + growth.rate(line.details.stage).units))
+
+  parts.sum(line => line.likely(growth))
+}
+
+// A satellite's totals, beside what it has booked. The first three are the masses as listed.
+pub data Budget { weighed: Size, calculated: Size, estimated: Size, likely: Size, booked: Grams }
+
+pub fn Budget.new(parts: Parts, growth: Growth, booked: Grams) -> Budget {
+  claim result.likely == likely_total(parts, growth) and result.booked == booked
+
+  Budget {
+    weighed: listed_at(parts, :weighed),
+    calculated: listed_at(parts, :calculated),
+    estimated: listed_at(parts, :estimated),
+    likely: likely_total(parts, growth),
+    booked,
+  }
+}
+
+fn listed_at(parts: Parts, stage: Stage) -> Size {
+  parts.sum(line => if line.details.stage == stage { line.listed() } else { 0 })
+}
+
+pub fn Budget.listed(self) -> Int { @weighed + @calculated + @estimated }
+pub fn Budget.allowance(self) -> Int { @likely - @listed() }
+
+// This is negative if the satellite is likely to be over its booking.
+pub fn Budget.spare(self) -> Int { @booked - @likely }
+
+// A satellite that's `likely_over` fits as it's listed, but not once its allowance is added.
+pub table Verdict | label: Str {
+  already_over    | "Over"
+  likely_over     | "Likely over"
+  within          | "Within booking"
+  no_parts        | "No parts yet"
+  no_booking      | "No booking"
+}
+
+pub fn Budget.verdict(self) -> Verdict {
+  claim (result is :within) == (0 < @likely <= @booked)
+  claim (result is :likely_over | :already_over) == (0 < @booked < @likely)
+
+  if @booked == 0 { return :no_booking }
+  if @likely == 0 { return :no_parts }
+  if @likely <= @booked { return :within }
+  if @listed() <= @booked { :likely_over } else { :already_over }
+}
+
+// The parts whose weighing would free some allowance, with the one that frees most first. Of two
+// that free the same, the earlier one comes first.
+pub fn worth_weighing(parts: Parts, growth: Growth) -> List<Part> {
+  claim every line in result { parts.has(line) and line.details.stage is not :weighed }
+  claim every line in result { line.freed_by_weighing(growth) > 0 }
+  claim every line in parts {
+    if result.first() is some(best) {
+      line.freed_by_weighing(growth) <= best.freed_by_weighing(growth)
+    } else {
+      line.freed_by_weighing(growth) <= 0
+    }
+  }
+
+  parts
+    .filter(line => line.freed_by_weighing(growth) > 0)
+    .sorted_by(line => -line.freed_by_weighing(growth))
+}
+
+// The fewest parts whose weighing would free `grams`, or none if weighing them all wouldn't.
+pub fn weighings_to_free(grams: Int, parts: Parts, growth: Growth) -> Int? {
+  if grams <= 0 { return 0 }
+  var left = grams
+  for index, line in worth_weighing(parts, growth) {
+    left -= line.freed_by_weighing(growth)
+    if left <= 0 { return index + 1 }
+  }
+
+  none
+}
