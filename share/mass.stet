@@ -6,6 +6,7 @@ pub type Grams = Int where 0 <= it <= 1_000_000_000
 
 // People type a booking in kilograms. It has three places, so its `units` are grams.
 pub type Kilograms = Decimal(3)
+
 pub type TypedMass = Kilograms
   where 0.001 <= it <= 1_000_000, "Enter a mass from 0.001 to 1,000,000 kg."
 

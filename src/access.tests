@@ -2,8 +2,10 @@ import server/access_test { Customer }
 import server/scenarios { anonymous }
 import server/two_worlds
 import ./account { joined, signed_in }
+import ./launches { add_launch }
 import ./main { play }
 import ./people { invited }
+import ./satellites { ask_for_place }
 
 // This fails if a user can see or change what's another's, or use what's only for staff. It finds
 // each export by itself, and what everyone is meant to see is listed as shared.
@@ -13,6 +15,7 @@ test "each route keeps users apart" with scenarios {
     :shared("/_calls/account/join"),
     :shared("/_calls/reset/*"),
     :shared("/_calls/launches/offers"),
+    :shared_input("/_calls/satellites/start", "launch_id"),
   ])
 }
 
@@ -45,6 +48,7 @@ fn set_up_users(name: Str) -> Customer {
   expect signed_out.post("/_calls/sign_out", "").status() == 204
   ((clerk, _), (leaver, leaver_id)) =
     (invited("clerk-{name}", :broker), invited("left-{name}", :broker))
+  _ = ask_for_place(user, add_launch(admin), "Satellite of {name}", 5)
   Customer {
     people: [user],
     staff: [copy admin, copy clerk],  // They may see every user's data.

@@ -1,4 +1,4 @@
-import server/scenarios { anonymous }
+import server/scenarios { TestClient, anonymous }
 import ./account { joined, signed_in }
 import ./main { play }
 
@@ -8,6 +8,11 @@ pub fn day(text: Str) -> time.Date { time.Date.parse(text) else panic("that isn'
 
 fn details(name: Name, date: Str) -> LaunchDetails {
   LaunchDetails { name, rocket: "Heron 2", date: day(date) }
+}
+
+// Adds a launch, and returns its id.
+pub fn add_launch(broker: TestClient, date: Str = "2027-09-01") -> Text {
+  broker.send(Server.launches.add(details("Dawn", date)))
 }
 
 test "a customer sees the broker's launches, soonest first" {

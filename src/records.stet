@@ -1,5 +1,6 @@
 // The rows that the server saves. A form shows the message that follows each `where`.
 import time
+import ../share/mass { Grams, Growth }
 
 pub type UserName = Text
   where not it.is_blank() and it.char_count() <= 100, "Enter a name of up to 100 characters."
@@ -7,5 +8,25 @@ pub type UserName = Text
 pub type Name = Text
   where not it.is_blank() and it.char_count() <= 60, "Enter a name of up to 60 characters."
 
+pub type Note = Text where it.char_count() <= 500, "Keep this to 500 characters."
+
 // What every customer may know about a launch.
-pub data Launch { name: Name, rocket: Name, date: time.Date }
+pub data Launch { name: Name, rocket: Name, date: time.Date, growth: Growth }
+
+// Bookings stay open to the end of the launch day, in UTC.
+pub fn Launch.is_open(self, now: Moment) -> Bool { time.date(now) <= @date }
+
+// A team's wish for `extra` grams on top of what it has booked.
+pub data Request { extra: Grams, reason: Note, asked_at: Moment }
+
+// A new satellite has no mass booked, so its first booking is a request like any other.
+pub data Satellite {
+  name: Name,
+  customer: Name,
+  launch_id: Text,
+  booked: Grams = 0,
+  request: Request? = none,
+}
+
+// Someone's place on a satellite's team.
+pub data Seat { since: Moment }

@@ -1,0 +1,60 @@
+// Who may see and do what. Queries and mutations get their private rows from these functions, and
+// don't test the user themselves.
+import calls
+import server/backend { User }
+import server/private_rows { Reader }
+import ./records { Satellite }
+import ./roles
+import ./state { State }
+
+// What someone is to one satellite.
+pub type Standing = team | broker | outsider
+
+pub type Action = see | act_for_team | decide
+
+// Someone who is made a broker stops acting for their team, so they can't grant their own request.
+pub fn standing(db: State, user: User, id: Str) -> Standing {
+  if roles.is_broker(user.role) { return :broker }
+  if db.teams.has((user.id, id)) { :team } else { :outsider }
+}
+
+// An outsider gets the same answer whether or not there's such a satellite.
+table refusal(who: Standing, action: Action) -> calls.CallError? {
+  :outsider | _             => no_such_satellite()
+  :broker   | :act_for_team => calls.forbidden("Only the satellite's own team can do that.")
+  :team     | :decide       => calls.forbidden("Only the broker can do that.")
+  _         | _             => none
+}
+
+fn no_such_satellite() -> calls.CallError { calls.not_found("That satellite can't be found.") }
+
+pub fn reader_for(db: State, user: User, id: Str, action: Action) -> Reader {
+  spec is_broker = user.role >= 1
+  spec is_on_team = not is_broker and db.teams.row((user.id, id)) is not none
+  claim succeeds == match action {
+    :see => is_broker or is_on_team
+    :act_for_team => is_on_team
+    :decide => is_broker
+  }
+
+  claim if succeeds { result.owner == id }
+
+  if refusal(standing(db, user, id), action) is some(reason) { fail reason }
+  private_rows.read_as(id)
+}
+
+pub fn satellite(db: State, user: User, id: Str, action: Action) -> Satellite {
+  reader = reader_for(db, user, id, action)
+  row = db.satellites.get(id) else fail no_such_satellite()
+  row.read(reader) else fail no_such_satellite()
+}
+
+// The satellites whose teams this user is on.
+pub fn own_satellite_ids(db: State, user: User) -> List<Text> {
+  if roles.is_broker(user.role) { return [] }
+  db.teams.all().under(user.id).keys().map(key => key.1)
+}
+
+pub fn check_is_customer(user: User) {
+  if roles.is_broker(user.role) { fail calls.forbidden("A broker can't ask for a place.") }
+}

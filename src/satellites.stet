@@ -1,0 +1,62 @@
+// A customer's satellites, and how they start one.
+import calls
+import codec
+import server/backend { After, Now, Tx, User }
+import server/private_rows { Private }
+import ../share/mass { Grams, TypedMass }
+import ./access
+import ./launches { Offer }
+import ./records { Name, Note, Request, Satellite, Seat }
+import ./state { State }
+
+pub data SatelliteDetails { name: Name, customer: Name }
+
+// A booking as someone saw it when they decided about it. They pass this back in place of an id,
+// and are refused if any of it has changed since.
+pub data Booking { id: Text, booked: Grams, request: Request? }
+
+pub fn Booking.new(id: Str, satellite: Satellite) -> Booking {
+  Booking { id, booked: satellite.booked, request: satellite.request }
+}
+
+pub data Summary { key id: Text, details: SatelliteDetails, launch: Offer, booking: Booking }
+
+pub fn summarize(db: State, user: User, now: Moment, id: Str) -> Summary {
+  satellite = access.satellite(db, user, id, :see)
+  launch = launches.find(db, satellite.launch_id)
+  Summary {
+    id,
+    details: SatelliteDetails { name: satellite.name, customer: satellite.customer },
+    launch: Offer(satellite.launch_id, launch, now),
+    booking: Booking(id, satellite),
+  }
+}
+
+// Lists the user's satellites, with the next to fly first and those that have flown last.
+export query mine(user: User, db: State, now: Now) -> List<Summary> {
+  summaries = access.own_satellite_ids(db, user).map(id => summarize(db, user, now, id))
+  summaries.sorted_by(it => (not it.launch.is_open, it.launch.date, it.details.name[..]))
+}
+
+pub data Application { launch_id: Text, name: Name, customer: Name, mass: TypedMass, reason: Note }
+
+// Starts a satellite, with a request for its first booking, and returns its id. That's random,
+// since one from a counter would tell a customer how many others there are.
+export mutation start(_user: User, application: Application) -> After<NewSatellite, Text> {
+  After(NewSatellite { id: codec.hex(Random.bytes(16)), application })
+}
+
+data NewSatellite { id: Text, application: Application }
+
+NewSatellite is backend.Change {
+  fn save(self, user: User, edit db: State, edit tx: Tx) -> Text {
+    Application { launch_id, name, customer, mass, reason } = @application
+    access.check_is_customer(user)
+    _ = launches.find_open(db, launch_id, tx.now)
+
+    request = Request { extra: mass.units, reason, asked_at: tx.now }
+    db.satellites.insert(@id, Private(@id, Satellite { name, customer, launch_id, request }))
+    db.teams.insert((user.id, @id), Seat { since: tx.now })
+    @id
+  }
+}

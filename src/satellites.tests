@@ -1,0 +1,41 @@
+import server/scenarios { TestClient, wait }
+import ./account { joined, signed_in }
+import ./launches { add_launch }
+import ./main { play }
+
+with scenarios
+
+// Starts a satellite that asks for `mass`, and returns its id.
+pub fn ask_for_place(customer: TestClient, launch_id: Str, name: Str, mass: TypedMass) -> Text {
+  application = Application { launch_id, name, customer: "{name} Lab", mass, reason: "" }
+  customer.send(Server.satellites.start(application))
+}
+
+test "a customer who asks for a place has a satellite with nothing booked yet" {
+  play(() => {
+    (launch, ann, bo) = (add_launch(signed_in("admin")), joined("ann"), joined("bo"))
+    id = ask_for_place(ann, launch, "Kite", 12.5)
+    [kite] = ann.send(Server.satellites.mine()) else panic("Ann has one satellite")
+    expect kite.id == id and kite.booking.booked == 0 and kite.booking.request?.extra == 12_500
+    expect bo.send(Server.satellites.mine()).is_empty()
+  })
+}
+
+test "a broker can't ask for a place, and nobody can on a launch that doesn't exist" {
+  play(() => {
+    broker = signed_in("admin")
+    expect ask_for_place(broker, add_launch(broker), "Kite", 1) fails e and e.kind is :forbidden
+    expect ask_for_place(joined("ann"), "nowhere", "Kite", 1) fails e and e.kind is :not_found
+  })
+}
+
+test "a launch takes requests to the end of its day, and is then no longer offered" {
+  play(() => {
+    (launch, ann) = (add_launch(signed_in("admin"), date: "2027-03-01"), joined("ann"))
+    wait(14h)
+    _ = ask_for_place(ann, launch, "Kite", 1)
+    wait(1h)
+    expect ask_for_place(ann, launch, "Hawk", 1) fails e and e.message.contains("has passed")
+    expect ann.send(Server.launches.offers()).is_empty()
+  })
+}
