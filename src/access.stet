@@ -2,8 +2,8 @@
 // don't test the user themselves.
 import calls
 import server/backend { User }
-import server/private_rows { Reader }
-import ./records { Satellite }
+import server/private_rows { Private, Reader }
+import ./records { Load, Satellite }
 import ./roles
 import ./state { State }
 
@@ -57,4 +57,27 @@ pub fn own_satellite_ids(db: State, user: User) -> List<Text> {
 
 pub fn check_is_customer(user: User) {
   if roles.is_broker(user.role) { fail calls.forbidden("A broker can't ask for a place.") }
+}
+
+pub fn load(db: State, user: User, launch_id: Str) -> Load {
+  claim if succeeds { user.role >= 1 }
+
+  if not roles.is_broker(user.role) { fail calls.forbidden("Only the broker can do that.") }
+  row = db.loads.get(launch_id) else fail calls.not_found("That launch can't be found.")
+  row.read(private_rows.read_as(state.brokers)) else panic("every load is the brokers'")
+}
+
+// Saves a change to a satellite, and keeps its rocket's load in step. This reads the load even for
+// a customer who gives mass back, so it mustn't return anything.
+pub fn save_satellite(edit db: State, id: Str, take changed: Satellite) {
+  saved = db.satellites.get(id)?.read(private_rows.read_as(id)) else panic("it was just read")
+  if changed.booked != saved.booked {
+    Load { capacity, booked } = db.loads.get(saved.launch_id)
+        ?.read(private_rows.read_as(state.brokers))
+      else panic("every launch has a load")
+    new_load = Load { capacity, booked: booked - saved.booked + changed.booked }
+    db.loads.put(saved.launch_id, Private(state.brokers, new_load))
+  }
+
+  db.satellites.put(id, Private(id, changed))
 }

@@ -2,6 +2,7 @@ import server/access_test { Customer }
 import server/scenarios { anonymous }
 import server/two_worlds
 import ./account { joined, signed_in }
+import ./decisions { book }
 import ./launches { add_launch }
 import ./main { play }
 import ./people { invited }
@@ -48,11 +49,13 @@ fn set_up_users(name: Str) -> Customer {
   expect signed_out.post("/_calls/sign_out", "").status() == 204
   ((clerk, _), (leaver, leaver_id)) =
     (invited("clerk-{name}", :broker), invited("left-{name}", :broker))
-  _ = ask_for_place(user, add_launch(admin), "Satellite of {name}", 5)
+  launch = add_launch(admin)
+  _ = book(admin, user, launch, "Booked for {name}", 5)
+  _ = ask_for_place(user, launch, "Wanted by {name}", 5)
   Customer {
     people: [user],
     staff: [copy admin, copy clerk],  // They may see every user's data.
-    staff_only: ["/_calls/people/*", "/_calls/launches/add"],
+    staff_only: ["/_calls/people/*", "/_calls/launches/add", "/_calls/decisions/*"],
     refused: [(signed_out, "/_calls/account/my_name"), (clerk, only_for_admins)],
     leavers: [(leaver, admin.new_call(Server.people.set_disabled(leaver_id, true)))],
   }

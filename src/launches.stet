@@ -2,11 +2,12 @@
 import calls
 import time
 import server/backend { Now, Staff, Tx, User }
-import ../share/mass { Growth, usual_growth }
-import ./records { Launch, Name }
+import server/private_rows { Private }
+import ../share/mass { Growth, TypedMass, usual_growth }
+import ./records { Launch, Load, Name }
 import ./state { State }
 
-pub data LaunchDetails { name: Name, rocket: Name, date: time.Date }
+pub data LaunchDetails { name: Name, rocket: Name, date: time.Date, capacity: TypedMass }
 
 // A launch as any customer may see it.
 pub data Offer {
@@ -30,10 +31,11 @@ export query offers(_user: User, db: State, now: Now) -> List<Offer> {
 }
 
 export mutation add(_: Staff, edit db: State, edit tx: Tx, details: LaunchDetails) -> Text {
-  LaunchDetails { name, rocket, date } = details
+  LaunchDetails { name, rocket, date, capacity } = details
   if date < time.date(tx.now) { fail calls.invalid("That date has passed.", field: "date") }
   id = tx.new_id()
   db.launches.insert(id, Launch { name, rocket, date, growth: usual_growth })
+  db.loads.insert(id, Private(state.brokers, Load { capacity: capacity.units }))
   id
 }
 

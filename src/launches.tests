@@ -7,10 +7,10 @@ with scenarios
 pub fn day(text: Str) -> time.Date { time.Date.parse(text) else panic("that isn't a date") }
 
 fn details(name: Name, date: Str) -> LaunchDetails {
-  LaunchDetails { name, rocket: "Heron 2", date: day(date) }
+  LaunchDetails { name, rocket: "Heron 2", date: day(date), capacity: 100 }
 }
 
-// Adds a launch, and returns its id.
+// Adds a launch that has room for 100 kg, and returns its id.
 pub fn add_launch(broker: TestClient, date: Str = "2027-09-01") -> Text {
   broker.send(Server.launches.add(details("Dawn", date)))
 }

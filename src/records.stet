@@ -16,6 +16,12 @@ pub data Launch { name: Name, rocket: Name, date: time.Date, growth: Growth }
 // Bookings stay open to the end of the launch day, in UTC.
 pub fn Launch.is_open(self, now: Moment) -> Bool { time.date(now) <= @date }
 
+// How full a launch's rocket is. Customers could work out each other's bookings from this, so it's
+// kept apart from the Launch.
+pub data Load { capacity: Grams, booked: Grams = 0 } where booked <= capacity
+
+pub fn Load.unbooked(self) -> Grams { @capacity - @booked }
+
 // A team's wish for `extra` grams on top of what it has booked.
 pub data Request { extra: Grams, reason: Note, asked_at: Moment }
 

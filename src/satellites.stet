@@ -1,5 +1,5 @@
 // A customer's satellites, and how they start one.
-import calls
+import calls { Seen }
 import codec
 import server/backend { After, Now, Tx, User }
 import server/private_rows { Private }
@@ -19,6 +19,13 @@ pub fn Booking.new(id: Str, satellite: Satellite) -> Booking {
   Booking { id, booked: satellite.booked, request: satellite.request }
 }
 
+// Returns the satellite that a decision is about, unless its booking has changed since it was seen.
+pub fn as_seen(db: State, user: User, seen: Seen<Booking>, action: access.Action) -> Satellite {
+  satellite = access.satellite(db, user, seen.value.id, action)
+  seen.check_unchanged(Booking(seen.value.id, satellite))
+  satellite
+}
+
 pub data Summary { key id: Text, details: SatelliteDetails, launch: Offer, booking: Booking }
 
 pub fn summarize(db: State, user: User, now: Moment, id: Str) -> Summary {
@@ -30,6 +37,10 @@ pub fn summarize(db: State, user: User, now: Moment, id: Str) -> Summary {
     launch: Offer(satellite.launch_id, launch, now),
     booking: Booking(id, satellite),
   }
+}
+
+export query summary(user: User, db: State, now: Now, id: Text) -> Summary {
+  summarize(db, user, now, id)
 }
 
 // Lists the user's satellites, with the next to fly first and those that have flown last.

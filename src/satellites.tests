@@ -11,6 +11,13 @@ pub fn ask_for_place(customer: TestClient, launch_id: Str, name: Str, mass: Type
   customer.send(Server.satellites.start(application))
 }
 
+// Returns a booking as it is now, to decide about.
+pub fn seen(viewer: TestClient, id: Str) -> Seen<Booking> { Seen.of(booking(viewer, id)) }
+
+pub fn booking(viewer: TestClient, id: Str) -> Booking {
+  viewer.send(Server.satellites.summary(id)).booking
+}
+
 test "a customer who asks for a place has a satellite with nothing booked yet" {
   play(() => {
     (launch, ann, bo) = (add_launch(signed_in("admin")), joined("ann"), joined("bo"))

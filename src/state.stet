@@ -1,10 +1,12 @@
 // What the server saves, and the rules that every change has to follow. Rows are held in memory,
 // and each change is synced to a log on disk before the reply is sent.
+part rules
+
 import server/members
 import server/private_rows { Private }
 import server/saved_state
 import server/store
-import ./records { Launch, Satellite, Seat, UserName }
+import ./records { Launch, Load, Request, Satellite, Seat, UserName }
 import ./roles { Role }
 
 pub type State {
@@ -12,12 +14,18 @@ pub type State {
   pub names: store.Table<Text, UserName> = store.Table(),
   pub launches: store.Table<Text, Launch> = store.Table(),  // by id
 
-  // Only access.stet can look inside these rows. Each is owned by its satellite's id.
+  // Only access.stet can look inside a private row. These are by launch id, and are the brokers'.
+  pub loads: store.Table<Text, Private<Load>> = store.Table(),
+
+  // Each of these is owned by its satellite's id, which is also its key.
   pub satellites: store.Table<Text, Private<Satellite>, store.InMemory, ByLaunch> = store.Table(),
 
   // The key is a user's id, and then a satellite's.
   pub teams: store.Table<(Text, Text), Seat, store.InMemory, BySatellite> = store.Table(),
 }
+
+// The owner of the rows that only brokers may read. No satellite has this id.
+pub const brokers = "brokers"
 
 pub data ByLaunch { launch: store.Index<Text> }
 
@@ -54,18 +62,22 @@ pub State is saved_state.Stored {
   // This runs after every change, whichever mutation, job or sign-up made it. If a rule is broken,
   // nothing is saved. Each `proved require` has `stet prove` show that no mutation can break one.
   fn rules(before: State, after: State, edit tx: saved_state.Tx) {
-    State { names, launches, satellites, teams } = after
-    is_broker = roles.is_broker(tx.role)
+    State { names, launches, loads, satellites, teams } = after
+    caller = Caller { id: tx.user_id, is_broker: roles.is_broker(tx.role) }
 
-    only_own_name = names.all_changes(before.names, (user_id, _, _) => user_id == tx.user_id)
-    tx.guard_rule("only a broker can set someone else's name", only_own_name or is_broker)
+    only_own_name = names.all_changes(before.names, (user_id, _, _) => user_id == caller.id)
+    tx.guard_rule("only a broker can set someone else's name", only_own_name or caller.is_broker)
 
-    by_broker = launches.all_changes(before.launches, (_, _, _) => is_broker)
+    by_broker = launches.all_changes(before.launches, (_, _, _) => caller.is_broker)
+      and loads.all_changes(before.loads, (_, old_row, new_row) => {
+        caller.is_broker or capacity_in(old_row) == capacity_in(new_row)
+      })
+
     kept_by_broker = tx.keeps_rule("only a broker can change a launch", by_broker)
     proved require kept_by_broker
 
     seats_are_given = teams.all_changes(before.teams, ((user_id, id), _, _) => {
-      is_broker or (user_id == tx.user_id and not before.satellites.has(id))
+      caller.is_broker or (user_id == caller.id and not before.satellites.has(id))
     })
 
     kept_seats =
@@ -73,10 +85,56 @@ pub State is saved_state.Stored {
     proved require kept_seats
 
     by_team = satellites.all_changes(before.satellites, (id, old_row, _) => {
-      old_row is none or is_broker or before.teams.has((tx.user_id, id))
+      old_row is none or caller.is_broker or caller.acts_for(before, id)
     })
 
     kept_by_team = tx.keeps_rule("nobody can change another customer's satellite", by_team)
     proved require kept_by_team
+
+    stay_on_launch = satellites.all_changes(before.satellites, (_, old_row, new_row) => {
+      old_row is none or new_row is none or launch_in(new_row) == launch_in(old_row)
+    })
+
+    kept_on_launch = tx.keeps_rule("a satellite never moves to another launch", stay_on_launch)
+    proved require kept_on_launch
+
+    teams_ask = satellites.all_changes(before.satellites, (id, old_row, new_row) => {
+      request_in(new_row) is none
+        or request_in(new_row) == request_in(old_row)
+        or caller.acts_for(after, id)
+    })
+
+    kept_teams_ask = tx.keeps_rule("only its team can ask for mass for a satellite", teams_ask)
+    proved require kept_teams_ask
+
+    are_granted = satellites.all_changes(before.satellites, (_, old_row, new_row) => {
+      booked_in(new_row) <= booked_in(old_row) or (caller.is_broker and is_grant(old_row, new_row))
+    })
+
+    kept_granted = tx.keeps_rule("a booking only grows when a broker grants a request", are_granted)
+    proved require kept_granted
+
+    are_in_time = satellites.all_changes(before.satellites, (_, old_row, new_row) => {
+      booked_in(new_row) == booked_in(old_row) or is_launch_open(before, old_row, tx.now)
+    })
+
+    kept_in_time = tx.keeps_rule("no booking changes after its launch day", are_in_time)
+    proved require kept_in_time
+  }
+
+  // A Load can't have more booked than its capacity. So this is what keeps the bookings themselves
+  // within it. A release also tests it on the rows that it starts with.
+  fn invariants(before: State, after: State, edit checks: saved_state.Checks) {
+    // The proof can't follow `inside` in these closures, so they read each row themselves.
+    loads_add_up = after.satellites.totals_match(
+      before.satellites,
+      key: row => row.read(private_rows.read_as(row.owner))?.launch_id else "",
+      amount: row => row.read(private_rows.read_as(row.owner))?.booked else 0,
+      totals: after.loads,
+      totals_before: before.loads,
+      total: row => row.read(private_rows.read_as(row.owner))?.booked else 0,
+    )
+    kept_loads = checks.keeps_rule("a rocket's load is the sum of its bookings", loads_add_up)
+    proved require kept_loads
   }
 }

@@ -1,26 +1,42 @@
 // These tests break each rule on purpose. The mutations never do, so nothing else would notice if a
 // rule were weakened or removed.
+import time
 import ../share/mass { Growth, usual_growth }
 import ./launches { day }
 
 const dawn = Launch { name: "Dawn", rocket: "Heron", date: day("2027-09-01"), growth: usual_growth }
-const kite = Satellite { name: "Kite", customer: "Ann's lab", launch_id: "dawn" }
+const request = Request { extra: 500, reason: "", asked_at: Moment.epoch() }
+
+const kite = Satellite {
+  name: "Kite",
+  customer: "Ann's lab",
+  launch_id: "dawn",
+  booked: 2000,
+  request,
+}
+
 const seat = Seat { since: Moment.epoch() }
 
-// Ann is Kite's team.
+// Ann is Kite's team. It has 2,000 g booked, and she has asked for 500 g more.
 fn sample_state() -> State {
   var db = State {}
   db.launches.put("dawn", dawn)
-  db.satellites.put("kite", Private("kite", kite))
+  force(edit db, kite)
   db.teams.put(("ann", "kite"), seat)
   db
 }
 
+// Saves Kite and a load that matches, with none of the mutations' checks.
+fn force(edit db: State, satellite: Satellite) {
+  db.satellites.put("kite", Private("kite", satellite))
+  db.loads.put("dawn", Private(brokers, Load { capacity: 9000, booked: satellite.booked }))
+}
+
 // Returns the rule that stops this edit, or "" if none does. Only "broker" is a broker.
-fn broken_rule(user_id: Str, make_edit: fn(edit State)) -> Text {
+fn broken_rule(user_id: Str, now: Moment = Moment.epoch(), make_edit: fn(edit State)) -> Text {
   before = sample_state()
   role = if user_id == "broker" { Role.broker } else { Role.customer }
-  var after = copy before, tx = saved_state.fake_tx(user_id, Moment.epoch(), role.rank())
+  var after = copy before, tx = saved_state.fake_tx(user_id, now, role.rank())
   make_edit(edit after)
   saved_state.run_rules(before, after, edit tx)
   if tx.broken_rule is some(rule) { "{rule.text()}" } else { "" }
@@ -35,6 +51,10 @@ test "only a broker can change a launch" {
   launch = Launch { ..dawn, growth: Growth { estimated: 0, calculated: 0, weighed: 0 } }
   expect broken_rule("broker", db => db.launches.put("dawn", launch)) == ""
   expect broken_rule("ann", db => db.launches.put("dawn", launch)).contains("only a broker")
+
+  larger = Private(brokers, Load { capacity: 9001, booked: 2000 })
+  expect broken_rule("broker", db => db.loads.put("dawn", larger)) == ""
+  expect broken_rule("ann", db => db.loads.put("dawn", larger)).contains("only a broker")
 }
 
 test "only a broker can add someone to a satellite's team" {
@@ -46,4 +66,36 @@ test "nobody can change another customer's satellite" {
   renamed = Private("kite", Satellite { ..kite, name: "Hawk" })
   expect broken_rule("ann", db => db.satellites.put("kite", renamed)) == ""
   expect broken_rule("bo", db => db.satellites.put("kite", renamed)).contains("another customer's")
+}
+
+test "a satellite never moves to another launch" {
+  moved = Satellite { ..kite, launch_id: "dusk" }
+  expect broken_rule("ann", db => force(edit db, moved)).contains("another launch")
+}
+
+test "only its team can ask for mass for a satellite" {
+  greedy = Satellite { ..kite, request: Request { ..request, extra: 900 } }
+  expect broken_rule("ann", db => force(edit db, greedy)) == ""
+  expect broken_rule("broker", db => force(edit db, greedy)).contains("only its team")
+}
+
+test "a booking only grows when a broker grants a request" {
+  granted = Satellite { ..kite, booked: 2500, request: none }
+  expect broken_rule("broker", db => force(edit db, granted)) == ""
+  expect broken_rule("ann", db => force(edit db, granted)).contains("only grows")
+  for wrong in [Satellite { ..granted, booked: 2501 }, Satellite { ..granted, request }] {
+    expect broken_rule("broker", db => force(edit db, wrong)).contains("only grows")
+  }
+}
+
+test "no booking changes after its launch day" {
+  granted = Satellite { ..kite, booked: 2500, request: none }
+  midnight = time.parse("2027-09-02T00:00:00Z") else panic("that's a time")
+  expect broken_rule("broker", midnight - 1ms, db => force(edit db, granted)) == ""
+  expect broken_rule("broker", midnight, db => force(edit db, granted)).contains("launch day")
+}
+
+test "a rocket's load is the sum of its bookings" {
+  emptied = Private(brokers, Load { capacity: 9000 })
+  expect broken_rule("broker", db => db.loads.put("dawn", emptied)).contains("sum of its bookings")
 }

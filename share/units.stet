@@ -1,0 +1,13 @@
+// Masses as people read them. They're never rounded, since a gram can decide whether something
+// fits.
+
+pub fn kilograms(count: Int) -> Text {
+  sign = if count < 0 { "−" } else { "" }
+  "{sign}{(count.abs() / 1000).with_commas()}.{(count.abs() % 1000).zero_pad(3)} kg"
+}
+
+expect kilograms(0) == "0.000 kg"
+expect kilograms(1_250_007) == "1,250.007 kg"
+expect kilograms(-45) == "−0.045 kg"
+
+pub fn grams(count: Int) -> Text { "{count.with_commas()} g" }
