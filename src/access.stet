@@ -3,7 +3,7 @@
 import calls
 import server/backend { User }
 import server/private_rows { Private, Reader }
-import ./records { Load, Satellite }
+import ./records { Load, PartList, Satellite }
 import ./roles
 import ./state { State }
 
@@ -46,6 +46,13 @@ pub fn reader_for(db: State, user: User, id: Str, action: Action) -> Reader {
 pub fn satellite(db: State, user: User, id: Str, action: Action) -> Satellite {
   reader = reader_for(db, user, id, action)
   row = db.satellites.get(id) else fail no_such_satellite()
+  row.read(reader) else fail no_such_satellite()
+}
+
+// A satellite has no list until its first part is added.
+pub fn part_list(db: State, user: User, id: Str, action: Action) -> PartList {
+  reader = reader_for(db, user, id, action)
+  row = db.part_lists.get(id) else return PartList {}
   row.read(reader) else fail no_such_satellite()
 }
 

@@ -5,6 +5,7 @@ import ./account { joined, signed_in }
 import ./decisions { book }
 import ./launches { add_launch }
 import ./main { play }
+import ./parts { add_part }
 import ./people { invited }
 import ./satellites { ask_for_place }
 
@@ -50,7 +51,8 @@ fn set_up_users(name: Str) -> Customer {
   ((clerk, _), (leaver, leaver_id)) =
     (invited("clerk-{name}", :broker), invited("left-{name}", :broker))
   launch = add_launch(admin)
-  _ = book(admin, user, launch, "Booked for {name}", 5)
+  booked = book(admin, user, launch, "Booked for {name}", 5)
+  add_part(user, booked, "Battery of {name}", 400, :estimated)
   _ = ask_for_place(user, launch, "Wanted by {name}", 5)
   Customer {
     people: [user],

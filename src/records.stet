@@ -1,6 +1,7 @@
 // The rows that the server saves. A form shows the message that follows each `where`.
 import time
 import ../share/mass { Grams, Growth }
+import ../share/part { Parts }
 
 pub type UserName = Text
   where not it.is_blank() and it.char_count() <= 100, "Enter a name of up to 100 characters."
@@ -33,6 +34,8 @@ pub data Satellite {
   booked: Grams = 0,
   request: Request? = none,
 }
+
+pub data PartList { parts: Parts = [], last_number: Int = 0 }
 
 // Someone's place on a satellite's team.
 pub data Seat { since: Moment }

@@ -6,6 +6,7 @@ import ./account_mail
 import ./bookings
 import ./decisions
 import ./launches
+import ./parts
 import ./people
 import ./reset
 import ./satellites
@@ -24,6 +25,7 @@ pub fn add(edit router: backend.Router) {
   bookings.add_routes(edit router)
   decisions.add_routes(edit router)
   launches.add_routes(edit router)
+  parts.add_routes(edit router)
   people.add_routes(edit router)
   reset.add_routes(edit router)
   satellites.add_routes(edit router)

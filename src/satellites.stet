@@ -3,6 +3,7 @@ import calls { Seen }
 import codec
 import server/backend { After, Now, Tx, User }
 import server/private_rows { Private }
+import ../share/budget { Budget }
 import ../share/mass { Grams, TypedMass }
 import ./access
 import ./launches { Offer }
@@ -26,16 +27,24 @@ pub fn as_seen(db: State, user: User, seen: Seen<Booking>, action: access.Action
   satellite
 }
 
-pub data Summary { key id: Text, details: SatelliteDetails, launch: Offer, booking: Booking }
+pub data Summary {
+  key id: Text,
+  details: SatelliteDetails,
+  launch: Offer,
+  booking: Booking,
+  budget: Budget,
+}
 
 pub fn summarize(db: State, user: User, now: Moment, id: Str) -> Summary {
   satellite = access.satellite(db, user, id, :see)
   launch = launches.find(db, satellite.launch_id)
+  parts = access.part_list(db, user, id, :see).parts
   Summary {
     id,
     details: SatelliteDetails { name: satellite.name, customer: satellite.customer },
     launch: Offer(satellite.launch_id, launch, now),
     booking: Booking(id, satellite),
+    budget: Budget(parts, launch.growth, satellite.booked),
   }
 }
 

@@ -6,7 +6,7 @@ import server/members
 import server/private_rows { Private }
 import server/saved_state
 import server/store
-import ./records { Launch, Load, Request, Satellite, Seat, UserName }
+import ./records { Launch, Load, PartList, Request, Satellite, Seat, UserName }
 import ./roles { Role }
 
 pub type State {
@@ -19,6 +19,7 @@ pub type State {
 
   // Each of these is owned by its satellite's id, which is also its key.
   pub satellites: store.Table<Text, Private<Satellite>, store.InMemory, ByLaunch> = store.Table(),
+  pub part_lists: store.Table<Text, Private<PartList>> = store.Table(),
 
   // The key is a user's id, and then a satellite's.
   pub teams: store.Table<(Text, Text), Seat, store.InMemory, BySatellite> = store.Table(),
@@ -62,7 +63,7 @@ pub State is saved_state.Stored {
   // This runs after every change, whichever mutation, job or sign-up made it. If a rule is broken,
   // nothing is saved. Each `proved require` has `stet prove` show that no mutation can break one.
   fn rules(before: State, after: State, edit tx: saved_state.Tx) {
-    State { names, launches, loads, satellites, teams } = after
+    State { names, launches, loads, satellites, part_lists, teams } = after
     caller = Caller { id: tx.user_id, is_broker: roles.is_broker(tx.role) }
 
     only_own_name = names.all_changes(before.names, (user_id, _, _) => user_id == caller.id)
@@ -90,6 +91,10 @@ pub State is saved_state.Stored {
 
     kept_by_team = tx.keeps_rule("nobody can change another customer's satellite", by_team)
     proved require kept_by_team
+
+    own_parts = part_lists.all_changes(before.part_lists, (id, _, _) => caller.acts_for(before, id))
+    kept_own_parts = tx.keeps_rule("only its team can change a satellite's parts", own_parts)
+    proved require kept_own_parts
 
     stay_on_launch = satellites.all_changes(before.satellites, (_, old_row, new_row) => {
       old_row is none or new_row is none or launch_in(new_row) == launch_in(old_row)

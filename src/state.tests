@@ -68,6 +68,12 @@ test "nobody can change another customer's satellite" {
   expect broken_rule("bo", db => db.satellites.put("kite", renamed)).contains("another customer's")
 }
 
+test "only its team can change a satellite's parts" {
+  list = Private("kite", PartList { last_number: 9 })
+  expect broken_rule("ann", db => db.part_lists.put("kite", list)) == ""
+  expect broken_rule(each("bo", "broker"), db => db.part_lists.put("kite", list)).contains("parts")
+}
+
 test "a satellite never moves to another launch" {
   moved = Satellite { ..kite, launch_id: "dusk" }
   expect broken_rule("ann", db => force(edit db, moved)).contains("another launch")

@@ -1,0 +1,70 @@
+// A satellite's parts list. A part is saved even if it takes the satellite over its booking, since
+// the list has to tell the truth.
+import calls { Edit, Seen }
+import server/backend { User }
+import server/private_rows { Private }
+import ../share/part { Part, PartDetails, PieceMass, max_parts }
+import ./access
+import ./records { PartList }
+import ./state { State }
+
+export query list(user: User, db: State, id: Text) -> List<Part> {
+  access.part_list(db, user, id, :see).parts
+}
+
+export mutation add(user: User, edit db: State, id: Text, details: PartDetails) {
+  var saved = access.part_list(db, user, id, :act_for_team)
+  append(edit saved, details)
+  db.part_lists.put(id, Private(id, saved))
+}
+
+export mutation update(
+  user: User,
+  edit db: State,
+  id: Text,
+  number: Int,
+  change: Edit<PartDetails>,
+) -> PartDetails {
+  var saved = access.part_list(db, user, id, :act_for_team)
+  at = position(saved, number)
+  details = change.over(saved.parts[at].details)
+  saved.parts[at].details = details
+  db.part_lists.put(id, Private(id, saved))
+  details
+}
+
+export mutation weigh(
+  user: User,
+  edit db: State,
+  id: Text,
+  seen: Seen<Part>,
+  grams_each: PieceMass,
+) {
+  var saved = access.part_list(db, user, id, :act_for_team)
+  at = position(saved, seen.value.number)
+  seen.check_unchanged(saved.parts[at])
+  saved.parts[at].details = PartDetails { ..seen.value.details, grams_each, stage: :weighed }
+  db.part_lists.put(id, Private(id, saved))
+}
+
+export mutation remove(user: User, edit db: State, id: Text, seen: Seen<Part>) {
+  var saved = access.part_list(db, user, id, :act_for_team)
+  at = position(saved, seen.value.number)
+  seen.check_unchanged(saved.parts[at])
+  _ = saved.parts.remove(at)
+  db.part_lists.put(id, Private(id, saved))
+}
+
+fn append(edit saved: PartList, details: PartDetails) {
+  if saved.parts.size >= max_parts {
+    fail calls.invalid("A satellite can list up to {max_parts} parts. Try combining small ones.")
+  }
+
+  saved.last_number += 1
+  saved.parts.push(Part { number: saved.last_number, details })
+}
+
+fn position(saved: PartList, number: Int) -> Size {
+  saved.parts.find_where(line => line.number == number)
+    else fail calls.invalid("Someone has removed that part.")
+}
