@@ -81,10 +81,10 @@ pub fn worth_weighing(parts: Parts, growth: Growth) -> List<Part> {
 // The fewest parts whose weighing would free `grams`, or none if weighing them all wouldn't.
 pub fn weighings_to_free(grams: Int, parts: Parts, growth: Growth) -> Int? {
   if grams <= 0 { return 0 }
-  var left = grams
+  var freed: i128 = 0
   for index, line in worth_weighing(parts, growth) {
-    left -= line.freed_by_weighing(growth)
-    if left <= 0 { return index + 1 }
+    freed += line.freed_by_weighing(growth)
+    if freed >= grams { return index + 1 }
   }
 
   none

@@ -52,14 +52,14 @@ test "weighing the advised parts frees enough, and one fewer doesn't" (
     Parts.of(List.filled_by(lines.size, i => Part { number: i, details: lines[i] })) else return
   advised = numbers(worth_weighing(parts, growth))
   if weighings_to_free(grams, parts, growth) is some(count) {
-    expect freed(parts, growth, advised[..count]) >= grams
-    expect count == 0 or freed(parts, growth, advised[..count - 1]) < grams
+    expect freed_by(parts, growth, advised[..count]) >= grams
+    expect count == 0 or freed_by(parts, growth, advised[..count - 1]) < grams
   } else {
-    expect freed(parts, growth, advised) < grams
+    expect freed_by(parts, growth, advised) < grams
   }
 }
 
-fn freed(parts: Parts, growth: Growth, weighed: [Int]) -> Int {
+fn freed_by(parts: Parts, growth: Growth, weighed: [Int]) -> Int {
   after = parts.map(it => if weighed.has(it.number) { it.as_weighed() } else { it })
   likely_total(parts, growth) - likely_total(after, growth)
 }

@@ -1,11 +1,13 @@
+import calls { Edit }
 import server/access_test { Customer }
 import server/scenarios { anonymous }
 import server/two_worlds
+import ../share/part { PartDetails }
 import ./account { joined, signed_in }
 import ./decisions { book }
 import ./launches { add_launch }
 import ./main { play }
-import ./parts { add_part }
+import ./parts { add_part, first_part }
 import ./people { invited }
 import ./satellites { ask_for_place }
 
@@ -53,6 +55,9 @@ fn set_up_users(name: Str) -> Customer {
   launch = add_launch(admin)
   booked = book(admin, user, launch, "Booked for {name}", 5)
   add_part(user, booked, "Battery of {name}", 400, :estimated)
+  battery = first_part(user, booked).details
+  heavier = Edit.of(battery, PartDetails { ..battery, grams_each: 450 })
+  _ = user.send(Server.parts.update(booked, 1, heavier))
   _ = ask_for_place(user, launch, "Wanted by {name}", 5)
   Customer {
     people: [user],

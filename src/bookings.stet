@@ -2,7 +2,9 @@
 // refusal can tell a customer what the others have booked.
 import calls { Seen }
 import server/backend { Now, User }
-import ../share/mass { TypedMass }
+import ../share/budget
+import ../share/mass { Grams, TypedMass }
+import ../share/units { kilograms }
 import ./access
 import ./launches
 import ./records { Note, Request }
@@ -33,4 +35,32 @@ export mutation withdraw_request(user: User, edit db: State, seen: Seen<Booking>
 
   satellite.request = none
   access.save_satellite(edit db, seen.value.id, satellite)
+}
+
+// The likely total is worked out here, from the parts and percentages as they're saved now.
+export mutation give_back(
+  user: User,
+  edit db: State,
+  now: Now,
+  seen: Seen<Booking>,
+  mass: TypedMass,
+) {
+  id = seen.value.id
+  var satellite = satellites.as_seen(db, user, seen, :act_for_team)
+  launch = launches.find_open(db, satellite.launch_id, now)
+  parts = access.part_list(db, user, id, :act_for_team).parts
+  check_give_back(satellite.booked, budget.likely_total(parts, launch.growth), mass.units)
+
+  satellite.booked -= mass.units
+  access.save_satellite(edit db, id, satellite)
+}
+
+// The rules would all hold if every offer were refused, so this claims exactly when one is taken.
+fn check_give_back(booked: Grams, likely: Size, grams: Grams) {
+  claim succeeds == (booked - grams >= likely)
+
+  spare = booked - likely
+  if grams <= spare { return }
+  offer = if spare > 0 { "you can give back at most {kilograms(spare)}" } else { "none is spare" }
+  fail calls.invalid("Your likely total is {kilograms(likely)}, so {offer}.", field: "mass")
 }

@@ -49,6 +49,19 @@ export mutation decline(staff: Staff, edit db: State, seen: Seen<Booking>) {
   access.save_satellite(edit db, seen.value.id, satellite)
 }
 
+// For a customer who won't fly after all. Their parts stay, and they can ask again.
+export mutation cancel_booking(staff: Staff, edit db: State, now: Now, seen: Seen<Booking>) {
+  var satellite = satellites.as_seen(db, User.of_staff(staff), seen, :decide)
+  _ = launches.find_open(db, satellite.launch_id, now)
+  if satellite.booked == 0 {
+    fail calls.invalid("That satellite has no booking to cancel.")
+  }
+
+  satellite.booked = 0
+  satellite.request = none
+  access.save_satellite(edit db, seen.value.id, satellite)
+}
+
 fn open_request(satellite: Satellite) -> Request {
   satellite.request else fail calls.invalid("There's no open request for that satellite.")
 }

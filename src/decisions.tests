@@ -86,6 +86,19 @@ test "a customer can't grant, a broker can't ask, and another customer can't fin
   })
 }
 
+test "a canceled booking's mass can be granted to someone else" {
+  play(() => {
+    (broker, ann, bo) = (signed_in("admin"), joined("ann"), joined("bo"))
+    launch = add_launch(broker)
+    (kite, hawk) = (book(broker, ann, launch, "Kite", 70), ask_for_place(bo, launch, "Hawk", 100))
+    canceling = Server.decisions.cancel_booking(seen(broker, kite))
+    expect ann.send(canceling) fails e and e.kind is :forbidden
+    broker.send(canceling)
+    grant_now(broker, hawk, 100)
+    expect booking(ann, kite).booked == 0
+  })
+}
+
 test "after the launch day a request can be declined, but not granted or made" {
   play(() => {
     (broker, ann) = (signed_in("admin"), joined("ann"))

@@ -26,6 +26,14 @@ fn is_grant(old_row: Private<Satellite>?, new_row: Private<Satellite>?) -> Bool 
   booked_in(new_row) <= booked_in(old_row) + request.extra and request_in(new_row) is none
 }
 
+// Whether a satellite's booking is at least its likely total.
+fn covers_parts(db: State, id: Str, row: Private<Satellite>?) -> Bool {
+  launch = db.launches.get(launch_in(row)) else return false
+  list_row = db.part_lists.get(id) else return true
+  list = inside(list_row) else return false
+  booked_in(row) >= budget.likely_total(list.parts, launch.growth)
+}
+
 fn is_launch_open(db: State, row: Private<Satellite>?, now: Moment) -> Bool {
   db.launches.get(launch_in(row)) is some(launch) and launch.is_open(now)
 }

@@ -6,6 +6,7 @@ import server/members
 import server/private_rows { Private }
 import server/saved_state
 import server/store
+import ../share/budget
 import ./records { Launch, Load, PartList, Request, Satellite, Seat, UserName }
 import ./roles { Role }
 
@@ -118,6 +119,16 @@ pub State is saved_state.Stored {
 
     kept_granted = tx.keeps_rule("a booking only grows when a broker grants a request", are_granted)
     proved require kept_granted
+
+    // A broker can cancel a whole booking, but can't trim one.
+    keep_enough = satellites.all_changes(before.satellites, (id, old_row, new_row) => {
+      booked = booked_in(new_row)
+      booked >= booked_in(old_row)
+        or if caller.is_broker { booked == 0 } else { covers_parts(after, id, new_row) }
+    })
+
+    kept_enough = tx.keeps_rule("nobody gives back mass that their likely total needs", keep_enough)
+    proved require kept_enough
 
     are_in_time = satellites.all_changes(before.satellites, (_, old_row, new_row) => {
       booked_in(new_row) == booked_in(old_row) or is_launch_open(before, old_row, tx.now)

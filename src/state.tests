@@ -2,6 +2,7 @@
 // rule were weakened or removed.
 import time
 import ../share/mass { Growth, usual_growth }
+import ../share/part { Part, PartDetails }
 import ./launches { day }
 
 const dawn = Launch { name: "Dawn", rocket: "Heron", date: day("2027-09-01"), growth: usual_growth }
@@ -17,12 +18,14 @@ const kite = Satellite {
 
 const seat = Seat { since: Moment.epoch() }
 
-// Ann is Kite's team. It has 2,000 g booked, and she has asked for 500 g more.
+// Ann is Kite's team. It needs 1,202 g and has 2,000 g booked, and she has asked for 500 g more.
 fn sample_state() -> State {
   var db = State {}
   db.launches.put("dawn", dawn)
   force(edit db, kite)
   db.teams.put(("ann", "kite"), seat)
+  battery = Part { number: 1, details: PartDetails { name: "Battery", grams_each: 1001 } }
+  db.part_lists.put("kite", Private("kite", PartList { parts: [battery], last_number: 1 }))
   db
 }
 
@@ -92,6 +95,13 @@ test "a booking only grows when a broker grants a request" {
   for wrong in [Satellite { ..granted, booked: 2501 }, Satellite { ..granted, request }] {
     expect broken_rule("broker", db => force(edit db, wrong)).contains("only grows")
   }
+}
+
+test "nobody gives back mass that their likely total needs" {
+  expect broken_rule("ann", db => force(edit db, Satellite { ..kite, booked: 1202 })) == ""
+  expect broken_rule("broker", db => force(edit db, Satellite { ..kite, booked: 0 })) == ""
+  (who, booked) = each(("ann", 1201), ("ann", 0), ("broker", 1500))
+  expect broken_rule(who, db => force(edit db, Satellite { ..kite, booked })).contains("gives back")
 }
 
 test "no booking changes after its launch day" {
