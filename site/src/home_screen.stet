@@ -1,14 +1,13 @@
 // The first screen.
 import locale
-import ./layout { Layout }
+import ./layout { Shell }
 import ../../src/launches
 
-view Home() at "/" in Layout {
+view Home() at "/" in Shell {
   live offers = await Server.launches.offers()
 
   <h1>"Launches"</h1>
   <ul class="list">
     for offer in @offers { <li>"{offer.name}, {locale.date(offer.date)}"</li> }
   </ul>
-  <button on.click={Server.sign_out("/")}>"Sign out"</button>
 }
