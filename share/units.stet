@@ -1,5 +1,6 @@
 // Masses as people read them. They're never rounded, since a gram can decide whether something
 // fits.
+import ./mass { Percent }
 
 pub fn kilograms(count: Int) -> Text {
   sign = if count < 0 { "−" } else { "" }
@@ -11,3 +12,9 @@ expect kilograms(1_250_007) == "1,250.007 kg"
 expect kilograms(-45) == "−0.045 kg"
 
 pub fn grams(count: Int) -> Text { "{count.with_commas()} g" }
+
+pub fn percent(rate: Percent) -> Text {
+  if rate.units % 10 == 0 { "{rate.units / 10}%" } else { "{rate}%" }
+}
+
+expect percent(20) == "20%" and percent(12.5) == "12.5%"

@@ -4,10 +4,38 @@
 
 :root {
   --night: #10162f;
+  --weighed: light-dark(#1f3391, #b9c7ff);
+  --calculated: light-dark(#5673e0, #7590f5);
+  --estimated: light-dark(#aebdf5, #44569f);
   --allowance: light-dark(#d98a0b, #f2b04a);
 }
 
-.shell > header { background: var(--night); color: var(--foreground) }
+.shell > header { background: var(--night); color: var(--foreground); --accent: #ffffff1f }
+
+/* The same fills mark the stages in every bar, legend and table. */
+.fill-weighed { background: var(--weighed) }
+.fill-calculated { background: var(--calculated) }
+.fill-estimated { background: var(--estimated) }
+.fill-allowance { background: repeating-linear-gradient(135deg, var(--allowance) 0 3px, color-mix(in srgb, var(--allowance) 35%, transparent) 3px 6px) }
+
+.mass-bar { position: relative; display: flex; height: var(--bar-height, .9rem); margin-block: .3rem; border-radius: 3px; background: var(--muted); print-color-adjust: exact }
+.mass-bar .slice:first-child { border-radius: 3px 0 0 3px }
+.mass-bar .limit { position: absolute; inset-block: -.3rem; width: 3px; translate: -100%; border-radius: 2px; background: var(--foreground) }
+
+.legend { display: flex; flex-wrap: wrap; gap: .4rem 1.5rem; margin: 0; padding: 0; list-style: none; color: var(--muted-foreground) }
+.legend li { margin: 0 }
+.legend b { color: var(--foreground); font-weight: 550; font-variant-numeric: tabular-nums }
+.legend i, .swatch { display: inline-block; width: .7rem; height: .7rem; margin-inline-end: .4rem; border-radius: 2px; print-color-adjust: exact }
+.legend .limit-key { width: 3px; background: var(--foreground) }
+
+.tiles { display: grid; grid-template-columns: repeat(auto-fill, minmax(min(24rem, 100%), 1fr)); gap: 1rem }
+.tile { --gap: .6rem; align-content: start; color: inherit; text-decoration: none }
+.tile:hover { border-color: var(--primary) }
+h1, h2, .tile p, .list li > div { overflow-wrap: anywhere }
+
+.form-dialog { width: 30rem }
+.form-dialog > h2 { margin-bottom: 1rem }
+.pair { display: grid; grid-template-columns: 1fr 1fr; gap: 1rem; align-items: start }
 
 .sign-in { width: 100%; max-width: min(24rem, 100% - 2rem); margin-inline: auto }
 .signed-out { visibility: hidden }
@@ -16,3 +44,6 @@
 .sign-in-again > .row { order: -1 }
 .sign-in-again::backdrop { background: var(--background) }
 fieldset[name=code] { display: contents }
+
+.budget { --bar-height: 1.9rem }
+.budget h2 { font-size: 1.25rem }

@@ -58,24 +58,34 @@ export query mine(user: User, db: State, now: Now) -> List<Summary> {
   summaries.sorted_by(it => (not it.launch.is_open, it.launch.date, it.details.name[..]))
 }
 
-pub data Application { launch_id: Text, name: Name, customer: Name, mass: TypedMass, reason: Note }
+pub data Application { name: Name, customer: Name, mass: TypedMass, reason: Note }
 
 // Starts a satellite, with a request for its first booking, and returns its id. That's random,
 // since one from a counter would tell a customer how many others there are.
-export mutation start(_user: User, application: Application) -> After<NewSatellite, Text> {
-  After(NewSatellite { id: codec.hex(Random.bytes(16)), application })
+export mutation start(
+  _user: User,
+  launch_id: Text,
+  application: Application,
+) -> After<NewSatellite, Text> {
+  After(NewSatellite { id: codec.hex(Random.bytes(16)), launch_id, application })
 }
 
-data NewSatellite { id: Text, application: Application }
+data NewSatellite { id: Text, launch_id: Text, application: Application }
 
 NewSatellite is backend.Change {
   fn save(self, user: User, edit db: State, edit tx: Tx) -> Text {
-    Application { launch_id, name, customer, mass, reason } = @application
+    Application { name, customer, mass, reason } = @application
     access.check_is_customer(user)
-    _ = launches.find_open(db, launch_id, tx.now)
+    _ = launches.find_open(db, @launch_id, tx.now)
 
     request = Request { extra: mass.units, reason, asked_at: tx.now }
-    db.satellites.insert(@id, Private(@id, Satellite { name, customer, launch_id, request }))
+    db.satellites.insert(@id, Private(@id, Satellite {
+      name,
+      customer,
+      launch_id: @launch_id,
+      request,
+    }))
+
     db.teams.insert((user.id, @id), Seat { since: tx.now })
     @id
   }

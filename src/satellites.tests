@@ -7,8 +7,8 @@ with scenarios
 
 // Starts a satellite that asks for `mass`, and returns its id.
 pub fn ask_for_place(customer: TestClient, launch_id: Str, name: Str, mass: TypedMass) -> Text {
-  application = Application { launch_id, name, customer: "{name} Lab", mass, reason: "" }
-  customer.send(Server.satellites.start(application))
+  application = Application { name, customer: "{name} Lab", mass, reason: "" }
+  customer.send(Server.satellites.start(launch_id, application))
 }
 
 // Returns a booking as it is now, to decide about.

@@ -1,13 +1,12 @@
 // The first screen.
-import locale
-import ./layout { Shell }
 import ../../src/launches
+import ../../src/satellites
+import ./customer_home { CustomerHome }
+import ./layout { Shell }
 
 view Home() at "/" in Shell {
+  live own = await Server.satellites.mine()
   live offers = await Server.launches.offers()
 
-  <h1>"Launches"</h1>
-  <ul class="list">
-    for offer in @offers { <li>"{offer.name}, {locale.date(offer.date)}"</li> }
-  </ul>
+  <CustomerHome own={@own} offers={@offers}/>
 }

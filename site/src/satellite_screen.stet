@@ -1,0 +1,52 @@
+// One satellite, as its team or a broker sees it.
+import locale
+import ../../share/budget { Budget }
+import ../../share/units { kilograms }
+import ../../src/satellites
+import ./layout { Shell }
+import ./mass_bar { MassBar, MassLegend, VerdictBadge }
+
+view SatelliteScreen(id: Text) at "/satellites/{id}" in Shell {
+  live satellite = await Server.satellites.summary(id)
+  live launch = @satellite.launch
+
+  <title>{@satellite.details.name}</title>
+  <header>
+    <hgroup>
+      <h1>{@satellite.details.name}</h1>
+      <p>
+        "{@satellite.details.customer} · {@launch.name} on {@launch.rocket} · {locale.date(@launch.date)}"
+      </p>
+    </hgroup>
+  </header>
+  <BudgetCard budget={@satellite.budget}/>
+}
+
+view BudgetCard(budget: Budget) {
+  <div class="card stack budget">
+    <div class="row">
+      <h2>{headline(budget)}</h2>
+      <span class="end"><VerdictBadge verdict={budget.verdict()}/></span>
+    </div>
+    <dl class="stats">
+      <div><dt>"Parts as listed"</dt><dd>{kilograms(budget.listed())}</dd></div>
+      <div><dt>"Growth allowance"</dt><dd>{kilograms(budget.allowance())}</dd></div>
+      <div><dt>"Likely final mass"</dt><dd>{kilograms(budget.likely)}</dd></div>
+      <div><dt>"Booked"</dt><dd>{kilograms(budget.booked)}</dd></div>
+    </dl>
+    <MassBar budget={budget}/>
+    <MassLegend budget={budget}/>
+  </div>
+}
+
+fn headline(budget: Budget) -> Text {
+  margin = kilograms(budget.spare().abs())
+  match budget.verdict() {
+    :within if budget.spare() == 0 => "Likely to fit, with nothing to spare"
+    :within => "Likely to fit, with {margin} to spare"
+    :likely_over => "Likely to be {margin} over the booking"
+    :already_over => "Over the booking even without allowance, and likely to be {margin} over"
+    :no_parts => "There are no parts to add up yet"
+    :no_booking => "No mass is booked"
+  }
+}
