@@ -47,3 +47,9 @@ fieldset[name=code] { display: contents }
 
 .budget { --bar-height: 1.9rem }
 .budget h2 { font-size: 1.25rem }
+
+.row-buttons { display: flex; justify-content: end; gap: 2px }
+.subtotal { text-align: end; font-variant-numeric: tabular-nums }
+.subtotal b { color: var(--foreground) }
+.stages label small { display: block }
+.preview { padding: .6rem .8rem; border-radius: var(--radius); background: var(--muted); font-variant-numeric: tabular-nums }

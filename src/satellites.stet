@@ -33,6 +33,7 @@ pub data Summary {
   launch: Offer,
   booking: Booking,
   budget: Budget,
+  is_on_team: Bool,  // If not, the viewer is a broker.
 }
 
 pub fn summarize(db: State, user: User, now: Moment, id: Str) -> Summary {
@@ -45,6 +46,7 @@ pub fn summarize(db: State, user: User, now: Moment, id: Str) -> Summary {
     launch: Offer(satellite.launch_id, launch, now),
     booking: Booking(id, satellite),
     budget: Budget(parts, launch.growth, satellite.booked),
+    is_on_team: access.standing(db, user, id) is :team,
   }
 }
 

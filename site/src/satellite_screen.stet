@@ -2,12 +2,15 @@
 import locale
 import ../../share/budget { Budget }
 import ../../share/units { kilograms }
+import ../../src/parts
 import ../../src/satellites
 import ./layout { Shell }
 import ./mass_bar { MassBar, MassLegend, VerdictBadge }
+import ./parts_panel { PartsPanel }
 
 view SatelliteScreen(id: Text) at "/satellites/{id}" in Shell {
   live satellite = await Server.satellites.summary(id)
+  live lines = await Server.parts.list(id)
   live launch = @satellite.launch
 
   <title>{@satellite.details.name}</title>
@@ -20,6 +23,10 @@ view SatelliteScreen(id: Text) at "/satellites/{id}" in Shell {
     </hgroup>
   </header>
   <BudgetCard budget={@satellite.budget}/>
+  <section>
+    <h2>"Parts"</h2>
+    <PartsPanel id={id} lines={@lines} growth={@launch.growth} may_change={@satellite.is_on_team}/>
+  </section>
 }
 
 view BudgetCard(budget: Budget) {
