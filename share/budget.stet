@@ -60,6 +60,8 @@ pub fn Budget.verdict(self) -> Verdict {
   if @listed() <= @booked { :likely_over } else { :already_over }
 }
 
+pub fn Budget.is_over(self) -> Bool { @verdict() is :likely_over | :already_over }
+
 // The parts whose weighing would free some allowance, with the one that frees most first. Of two
 // that free the same, the earlier one comes first.
 pub fn worth_weighing(parts: Parts, growth: Growth) -> List<Part> {

@@ -1,6 +1,6 @@
 // Masses as people read them. They're never rounded, since a gram can decide whether something
 // fits.
-import ./mass { Percent }
+import ./mass { Kilograms, Percent }
 
 pub fn kilograms(count: Int) -> Text {
   sign = if count < 0 { "−" } else { "" }
@@ -10,6 +10,9 @@ pub fn kilograms(count: Int) -> Text {
 expect kilograms(0) == "0.000 kg"
 expect kilograms(1_250_007) == "1,250.007 kg"
 expect kilograms(-45) == "−0.045 kg"
+
+// The same mass as it would be typed in a field.
+pub fn typed_kilograms(count: Int) -> Text { "{Kilograms.units(count)}" }
 
 pub fn grams(count: Int) -> Text { "{count.with_commas()} g" }
 

@@ -28,7 +28,7 @@
 .legend i, .swatch { display: inline-block; width: .7rem; height: .7rem; margin-inline-end: .4rem; border-radius: 2px; print-color-adjust: exact }
 .legend .limit-key { width: 3px; background: var(--foreground) }
 
-.tiles { display: grid; grid-template-columns: repeat(auto-fill, minmax(min(24rem, 100%), 1fr)); gap: 1rem }
+.tiles { display: grid; grid-template-columns: repeat(auto-fill, minmax(min(26rem, 100%), 1fr)); gap: 1rem }
 .tile { --gap: .6rem; align-content: start; color: inherit; text-decoration: none }
 .tile:hover { border-color: var(--primary) }
 h1, h2, .tile p, .list li > div { overflow-wrap: anywhere }
@@ -53,3 +53,12 @@ fieldset[name=code] { display: contents }
 .subtotal b { color: var(--foreground) }
 .stages label small { display: block }
 .preview { padding: .6rem .8rem; border-radius: var(--radius); background: var(--muted); font-variant-numeric: tabular-nums }
+
+.tiles > .card { align-content: start }
+.card > h2:has(svg) { display: flex; align-items: center; gap: .5rem }
+.card > h2 svg { color: var(--primary-text) }
+.best { justify-content: space-between }
+.best p { flex: 1 1 14rem; font-size: 1.05rem; overflow-wrap: anywhere }
+.weigh-next .list li { min-height: 0; padding-block: .4rem; font-variant-numeric: tabular-nums }
+.weigh-next .list:empty { display: none }
+.quoted { white-space: pre-wrap; overflow-wrap: anywhere }

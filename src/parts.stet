@@ -3,12 +3,12 @@
 import calls { Edit, Seen }
 import server/backend { User }
 import server/private_rows { Private }
-import ../share/part { Part, PartDetails, PieceMass, max_parts }
+import ../share/part { Part, PartDetails, Parts, PieceMass, max_parts }
 import ./access
 import ./records { PartList }
 import ./state { State }
 
-export query list(user: User, db: State, id: Text) -> List<Part> {
+export query list(user: User, db: State, id: Text) -> Parts {
   access.part_list(db, user, id, :see).parts
 }
 

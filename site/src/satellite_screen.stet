@@ -4,9 +4,11 @@ import ../../share/budget { Budget }
 import ../../share/units { kilograms }
 import ../../src/parts
 import ../../src/satellites
+import ./booking_card { BookingCard }
 import ./layout { Shell }
 import ./mass_bar { MassBar, MassLegend, VerdictBadge }
 import ./parts_panel { PartsPanel }
+import ./weigh_next { WeighNext }
 
 view SatelliteScreen(id: Text) at "/satellites/{id}" in Shell {
   live satellite = await Server.satellites.summary(id)
@@ -23,6 +25,16 @@ view SatelliteScreen(id: Text) at "/satellites/{id}" in Shell {
     </hgroup>
   </header>
   <BudgetCard budget={@satellite.budget}/>
+  <div class="tiles">
+    <WeighNext
+      id={id}
+      lines={@lines}
+      growth={@launch.growth}
+      totals={@satellite.budget}
+      may_change={@satellite.is_on_team}
+    />
+    <BookingCard satellite={@satellite}/>
+  </div>
   <section>
     <h2>"Parts"</h2>
     <PartsPanel id={id} lines={@lines} growth={@launch.growth} may_change={@satellite.is_on_team}/>

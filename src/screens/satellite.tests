@@ -44,6 +44,56 @@ test "the totals, the bar and the verdict follow the parts" {
   })
 }
 
+test "the part to weigh next is the one that frees most, and the list moves on once it's weighed" {
+  play(() => {
+    (_, ann, kite) = kite_with_battery()
+    add_part(ann, kite, "Camera", 700, :calculated)
+    add_part(ann, kite, "Boom", 200, :estimated)
+    tab = ann.open_tab("/satellites/{kite}")
+    expect tab.texts(css(".best p")) == ["Battery would free 180 g of allowance."]
+    expect tab.texts(css(".weigh-next li")) == ["Camera 56 g", "Boom 36 g"]
+
+    // It's 212 g over, so the battery alone isn't enough.
+    expect tab.has_text(css(".outlook"), "If the top 2 parts come out as listed")
+    tab.click("Record its weight")
+    tab.type("Weighed mass of one (g)", "1100")
+    tab.click("Record weight")
+    expect tab.texts(css(".best p")) == ["Camera would free 56 g of allowance."]
+    expect tab.texts(css(".outlook"))
+      == ["Weighing everything would free 0.092 kg, which would still leave it 0.040 kg over."]
+  })
+}
+
+test "a team that tries to give back too much is told how much it can" {
+  play(() => {
+    (_, ann, kite) = kite_with_battery()
+    tab = ann.open_tab("/satellites/{kite}")
+    expect tab.has_text(css(".position"), "Up to 0.798 kg could be given back.")
+    tab.click("Give mass back")
+    tab.type("Mass to give back (kg)", "0.8")
+    tab.click("Give it back")
+    expect tab.is_visible("Your likely total is 1.202 kg, so you can give back at most 0.798 kg.")
+    tab.type("Mass to give back (kg)", "0.798")
+    tab.click("Give it back")
+    expect headline(tab) == "Likely to fit, with nothing to spare"
+    expect not tab.is_visible("Give mass back")
+  })
+}
+
+test "a team that's over is offered its shortfall to ask for, and can withdraw the request" {
+  play(() => {
+    (_, ann, kite) = kite_with_battery()
+    add_part(ann, kite, "Camera", 1000, :calculated)
+    tab = ann.open_tab("/satellites/{kite}")
+    tab.click("Ask for more")
+    expect tab.value("Extra mass (kg)") == "0.302"
+    tab.click("Send request")
+    expect tab.texts(css(".request b")) == ["Asked for 0.302 kg"]
+    tab.click("Withdraw request")
+    expect tab.count(css(".request")) == 0 and tab.is_visible("Ask for more")
+  })
+}
+
 test "another customer who follows the link finds nothing there" {
   play(() => {
     (_, _, kite) = kite_with_battery()

@@ -1,0 +1,124 @@
+// A satellite's booking, and what its team can do about it.
+import calls
+import icons { Icon }
+import widgets/relative_time { RelativeTime }
+import widgets/toasts
+import ../../share/units { kilograms, typed_kilograms }
+import ../../src/bookings
+import ../../src/satellites { Booking, Summary }
+import ./form_dialog { FormButtons, FormDialog }
+import ./layout { Field }
+
+pub view BookingCard(satellite: Summary) {
+  <div class="card stack booking">
+    <h2><Icon name={icons.ticket}/>"Booking"</h2>
+    <p class="position">{position(satellite)}</p>
+    if satellite.booking.request is some(request) {
+      <div class="alert primary request">
+        <div>
+          <b>"Asked for {kilograms(request.extra)}"</b>
+          " · "<RelativeTime at={request.asked_at} is_past={true}/>
+          if not request.reason.is_blank() { <p class="quoted">{request.reason}</p> }
+        </div>
+      </div>
+    }
+    if satellite.is_on_team { <TeamButtons satellite={satellite}/> }
+  </div>
+}
+
+fn position(satellite: Summary) -> Text {
+  spare = satellite.budget.spare()
+  if not satellite.launch.is_open {
+    return "The launch date has passed, so the booking is closed."
+  }
+
+  if satellite.booking.booked == 0 { return "No mass is held until the broker grants a request." }
+  if spare < 0 {
+    return "It would take {kilograms(-spare)} more to cover the likely final mass."
+  }
+
+  if spare == 0 { return "The likely final mass needs all of the booking." }
+  "Up to {kilograms(spare)} could be given back. The likely final mass needs the rest."
+}
+
+view TeamButtons(satellite: Summary) {
+  live decision = calls.deciding_on(satellite.booking)
+  live spare = satellite.budget.spare()
+  var is_asking = false
+  var is_giving = false
+
+  <div class="row">
+    if satellite.booking.request is not none {
+      <button on.click={await Server.bookings.withdraw_request(@decision.seen)}>
+        "Withdraw request"
+      </button>
+    } else if satellite.launch.is_open {
+      <button on.click={@is_asking = true}>"Ask for more"</button>
+    }
+    if satellite.launch.is_open and @spare > 0 {
+      <button on.click={@is_giving = true}>"Give mass back"</button>
+    }
+  </div>
+  if @is_asking {
+    <AskDialog booking={satellite.booking} shortfall={-@spare} on.close={@is_asking = false}/>
+  }
+  if @is_giving {
+    <GiveBackDialog booking={satellite.booking} spare={@spare} on.close={@is_giving = false}/>
+  }
+}
+
+view AskDialog(booking: Booking, shortfall: Int, on.close) {
+  live decision = calls.deciding_on(booking)
+
+  <FormDialog title="Ask for more mass" on.close={on.close()}>
+    <form
+      on.submit={
+        await Server.bookings.ask_for_more(@decision.seen, form)
+        on.close()
+      }
+    >
+      <p>
+        "You have {kilograms(booking.booked)}. The broker can grant all or part of what you ask for."
+      </p>
+      <Field
+        label="Extra mass (kg)"
+        name="mass"
+        value={if shortfall > 0 { typed_kilograms(shortfall) } else { "" }}
+        inputmode="decimal"
+        required
+        autofocus
+        autocomplete="off"
+      />
+      <label>"Why you need it (optional)" <textarea name="reason"></textarea></label>
+      <FormButtons submit="Send request" on.cancel={on.close()}/>
+    </form>
+  </FormDialog>
+}
+
+// The field starts empty, since giving back all that's spare shouldn't take just one key.
+view GiveBackDialog(booking: Booking, spare: Int, on.close) {
+  live decision = calls.deciding_on(booking)
+
+  <FormDialog title="Give mass back" on.close={on.close()}>
+    <form
+      on.submit={
+        await Server.bookings.give_back(@decision.seen, form)
+        toasts.show("Your booking has been lowered.", kind: :success)
+        on.close()
+      }
+    >
+      <p>
+        "{kilograms(max(0, spare))} of your {kilograms(booking.booked)} is spare. What you give back can go to another customer at once, so make sure that all your parts are listed."
+      </p>
+      <Field
+        label="Mass to give back (kg)"
+        name="mass"
+        inputmode="decimal"
+        required
+        autofocus
+        autocomplete="off"
+      />
+      <FormButtons submit="Give it back" on.cancel={on.close()}/>
+    </form>
+  </FormDialog>
+}
