@@ -10,7 +10,8 @@
   --allowance: light-dark(#d98a0b, #f2b04a);
 }
 
-.shell > header { background: var(--night); color: var(--foreground); --accent: #ffffff1f }
+.shell > header { background: var(--night); color: var(--foreground) }
+.shell > header nav a:is([aria-current], :hover) { background: #ffffff1a }
 
 /* The same fills mark the stages in every bar, legend and table. */
 .fill-weighed { background: var(--weighed) }
@@ -49,7 +50,7 @@ fieldset[name=code] { display: contents }
 .budget h2 { font-size: 1.25rem }
 
 .row-buttons { display: flex; justify-content: end; gap: 2px }
-.subtotal { text-align: end; font-variant-numeric: tabular-nums }
+.subtotal { max-width: none; text-align: end; font-variant-numeric: tabular-nums }
 .subtotal b { color: var(--foreground) }
 .stages label small { display: block }
 .preview { padding: .6rem .8rem; border-radius: var(--radius); background: var(--muted); font-variant-numeric: tabular-nums }

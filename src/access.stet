@@ -3,7 +3,7 @@
 import calls
 import server/backend { User }
 import server/private_rows { Private, Reader }
-import ./records { Load, PartList, Satellite }
+import ./records { Entry, Load, PartList, Satellite }
 import ./roles
 import ./state { State }
 
@@ -54,6 +54,13 @@ pub fn part_list(db: State, user: User, id: Str, action: Action) -> PartList {
   reader = reader_for(db, user, id, action)
   row = db.part_lists.get(id) else return PartList {}
   row.read(reader) else fail no_such_satellite()
+}
+
+// The newest entries of a satellite's history, each with its number.
+pub fn latest_entries(db: State, user: User, id: Str, count: Size) -> List<(Int, Entry)> {
+  reader = reader_for(db, user, id, :see)
+  rows = db.history.all().under(id).reversed().limit(count).to_list()
+  rows.filter_map(((key, row)) => some((key.1, try row.read(reader))))
 }
 
 // The satellites whose teams this user is on.

@@ -1,11 +1,12 @@
 // What a team does about its own booking. Nothing here looks at the rocket's load, so no answer or
 // refusal can tell a customer what the others have booked.
 import calls { Seen }
-import server/backend { Now, User }
+import server/backend { Tx, User }
 import ../share/budget
 import ../share/mass { Grams, TypedMass }
 import ../share/units { kilograms }
 import ./access
+import ./history
 import ./launches
 import ./records { Note, Request }
 import ./satellites { Booking }
@@ -14,25 +15,27 @@ import ./state { State }
 export mutation ask_for_more(
   user: User,
   edit db: State,
-  now: Now,
+  edit tx: Tx,
   seen: Seen<Booking>,
   mass: TypedMass,
   reason: Note,
 ) {
   var satellite = satellites.as_seen(db, user, seen, :act_for_team)
-  _ = launches.find_open(db, satellite.launch_id, now)
+  _ = launches.find_open(db, satellite.launch_id, tx.now)
   if satellite.request is not none {
     fail calls.invalid("You already have a request open. Withdraw that one first.")
   }
 
-  satellite.request = Request { extra: mass.units, reason, asked_at: now }
+  history.record(edit db, tx, seen.value.id, :asked(mass.units), note: reason)
+  satellite.request = Request { extra: mass.units, reason, asked_at: tx.now }
   access.save_satellite(edit db, seen.value.id, satellite)
 }
 
-export mutation withdraw_request(user: User, edit db: State, seen: Seen<Booking>) {
+export mutation withdraw_request(user: User, edit db: State, edit tx: Tx, seen: Seen<Booking>) {
   var satellite = satellites.as_seen(db, user, seen, :act_for_team)
-  if satellite.request is none { fail calls.invalid("There's no request to withdraw.") }
+  request = satellite.request else fail calls.invalid("There's no request to withdraw.")
 
+  history.record(edit db, tx, seen.value.id, :withdrew(request.extra))
   satellite.request = none
   access.save_satellite(edit db, seen.value.id, satellite)
 }
@@ -41,16 +44,17 @@ export mutation withdraw_request(user: User, edit db: State, seen: Seen<Booking>
 export mutation give_back(
   user: User,
   edit db: State,
-  now: Now,
+  edit tx: Tx,
   seen: Seen<Booking>,
   mass: TypedMass,
 ) {
   id = seen.value.id
   var satellite = satellites.as_seen(db, user, seen, :act_for_team)
-  launch = launches.find_open(db, satellite.launch_id, now)
+  launch = launches.find_open(db, satellite.launch_id, tx.now)
   parts = access.part_list(db, user, id, :act_for_team).parts
   check_give_back(satellite.booked, budget.likely_total(parts, launch.growth), mass.units)
 
+  history.record(edit db, tx, id, :gave_back(mass.units))
   satellite.booked -= mass.units
   access.save_satellite(edit db, id, satellite)
 }

@@ -1,11 +1,12 @@
 // What a broker decides about a booking.
 import calls { Seen }
-import server/backend { Now, Staff, User }
+import server/backend { Staff, Tx, User }
 import ../share/mass { Grams, TypedMass }
 import ../share/units { kilograms }
 import ./access
+import ./history
 import ./launches
-import ./records { Load, Request, Satellite }
+import ./records { Load, Note, Request, Satellite }
 import ./satellites { Booking }
 import ./state { State }
 
@@ -14,15 +15,18 @@ import ./state { State }
 export mutation grant(
   staff: Staff,
   edit db: State,
-  now: Now,
+  edit tx: Tx,
   seen: Seen<Booking>,
   mass: TypedMass,
+  note: Note = "",
 ) {
   user = User.of_staff(staff)
   var satellite = satellites.as_seen(db, user, seen, :decide)
-  _ = launches.find_open(db, satellite.launch_id, now)
-  check_grant(open_request(satellite), access.load(db, user, satellite.launch_id), mass.units)
+  _ = launches.find_open(db, satellite.launch_id, tx.now)
+  request = open_request(satellite)
+  check_grant(request, access.load(db, user, satellite.launch_id), mass.units)
 
+  history.record(edit db, tx, seen.value.id, :granted(mass.units, request.extra), note: note)
   satellite.booked += mass.units
   satellite.request = none
   access.save_satellite(edit db, seen.value.id, satellite)
@@ -41,22 +45,36 @@ fn check_grant(request: Request, load: Load, grams: Grams) {
   }
 }
 
-export mutation decline(staff: Staff, edit db: State, seen: Seen<Booking>) {
+export mutation decline(
+  staff: Staff,
+  edit db: State,
+  edit tx: Tx,
+  seen: Seen<Booking>,
+  note: Note = "",
+) {
   var satellite = satellites.as_seen(db, User.of_staff(staff), seen, :decide)
-  _ = open_request(satellite)
+  request = open_request(satellite)
 
+  history.record(edit db, tx, seen.value.id, :declined(request.extra), note: note)
   satellite.request = none
   access.save_satellite(edit db, seen.value.id, satellite)
 }
 
 // For a customer who won't fly after all. Their parts stay, and they can ask again.
-export mutation cancel_booking(staff: Staff, edit db: State, now: Now, seen: Seen<Booking>) {
+export mutation cancel_booking(
+  staff: Staff,
+  edit db: State,
+  edit tx: Tx,
+  seen: Seen<Booking>,
+  note: Note = "",
+) {
   var satellite = satellites.as_seen(db, User.of_staff(staff), seen, :decide)
-  _ = launches.find_open(db, satellite.launch_id, now)
+  _ = launches.find_open(db, satellite.launch_id, tx.now)
   if satellite.booked == 0 {
     fail calls.invalid("That satellite has no booking to cancel.")
   }
 
+  history.record(edit db, tx, seen.value.id, :canceled(satellite.booked), note: note)
   satellite.booked = 0
   satellite.request = none
   access.save_satellite(edit db, seen.value.id, satellite)

@@ -37,5 +37,16 @@ pub data Satellite {
 
 pub data PartList { parts: Parts = [], last_number: Int = 0 }
 
+pub type Event =
+  | asked(Grams)
+  | withdrew(Grams)
+  | granted(grams: Grams, asked: Grams)
+  | declined(Grams)
+  | gave_back(Grams)
+  | canceled(Grams)
+
+// One line of a satellite's history.
+pub data Entry { at: Moment, user_id: Text, event: Event, note: Note }
+
 // Someone's place on a satellite's team.
 pub data Seat { since: Moment }

@@ -5,6 +5,7 @@ import ./account
 import ./account_mail
 import ./bookings
 import ./decisions
+import ./history
 import ./launches
 import ./parts
 import ./people
@@ -24,6 +25,7 @@ pub fn add(edit router: backend.Router) {
   account.add_routes(edit router)
   bookings.add_routes(edit router)
   decisions.add_routes(edit router)
+  history.add_routes(edit router)
   launches.add_routes(edit router)
   parts.add_routes(edit router)
   people.add_routes(edit router)

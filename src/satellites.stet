@@ -6,6 +6,7 @@ import server/private_rows { Private }
 import ../share/budget { Budget }
 import ../share/mass { Grams, TypedMass }
 import ./access
+import ./history
 import ./launches { Offer }
 import ./records { Name, Note, Request, Satellite, Seat }
 import ./state { State }
@@ -89,6 +90,7 @@ NewSatellite is backend.Change {
     }))
 
     db.teams.insert((user.id, @id), Seat { since: tx.now })
+    history.record(edit db, tx, @id, :asked(request.extra), note: reason)
     @id
   }
 }

@@ -7,7 +7,7 @@ import server/private_rows { Private }
 import server/saved_state
 import server/store
 import ../share/budget
-import ./records { Launch, Load, PartList, Request, Satellite, Seat, UserName }
+import ./records { Entry, Launch, Load, PartList, Request, Satellite, Seat, UserName }
 import ./roles { Role }
 
 pub type State {
@@ -21,6 +21,9 @@ pub type State {
   // Each of these is owned by its satellite's id, which is also its key.
   pub satellites: store.Table<Text, Private<Satellite>, store.InMemory, ByLaunch> = store.Table(),
   pub part_lists: store.Table<Text, Private<PartList>> = store.Table(),
+
+  // The key is a satellite's id, which owns the row, and then a number that counts from 1.
+  pub history: store.Table<(Text, Int), Private<Entry>> = store.Table(),
 
   // The key is a user's id, and then a satellite's.
   pub teams: store.Table<(Text, Text), Seat, store.InMemory, BySatellite> = store.Table(),
@@ -64,7 +67,7 @@ pub State is saved_state.Stored {
   // This runs after every change, whichever mutation, job or sign-up made it. If a rule is broken,
   // nothing is saved. Each `proved require` has `stet prove` show that no mutation can break one.
   fn rules(before: State, after: State, edit tx: saved_state.Tx) {
-    State { names, launches, loads, satellites, part_lists, teams } = after
+    State { names, launches, loads, satellites, part_lists, history, teams } = after
     caller = Caller { id: tx.user_id, is_broker: roles.is_broker(tx.role) }
 
     only_own_name = names.all_changes(before.names, (user_id, _, _) => user_id == caller.id)
@@ -136,6 +139,16 @@ pub State is saved_state.Stored {
 
     kept_in_time = tx.keeps_rule("no booking changes after its launch day", are_in_time)
     proved require kept_in_time
+
+    are_recorded = satellites.all_changes(before.satellites, (id, old_row, new_row) => {
+      booked_in(new_row) == booked_in(old_row)
+        or history.count_under(id) > before.history.count_under(id)
+    })
+
+    tx.guard_rule("each change to a booking is added to its history", are_recorded)
+
+    is_fixed = history.all_changes(before.history, (_, old_row, _) => old_row is none)
+    tx.guard_rule("a history is never rewritten", is_fixed)
   }
 
   // A Load can't have more booked than its capacity. So this is what keeps the bookings themselves

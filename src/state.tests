@@ -16,6 +16,7 @@ const kite = Satellite {
   request,
 }
 
+const entry = Entry { at: Moment.epoch(), user_id: "ann", event: :asked(500), note: "" }
 const seat = Seat { since: Moment.epoch() }
 
 // Ann is Kite's team. It needs 1,202 g and has 2,000 g booked, and she has asked for 500 g more.
@@ -29,10 +30,11 @@ fn sample_state() -> State {
   db
 }
 
-// Saves Kite and a load that matches, with none of the mutations' checks.
+// Saves Kite, with a load and a history that match, and with none of the mutations' checks.
 fn force(edit db: State, satellite: Satellite) {
   db.satellites.put("kite", Private("kite", satellite))
   db.loads.put("dawn", Private(brokers, Load { capacity: 9000, booked: satellite.booked }))
+  db.history.put(("kite", db.history.count_under("kite") + 1), Private("kite", entry))
 }
 
 // Returns the rule that stops this edit, or "" if none does. Only "broker" is a broker.
@@ -114,4 +116,14 @@ test "no booking changes after its launch day" {
 test "a rocket's load is the sum of its bookings" {
   emptied = Private(brokers, Load { capacity: 9000 })
   expect broken_rule("broker", db => db.loads.put("dawn", emptied)).contains("sum of its bookings")
+}
+
+test "each change to a booking is added to its history, which is never rewritten" {
+  unrecorded = broken_rule("ann", db => {
+    force(edit db, Satellite { ..kite, booked: 1500 })
+    db.history.remove(("kite", 2))
+  })
+
+  expect unrecorded.contains("added to its history")
+  expect broken_rule("broker", db => db.history.remove(("kite", 1))).contains("rewritten")
 }

@@ -5,11 +5,14 @@ import widgets/relative_time { RelativeTime }
 import widgets/toasts
 import ../../share/units { kilograms, typed_kilograms }
 import ../../src/bookings
+import ../../src/history { Happening }
 import ../../src/satellites { Booking, Summary }
 import ./form_dialog { FormButtons, FormDialog }
+import ./history_panel { HappeningText }
 import ./layout { Field }
 
-pub view BookingCard(satellite: Summary) {
+// With no request open, it shows what happened last, so that a team sees the broker's answer.
+pub view BookingCard(satellite: Summary, latest: Happening?) {
   <div class="card stack booking">
     <h2><Icon name={icons.ticket}/>"Booking"</h2>
     <p class="position">{position(satellite)}</p>
@@ -21,6 +24,8 @@ pub view BookingCard(satellite: Summary) {
           if not request.reason.is_blank() { <p class="quoted">{request.reason}</p> }
         </div>
       </div>
+    } else if latest is some(happening) {
+      <div class="alert latest"><HappeningText happening={happening}/></div>
     }
     if satellite.is_on_team { <TeamButtons satellite={satellite}/> }
   </div>

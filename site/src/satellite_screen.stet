@@ -1,18 +1,27 @@
 // One satellite, as its team or a broker sees it.
 import locale
+import widgets/tabs
 import ../../share/budget { Budget }
 import ../../share/units { kilograms }
+import ../../src/history
 import ../../src/parts
 import ../../src/satellites
 import ./booking_card { BookingCard }
+import ./history_panel { HistoryPanel }
 import ./layout { Shell }
 import ./mass_bar { MassBar, MassLegend, VerdictBadge }
 import ./parts_panel { PartsPanel }
 import ./weigh_next { WeighNext }
 
-view SatelliteScreen(id: Text) at "/satellites/{id}" in Shell {
+table Tab | label: Str {
+  parts   | "Parts"
+  history | "History"
+}
+
+view SatelliteScreen(id: Text, edit tab: Tab = :parts) at "/satellites/{id}" in Shell {
   live satellite = await Server.satellites.summary(id)
   live lines = await Server.parts.list(id)
+  live past = await Server.history.of_satellite(id)
   live launch = @satellite.launch
 
   <title>{@satellite.details.name}</title>
@@ -33,12 +42,28 @@ view SatelliteScreen(id: Text) at "/satellites/{id}" in Shell {
       totals={@satellite.budget}
       may_change={@satellite.is_on_team}
     />
-    <BookingCard satellite={@satellite}/>
+    <BookingCard satellite={@satellite} latest={@past.latest.first()}/>
   </div>
-  <section>
-    <h2>"Parts"</h2>
-    <PartsPanel id={id} lines={@lines} growth={@launch.growth} may_change={@satellite.is_on_team}/>
-  </section>
+  <tabs.Tabs
+    id="details"
+    aria-label="Details"
+    items={Tab.all}
+    selected={@tab}
+    on.select={@tab = value}
+  >
+    view label(item) { "{item.label}" }
+  </tabs.Tabs>
+  <tabs.Panel id="details" class="stack">
+    match @tab {
+      :parts => <PartsPanel
+        id={id}
+        lines={@lines}
+        growth={@launch.growth}
+        may_change={@satellite.is_on_team}
+      />
+      :history => <HistoryPanel past={@past}/>
+    }
+  </tabs.Panel>
 }
 
 view BudgetCard(budget: Budget) {

@@ -58,7 +58,7 @@ fn outlook(lines: Parts, growth: Growth, totals: Budget) -> Text {
   over = -totals.spare()
   match budget.weighings_to_free(over, lines, growth) {
     none => "{everything}, which would still leave it {kilograms(over - freed)} over."
-    some(1) => "If that part comes out as listed, the satellite is back within its booking."
+    some(1) => "If the top part comes out as listed, the satellite is back within its booking."
     some(count) =>
       "If the top {count} parts come out as listed, the satellite is back within its booking."
   }

@@ -1,8 +1,11 @@
 import test_tabs { BrowserTab, css }
 import server/scenarios { becomes_true }
 import ../account { joined }
+import ../bookings
+import ../decisions { ask_now }
 import ../main { play }
 import ../parts { add_part, kite_with_battery }
+import ../satellites { seen }
 
 with scenarios, test_tabs
 
@@ -91,6 +94,30 @@ test "a team that's over is offered its shortfall to ask for, and can withdraw t
     expect tab.texts(css(".request b")) == ["Asked for 0.302 kg"]
     tab.click("Withdraw request")
     expect tab.count(css(".request")) == 0 and tab.is_visible("Ask for more")
+  })
+}
+
+test "a team sees the broker's answer, and all that has happened to its booking" {
+  play(() => {
+    (broker, ann, kite) = kite_with_battery()
+    ann.send(Server.bookings.give_back(seen(ann, kite), 0.5))
+    ask_now(ann, kite, 3)
+    broker.send(Server.decisions.grant(seen(broker, kite), 1))
+    ask_now(ann, kite, 2)
+    tab = ann.open_tab("/satellites/{kite}")
+    broker.send(Server.decisions.decline(seen(broker, kite), "Ask again in May."))
+    expect becomes_true(5s, () => tab.texts(css(".latest .quoted")) == ["Ask again in May."])
+
+    tab.click("History")
+    expect tab.texts(css(".history .sentence")) == [
+      "Admin declined the request for 2.000 kg.",
+      "ann asked for 2.000 kg.",
+      "Admin granted 1.000 kg of the 3.000 kg asked for.",
+      "ann asked for 3.000 kg.",
+      "ann gave back 0.500 kg.",
+      "Admin granted 2.000 kg.",
+      "ann asked for 2.000 kg.",
+    ]
   })
 }
 
