@@ -63,3 +63,7 @@ fieldset[name=code] { display: contents }
 .weigh-next .list li { min-height: 0; padding-block: .4rem; font-variant-numeric: tabular-nums }
 .weigh-next .list:empty { display: none }
 .quoted { white-space: pre-wrap; overflow-wrap: anywhere }
+
+.load { --rocket-height: 4.5rem }
+.manifest small { display: block }
+.manifest .mass-bar { --bar-height: .6rem; min-width: 11rem }

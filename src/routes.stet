@@ -7,6 +7,7 @@ import ./bookings
 import ./decisions
 import ./history
 import ./launches
+import ./manifests
 import ./parts
 import ./people
 import ./reset
@@ -27,6 +28,7 @@ pub fn add(edit router: backend.Router) {
   decisions.add_routes(edit router)
   history.add_routes(edit router)
   launches.add_routes(edit router)
+  manifests.add_routes(edit router)
   parts.add_routes(edit router)
   people.add_routes(edit router)
   reset.add_routes(edit router)

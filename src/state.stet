@@ -48,6 +48,10 @@ pub BySatellite is store.Indexes<(Text, Text), Seat> {
 
 pub State is store.Tables
 
+pub fn State.satellites_on(self, launch_id: Str) -> List<Text> {
+  @satellites.all_with_key(it => it.launch, launch_id).keys()
+}
+
 pub const database = saved_state.Database<State>.new()
 
 // Users sign in with an email address that they've shown is theirs. Their session is in a cookie.

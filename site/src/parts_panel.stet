@@ -95,7 +95,7 @@ pub view PartsPanel(id: Text, lines: List<Part>, growth: Growth, may_change: Boo
   if not lines.is_empty() {
     <Subtotal rows={@table.matching_rows()} out_of={lines.size}/>
   }
-  if lines.size > 25 { <data_table.Footer table={@table}/> }
+  if lines.size > data_table.Query {}.page_size { <data_table.Footer table={@table}/> }
   if @task is some(open) {
     <TaskDialog id={id} open={open} lines={lines} growth={growth} on.close={@task = none}/>
   }

@@ -1,0 +1,48 @@
+// One launch, as a broker sees it. For anyone else the query is refused.
+import locale
+import ../../share/units { kilograms }
+import ../../src/manifests { Manifest }
+import ./layout { Shell }
+import ./manifest_table { ManifestTable }
+import ./rocket { Rocket }
+
+view LaunchScreen(id: Text) at "/launches/{id}" in Shell {
+  live manifest = await Server.manifests.of_launch(id)
+  live launch = @manifest.launch
+
+  <title>{@launch.name}</title>
+  <header>
+    <hgroup>
+      <h1>{@launch.name}</h1>
+      <p>"{@launch.rocket} · {locale.date(@launch.date)}"</p>
+    </hgroup>
+  </header>
+  if not @launch.is_open {
+    <p class="alert">
+      "The launch date has passed, so bookings are closed. If it has slipped, set the new date."
+    </p>
+  }
+  <LoadCard manifest={@manifest}/>
+  <section>
+    <h2>"Satellites"</h2>
+    <ManifestTable aboard={@manifest.satellites}/>
+  </section>
+}
+
+view LoadCard(manifest: Manifest) {
+  // A satellite with no booking isn't flying, so its parts don't count toward the rocket.
+  flying = manifest.satellites.filter(it => it.booking.booked > 0)
+
+  <div class="card stack load">
+    <dl class="stats">
+      <div><dt>"Capacity"</dt><dd>{kilograms(manifest.capacity)}</dd></div>
+      <div><dt>"Booked"</dt><dd>{kilograms(manifest.booked)}</dd></div>
+      <div><dt>"Unbooked"</dt><dd>{kilograms(manifest.capacity - manifest.booked)}</dd></div>
+      <div>
+        <dt>"Likely mass of booked satellites"</dt>
+        <dd>{kilograms(flying.sum(it => it.budget.likely))}</dd>
+      </div>
+    </dl>
+    <Rocket manifest={manifest}/>
+  </div>
+}

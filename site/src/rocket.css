@@ -1,0 +1,12 @@
+.rocket { --hull: light-dark(#26305c, #5b6799); --height: var(--rocket-height, 2.25rem); display: flex; height: var(--height); print-color-adjust: exact }
+svg { flex: none; width: calc(var(--height) / 2); height: 100%; fill: var(--hull) }
+.nose { width: var(--height) }
+.hold { display: flex; flex: 1; min-width: 0; border-block: 3px solid var(--hull); background: var(--muted) }
+.band { container-type: inline-size; display: flex; align-items: center; justify-content: center; box-shadow: inset -2px 0 var(--card); background: #3451c6; color: white; font-size: .8rem; font-weight: 550 }
+.band > span { overflow: hidden; padding-inline: .4rem; text-overflow: ellipsis; white-space: nowrap }
+.band-warning { background: #f2b04a; color: #2b1c00 }
+.band-danger { background: #c2372f }
+.band-neutral { background: #667092 }
+
+/* A narrow band has no room for its name, which is still in its tooltip. */
+@container (max-width: 3rem) { .band > span { display: none } }

@@ -1,0 +1,73 @@
+import test_tabs { css }
+import server/scenarios { TestClient }
+import ../account { joined, signed_in }
+import ../decisions { book }
+import ../launches { add_launch }
+import ../main { play }
+import ../manifests
+import ../parts { add_part }
+import ../satellites { ask_for_place }
+import ./parts as parts_screen { column }
+
+with scenarios, test_tabs
+
+pub data Rideshare { broker: TestClient, ann: TestClient, launch: Text, kite: Text }
+
+// On a rocket for 100 kg, Kite has 30 kg booked and needs 24, and Hawk has 50 and needs 52.8. Wren
+// needs 5.1 kg, and has only asked for a place, for 25. Tern is on another rocket.
+pub fn rideshare() -> Rideshare {
+  (broker, ann, bo) = (signed_in("admin"), joined("ann"), joined("bo"))
+  launch = add_launch(broker)
+  kite = book(broker, ann, launch, "Kite", 30)
+  add_part(ann, kite, "Bus", 20_000, :estimated)
+  add_part(bo, book(broker, bo, launch, "Hawk", 50), "Bus", 48_000, :calculated)
+  add_part(bo, ask_for_place(bo, launch, "Wren", 25), "Bus", 5000, :weighed)
+  _ = book(broker, bo, add_launch(broker, date: "2028-01-01"), "Tern", 7)
+  Rideshare { broker, ann, launch, kite }
+}
+
+test "a broker adds a launch, and is told if its date has passed" {
+  play(() => {
+    tab = signed_in("admin").open_tab("/")
+    tab.click("Add a launch")
+    tab.type("Name", "Dawn")
+    tab.type("Rocket", "Heron 2")
+    tab.type("Launch date", "2026-09-01")
+    tab.type("Capacity (kg)", "1250.5")
+    tab.click("Add")
+    expect tab.is_visible("That date has passed.")
+    tab.type("Launch date", "2027-09-01")
+    tab.click("Add")
+    expect tab.texts(css(".load dd")) == ["1,250.500 kg", "0.000 kg", "1,250.500 kg", "0.000 kg"]
+  })
+}
+
+test "a broker sees how full each rocket is, and who is likely to be over" {
+  play(() => {
+    Rideshare { broker, launch, .. } = rideshare()
+    tab = broker.open_tab("/")
+    expect tab.texts(css(".tile .figures"))
+      == ["20.000 kg unbooked of 100.000 kg", "93.000 kg unbooked of 100.000 kg"]
+    expect tab.texts(css(".tile .badge")) == ["1 likely over", "1 request"]
+
+    tab.visit("/launches/{launch}")
+    expect tab.texts(css(".load dd")) == ["100.000 kg", "80.000 kg", "20.000 kg", "76.800 kg"]
+    expect tab.texts(css(".band")) == ["Hawk", "Kite"]
+    expect tab.attribute(css(".band-warning"), "style")?.contains("width: 50%") == true
+    expect tab.attribute(css(".band-success"), "style")?.contains("width: 30%") == true
+    expect tab.texts(css(".row-link")) == ["Hawk", "Kite", "Wren"]
+    expect column(tab, 2) == ["Likely over", "Within booking", "No booking"]
+    expect column(tab, 4) == ["52.800 kg", "24.000 kg", "5.100 kg"]
+    expect column(tab, 5) == ["50.000 kg", "30.000 kg", "0.000 kg"]
+    expect column(tab, 6) == ["−2.800 kg", "6.000 kg", "–"]
+  })
+}
+
+test "a customer can't open a launch's manifest" {
+  play(() => {
+    Rideshare { ann, launch, .. } = rideshare()
+    expect ann.send(Server.manifests.all()) fails e and e.kind is :forbidden
+    tab = ann.open_tab("/launches/{launch}")
+    expect tab.is_visible("Go to the first screen") and not tab.screen().contains("Hawk")
+  })
+}
