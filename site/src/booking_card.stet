@@ -7,6 +7,7 @@ import ../../share/units { kilograms, typed_kilograms }
 import ../../src/bookings
 import ../../src/history { Happening }
 import ../../src/satellites { Booking, Summary }
+import ./decision_dialogs { CancelDialog }
 import ./form_dialog { FormButtons, FormDialog }
 import ./history_panel { HappeningText }
 import ./layout { Field }
@@ -27,7 +28,11 @@ pub view BookingCard(satellite: Summary, latest: Happening?) {
     } else if latest is some(happening) {
       <div class="alert latest"><HappeningText happening={happening}/></div>
     }
-    if satellite.is_on_team { <TeamButtons satellite={satellite}/> }
+    if satellite.is_on_team {
+      <TeamButtons satellite={satellite}/>
+    } else {
+      <BrokerButtons satellite={satellite}/>
+    }
   </div>
 }
 
@@ -44,6 +49,22 @@ fn position(satellite: Summary) -> Text {
 
   if spare == 0 { return "The likely final mass needs all of the booking." }
   "Up to {kilograms(spare)} could be given back. The likely final mass needs the rest."
+}
+
+view BrokerButtons(satellite: Summary) {
+  var is_canceling = false
+
+  <div class="row">
+    if satellite.booking.request is not none {
+      <a class="button primary" href="/launches/{satellite.launch.id}">"Go to the requests"</a>
+    }
+    if satellite.launch.is_open and satellite.booking.booked > 0 {
+      <button on.click={@is_canceling = true}>"Cancel booking…"</button>
+    }
+  </div>
+  if @is_canceling {
+    <CancelDialog satellite={satellite} on.close={@is_canceling = false}/>
+  }
 }
 
 view TeamButtons(satellite: Summary) {

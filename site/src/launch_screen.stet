@@ -4,6 +4,7 @@ import ../../share/units { kilograms }
 import ../../src/manifests { Manifest }
 import ./layout { Shell }
 import ./manifest_table { ManifestTable }
+import ./requests { Requests }
 import ./rocket { Rocket }
 
 view LaunchScreen(id: Text) at "/launches/{id}" in Shell {
@@ -23,6 +24,7 @@ view LaunchScreen(id: Text) at "/launches/{id}" in Shell {
     </p>
   }
   <LoadCard manifest={@manifest}/>
+  <Requests manifest={@manifest}/>
   <section>
     <h2>"Satellites"</h2>
     <ManifestTable aboard={@manifest.satellites}/>

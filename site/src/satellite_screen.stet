@@ -29,7 +29,13 @@ view SatelliteScreen(id: Text, edit tab: Tab = :parts) at "/satellites/{id}" in 
     <hgroup>
       <h1>{@satellite.details.name}</h1>
       <p>
-        "{@satellite.details.customer} · {@launch.name} on {@launch.rocket} · {locale.date(@launch.date)}"
+        "{@satellite.details.customer} · "
+        if @satellite.is_on_team {
+          "{@launch.name}"
+        } else {
+          <a href="/launches/{@launch.id}">{@launch.name}</a>
+        }
+        " on {@launch.rocket} · {locale.date(@launch.date)}"
       </p>
     </hgroup>
   </header>

@@ -1,0 +1,62 @@
+import test_tabs { css }
+import server/scenarios { becomes_true, wait }
+import ../decisions { ask_now }
+import ../main { play }
+import ../people { invited }
+import ../satellites { booking }
+import ./launch { Rideshare, rideshare }
+
+with scenarios, test_tabs
+
+test "a broker grants one request and declines another, and the customer sees it at once" {
+  play(() => {
+    Rideshare { broker, ann, launch, kite } = rideshare()
+    ask_now(ann, kite, 4)
+    (desk, lab) = (broker.open_tab("/launches/{launch}"), ann.open_tab("/satellites/{kite}"))
+    expect desk.texts(css(".requests .sentence"))
+      == ["Wren asks for a place, with 25.000 kg", "Kite asks for 4.000 kg more"]
+    expect desk.is_visible("29.000 kg has been asked for, which is 9.000 kg more than is unbooked.")
+
+    desk.click("Grant Kite")
+    desk.type("Note for the customer (optional)", "That's the last of it.")
+    desk.click("Grant")
+    expect desk.texts(css(".load dd"))[2] == "16.000 kg"
+    expect becomes_true(5s, () => lab.is_visible("Likely to fit, with 10.000 kg to spare"))
+    expect lab.is_visible("That's the last of it.")
+
+    desk.click("Grant Wren")
+    expect desk.value("Mass to grant (kg)") == "16.000"
+    desk.click("Cancel")
+    desk.click("Decline Wren")
+    desk.click("Decline")
+    expect desk.count(css(".requests")) == 0 and desk.texts(css(".load dd"))[2] == "16.000 kg"
+  })
+}
+
+test "of two brokers who grant the same unbooked mass, the second is told what's left" {
+  play(() => {
+    Rideshare { broker, ann, launch, kite } = rideshare()
+    ask_now(ann, kite, 15)
+    first = broker.open_tab("/launches/{launch}")
+    second = invited("cy", :broker).0.open_tab("/launches/{launch}")
+    first.click("Grant Kite")
+    second.click("Grant Wren")
+
+    second.set_network(:late_request(2s))
+    second.click("Grant")
+    first.click("Grant")
+    expect becomes_true(10s, () => second.is_visible("Only 5.000 kg is unbooked."))
+    wait(5s)
+    expect first.texts(css(".load dd"))[1] == "95.000 kg"
+  })
+}
+
+test "a broker cancels a booking from the satellite's screen" {
+  play(() => {
+    Rideshare { broker, ann, kite, .. } = rideshare()
+    tab = broker.open_tab("/satellites/{kite}")
+    tab.click("Cancel booking…")
+    tab.click("Cancel the booking")
+    expect tab.is_visible("No mass is booked") and booking(ann, kite).booked == 0
+  })
+}
