@@ -1,6 +1,6 @@
 // Masses as people read them. They're never rounded, since a gram can decide whether something
 // fits.
-import ./mass { Kilograms, Percent }
+import ./mass { Growth, Kilograms, Percent }
 
 pub fn kilograms(count: Int) -> Text {
   sign = if count < 0 { "−" } else { "" }
@@ -21,3 +21,8 @@ pub fn percent(rate: Percent) -> Text {
 }
 
 expect percent(20) == "20%" and percent(12.5) == "12.5%"
+
+pub fn growth_text(growth: Growth) -> Text {
+  Growth { estimated, calculated, weighed } = growth
+  "{percent(estimated)} for estimated parts, {percent(calculated)} for calculated and {percent(weighed)} for weighed"
+}

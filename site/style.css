@@ -7,6 +7,7 @@
   --weighed: light-dark(#1f3391, #b9c7ff);
   --calculated: light-dark(#5673e0, #7590f5);
   --estimated: light-dark(#aebdf5, #44569f);
+  --hull: light-dark(#26305c, #5b6799);
   --allowance: light-dark(#d98a0b, #f2b04a);
 }
 
@@ -67,3 +68,5 @@ fieldset[name=code] { display: contents }
 .load { --rocket-height: 4.5rem }
 .manifest small { display: block }
 .manifest .mass-bar { --bar-height: .6rem; min-width: 11rem }
+.trio { display: grid; grid-template-columns: repeat(3, 1fr); gap: 1rem; align-items: start }
+.impacts .badge { min-width: 7.5rem; justify-content: center }

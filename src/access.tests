@@ -63,7 +63,10 @@ fn set_up_users(name: Str) -> Customer {
     people: [user],
     staff: [copy admin, copy clerk],  // They may see every user's data.
     staff_only: [
-      "/_calls/people/*", "/_calls/launches/add", "/_calls/decisions/*", "/_calls/manifests/*",
+      "/_calls/people/*",
+      "/_calls/launches/* except /_calls/launches/offers",
+      "/_calls/decisions/*",
+      "/_calls/manifests/*",
     ],
     refused: [(signed_out, "/_calls/account/my_name"), (clerk, only_for_admins)],
     leavers: [(leaver, admin.new_call(Server.people.set_disabled(leaver_id, true)))],

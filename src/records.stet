@@ -44,6 +44,7 @@ pub type Event =
   | declined(Grams)
   | gave_back(Grams)
   | canceled(Grams)
+  | set_growth(Growth)
 
 // One line of a satellite's history.
 pub data Entry { at: Moment, user_id: Text, event: Event, note: Note }

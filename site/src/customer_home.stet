@@ -2,8 +2,7 @@
 import icons { Icon }
 import locale
 import router
-import ../../share/mass { Growth }
-import ../../share/units { kilograms, percent }
+import ../../share/units { growth_text, kilograms }
 import ../../src/launches { Offer }
 import ../../src/satellites { Summary }
 import ./form_dialog { FormButtons, FormDialog }
@@ -59,7 +58,7 @@ view OfferRow(offer: Offer) {
   <li>
     <div>
       <b>{offer.name}</b>
-      <small>"{offer.rocket} · {locale.date(offer.date)} · {growth_text(offer.growth)}"</small>
+      <small>"{offer.rocket} · {locale.date(offer.date)} · Adds {growth_text(offer.growth)}"</small>
     </div>
     <button aria-label="Ask for a place on {offer.name}" on.click={@is_asking = true}>
       "Ask for a place"
@@ -68,11 +67,6 @@ view OfferRow(offer: Offer) {
       <PlaceDialog offer={offer} on.close={@is_asking = false}/>
     }
   </li>
-}
-
-fn growth_text(growth: Growth) -> Text {
-  rates = [growth.estimated, growth.calculated, growth.weighed].map(rate => percent(rate))
-  "Adds {rates[0]} to estimated parts, {rates[1]} to calculated and {rates[2]} to weighed"
 }
 
 view PlaceDialog(offer: Offer, on.close) {

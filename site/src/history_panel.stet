@@ -1,6 +1,6 @@
 // What has happened to a satellite's booking, newest first.
 import locale
-import ../../share/units { kilograms }
+import ../../share/units { growth_text, kilograms }
 import ../../src/history { Happening, History }
 
 pub view HistoryPanel(past: History) {
@@ -34,5 +34,6 @@ fn predicate(happening: Happening) -> Text {
     :declined(grams) => "declined the request for {kilograms(grams)}"
     :gave_back(grams) => "gave back {kilograms(grams)}"
     :canceled(grams) => "canceled the booking of {kilograms(grams)}"
+    :set_growth(growth) => "set growth to {growth_text(growth)}"
   }
 }

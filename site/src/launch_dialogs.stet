@@ -24,6 +24,24 @@ pub view AddLaunchDialog(on.close) {
   </FormDialog>
 }
 
+pub view EditLaunchDialog(id: Text, details: LaunchDetails, on.close) {
+  var draft = Draft.of(details)
+
+  <FormDialog title="Edit the launch" on.close={on.close()}>
+    <form
+      edits={edit @draft}
+      key={id}
+      on.submit={
+        await Server.launches.update(id, form)
+        on.close()
+      }
+    >
+      <LaunchFields details={edit @draft}/>
+      <FormButtons submit="Save" on.cancel={on.close()}/>
+    </form>
+  </FormDialog>
+}
+
 view LaunchFields(edit details: Draft<LaunchDetails>) {
   <div class="pair">
     <Field label="Name" value={edit @details.name} required autofocus autocomplete="off"/>

@@ -1,7 +1,12 @@
 // One launch, as a broker sees it. For anyone else the query is refused.
 import locale
+import router
+import widgets/dialog
 import ../../share/units { kilograms }
+import ../../src/launches
 import ../../src/manifests { Manifest }
+import ./growth_settings { GrowthRow }
+import ./launch_dialogs { EditLaunchDialog }
 import ./layout { Shell }
 import ./manifest_table { ManifestTable }
 import ./requests { Requests }
@@ -10,6 +15,14 @@ import ./rocket { Rocket }
 view LaunchScreen(id: Text) at "/launches/{id}" in Shell {
   live manifest = await Server.manifests.of_launch(id)
   live launch = @manifest.launch
+  var is_editing = false
+
+  fn remove() {
+    if await dialog.confirm("Remove {@launch.name}?", accept: "Remove", is_destructive: true) {
+      await Server.launches.remove(id)
+      router.replace("/")
+    }
+  }
 
   <title>{@launch.name}</title>
   <header>
@@ -17,7 +30,14 @@ view LaunchScreen(id: Text) at "/launches/{id}" in Shell {
       <h1>{@launch.name}</h1>
       <p>"{@launch.rocket} · {locale.date(@launch.date)}"</p>
     </hgroup>
+    if @manifest.satellites.is_empty() {
+      <button class="ghost" on.click={await remove()}>"Remove launch"</button>
+    }
+    <button on.click={@is_editing = true}>"Edit launch"</button>
   </header>
+  if @is_editing {
+    <EditLaunchDialog id={id} details={@manifest.details} on.close={@is_editing = false}/>
+  }
   if not @launch.is_open {
     <p class="alert">
       "The launch date has passed, so bookings are closed. If it has slipped, set the new date."
@@ -27,6 +47,7 @@ view LaunchScreen(id: Text) at "/launches/{id}" in Shell {
   <Requests manifest={@manifest}/>
   <section>
     <h2>"Satellites"</h2>
+    <GrowthRow launch={@launch}/>
     <ManifestTable aboard={@manifest.satellites}/>
   </section>
 }

@@ -1,4 +1,4 @@
-.rocket { --hull: light-dark(#26305c, #5b6799); --height: var(--rocket-height, 2.25rem); display: flex; height: var(--height); print-color-adjust: exact }
+.rocket { --height: var(--rocket-height, 2.25rem); display: flex; height: var(--height); print-color-adjust: exact }
 svg { flex: none; width: calc(var(--height) / 2); height: 100%; fill: var(--hull) }
 .nose { width: var(--height) }
 .hold { display: flex; flex: 1; min-width: 0; border-block: 3px solid var(--hull); background: var(--muted) }

@@ -12,7 +12,7 @@ test "a new customer asks for a place, after a mistake that's explained" {
     _ = add_launch(signed_in("admin"))
     tab = joined("ann").open_tab("/")
     expect tab.texts(css(".list small")) == [
-      "Heron 2 · Sep 1, 2027 · Adds 20% to estimated parts, 10% to calculated and 2% to weighed",
+      "Heron 2 · Sep 1, 2027 · Adds 20% for estimated parts, 10% for calculated and 2% for weighed",
     ]
     tab.click("Ask for a place on Dawn")
     tab.type("Satellite's name", "Kite")

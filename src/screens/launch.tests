@@ -1,5 +1,5 @@
 import test_tabs { css }
-import server/scenarios { TestClient }
+import server/scenarios { TestClient, becomes_true }
 import ../account { joined, signed_in }
 import ../decisions { book }
 import ../launches { add_launch }
@@ -60,6 +60,43 @@ test "a broker sees how full each rocket is, and who is likely to be over" {
     expect column(tab, 4) == ["52.800 kg", "24.000 kg", "5.100 kg"]
     expect column(tab, 5) == ["50.000 kg", "30.000 kg", "0.000 kg"]
     expect column(tab, 6) == ["−2.800 kg", "6.000 kg", "–"]
+  })
+}
+
+test "a broker previews new percentages, and the customer is told of them once they're saved" {
+  play(() => {
+    Rideshare { broker, ann, launch, kite } = rideshare()
+    (desk, lab) = (broker.open_tab("/launches/{launch}"), ann.open_tab("/satellites/{kite}"))
+    desk.click("Set growth percentages")
+    desk.type("Estimated (%)", "52.5")
+    desk.type("Calculated (%)", "1")
+    expect becomes_true(
+      5s,
+      () => desk.texts(css(".impacts .number")) == ["0.500 kg over", "1.520 kg spare"],
+    )
+    expect desk.texts(css(".impacts div")) == ["Kite", "Hawk"]
+    expect desk.has_text(css("dialog"), "Is that what you mean?")
+    expect lab.is_visible("Likely to fit, with 6.000 kg to spare")
+
+    desk.click("Save")
+    expect desk.texts(css(".growth li")) == ["Estimated +52.5%", "Calculated +1%", "Weighed +2%"]
+    expect becomes_true(5s, () => lab.is_visible("Likely to be 0.500 kg over the booking"))
+    expect lab.texts(css(".latest .sentence"))
+      == ["Admin set growth to 52.5% for estimated parts, 1% for calculated and 2% for weighed."]
+  })
+}
+
+test "a broker edits a launch, and removes one that has no satellites" {
+  play(() => {
+    broker = signed_in("admin")
+    tab = broker.open_tab("/launches/{add_launch(broker)}")
+    tab.click("Edit launch")
+    tab.type("Capacity (kg)", "80")
+    tab.click("Save")
+    expect tab.texts(css(".load dd"))[0] == "80.000 kg"
+    tab.click("Remove launch")
+    tab.click("Remove")
+    expect tab.address() == "/" and tab.count(css(".tile")) == 0
   })
 }
 
