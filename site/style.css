@@ -70,3 +70,4 @@ fieldset[name=code] { display: contents }
 .manifest .mass-bar { --bar-height: .6rem; min-width: 11rem }
 .trio { display: grid; grid-template-columns: repeat(3, 1fr); gap: 1rem; align-items: start }
 .impacts .badge { min-width: 7.5rem; justify-content: center }
+.add-teammate { align-items: start; max-width: 36rem }

@@ -67,6 +67,7 @@ fn set_up_users(name: Str) -> Customer {
       "/_calls/launches/* except /_calls/launches/offers",
       "/_calls/decisions/*",
       "/_calls/manifests/*",
+      "/_calls/teams/* except /_calls/teams/of_satellite",
     ],
     refused: [(signed_out, "/_calls/account/my_name"), (clerk, only_for_admins)],
     leavers: [(leaver, admin.new_call(Server.people.set_disabled(leaver_id, true)))],

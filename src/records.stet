@@ -49,5 +49,5 @@ pub type Event =
 // One line of a satellite's history.
 pub data Entry { at: Moment, user_id: Text, event: Event, note: Note }
 
-// Someone's place on a satellite's team.
-pub data Seat { since: Moment }
+// Someone's place on a satellite's team. An account's address never changes, so this keeps a copy.
+pub data Seat { email: Text }

@@ -89,7 +89,8 @@ NewSatellite is backend.Change {
       request,
     }))
 
-    db.teams.insert((user.id, @id), Seat { since: tx.now })
+    email = tx.members.get(user.id)?.name else panic("the caller has an account")
+    db.teams.insert((user.id, @id), Seat { email })
     history.record(edit db, tx, @id, :asked(request.extra), note: reason)
     @id
   }

@@ -52,6 +52,10 @@ pub fn State.satellites_on(self, launch_id: Str) -> List<Text> {
   @satellites.all_with_key(it => it.launch, launch_id).keys()
 }
 
+pub fn State.team_of(self, satellite_id: Str) -> List<Text> {
+  @teams.all_with_key(it => it.satellite, satellite_id).keys().map(key => key.0)
+}
+
 pub const database = saved_state.Database<State>.new()
 
 // Users sign in with an email address that they've shown is theirs. Their session is in a cookie.

@@ -17,7 +17,7 @@ const kite = Satellite {
 }
 
 const entry = Entry { at: Moment.epoch(), user_id: "ann", event: :asked(500), note: "" }
-const seat = Seat { since: Moment.epoch() }
+const seat = Seat { email: "someone@example.com" }
 
 // Ann is Kite's team. It needs 1,202 g and has 2,000 g booked, and she has asked for 500 g more.
 fn sample_state() -> State {

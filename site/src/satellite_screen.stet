@@ -6,22 +6,26 @@ import ../../share/units { kilograms }
 import ../../src/history
 import ../../src/parts
 import ../../src/satellites
+import ../../src/teams
 import ./booking_card { BookingCard }
 import ./history_panel { HistoryPanel }
 import ./layout { Shell }
 import ./mass_bar { MassBar, MassLegend, VerdictBadge }
 import ./parts_panel { PartsPanel }
+import ./team_panel { TeamPanel }
 import ./weigh_next { WeighNext }
 
 table Tab | label: Str {
   parts   | "Parts"
   history | "History"
+  team    | "Team"
 }
 
 view SatelliteScreen(id: Text, edit tab: Tab = :parts) at "/satellites/{id}" in Shell {
   live satellite = await Server.satellites.summary(id)
   live lines = await Server.parts.list(id)
   live past = await Server.history.of_satellite(id)
+  live team = await Server.teams.of_satellite(id)
   live launch = @satellite.launch
 
   <title>{@satellite.details.name}</title>
@@ -68,6 +72,7 @@ view SatelliteScreen(id: Text, edit tab: Tab = :parts) at "/satellites/{id}" in 
         may_change={@satellite.is_on_team}
       />
       :history => <HistoryPanel past={@past}/>
+      :team => <TeamPanel id={id} team={@team} may_change={not @satellite.is_on_team}/>
     }
   </tabs.Panel>
 }

@@ -121,6 +121,23 @@ test "a team sees the broker's answer, and all that has happened to its booking"
   })
 }
 
+test "a broker finds a customer and adds them to the team, and later takes them off" {
+  play(() => {
+    (broker, _, kite) = kite_with_battery()
+    (colleague, desk) = (joined("bo").open_tab("/"), broker.open_tab("/satellites/{kite}?tab=team"))
+    desk.type("Customer to add", "bo")
+    desk.click("bo (bo@example.com)")
+    desk.click("Add to the team")
+    expect desk.texts(css(".team small")) == ["ann@example.com", "bo@example.com"]
+    expect becomes_true(5s, () => colleague.is_visible("Kite"))
+
+    colleague.visit("/satellites/{kite}")
+    desk.click("Remove bo@example.com")
+    desk.click(css("dialog button", text: "Remove"))
+    expect becomes_true(5s, () => colleague.is_visible("That satellite can't be found."))
+  })
+}
+
 test "another customer who follows the link finds nothing there" {
   play(() => {
     (_, _, kite) = kite_with_battery()
