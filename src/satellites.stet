@@ -1,5 +1,5 @@
 // A customer's satellites, and how they start one.
-import calls { Seen }
+import calls { Edit, Seen }
 import codec
 import server/backend { After, Now, Tx, User }
 import server/private_rows { Private }
@@ -12,6 +12,10 @@ import ./records { Name, Note, Request, Satellite, Seat }
 import ./state { State }
 
 pub data SatelliteDetails { name: Name, customer: Name }
+
+fn SatelliteDetails.new(satellite: Satellite) -> SatelliteDetails {
+  SatelliteDetails { name: satellite.name, customer: satellite.customer }
+}
 
 // A booking as someone saw it when they decided about it. They pass this back in place of an id,
 // and are refused if any of it has changed since.
@@ -43,7 +47,7 @@ pub fn summarize(db: State, user: User, now: Moment, id: Str) -> Summary {
   parts = access.part_list(db, user, id, :see).parts
   Summary {
     id,
-    details: SatelliteDetails { name: satellite.name, customer: satellite.customer },
+    details: SatelliteDetails(satellite),
     launch: Offer(satellite.launch_id, launch, now),
     booking: Booking(id, satellite),
     budget: Budget(parts, launch.growth, satellite.booked),
@@ -94,4 +98,34 @@ NewSatellite is backend.Change {
     history.record(edit db, tx, @id, :asked(request.extra), note: reason)
     @id
   }
+}
+
+export mutation rename(
+  user: User,
+  edit db: State,
+  id: Text,
+  change: Edit<SatelliteDetails>,
+) -> SatelliteDetails {
+  saved = access.satellite(db, user, id, :act_for_team)
+  details = change.over(SatelliteDetails(saved))
+  access.save_satellite(edit db, id, Satellite {
+    ..saved,
+    name: details.name,
+    customer: details.customer,
+  })
+
+  details
+}
+
+// A booked satellite can't be deleted, since that would give back mass that its parts need.
+export mutation delete(user: User, edit db: State, seen: Seen<Booking>) {
+  id = seen.value.id
+  if as_seen(db, user, seen, :act_for_team).booked > 0 {
+    fail calls.invalid("It has mass booked. Ask the broker to cancel the booking first.")
+  }
+
+  db.satellites.remove(id)
+  db.part_lists.remove(id)
+  for key in db.history.all().under(id).keys() { db.history.remove(key) }
+  for user_id in db.team_of(id) { db.teams.remove((user_id, id)) }
 }

@@ -1,7 +1,10 @@
 import server/scenarios { TestClient, wait }
 import ./account { joined, signed_in }
 import ./launches { add_launch }
+import ./decisions
 import ./main { play }
+import ./manifests
+import ./parts { kite_with_battery }
 
 with scenarios
 
@@ -44,5 +47,25 @@ test "a launch takes requests to the end of its day, and is then no longer offer
     wait(1h)
     expect ask_for_place(ann, launch, "Hawk", 1) fails e and e.message.contains("has passed")
     expect ann.send(Server.launches.offers()).is_empty()
+  })
+}
+
+test "only its team can rename or delete a satellite, and not delete it while it's booked" {
+  play(() => {
+    (broker, ann, kite) = kite_with_battery()
+    Summary { details, launch, .. } = ann.send(Server.satellites.summary(kite))
+    renaming =
+      Server.satellites.rename(kite, Edit.of(details, SatelliteDetails { ..details, name: "Hawk" }))
+    expect broker.send(renaming) fails e and e.kind is :forbidden
+    expect ann.send(Server.satellites.delete(seen(ann, kite))) fails e
+      and e.message.contains("has mass booked")
+
+    broker.send(Server.decisions.cancel_booking(seen(broker, kite)))
+    expect broker.send(Server.satellites.delete(seen(ann, kite))) fails e and e.kind is :forbidden
+    ann.send(Server.satellites.delete(seen(ann, kite)))
+    expect ann.send(Server.satellites.mine()).is_empty()
+    expect broker.send(Server.manifests.of_launch(launch.id)).satellites.is_empty()
+    expect broker.send(Server.parts.list(kite)).is_empty()
+    expect broker.send(Server.history.of_satellite(kite)).latest.is_empty()
   })
 }

@@ -89,12 +89,13 @@ pub State is saved_state.Stored {
     kept_by_broker = tx.keeps_rule("only a broker can change a launch", by_broker)
     proved require kept_by_broker
 
-    seats_are_given = teams.all_changes(before.teams, ((user_id, id), _, _) => {
-      caller.is_broker or (user_id == caller.id and not before.satellites.has(id))
+    seats_are_given = teams.all_changes(before.teams, ((user_id, id), _, seat) => {
+      is_founder = user_id == caller.id and not before.satellites.has(id)
+      goes_with_satellite = seat is none and not satellites.has(id)
+      caller.is_broker or is_founder or goes_with_satellite
     })
 
-    kept_seats =
-      tx.keeps_rule("only a broker can add someone to a satellite's team", seats_are_given)
+    kept_seats = tx.keeps_rule("only a broker can change a satellite's team", seats_are_given)
     proved require kept_seats
 
     by_team = satellites.all_changes(before.satellites, (id, old_row, _) => {
@@ -155,8 +156,11 @@ pub State is saved_state.Stored {
 
     tx.guard_rule("each change to a booking is added to its history", are_recorded)
 
-    is_fixed = history.all_changes(before.history, (_, old_row, _) => old_row is none)
-    tx.guard_rule("a history is never rewritten", is_fixed)
+    is_fixed = history.all_changes(
+      before.history,
+      ((id, _), old_row, _) => old_row is none or not satellites.has(id),
+    )
+    tx.guard_rule("a history is never rewritten, and only goes with its satellite", is_fixed)
   }
 
   // A Load can't have more booked than its capacity. So this is what keeps the bookings themselves

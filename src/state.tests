@@ -62,7 +62,8 @@ test "only a broker can change a launch" {
   expect broken_rule("ann", db => db.loads.put("dawn", larger)).contains("only a broker")
 }
 
-test "only a broker can add someone to a satellite's team" {
+test "only a broker can change a satellite's team" {
+  expect broken_rule("ann", db => db.teams.remove(("ann", "kite"))).contains("team")
   expect broken_rule("broker", db => db.teams.put(("bo", "kite"), seat)) == ""
   expect broken_rule(each("ann", "bo"), db => db.teams.put(("bo", "kite"), seat)).contains("team")
 }

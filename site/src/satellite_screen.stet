@@ -12,6 +12,7 @@ import ./history_panel { HistoryPanel }
 import ./layout { Shell }
 import ./mass_bar { MassBar, MassLegend, VerdictBadge }
 import ./parts_panel { PartsPanel }
+import ./satellite_menu { SatelliteMenu }
 import ./team_panel { TeamPanel }
 import ./weigh_next { WeighNext }
 
@@ -42,6 +43,7 @@ view SatelliteScreen(id: Text, edit tab: Tab = :parts) at "/satellites/{id}" in 
         " on {@launch.rocket} · {locale.date(@launch.date)}"
       </p>
     </hgroup>
+    if @satellite.is_on_team { <SatelliteMenu satellite={@satellite}/> }
   </header>
   <BudgetCard budget={@satellite.budget}/>
   <div class="tiles">

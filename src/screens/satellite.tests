@@ -1,11 +1,12 @@
 import test_tabs { BrowserTab, css }
 import server/scenarios { becomes_true }
-import ../account { joined }
+import ../account { joined, signed_in }
 import ../bookings
 import ../decisions { ask_now }
+import ../launches { add_launch }
 import ../main { play }
 import ../parts { add_part, kite_with_battery }
-import ../satellites { seen }
+import ../satellites { ask_for_place, seen }
 
 with scenarios, test_tabs
 
@@ -135,6 +136,24 @@ test "a broker finds a customer and adds them to the team, and later takes them 
     desk.click("Remove bo@example.com")
     desk.click(css("dialog button", text: "Remove"))
     expect becomes_true(5s, () => colleague.is_visible("That satellite can't be found."))
+  })
+}
+
+test "a team renames a satellite that has no booking, and then deletes it" {
+  play(() => {
+    ann = joined("ann")
+    tab = ann.open_tab(
+      "/satellites/{ask_for_place(ann, add_launch(signed_in("admin")), "Kite", 5)}"
+    )
+    tab.click("More")
+    tab.click("Rename…")
+    tab.type("Satellite's name", "Hawk")
+    tab.click("Save")
+    expect tab.texts(css("h1")) == ["Hawk"]
+    tab.click("More")
+    tab.click("Delete…")
+    tab.click("Delete")
+    expect tab.address() == "/" and tab.count(css(".tile")) == 0
   })
 }
 
