@@ -71,3 +71,4 @@ fieldset[name=code] { display: contents }
 .trio { display: grid; grid-template-columns: repeat(3, 1fr); gap: 1rem; align-items: start }
 .impacts .badge { min-width: 7.5rem; justify-content: center }
 .add-teammate { align-items: start; max-width: 36rem }
+.sheet { min-height: 8rem; max-height: 16rem; font-family: ui-monospace, monospace; font-size: .8rem; white-space: pre }

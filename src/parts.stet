@@ -18,6 +18,13 @@ export mutation add(user: User, edit db: State, id: Text, details: PartDetails) 
   db.part_lists.put(id, Private(id, saved))
 }
 
+// Adds all of them, or none.
+export mutation add_all(user: User, edit db: State, id: Text, imported: List<PartDetails>) {
+  var saved = access.part_list(db, user, id, :act_for_team)
+  for details in imported { append(edit saved, details) }
+  db.part_lists.put(id, Private(id, saved))
+}
+
 export mutation update(
   user: User,
   edit db: State,

@@ -97,3 +97,16 @@ test "the broker can read a parts list but not change it, and another customer c
     }
   })
 }
+
+test "an import that would pass the limit on parts adds nothing, and the largest list still adds up" {
+  play(() => {
+    (broker, ann, kite) = kite_with_battery()
+    heaviest = PartDetails { name: "é".repeat(80), quantity: 10_000, grams_each: 10_000_000 }
+    expect broker.send(Server.parts.add_all(kite, [heaviest])) fails e and e.kind is :forbidden
+    expect ann.send(Server.parts.add_all(kite, List.filled(500, heaviest))) fails e
+      and e.message.contains("up to 500 parts")
+    expect likely(ann, kite) == 1202
+    ann.send(Server.parts.add_all(kite, List.filled(499, heaviest)))
+    expect likely(ann, kite) == 1202 + 499 * 120_000_000_000
+  })
+}

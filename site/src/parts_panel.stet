@@ -1,4 +1,5 @@
 // A satellite's parts list. Its team can change it, and a broker can only read it.
+import browser
 import calls
 import fields
 import icons { Icon }
@@ -6,8 +7,10 @@ import extra/data_table
 import widgets/dialog
 import ../../share/mass { Growth, Stage }
 import ../../share/part { Part, Subsystem }
+import ../../share/parts_sheet
 import ../../share/units { grams, percent }
 import ../../src/parts
+import ./import_dialog { ImportDialog }
 import ./part_dialogs { AddPartDialog, EditPartDialog, WeighDialog }
 
 // The table sorts and filters by these fields.
@@ -55,7 +58,7 @@ fn columns(may_change: Bool) -> List<data_table.Column> {
 }
 
 // The dialog that's open, with the number of its part.
-type Task = adding | editing(Int) | weighing(Int)
+type Task = adding | importing | editing(Int) | weighing(Int)
 
 pub view PartsPanel(id: Text, lines: List<Part>, growth: Growth, may_change: Bool) {
   var task: Task? = none
@@ -71,7 +74,18 @@ pub view PartsPanel(id: Text, lines: List<Part>, growth: Growth, may_change: Boo
       <data_table.Filter table={@table} field="subsystem"/>
     }
     <div class="row end">
+      if not lines.is_empty() {
+        <button
+          class="ghost"
+          on.click={Files.download(File([parts_sheet.write(lines, growth)], "parts.csv"))}
+        >
+          <Icon name={icons.download}/>"Download"
+        </button>
+      }
       if may_change {
+        <button class="ghost" on.click={@task = :importing}>
+          <Icon name={icons.upload}/>"Import"
+        </button>
         <button class="primary" on.click={@task = :adding}>
           <Icon name={icons.plus}/>"Add a part"
         </button>
@@ -154,6 +168,7 @@ view RowButtons(id: Text, line: Part, on.open: Task) {
 view TaskDialog(id: Text, open: Task, lines: List<Part>, growth: Growth, on.close) {
   match open {
     :adding => <AddPartDialog id={id} growth={growth} on.close={on.close()}/>
+    :importing => <ImportDialog id={id} existing={lines} on.close={on.close()}/>
     :editing(number) => if find(lines, number) is some(line) {
       <EditPartDialog key={number} id={id} line={line} growth={growth} on.close={on.close()}/>
     }

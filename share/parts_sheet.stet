@@ -1,0 +1,86 @@
+// A parts list as a spreadsheet has it.
+import csv
+import unicode
+import ./mass { Growth, Stage }
+import ./part { Part, PartDetails, PartName, PieceMass, Quantity, Subsystem }
+
+// Why a sheet can't be read, in words for the person who pasted it.
+pub data Unreadable { reason: Text }
+
+// A missing column isn't given a default, since a misspelled "Quantity" would then hide some mass.
+const needed_columns: List<Text> = ["Name", "Stage", "Quantity", "Grams each"]
+
+pub fn write(parts: [Part], growth: Growth) -> Text {
+  var sheet = csv.Writer.for_people(',', [:words])
+  sheet.write_row([
+    "Name", "Subsystem", "Stage", "Quantity", "Grams each", "Allowance (g)", "Likely (g)",
+  ])
+  for line in parts {
+    PartDetails { name, subsystem, quantity, grams_each, stage } = line.details
+    sheet.write_row([
+      name,
+      subsystem.label,
+      stage.label,
+      "{quantity}",
+      "{grams_each}",
+      "{line.allowance(growth)}",
+      "{line.likely(growth)}",
+    ])
+  }
+
+  sheet.take_text()
+}
+
+// Reads a CSV file or pasted cells. The first row names the columns, which may be in any order.
+pub fn read(text: Str) -> List<PartDetails> fails Unreadable {
+  separator = csv.guess_separator(text)
+  rows = csv.rows(
+    csv.repair(text, separator, leniency: csv.Leniency { quotes: :allow_bare }),
+    separator,
+  ) catch problem {
+    fail Unreadable { reason: "That isn't a table: {problem}." }
+  }
+
+  header = rows.first() else return []
+  for column in needed_columns {
+    if not header.any(name => is_same(name, column)) {
+      fail Unreadable { reason: "The first row has no column called “{column}”." }
+    }
+  }
+
+  var parts = List<PartDetails>()
+  for index, cells in rows {
+    if index == 0 or cells.all(it => it.is_blank()) { continue }
+    parts.push(read_row(header, cells) catch problem {
+      fail Unreadable { reason: "Row {index + 1}: {problem.reason}" }
+    })
+  }
+
+  parts
+}
+
+fn read_row(header: [Text], cells: [Text]) -> PartDetails {
+  // An unquoted comma, as in 1,200, would otherwise cut a number short.
+  if cells.size > header.size and not cells[header.size..].all(it => it.is_blank()) {
+    fail Unreadable { reason: "it has more cells than the first row." }
+  }
+
+  name = PartName.of(csv.unescape_formula(cell(header, cells, "Name")))
+    else fail Unreadable { reason: "the name has to be 1 to 80 characters." }
+  stage = Stage.all.first_where(it => is_same(it.label, cell(header, cells, "Stage")))
+    else fail Unreadable { reason: "the stage has to be estimated, calculated or weighed." }
+  quantity = Quantity.of(cell(header, cells, "Quantity").to_int() else 0)
+    else fail Unreadable { reason: "the quantity has to be a whole number from 1 to 10000." }
+  grams_each = PieceMass.of(cell(header, cells, "Grams each").to_int() else 0)
+    else fail Unreadable { reason: "the mass has to be whole grams, from 1 to 10000000." }
+  subsystem = Subsystem.all.first_where(it => is_same(it.label, cell(header, cells, "Subsystem")))
+
+  PartDetails { name, subsystem: subsystem else :other, quantity, grams_each, stage }
+}
+
+fn cell(header: [Text], cells: [Text], column: Str) -> Text {
+  at = header.find_where(name => is_same(name, column)) else return ""
+  unicode.trim(cells.get(at) else "")
+}
+
+fn is_same(typed: Str, word: Str) -> Bool { typed.trim().equals_no_case_ascii(word) }

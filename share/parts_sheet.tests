@@ -1,0 +1,44 @@
+import ./mass { usual_growth }
+
+fn problem(rows: Str) -> Text {
+  _ = read("Name,Stage,Quantity,Grams each\n{rows}") catch e { return e.reason }
+  ""
+}
+
+test "pasted cells are read by their columns' names" {
+  pasted = "grams each\tNAME\tQuantity\tStage\tSubsystem\n12\t Bolt, M3 \t40\tweighed\tGadgets\n\t\t\t\t\n900\t3\" dish\t1\tEstimated\tradio\n"
+  expect read(pasted) == [
+    PartDetails {
+      name: "Bolt, M3",
+      subsystem: :other,
+      quantity: 40,
+      grams_each: 12,
+      stage: :weighed,
+    },
+    PartDetails {
+      name: "3\" dish",
+      subsystem: :radio,
+      quantity: 1,
+      grams_each: 900,
+      stage: :estimated,
+    },
+  ]
+  expect read("").is_empty()
+}
+
+test "a mistake is reported with its row, and is never guessed at" {
+  expect read("Name,Stage,Qty,Grams each\nBolt,weighed,4,2") fails e
+    and e.reason == "The first row has no column called “Quantity”."
+  expect problem("Bolt,weighed,4,2\nNut,guessed,4,1").starts_with("Row 3: the stage")
+  expect problem("Bolt,weighed,4,{each("1.5", "0", "", "2 kg", "\"1,200\"")}")
+    .starts_with("Row 2: the mass")
+  expect problem("Bolt,weighed,4,1,200").contains("more cells")
+  expect problem("Bolt,weighed,,2").starts_with("Row 2: the quantity")
+  expect problem(" ,weighed,4,2").starts_with("Row 2: the name")
+}
+
+test "a downloaded sheet reads back as the same parts" (details: PartDetails) {
+  name = each("Bolt", "=SUM(A1)", "-Z panel", "Dish, 3\"", "a;b;c", "Düse")
+  named = PartDetails { ..details, name }
+  expect read(write([Part { number: 1, details: named }], usual_growth)) == [named]
+}
