@@ -1,15 +1,17 @@
-import calls { Edit }
+import calls { Edit, Seen }
 import server/access_test { Customer }
-import server/scenarios { anonymous }
+import server/request_search
+import server/scenarios { TestClient, anonymous }
 import server/two_worlds
-import ../share/part { PartDetails }
+import ../share/part { Part, PartDetails }
 import ./account { joined, signed_in }
-import ./decisions { book }
+import ./bookings
+import ./decisions { ask_now, book }
 import ./launches { add_launch }
 import ./main { play }
 import ./parts { add_part, first_part }
 import ./people { invited }
-import ./satellites { ask_for_place }
+import ./satellites { ask_for_place, seen }
 
 // This fails if a user can see or change what's another's, or use what's only for staff. It finds
 // each export by itself, and what everyone is meant to see is listed as shared.
@@ -24,8 +26,7 @@ test "each route keeps users apart" with scenarios {
 }
 
 // The test above lets a `:shared` route send anything. This one plays a scene twice, changing only
-// a secret, and fails if any route then sends an outsider something different. Copy it for each
-// thing that your app hides, such as a private title or a bid.
+// a secret, and fails if any route then sends an outsider something different.
 test "only staff can tell what a member's email address is" with scenarios {
   set_time_limit(5m)
   two_worlds.run(play, worlds => {
@@ -37,6 +38,33 @@ test "only staff can tell what a member's email address is" with scenarios {
       () => admin.post_call(Server.people.invite("Ann", "amy@example.com", :customer)),
     )
   })
+}
+
+test "a customer can't tell what another has listed, booked or asked for" with scenarios {
+  set_time_limit(5m)
+  two_worlds.run(play, worlds => {
+    (broker, ann, bo) = (signed_in("admin"), joined("ann"), joined("bo"))
+    launch = add_launch(broker)
+    hawk = book(broker, bo, launch, "Hawk", 10)
+    add_part(bo, hawk, "Camera", 900, :estimated)
+    _ = worlds.secretly(owner: ann, outsiders: [bo, anonymous()], () => {
+      kite = book(broker, ann, launch, "Kite", 90)
+      add_part(ann, kite, "Battery", 400, :estimated)
+      ann.post_call(Server.bookings.ask_for_more(seen(ann, kite), 5, "A larger battery"))
+    })
+
+    // The rocket is full in only one of the worlds.
+    make_first_part_heavier(bo, hawk)
+    ask_now(bo, hawk, 50)
+    bo.send(Server.bookings.withdraw_request(seen(bo, hawk)))
+    bo.send(Server.bookings.give_back(seen(bo, hawk), 1))
+    _ = ask_for_place(bo, launch, "Wren", 50)
+  })
+}
+
+test "no request breaks a rule or gets a 500" (seed: request_search.Seed) with scenarios {
+  set_time_limit(20m)
+  request_search.run(play, seed, set_up_users)
 }
 
 // List what a lower role may use after `except`, so that a route that's added later is refused too.
@@ -52,13 +80,7 @@ fn set_up_users(name: Str) -> Customer {
   expect signed_out.post("/_calls/sign_out", "").status() == 204
   ((clerk, _), (leaver, leaver_id)) =
     (invited("clerk-{name}", :broker), invited("left-{name}", :broker))
-  launch = add_launch(admin)
-  booked = book(admin, user, launch, "Booked for {name}", 5)
-  add_part(user, booked, "Battery of {name}", 400, :estimated)
-  battery = first_part(user, booked).details
-  heavier = Edit.of(battery, PartDetails { ..battery, grams_each: 450 })
-  _ = user.send(Server.parts.update(booked, 1, heavier))
-  _ = ask_for_place(user, launch, "Wanted by {name}", 5)
+  use_every_feature(admin, user, name)
   Customer {
     people: [user],
     staff: [copy admin, copy clerk],  // They may see every user's data.
@@ -72,4 +94,30 @@ fn set_up_users(name: Str) -> Customer {
     refused: [(signed_out, "/_calls/account/my_name"), (clerk, only_for_admins)],
     leavers: [(leaver, admin.new_call(Server.people.set_disabled(leaver_id, true)))],
   }
+}
+
+// The tests copy these requests, and replay them as other people and with other values.
+fn use_every_feature(broker: TestClient, customer: TestClient, name: Str) {
+  launch = add_launch(broker)
+  id = book(broker, customer, launch, "Booked for {name}", 5)
+  for kind in ["Mockup", "Battery"] { add_part(customer, id, "{kind} of {name}", 400, :estimated) }
+  make_first_part_heavier(customer, id)
+  customer.send(Server.parts.weigh(id, Seen.of(first_part(customer, id)), 460))
+  customer.send(Server.parts.remove(id, Seen.of(first_part(customer, id))))
+  customer.send(Server.bookings.give_back(seen(customer, id), 1))
+  ask_now(customer, id, 2)
+  customer.send(Server.bookings.withdraw_request(seen(customer, id)))
+  ask_now(customer, id, 3)
+  broker.send(Server.decisions.decline(seen(broker, id)))
+
+  dropped = book(broker, customer, launch, "Dropped by {name}", 5)
+  broker.send(Server.decisions.cancel_booking(seen(broker, dropped)))
+  customer.send(Server.satellites.delete(seen(customer, dropped)))
+  _ = ask_for_place(customer, launch, "Wanted by {name}", 5)
+}
+
+fn make_first_part_heavier(customer: TestClient, id: Str) {
+  Part { number, details } = first_part(customer, id)
+  heavier = PartDetails { ..details, grams_each: details.grams_each + 50 }
+  _ = customer.send(Server.parts.update(id, number, Edit.of(details, heavier)))
 }
