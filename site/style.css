@@ -11,7 +11,7 @@
   --allowance: light-dark(#d98a0b, #f2b04a);
 }
 
-.shell > header { background: var(--night); color: var(--foreground) }
+.shell > header, .shell > header nav { background: var(--night); color: var(--foreground) }
 .shell > header nav a:is([aria-current], :hover) { background: #ffffff1a }
 
 /* The same fills mark the stages in every bar, legend and table. */
@@ -33,7 +33,7 @@
 .tiles { display: grid; grid-template-columns: repeat(auto-fill, minmax(min(26rem, 100%), 1fr)); gap: 1rem }
 .tile { --gap: .6rem; align-content: start; color: inherit; text-decoration: none }
 .tile:hover { border-color: var(--primary) }
-h1, h2, .tile p, .list li > div { overflow-wrap: anywhere }
+h1, h2, hgroup p, .tile p, .list li > div { overflow-wrap: anywhere }
 
 .form-dialog { width: 30rem }
 .form-dialog > h2 { margin-bottom: 1rem }
@@ -71,4 +71,18 @@ fieldset[name=code] { display: contents }
 .trio { display: grid; grid-template-columns: repeat(3, 1fr); gap: 1rem; align-items: start }
 .impacts .badge { min-width: 7.5rem; justify-content: center }
 .add-teammate { align-items: start; max-width: 36rem }
+.add-teammate input { width: 100% }
 .sheet { min-height: 8rem; max-height: 16rem; font-family: ui-monospace, monospace; font-size: .8rem; white-space: pre }
+.people { align-items: start }
+.load .stats > div { border: 0; padding-top: 0 }
+
+@media (max-width: 40rem) {
+  .stats dd { font-size: 1.35rem }
+  .budget > .row { flex-direction: column-reverse; align-items: start }
+  .budget > .row .end, .growth .end, .parts-tools .end { margin-inline-start: 0 }
+  .requests li { flex-wrap: wrap }
+  .requests li > div { flex-basis: 100% }
+  .history li { flex-direction: column; align-items: start; gap: 0 }
+  .history li > div { flex: none }
+  .load { --rocket-height: 3rem }
+}

@@ -10,7 +10,7 @@ import ./launch_dialogs { EditLaunchDialog }
 import ./layout { Shell }
 import ./manifest_table { ManifestTable }
 import ./requests { Requests }
-import ./rocket { Rocket }
+import ./rocket { Rocket, RocketLegend }
 
 view LaunchScreen(id: Text) at "/launches/{id}" in Shell {
   live manifest = await Server.manifests.of_launch(id)
@@ -62,10 +62,11 @@ view LoadCard(manifest: Manifest) {
       <div><dt>"Booked"</dt><dd>{kilograms(manifest.booked)}</dd></div>
       <div><dt>"Unbooked"</dt><dd>{kilograms(manifest.capacity - manifest.booked)}</dd></div>
       <div>
-        <dt>"Likely mass of booked satellites"</dt>
+        <dt>"Likely mass aboard"</dt>
         <dd>{kilograms(flying.sum(it => it.budget.likely))}</dd>
       </div>
     </dl>
     <Rocket manifest={manifest}/>
+    <RocketLegend/>
   </div>
 }

@@ -2,11 +2,13 @@
 svg { flex: none; width: calc(var(--height) / 2); height: 100%; fill: var(--hull) }
 .nose { width: var(--height) }
 .hold { display: flex; flex: 1; min-width: 0; border-block: 3px solid var(--hull); background: var(--muted) }
-.band { container-type: inline-size; display: flex; align-items: center; justify-content: center; box-shadow: inset -2px 0 var(--card); background: #3451c6; color: white; font-size: .8rem; font-weight: 550 }
+.band { container-type: inline-size; display: flex; align-items: center; justify-content: center; box-shadow: inset -2px 0 var(--card); background: var(--band); color: white; font-size: .8rem; font-weight: 550 }
 .band > span { overflow: hidden; padding-inline: .4rem; text-overflow: ellipsis; white-space: nowrap }
-.band-warning { background: #f2b04a; color: #2b1c00 }
-.band-danger { background: #c2372f }
-.band-neutral { background: #667092 }
+.band-success { --band: #1f7a5c }
+.band-warning { --band: #f2b04a; color: #2b1c00 }
+.band-danger { --band: #c2372f }
+.band-neutral { --band: #667092 }
+.legend i { background: var(--band, var(--muted)); box-shadow: inset 0 0 0 1px var(--band, var(--input)) }
 
 /* A narrow band has no room for its name, which is still in its tooltip. */
 @container (max-width: 3rem) { .band > span { display: none } }

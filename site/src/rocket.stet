@@ -1,4 +1,5 @@
 // A rocket on its side, whose length is its capacity, with a band for each booking.
+import ../../share/budget { Verdict }
 import ../../share/units { kilograms }
 import ../../src/manifests { Manifest }
 import ./mass_bar { percent_of, tone }
@@ -26,4 +27,13 @@ pub view Rocket(manifest: Manifest) {
       <path d="M0 0C25 0 48 14 60 30 48 46 25 60 0 60Z"/>
     </svg>
   </div>
+}
+
+pub view RocketLegend() {
+  <ul class="legend" aria-label="Colors">
+    for verdict in [Verdict.within, :likely_over, :already_over, :no_parts] {
+      <li><i class="band-{tone(verdict)}"></i>{verdict.label}</li>
+    }
+    <li><i></i>"Unbooked"</li>
+  </ul>
 }

@@ -53,8 +53,8 @@ test "a broker sees how full each rocket is, and who is likely to be over" {
     tab.visit("/launches/{launch}")
     expect tab.texts(css(".load dd")) == ["100.000 kg", "80.000 kg", "20.000 kg", "76.800 kg"]
     expect tab.texts(css(".band")) == ["Hawk", "Kite"]
-    expect tab.attribute(css(".band-warning"), "style")?.contains("width: 50%") == true
-    expect tab.attribute(css(".band-success"), "style")?.contains("width: 30%") == true
+    expect tab.attribute(css(".band.band-warning"), "style")?.contains("width: 50%") == true
+    expect tab.attribute(css(".band.band-success"), "style")?.contains("width: 30%") == true
     expect tab.texts(css(".row-link")) == ["Hawk", "Kite", "Wren"]
     expect column(tab, 2) == ["Likely over", "Within booking", "No booking"]
     expect column(tab, 4) == ["52.800 kg", "24.000 kg", "5.100 kg"]

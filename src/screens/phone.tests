@@ -1,0 +1,35 @@
+import test_tabs { css }
+import server/scenarios { TestClient }
+import ../decisions { ask_now, book }
+import ../main { play }
+import ../parts { add_part }
+import ./launch { Rideshare, rideshare }
+
+with scenarios, test_tabs
+
+test "every screen fits a phone, even with the longest names" {
+  set_time_limit(5m)
+  play(() => {
+    Rideshare { broker, ann, launch, .. } = rideshare()
+    id = book(broker, ann, launch, "W".repeat(55), 10)
+    add_part(ann, id, "W".repeat(80), 9_000_000, :estimated)
+    add_part(ann, id, "M".repeat(80), 8_000_000, :estimated)
+    ask_now(ann, id, 20_000)
+
+    for tab_name in ["parts", "history", "team"] {
+      expect fits(ann, "/satellites/{id}?tab={tab_name}")
+      expect fits(broker, "/satellites/{id}?tab={tab_name}")
+    }
+
+    expect fits(ann, "/") and fits(ann, "/account")
+    expect fits(broker, "/") and fits(broker, "/people") and fits(broker, "/launches/{launch}")
+  })
+}
+
+fn fits(person: TestClient, address: Str) -> Bool {
+  tab = person.open_tab(address)
+  tab.resize(390, 800)
+  is_too_wide = tab.overflows_horizontally(css("html"))
+  tab.close()
+  not is_too_wide
+}
