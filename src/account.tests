@@ -82,6 +82,15 @@ test "someone joins by the form, and a sign-out clears every tab" with scenarios
   })
 }
 
+test "someone changes the name that others see" with scenarios, test_tabs {
+  play(() => {
+    tab = signed_in("admin").open_tab("/account")
+    tab.type("Your name", "Noor")
+    tab.click("Change name")
+    expect tab.has_text("Account", "Noor")
+  })
+}
+
 test "nobody joins without the code that was mailed to their address" with scenarios {
   play(() => {
     since = checkpoint()
