@@ -1,5 +1,5 @@
-// The terms that State's rules are written in. A rule is given each row as it was and as it is, and
-// either is none if the row didn't exist then.
+// What each of State's rules tests. `all_changes` gives each row that changed, as it was and as it
+// is, and either is none if the row didn't exist then.
 part of state
 
 data Caller { id: Text, is_broker: Bool }
@@ -7,6 +7,104 @@ data Caller { id: Text, is_broker: Bool }
 fn Caller.acts_for(self, db: State, satellite_id: Str) -> Bool {
   not @is_broker and db.teams.has((@id, satellite_id))
 }
+
+// ## Who may change what
+
+fn names_are_own(before: State, after: State, caller: Caller) -> Bool {
+  caller.is_broker or after.names.all_changes(before.names, (id, _, _) => id == caller.id)
+}
+
+// A customer who gives mass back changes a load, but never its capacity.
+fn brokers_run_launches(before: State, after: State, caller: Caller) -> Bool {
+  after.launches.all_changes(before.launches, (_, _, _) => caller.is_broker)
+    and after.loads.all_changes(before.loads, (_, old_row, new_row) => {
+      caller.is_broker or capacity_in(old_row) == capacity_in(new_row)
+    })
+}
+
+fn brokers_give_seats(before: State, after: State, caller: Caller) -> Bool {
+  after.teams.all_changes(before.teams, ((user_id, id), _, seat) => {
+    is_founder = user_id == caller.id and not before.satellites.has(id)
+    goes_with_satellite = seat is none and not after.satellites.has(id)
+    caller.is_broker or is_founder or goes_with_satellite
+  })
+}
+
+fn outsiders_keep_off(before: State, after: State, caller: Caller) -> Bool {
+  after.satellites.all_changes(before.satellites, (id, old_row, _) => {
+    old_row is none or caller.is_broker or caller.acts_for(before, id)
+  })
+}
+
+fn teams_list_parts(before: State, after: State, caller: Caller) -> Bool {
+  after.part_lists.all_changes(before.part_lists, (id, _, _) => caller.acts_for(before, id))
+}
+
+fn teams_make_requests(before: State, after: State, caller: Caller) -> Bool {
+  after.satellites.all_changes(before.satellites, (id, old_row, new_row) => {
+    request = request_in(new_row)
+    request is none or request == request_in(old_row) or caller.acts_for(after, id)
+  })
+}
+
+// ## How a booking may change
+
+fn increases_are_granted(before: State, after: State, caller: Caller) -> Bool {
+  after.satellites.all_changes(before.satellites, (_, old_row, new_row) => {
+    booked_in(new_row) <= booked_in(old_row) or (caller.is_broker and is_grant(old_row, new_row))
+  })
+}
+
+// A grant adds no more than was asked for, and uses the request up.
+fn is_grant(old_row: Private<Satellite>?, new_row: Private<Satellite>?) -> Bool {
+  request = request_in(old_row) else return false
+  booked_in(new_row) <= booked_in(old_row) + request.extra and request_in(new_row) is none
+}
+
+// A broker can cancel a whole booking, but can't trim one.
+fn decreases_leave_enough(before: State, after: State, caller: Caller) -> Bool {
+  after.satellites.all_changes(before.satellites, (id, old_row, new_row) => {
+    booked = booked_in(new_row)
+    booked >= booked_in(old_row)
+      or if caller.is_broker { booked == 0 } else { covers_parts(after, id, new_row) }
+  })
+}
+
+// Whether a satellite's booking is at least its likely total.
+fn covers_parts(db: State, id: Str, row: Private<Satellite>?) -> Bool {
+  launch = db.launches.get(launch_in(row)) else return false
+  list_row = db.part_lists.get(id) else return true
+  list = inside(list_row) else return false
+  booked_in(row) >= budget.likely_total(list.parts, launch.growth)
+}
+
+fn satellites_stay(before: State, after: State) -> Bool {
+  after.satellites.all_changes(before.satellites, (_, old_row, new_row) => {
+    old_row is none or new_row is none or launch_in(new_row) == launch_in(old_row)
+  })
+}
+
+fn changes_are_in_time(before: State, after: State, now: Moment) -> Bool {
+  after.satellites.all_changes(before.satellites, (_, old_row, new_row) => {
+    booked_in(new_row) == booked_in(old_row)
+      or (before.launches.get(launch_in(old_row)) is some(launch) and launch.is_open(now))
+  })
+}
+
+fn changes_are_recorded(before: State, after: State) -> Bool {
+  after.satellites.all_changes(before.satellites, (id, old_row, new_row) => {
+    booked_in(new_row) == booked_in(old_row)
+      or after.history.count_under(id) > before.history.count_under(id)
+  })
+}
+
+fn history_is_fixed(before: State, after: State) -> Bool {
+  after.history.all_changes(before.history, ((id, _), old_row, _) => {
+    old_row is none or not after.satellites.has(id)
+  })
+}
+
+// ## Reading private rows
 
 // The rules read everyone's rows. The claim in main.stet keeps any query from using this.
 fn inside<T>(row: Private<T>) -> read T? {
@@ -19,21 +117,3 @@ fn capacity_in(row: Private<Load>?) -> Int { inside(row else return 0)?.capacity
 fn booked_in(row: Private<Satellite>?) -> Int { inside(row else return 0)?.booked else 0 }
 fn request_in(row: Private<Satellite>?) -> Request? { (try inside(try row)).request }
 fn launch_in(row: Private<Satellite>?) -> Text { inside(row else return "")?.launch_id else "" }
-
-// A grant adds no more than was asked for, and uses the request up.
-fn is_grant(old_row: Private<Satellite>?, new_row: Private<Satellite>?) -> Bool {
-  request = request_in(old_row) else return false
-  booked_in(new_row) <= booked_in(old_row) + request.extra and request_in(new_row) is none
-}
-
-// Whether a satellite's booking is at least its likely total.
-fn covers_parts(db: State, id: Str, row: Private<Satellite>?) -> Bool {
-  launch = db.launches.get(launch_in(row)) else return false
-  list_row = db.part_lists.get(id) else return true
-  list = inside(list_row) else return false
-  booked_in(row) >= budget.likely_total(list.parts, launch.growth)
-}
-
-fn is_launch_open(db: State, row: Private<Satellite>?, now: Moment) -> Bool {
-  db.launches.get(launch_in(row)) is some(launch) and launch.is_open(now)
-}

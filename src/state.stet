@@ -1,5 +1,6 @@
-// What the server saves, and the rules that every change has to follow. Rows are held in memory,
-// and each change is synced to a log on disk before the reply is sent.
+// What the server saves, and the rules that every change has to follow, which rules.stet spells
+// out. Rows are held in memory, and each change is synced to a log on disk before the reply is
+// sent.
 part rules
 
 import server/members
@@ -75,92 +76,72 @@ pub State is saved_state.Stored {
   // This runs after every change, whichever mutation, job or sign-up made it. If a rule is broken,
   // nothing is saved. Each `proved require` has `stet prove` show that no mutation can break one.
   fn rules(before: State, after: State, edit tx: saved_state.Tx) {
-    State { names, launches, loads, satellites, part_lists, history, teams } = after
+    // A new table won't compile until it's listed here. Give it a rule in rules.stet too.
+    State { names: _, launches: _, loads: _, satellites: _, part_lists: _, history: _, teams: _ } =
+      after
     caller = Caller { id: tx.user_id, is_broker: roles.is_broker(tx.role) }
 
-    only_own_name = names.all_changes(before.names, (user_id, _, _) => user_id == caller.id)
-    tx.guard_rule("only a broker can set someone else's name", only_own_name or caller.is_broker)
-
-    by_broker = launches.all_changes(before.launches, (_, _, _) => caller.is_broker)
-      and loads.all_changes(before.loads, (_, old_row, new_row) => {
-        caller.is_broker or capacity_in(old_row) == capacity_in(new_row)
-      })
-
-    kept_by_broker = tx.keeps_rule("only a broker can change a launch", by_broker)
-    proved require kept_by_broker
-
-    seats_are_given = teams.all_changes(before.teams, ((user_id, id), _, seat) => {
-      is_founder = user_id == caller.id and not before.satellites.has(id)
-      goes_with_satellite = seat is none and not satellites.has(id)
-      caller.is_broker or is_founder or goes_with_satellite
-    })
-
-    kept_seats = tx.keeps_rule("only a broker can change a satellite's team", seats_are_given)
-    proved require kept_seats
-
-    by_team = satellites.all_changes(before.satellites, (id, old_row, _) => {
-      old_row is none or caller.is_broker or caller.acts_for(before, id)
-    })
-
-    kept_by_team = tx.keeps_rule("nobody can change another customer's satellite", by_team)
-    proved require kept_by_team
-
-    own_parts = part_lists.all_changes(before.part_lists, (id, _, _) => caller.acts_for(before, id))
-    kept_own_parts = tx.keeps_rule("only its team can change a satellite's parts", own_parts)
-    proved require kept_own_parts
-
-    stay_on_launch = satellites.all_changes(before.satellites, (_, old_row, new_row) => {
-      old_row is none or new_row is none or launch_in(new_row) == launch_in(old_row)
-    })
-
-    kept_on_launch = tx.keeps_rule("a satellite never moves to another launch", stay_on_launch)
-    proved require kept_on_launch
-
-    teams_ask = satellites.all_changes(before.satellites, (id, old_row, new_row) => {
-      request_in(new_row) is none
-        or request_in(new_row) == request_in(old_row)
-        or caller.acts_for(after, id)
-    })
-
-    kept_teams_ask = tx.keeps_rule("only its team can ask for mass for a satellite", teams_ask)
-    proved require kept_teams_ask
-
-    are_granted = satellites.all_changes(before.satellites, (_, old_row, new_row) => {
-      booked_in(new_row) <= booked_in(old_row) or (caller.is_broker and is_grant(old_row, new_row))
-    })
-
-    kept_granted = tx.keeps_rule("a booking only grows when a broker grants a request", are_granted)
-    proved require kept_granted
-
-    // A broker can cancel a whole booking, but can't trim one.
-    keep_enough = satellites.all_changes(before.satellites, (id, old_row, new_row) => {
-      booked = booked_in(new_row)
-      booked >= booked_in(old_row)
-        or if caller.is_broker { booked == 0 } else { covers_parts(after, id, new_row) }
-    })
-
-    kept_enough = tx.keeps_rule("nobody gives back mass that their likely total needs", keep_enough)
-    proved require kept_enough
-
-    are_in_time = satellites.all_changes(before.satellites, (_, old_row, new_row) => {
-      booked_in(new_row) == booked_in(old_row) or is_launch_open(before, old_row, tx.now)
-    })
-
-    kept_in_time = tx.keeps_rule("no booking changes after its launch day", are_in_time)
-    proved require kept_in_time
-
-    are_recorded = satellites.all_changes(before.satellites, (id, old_row, new_row) => {
-      booked_in(new_row) == booked_in(old_row)
-        or history.count_under(id) > before.history.count_under(id)
-    })
-
-    tx.guard_rule("each change to a booking is added to its history", are_recorded)
-
-    is_fixed = history.all_changes(
-      before.history,
-      ((id, _), old_row, _) => old_row is none or not satellites.has(id),
+    launch = tx.keeps_rule(
+      "only a broker can change a launch",
+      brokers_run_launches(before, after, caller),
     )
-    tx.guard_rule("a history is never rewritten, and only goes with its satellite", is_fixed)
+    proved require launch
+
+    team = tx.keeps_rule(
+      "only a broker can change a satellite's team",
+      brokers_give_seats(before, after, caller),
+    )
+    proved require team
+
+    own = tx.keeps_rule(
+      "nobody can change another customer's satellite",
+      outsiders_keep_off(before, after, caller),
+    )
+    proved require own
+
+    parts = tx.keeps_rule(
+      "only its team can change a satellite's parts",
+      teams_list_parts(before, after, caller),
+    )
+    proved require parts
+
+    asked = tx.keeps_rule(
+      "only its team can ask for mass for a satellite",
+      teams_make_requests(before, after, caller),
+    )
+    proved require asked
+
+    granted = tx.keeps_rule(
+      "a booking only grows when a broker grants a request",
+      increases_are_granted(before, after, caller),
+    )
+    proved require granted
+
+    enough = tx.keeps_rule(
+      "nobody gives back mass that their likely total needs",
+      decreases_leave_enough(before, after, caller),
+    )
+    proved require enough
+
+    stays =
+      tx.keeps_rule("a satellite never moves to another launch", satellites_stay(before, after))
+    proved require stays
+
+    in_time = tx.keeps_rule(
+      "no booking changes after its launch day",
+      changes_are_in_time(before, after, tx.now),
+    )
+    proved require in_time
+
+    tx.guard_rule("only a broker can set someone else's name", names_are_own(before, after, caller))
+    tx.guard_rule(
+      "each change to a booking is added to its history",
+      changes_are_recorded(before, after),
+    )
+    tx.guard_rule(
+      "a history is never rewritten, and only goes with its satellite",
+      history_is_fixed(before, after),
+    )
   }
 
   // A Load can't have more booked than its capacity. So this is what keeps the bookings themselves
