@@ -7,6 +7,7 @@ The brief leaves these open. Each says what the app does today.
 - **May the broker see a customer's parts?** Yes, since they have to judge requests. They can't change them.
 - **May a customer see how much of the rocket is unbooked?** No. With two customers, it would give away the other's booking. So a request is never refused for being more than is left. A broker who grants only part of one may still hint at it.
 - **What if a satellite outgrows its booking?** The part or the growth percentage is saved anyway, since the list has to tell the truth. The team and the broker are shown how far over it is.
+- **May a broker take mass away?** They can cancel a whole booking, for a customer who won't fly, but can't trim one. The team keeps its parts, and can ask again.
 - **Must a less certain stage have a larger percentage?** No. The broker is warned, but may set each from 0% to 100%.
 
 ## Rules that must always hold
@@ -14,7 +15,7 @@ The brief leaves these open. Each says what the app does today.
 ### Who may see and do what
 - **A visitor** can only sign in, create an account or reset a password.
 - **A customer** sees each launch's name, rocket, date and growth percentages, and can ask for a place on one. That starts a satellite, with them as its team.
-- **A satellite's team** sees its parts, booking and history. Only they can change its parts, ask for more mass, withdraw a request or give mass back.
+- **A satellite's team** sees its parts, booking and history. Only they can rename or delete it, change its parts, ask for more mass, withdraw a request or give mass back.
 - **A broker** sees every satellite. Only a broker can add or change a launch, set its growth percentages, grant or decline a request, cancel a booking, or change a team. A broker never acts for a team, even one that they were on.
 - **An admin** is a broker who also gives out roles.
 
@@ -26,3 +27,17 @@ The brief leaves these open. Each says what the app does today.
 - The part that we say to weigh next frees at least as much allowance as any other would.
 - Customers never see each other's parts or bookings, or anything that's worked out from them.
 - No booking changes after its launch day.
+- Every change to a booking is in the satellite's history, which is never rewritten.
+
+## Other rules
+- Parts are typed in whole grams, bookings in kilograms to the gram, and percentages to a tenth.
+- A new launch adds 20% to estimated parts, 10% to calculated and 2% to weighed, until the broker changes that. A change applies at once to all its satellites, and goes in their histories.
+- What weighing would free is the part's allowance now, less its allowance as a weighed part of the same mass. Of two parts that free the same, the one that was listed first is advised.
+- A satellite has one open request at a time. Granting part of it closes it, and so does canceling the booking.
+- A satellite is "likely over" if only its allowance takes it past its booking, and "over" if its listed parts do.
+- A launch closes at the end of its day in UTC. Its percentages are then fixed too, but parts can still change, and requests can be declined or withdrawn. A new date, which can't be in the past, opens it again.
+- A launch can only be removed while it has no satellites, and a satellite can only be deleted while it has no booking. Its parts and history go with it.
+- A satellite lists up to 500 parts, each of up to 10,000 pieces of up to 10,000 kg. Its screen shows the latest 200 entries of its history.
+- An import adds all of its rows or none, and never replaces a part. It needs the columns Name, Stage, Quantity and Grams each. A subsystem that's missing or unknown becomes Other.
+- Teammates see each other's names and email addresses.
+- Nobody is emailed about a request or a decision. Open screens show them at once.

@@ -45,7 +45,8 @@ pub fn Part.listed(self) -> LineMass {
 
 // The whole line is rounded once, and not each piece.
 pub fn Part.allowance(self, growth: Growth) -> LineMass {
-  spec exact_thousandths = @details.quantity * @details.grams_each * growth.rate(@details.stage).units
+  spec exact_thousandths =
+    @details.quantity * @details.grams_each * growth.rate(@details.stage).units
   claim (result - 1) * 1000 < exact_thousandths <= result * 1000
 
   mass.allowance(@listed(), growth.rate(@details.stage))
