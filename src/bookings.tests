@@ -48,9 +48,9 @@ test "mass that was spare when the screen was drawn is kept if a new part needs 
 
 test "two people who give back the same mass at once only give it once" {
   play(() => {
+    (_, ann, kite) = kite_with_battery()
+    giving = Server.bookings.give_back(seen(ann, kite), 0.3)
     simulate(only: [], () => {
-      (_, ann, kite) = kite_with_battery()
-      giving = Server.bookings.give_back(seen(ann, kite), 0.3)
       replies = tasks.map_index(2, _ => ann.post_call(giving))
       expect replies.count(reply => reply.status() == 200) == 1
       expect booking(ann, kite).booked == 1700

@@ -45,12 +45,12 @@ test "a broker grants up to what was asked and what is unbooked, to the gram" {
 
 test "of four increases that are granted together, only the two that fit go through" {
   play(() => {
+    (broker, ann) = (signed_in("admin"), joined("ann"))
+    launch = add_launch(broker)
+    ids = ["A", "B", "C", "D"].map(name => book(broker, ann, launch, name, 20))
+    for id in ids { ask_now(ann, id, 8) }
+    grants = ids.map(id => Server.decisions.grant(seen(broker, id), 8))
     simulate(only: [], () => {
-      (broker, ann) = (signed_in("admin"), joined("ann"))
-      launch = add_launch(broker)
-      ids = ["A", "B", "C", "D"].map(name => book(broker, ann, launch, name, 20))
-      for id in ids { ask_now(ann, id, 8) }
-      grants = ids.map(id => Server.decisions.grant(seen(broker, id), 8))
       replies = tasks.map_index(grants.size, i => broker.post_call(grants[i]))
       expect replies.count(reply => reply.status() == 200) == 2
       expect replies.count(reply => reply.contains("Only 4.000 kg is unbooked.")) == 2

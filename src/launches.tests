@@ -62,12 +62,12 @@ test "the capacity can be lowered to what is booked, and no further" {
 
 test "if the capacity is lowered just as a request is granted, only one of them happens" {
   play(() => {
+    (broker, ann) = (signed_in("admin"), joined("ann"))
+    launch = add_launch(broker)
+    kite = satellites.ask_for_place(ann, launch, "Kite", 80)
+    lowering = change(broker, launch, "2027-09-01", 50)
+    granting = Server.decisions.grant(satellites.seen(broker, kite), 80)
     simulate(only: [], () => {
-      (broker, ann) = (signed_in("admin"), joined("ann"))
-      launch = add_launch(broker)
-      kite = satellites.ask_for_place(ann, launch, "Kite", 80)
-      lowering = change(broker, launch, "2027-09-01", 50)
-      granting = Server.decisions.grant(satellites.seen(broker, kite), 80)
       replies = tasks.map_index(2, i => if i == 0 {
         broker.post_call(lowering)
       } else {

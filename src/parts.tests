@@ -71,9 +71,9 @@ test "a stale screen can't change a part that has been edited, or one that has t
 
 test "parts that are added at the same time are all kept" {
   play(() => {
+    (_, ann, kite) = kite_with_battery()
+    bolt = PartDetails { name: "Bolt", grams_each: 5 }
     simulate(only: [], () => {
-      (_, ann, kite) = kite_with_battery()
-      bolt = PartDetails { name: "Bolt", grams_each: 5 }
       _ = tasks.map_index(4, _ => ann.post_call(Server.parts.add(kite, bolt)))
       expect ann.send(Server.parts.list(kite)).map(it => it.number) == [1, 2, 3, 4, 5]
     })
