@@ -69,3 +69,17 @@ test "only its team can rename or delete a satellite, and not delete it while it
     expect broker.send(Server.history.of_satellite(kite)).latest.is_empty()
   })
 }
+
+test "satellites and launches are listed with the next to fly first, and those that have flown last" {
+  play(() => {
+    (broker, ann) = (signed_in("admin"), joined("ann"))
+    for (name, date) in [("Auk", "2027-03-01"), ("Booby", "2028-01-01"), ("Crane", "2027-06-01")] {
+      _ = ask_for_place(ann, add_launch(broker, date: date), name, 1)
+    }
+
+    wait(15h)
+    expected: List<Text> = ["Crane", "Booby", "Auk"]
+    expect ann.send(Server.satellites.mine()).map(it => it.details.name) == expected
+    expect broker.send(Server.manifests.all()).map(it => it.satellites[0].details.name) == expected
+  })
+}

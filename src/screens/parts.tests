@@ -25,12 +25,14 @@ test "a team adds a part, and sees its allowance before and after saving it" {
 
     tab.type("Mass of one (g)", "11")
     tab.type("Quantity", "4")
+    tab.type(css("dialog select"), "structure")
     tab.click("Calculated")
     expect tab.texts(css(".preview")) == ["44 g + 5 g allowance = 49 g"]
     tab.set_network(each(:ok, :lost_reply(1), :repeat(5s)))
     tab.click("Add")
     test_tabs.wait(45s)
     expect column(tab, 1) == ["Battery", "Bracket"]
+    expect column(tab, 2) == ["Other", "Structure"]
     expect column(tab, 3) == ["Estimated +20%", "Calculated +10%"]
     expect column(tab, 4) == ["1", "4"] and column(tab, 5) == ["1,001 g", "11 g"]
     expect column(tab, 6) == ["201 g", "5 g"] and column(tab, 7) == ["1,202 g", "49 g"]

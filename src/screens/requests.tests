@@ -15,6 +15,8 @@ test "a broker grants one request and declines another, and the customer sees it
     (desk, lab) = (broker.open_tab("/launches/{launch}"), ann.open_tab("/satellites/{kite}"))
     expect desk.texts(css(".requests .sentence"))
       == ["Wren asks for a place, with 25.000 kg", "Kite asks for 4.000 kg more"]
+    expect desk.texts(css(".requests small"))
+      == ["Wren Lab · likely 5.100 kg · now", "Kite Lab · likely 6.000 kg spare · now"]
     expect desk.is_visible("29.000 kg has been asked for, which is 9.000 kg more than is unbooked.")
 
     desk.click("Grant Kite")
