@@ -1,6 +1,7 @@
 import calls { Seen }
 import test_tabs { BrowserTab, css }
 import server/scenarios
+import ../../share/part { PartDetails }
 import ../main { play }
 import ../parts { add_part, first_part, kite_with_battery }
 
@@ -109,5 +110,21 @@ test "a broker sees the parts, with no buttons to change them" {
     tab = broker.open_tab("/satellites/{kite}")
     expect column(tab, 1) == ["Battery"]
     expect not tab.is_visible("Add a part") and not tab.is_visible("Edit Battery")
+  })
+}
+
+test "a long list is in pages, and its subtotal covers them all" {
+  play(() => {
+    (_, ann, kite) = kite_with_battery()
+    ann.send(Server.parts.add_all(kite, List.filled(25, PartDetails {
+      name: "Bolt",
+      grams_each: 10,
+    })))
+
+    tab = ann.open_tab("/satellites/{kite}")
+    expect column(tab, 1).size == 25
+    tab.click("Next page")
+    expect column(tab, 1) == ["Bolt"]
+    expect subtotal(tab) == "26 parts: 1,251 g + 251 g allowance = 1,502 g"
   })
 }

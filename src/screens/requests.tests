@@ -1,5 +1,6 @@
-import test_tabs { css }
+import test_tabs { css, open_blank_tab }
 import server/scenarios { becomes_true, wait }
+import ../account { sign_in_by_form }
 import ../decisions { ask_now }
 import ../main { play }
 import ../people { invited }
@@ -60,5 +61,19 @@ test "a broker cancels a booking from the satellite's screen" {
     tab.click("Cancel booking…")
     tab.click("Cancel the booking")
     expect tab.is_visible("No mass is booked") and booking(ann, kite).booked == 0
+  })
+}
+
+test "a suggested amount means the same in a browser that writes a comma for the point" {
+  play(() => {
+    Rideshare { ann, launch, kite, .. } = rideshare()
+    ask_now(ann, kite, 1.234)
+    desk = open_blank_tab()
+    desk.set_language("de")
+    desk.visit("/launches/{launch}")
+    sign_in_by_form(desk, "admin", "a-password")
+    desk.click("Grant Kite")
+    desk.click("Grant")
+    expect booking(ann, kite).booked == 31_234
   })
 }
