@@ -21,6 +21,13 @@ pub data Budget { weighed: Size, calculated: Size, estimated: Size, likely: Size
 
 pub fn Budget.new(parts: Parts, growth: Growth, booked: Grams) -> Budget {
   claim result.likely == likely_total(parts, growth) and result.booked == booked
+  claim result.weighed == mass_at(parts, :weighed)
+  claim result.calculated == mass_at(parts, :calculated)
+  claim result.estimated == mass_at(parts, :estimated)
+
+  // No part is left out of the subtotals or counted twice, and the rest of the total is allowance.
+  claim result.listed() == parts.sum(line => line.listed())
+  claim result.allowance() == parts.sum(line => line.allowance(growth))
 
   Budget {
     weighed: listed_at(parts, :weighed),
@@ -31,6 +38,11 @@ pub fn Budget.new(parts: Parts, growth: Growth, booked: Grams) -> Budget {
   }
 }
 
+// What a subtotal should be. This doesn't call `listed_at`, or one slip would change both.
+spec fn mass_at(parts: [Part], stage: Stage) -> Int {
+  parts.filter(line => line.details.stage == stage).sum(line => line.listed())
+}
+
 fn listed_at(parts: Parts, stage: Stage) -> Size {
   parts.sum(line => if line.details.stage == stage { line.listed() } else { 0 })
 }
@@ -39,7 +51,11 @@ pub fn Budget.listed(self) -> Int { @weighed + @calculated + @estimated }
 pub fn Budget.allowance(self) -> Int { @likely - @listed() }
 
 // This is negative if the satellite is likely to be over its booking.
-pub fn Budget.spare(self) -> Int { @booked - @likely }
+pub fn Budget.spare(self) -> Int {
+  claim @likely + result == @booked
+
+  @booked - @likely
+}
 
 // A satellite that's `likely_over` fits as it's listed, but not once its allowance is added.
 pub table Verdict | label: Str {
@@ -60,7 +76,23 @@ pub fn Budget.verdict(self) -> Verdict {
   if @listed() <= @booked { :likely_over } else { :already_over }
 }
 
-pub fn Budget.is_over(self) -> Bool { @verdict() is :likely_over | :already_over }
+pub fn Budget.is_over(self) -> Bool {
+  claim result == (0 < @booked < @likely)
+
+  @verdict() is :likely_over | :already_over
+}
+
+// Each verdict, in terms of the parts themselves.
+pub proof fn verdict_follows_the_parts(parts: Parts, growth: Growth, booked: Grams) {
+  spec verdict = Budget(parts, growth, booked).verdict()
+  spec listed = parts.sum(line => line.listed())
+  spec likely = likely_total(parts, growth)
+  claim (verdict is :no_booking) == (booked == 0)
+  claim (verdict is :no_parts) == (booked > 0 and parts.is_empty())
+  claim (verdict is :within) == (not parts.is_empty() and likely <= booked)
+  claim (verdict is :likely_over) == (listed <= booked < likely)
+  claim (verdict is :already_over) == (0 < booked < listed)
+}
 
 // The parts whose weighing would free some allowance, with the one that frees most first. Of two
 // that free the same, the earlier one comes first.
@@ -73,6 +105,11 @@ pub fn worth_weighing(parts: Parts, growth: Growth) -> List<Part> {
     } else {
       line.freed_by_weighing(growth) <= 0
     }
+  }
+
+  claim if result.first() is some(best) {
+    parts.first_where(line => line.freed_by_weighing(growth) == best.freed_by_weighing(growth))
+      == best
   }
 
   parts

@@ -63,5 +63,7 @@ pub fn Part.freed_by_weighing(self, growth: Growth) -> Int {
 }
 
 pub fn Part.as_weighed(self) -> Part {
+  claim result.details.stage is :weighed and result.listed() == @listed()
+
   Part { number: @number, details: PartDetails { ..@details, stage: :weighed } }
 }

@@ -15,7 +15,14 @@ pub type Note = Text where it.char_count() <= 500, "Keep this to 500 characters.
 pub data Launch { name: Name, rocket: Name, date: time.Date, growth: Growth }
 
 // Bookings stay open to the end of the launch day, in UTC.
-pub fn Launch.is_open(self, now: Moment) -> Bool { time.date(now) <= @date }
+pub fn Launch.is_open(self, now: Moment) -> Bool {
+  // The rules call this too, so only this claim would notice a mistake in it.
+  claim if 0 <= now.ms() and time.date(now).year < 9999 {
+    result == (now.ms() < (@date.day_number() + 1) * 24 * 60 * 60 * 1000)
+  }
+
+  time.date(now) <= @date
+}
 
 // How full a launch's rocket is. Customers could work out each other's bookings from this, so it's
 // kept apart from the Launch.
