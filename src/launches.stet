@@ -50,14 +50,14 @@ export mutation add(_: Staff, edit db: State, edit tx: Tx, details: LaunchDetail
 export mutation update(
   staff: Staff,
   edit db: State,
-  now: Now,
+  edit tx: Tx,
   id: Text,
   change: Edit<LaunchDetails>,
 ) -> LaunchDetails {
   (launch, load) = (find(db, id), access.load(db, User.of_staff(staff), id))
   details = change.over(LaunchDetails(launch, load))
   LaunchDetails { name, rocket, date, capacity } = details
-  if date != launch.date { check_not_past(date, now) }
+  if date != launch.date { check_not_past(date, tx.now) }
   if capacity.units < load.booked {
     fail calls.invalid("{kilograms(load.booked)} is already booked.", field: "capacity")
   }

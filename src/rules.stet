@@ -36,6 +36,14 @@ fn outsiders_keep_off(before: State, after: State, caller: Caller) -> Bool {
   })
 }
 
+// A broker may change a satellite's booking, and nothing else about it.
+fn teams_own_satellites(before: State, after: State, caller: Caller) -> Bool {
+  after.satellites.all_changes(before.satellites, (id, old_row, new_row) => {
+    names_in(new_row) == names_in(old_row)
+      or if old_row is none { caller.acts_for(after, id) } else { caller.acts_for(before, id) }
+  })
+}
+
 fn teams_list_parts(before: State, after: State, caller: Caller) -> Bool {
   after.part_lists.all_changes(before.part_lists, (id, _, _) => caller.acts_for(before, id))
 }
@@ -44,6 +52,29 @@ fn teams_make_requests(before: State, after: State, caller: Caller) -> Bool {
   after.satellites.all_changes(before.satellites, (id, old_row, new_row) => {
     request = request_in(new_row)
     request is none or request == request_in(old_row) or caller.acts_for(after, id)
+  })
+}
+
+// ## How a launch may change
+
+// This goes by the old date, so a broker has to open a launch again before changing its growth.
+fn growth_is_set_in_time(before: State, after: State, now: Moment) -> Bool {
+  after.launches.all_changes(before.launches, (_, old_row, new_row) => {
+    (some(was), some(launch)) = (old_row, new_row) else return true
+    launch.growth == was.growth or was.is_open(now)
+  })
+}
+
+fn new_dates_are_ahead(before: State, after: State, now: Moment) -> Bool {
+  after.launches.all_changes(before.launches, (_, old_row, new_row) => {
+    launch = new_row else return true
+    old_row?.date == launch.date or launch.is_open(now)
+  })
+}
+
+fn used_launches_stay(before: State, after: State) -> Bool {
+  after.launches.all_changes(before.launches, (id, _, new_row) => {
+    new_row is not none or after.satellites.count_by(it => it.launch, id) == 0
   })
 }
 
@@ -84,10 +115,17 @@ fn satellites_stay(before: State, after: State) -> Bool {
   })
 }
 
+fn booked_satellites_stay(before: State, after: State) -> Bool {
+  after.satellites.all_changes(before.satellites, (_, old_row, new_row) => {
+    new_row is not none or booked_in(old_row) == 0
+  })
+}
+
 fn changes_are_in_time(before: State, after: State, now: Moment) -> Bool {
   after.satellites.all_changes(before.satellites, (_, old_row, new_row) => {
-    booked_in(new_row) == booked_in(old_row)
-      or (before.launches.get(launch_in(old_row)) is some(launch) and launch.is_open(now))
+    is_asking = request_in(new_row) is not none and request_in(new_row) != request_in(old_row)
+    if booked_in(new_row) == booked_in(old_row) and not is_asking { return true }
+    before.launches.get(launch_in(new_row)) is some(launch) and launch.is_open(now)
   })
 }
 
@@ -117,3 +155,8 @@ fn capacity_in(row: Private<Load>?) -> Int { inside(row else return 0)?.capacity
 fn booked_in(row: Private<Satellite>?) -> Int { inside(row else return 0)?.booked else 0 }
 fn request_in(row: Private<Satellite>?) -> Request? { (try inside(try row)).request }
 fn launch_in(row: Private<Satellite>?) -> Text { inside(row else return "")?.launch_id else "" }
+
+fn names_in(row: Private<Satellite>?) -> (Text, Text)? {
+  satellite = try inside(try row)
+  (satellite.name, satellite.customer)
+}

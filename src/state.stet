@@ -87,6 +87,22 @@ pub State is saved_state.Stored {
     )
     proved require launch
 
+    growth = tx.keeps_rule(
+      "a closed launch's percentages are fixed",
+      growth_is_set_in_time(before, after, tx.now),
+    )
+    proved require growth
+
+    ahead = tx.keeps_rule(
+      "a launch is never given a date that has passed",
+      new_dates_are_ahead(before, after, tx.now),
+    )
+    proved require ahead
+
+    used =
+      tx.keeps_rule("a launch that has satellites isn't removed", used_launches_stay(before, after))
+    proved require used
+
     team = tx.keeps_rule(
       "only a broker can change a satellite's team",
       brokers_give_seats(before, after, caller),
@@ -98,6 +114,12 @@ pub State is saved_state.Stored {
       outsiders_keep_off(before, after, caller),
     )
     proved require own
+
+    named = tx.keeps_rule(
+      "only its team can start, rename or delete a satellite",
+      teams_own_satellites(before, after, caller),
+    )
+    proved require named
 
     parts = tx.keeps_rule(
       "only its team can change a satellite's parts",
@@ -117,6 +139,12 @@ pub State is saved_state.Stored {
     )
     proved require granted
 
+    booked = tx.keeps_rule(
+      "a satellite that has a booking isn't deleted",
+      booked_satellites_stay(before, after),
+    )
+    proved require booked
+
     enough = tx.keeps_rule(
       "nobody gives back mass that their likely total needs",
       decreases_leave_enough(before, after, caller),
@@ -128,7 +156,7 @@ pub State is saved_state.Stored {
     proved require stays
 
     in_time = tx.keeps_rule(
-      "no booking changes after its launch day",
+      "no booking changes or is asked for after its launch day",
       changes_are_in_time(before, after, tx.now),
     )
     proved require in_time

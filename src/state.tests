@@ -1,6 +1,5 @@
 // These tests break each rule on purpose. The mutations never do, so nothing else would notice if a
 // rule were weakened or removed.
-import time
 import ../share/mass { Growth, usual_growth }
 import ../share/part { Part, PartDetails }
 import ./launches { day }
@@ -18,6 +17,10 @@ const kite = Satellite {
 
 const entry = Entry { at: Moment.epoch(), user_id: "ann", event: :asked(500), note: "" }
 const seat = Seat { email: "someone@example.com" }
+const no_growth = Growth { estimated: 0, calculated: 0, weighed: 0 }
+
+// The moment at which Dawn closes.
+const midnight = day("2027-09-02").start_of_day()
 
 // Ann is Kite's team. It needs 1,202 g and has 2,000 g booked, and she has asked for 500 g more.
 fn sample_state() -> State {
@@ -53,13 +56,33 @@ test "only a broker can set someone else's name" {
 }
 
 test "only a broker can change a launch" {
-  launch = Launch { ..dawn, growth: Growth { estimated: 0, calculated: 0, weighed: 0 } }
+  launch = Launch { ..dawn, growth: no_growth }
   expect broken_rule("broker", db => db.launches.put("dawn", launch)) == ""
   expect broken_rule("ann", db => db.launches.put("dawn", launch)).contains("only a broker")
 
   larger = Private(brokers, Load { capacity: 9001, booked: 2000 })
   expect broken_rule("broker", db => db.loads.put("dawn", larger)) == ""
   expect broken_rule("ann", db => db.loads.put("dawn", larger)).contains("only a broker")
+}
+
+test "a closed launch's percentages are fixed, even by a change that opens it again" {
+  launch = Launch { ..dawn, growth: no_growth, date: each(dawn.date, day("2027-10-01")) }
+  expect broken_rule("broker", midnight - 1ms, db => db.launches.put("dawn", launch)) == ""
+  expect broken_rule("broker", midnight, db => db.launches.put("dawn", launch)).contains("fixed")
+}
+
+test "a launch is never given a date that has passed" {
+  (id, slipped) = (each("dawn", "dusk"), Launch { ..dawn, date: day("2027-09-02") })
+  expect broken_rule("broker", midnight, db => db.launches.put(id, slipped)) == ""
+  expect broken_rule("broker", midnight + 24h, db => db.launches.put(id, slipped))
+    .contains("has passed")
+
+  renamed = Launch { ..dawn, name: "Noon" }
+  expect broken_rule("broker", midnight, db => db.launches.put("dawn", renamed)) == ""
+}
+
+test "a launch that has satellites isn't removed" {
+  expect broken_rule("broker", db => db.launches.remove("dawn")).contains("has satellites")
 }
 
 test "only a broker can change a satellite's team" {
@@ -72,6 +95,22 @@ test "nobody can change another customer's satellite" {
   renamed = Private("kite", Satellite { ..kite, name: "Hawk" })
   expect broken_rule("ann", db => db.satellites.put("kite", renamed)) == ""
   expect broken_rule("bo", db => db.satellites.put("kite", renamed)).contains("another customer's")
+}
+
+test "a broker can't start, rename or delete a satellite" {
+  renamed = each(Satellite { ..kite, name: "Hawk" }, Satellite { ..kite, customer: "Bo's lab" })
+  hawk = Private("hawk", Satellite { ..kite, booked: 0, request: none })
+  for rule in [
+    broken_rule("broker", db => db.satellites.put("kite", Private("kite", renamed))),
+    broken_rule("broker", db => db.satellites.put("hawk", hawk)),
+    broken_rule("broker", db => db.satellites.remove("kite")),
+  ] {
+    expect rule.contains("start, rename or delete")
+  }
+}
+
+test "a satellite that has a booking isn't deleted" {
+  expect broken_rule("ann", db => db.satellites.remove("kite")).contains("has a booking")
 }
 
 test "only its team can change a satellite's parts" {
@@ -107,11 +146,13 @@ test "nobody gives back mass that their likely total needs" {
   expect broken_rule(who, db => force(edit db, Satellite { ..kite, booked })).contains("gives back")
 }
 
-test "no booking changes after its launch day" {
+test "no booking changes or is asked for after its launch day" {
   granted = Satellite { ..kite, booked: 2500, request: none }
-  midnight = time.parse("2027-09-02T00:00:00Z") else panic("that's a time")
   expect broken_rule("broker", midnight - 1ms, db => force(edit db, granted)) == ""
   expect broken_rule("broker", midnight, db => force(edit db, granted)).contains("launch day")
+
+  greedy = Satellite { ..kite, request: Request { ..request, extra: 900 } }
+  expect broken_rule("ann", midnight, db => force(edit db, greedy)).contains("launch day")
 }
 
 test "a rocket's load is the sum of its bookings" {
