@@ -29,3 +29,39 @@ pub fn record(edit db: State, tx: Tx, id: Str, event: Event, note: Note = "") {
   entry = Entry { at: tx.now, user_id: tx.user_id, event, note }
   db.history.insert((id, db.history.count_under(id) + 1), Private(id, entry))
 }
+
+// Adds the same entry to several satellites' histories. The rules' proof can't follow the loop, so
+// the claims say that each history gets that entry as its next, and that nothing else changes.
+pub fn record_for_each(edit db: State, tx: Tx, ids: [Text], event: Event) {
+  spec was = old db
+  claim every id in ids {
+    is_added(was, db, (id, was.history.count_in(:under(id)) + 1))
+  }
+
+  claim every key: (Text, Int) {
+    identical(db.history.row(key), was.history.row(key))
+      or (ids.has(key.0)
+        and key.1 == was.history.count_in(:under(key.0)) + 1
+        and is_added(was, db, key)
+        and db.history.row(key)
+          == some(Private(key.0, Entry { at: tx.now, user_id: tx.user_id, event, note: "" })))
+  }
+
+  entry = Entry { at: tx.now, user_id: tx.user_id, event, note: "" }
+  keys = ids.map(id => (copy id, db.history.count_under(id) + 1))
+  for done, key in keys {
+    invariant every i in 0..done { is_added(was, db, keys[i]) }
+    invariant every other: (Text, Int) {
+      identical(db.history.row(other), was.history.row(other))
+        or (keys.has(other)
+          and is_added(was, db, other)
+          and db.history.row(other) == some(Private(other.0, entry)))
+    }
+
+    db.history.insert(key, Private(key.0, entry))
+  }
+}
+
+spec fn is_added(before: State, after: State, key: (Text, Int)) -> Bool {
+  before.history.row(key) is none and after.history.row(key) is not none
+}

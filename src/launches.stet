@@ -80,10 +80,7 @@ export mutation set_growth(
   if growth == launch.growth { return growth }
 
   db.launches.put(id, Launch { ..launch, growth })
-  for satellite_id in db.satellites_on(id) {
-    history.record(edit db, tx, satellite_id, :set_growth(growth))
-  }
-
+  history.record_for_each(edit db, tx, db.satellites_on(id), :set_growth(growth))
   growth
 }
 

@@ -53,6 +53,13 @@ pub type Event =
   | canceled(Grams)
   | set_growth(Growth)
 
+// How many grams it adds to the booking.
+pub table Event.gain(self) -> Int {
+  :granted(grams, _)                    => grams
+  :gave_back(grams) or :canceled(grams) => -grams
+  else                                  => 0
+}
+
 // One line of a satellite's history.
 pub data Entry { at: Moment, user_id: Text, event: Event, note: Note }
 

@@ -24,7 +24,7 @@ fn brokers_run_launches(before: State, after: State, caller: Caller) -> Bool {
 
 fn brokers_give_seats(before: State, after: State, caller: Caller) -> Bool {
   after.teams.all_changes(before.teams, ((user_id, id), _, seat) => {
-    is_founder = user_id == caller.id and not before.satellites.has(id)
+    is_founder = user_id == caller.id and not before.satellites.has(id) and after.satellites.has(id)
     goes_with_satellite = seat is none and not after.satellites.has(id)
     caller.is_broker or is_founder or goes_with_satellite
   })
@@ -121,24 +121,20 @@ fn booked_satellites_stay(before: State, after: State) -> Bool {
   })
 }
 
+fn nothing_is_left_behind(before: State, after: State) -> Bool {
+  after.satellites.all_changes(before.satellites, (id, _, new_row) => {
+    new_row is not none
+      or (not after.part_lists.has(id)
+        and after.history.count_under(id) == 0
+        and before.team_of(id).all(user_id => not after.teams.has((user_id, id))))
+  })
+}
+
 fn changes_are_in_time(before: State, after: State, now: Moment) -> Bool {
   after.satellites.all_changes(before.satellites, (_, old_row, new_row) => {
     is_asking = request_in(new_row) is not none and request_in(new_row) != request_in(old_row)
     if booked_in(new_row) == booked_in(old_row) and not is_asking { return true }
     before.launches.get(launch_in(new_row)) is some(launch) and launch.is_open(now)
-  })
-}
-
-fn changes_are_recorded(before: State, after: State) -> Bool {
-  after.satellites.all_changes(before.satellites, (id, old_row, new_row) => {
-    booked_in(new_row) == booked_in(old_row)
-      or after.history.count_under(id) > before.history.count_under(id)
-  })
-}
-
-fn history_is_fixed(before: State, after: State) -> Bool {
-  after.history.all_changes(before.history, ((id, _), old_row, _) => {
-    old_row is none or not after.satellites.has(id)
   })
 }
 

@@ -126,6 +126,11 @@ export mutation delete(user: User, edit db: State, seen: Seen<Booking>) {
 
   db.satellites.remove(id)
   db.part_lists.remove(id)
-  for key in db.history.all().under(id).keys() { db.history.remove(key) }
-  for user_id in db.team_of(id) { db.teams.remove((user_id, id)) }
+  _ = db.history.remove_range(:under(id))
+  team = db.team_of(id)
+  for done, user_id in team {
+    invariant every i in 0..done { db.teams.row((team[i], id)) is none }
+
+    db.teams.remove((user_id, id))
+  }
 }

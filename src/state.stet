@@ -2,13 +2,14 @@
 // out. Rows are held in memory, and each change is synced to a log on disk before the reply is
 // sent.
 part rules
+part history_rules
 
 import server/members
 import server/private_rows { Private }
 import server/saved_state
 import server/store
 import ../share/budget
-import ./records { Entry, Launch, Load, PartList, Request, Satellite, Seat, UserName }
+import ./records { Entry, Event, Launch, Load, PartList, Request, Satellite, Seat, UserName }
 import ./roles { Role }
 
 pub type State {
@@ -50,10 +51,19 @@ pub BySatellite is store.Indexes<(Text, Text), Seat> {
 pub State is store.Tables
 
 pub fn State.satellites_on(self, launch_id: Str) -> List<Text> {
+  // A rule calls this too, so only this claim would notice a mistake in it or in the index.
+  claim every id: Text {
+    result.has(id) == (@satellites.row(id) is some(row) and launch_in(row) == launch_id)
+  }
+
   @satellites.all_with_key(it => it.launch, launch_id).keys()
 }
 
 pub fn State.team_of(self, satellite_id: Str) -> List<Text> {
+  claim every user_id: Text {
+    result.has(user_id) == (@teams.row((user_id, satellite_id)) is not none)
+  }
+
   @teams.all_with_key(it => it.satellite, satellite_id).keys().map(key => key.0)
 }
 
@@ -161,15 +171,41 @@ pub State is saved_state.Stored {
     )
     proved require in_time
 
-    tx.guard_rule("only a broker can set someone else's name", names_are_own(before, after, caller))
-    tx.guard_rule(
-      "each change to a booking is added to its history",
-      changes_are_recorded(before, after),
+    own_name = tx.keeps_rule(
+      "only a broker can set someone else's name",
+      names_are_own(before, after, caller),
     )
-    tx.guard_rule(
+    proved require own_name
+
+    whole = tx.keeps_rule(
+      "a satellite's parts, history and team are deleted with it",
+      nothing_is_left_behind(before, after),
+    )
+    proved require whole
+
+    fixed = tx.keeps_rule(
       "a history is never rewritten, and only goes with its satellite",
       history_is_fixed(before, after),
     )
+    proved require fixed
+
+    recorded = tx.keeps_rule(
+      "each change to a booking or a request is added to its history",
+      changes_are_recorded(before, after),
+    )
+    proved require recorded
+
+    announced = tx.keeps_rule(
+      "new percentages are added to each satellite's history",
+      growth_is_recorded(before, after),
+    )
+    proved require announced
+
+    truthful = tx.keeps_rule(
+      "a new entry in a history says just what happened",
+      new_entries_are_true(before, after, caller, tx.now),
+    )
+    proved require truthful
   }
 
   // A Load can't have more booked than its capacity. So this is what keeps the bookings themselves
@@ -186,5 +222,9 @@ pub State is saved_state.Stored {
     )
     kept_loads = checks.keeps_rule("a rocket's load is the sum of its bookings", loads_add_up)
     proved require kept_loads
+
+    // The rules prove this a step at a time, since each entry has to match its change. This checks
+    // the sum itself, which also covers the rows that an earlier release saved.
+    checks.guard_rule("a booking is what its history adds up to", histories_add_up(before, after))
   }
 }

@@ -1,6 +1,6 @@
 // These tests break each rule on purpose. The mutations never do, so nothing else would notice if a
 // rule were weakened or removed.
-import ../share/mass { Growth, usual_growth }
+import ../share/mass { Grams, Growth, usual_growth }
 import ../share/part { Part, PartDetails }
 import ./launches { day }
 
@@ -15,39 +15,69 @@ const kite = Satellite {
   request,
 }
 
-const entry = Entry { at: Moment.epoch(), user_id: "ann", event: :asked(500), note: "" }
+const settled = Satellite { ..kite, request: none }
 const seat = Seat { email: "someone@example.com" }
 const no_growth = Growth { estimated: 0, calculated: 0, weighed: 0 }
 
 // The moment at which Dawn closes.
 const midnight = day("2027-09-02").start_of_day()
 
-// Ann is Kite's team. It needs 1,202 g and has 2,000 g booked, and she has asked for 500 g more.
-fn sample_state() -> State {
+// Ann is Kite's team. It needs 1,202 g and has 2,000 g booked, and unless it's `settled`, she has
+// asked for 500 g more.
+fn sample_state(satellite: Satellite) -> State {
   var db = State {}
   db.launches.put("dawn", dawn)
-  force(edit db, kite)
+  force(edit db, satellite)
+  add_entry(edit db, "broker", :granted(satellite.booked, 2000))
   db.teams.put(("ann", "kite"), seat)
   battery = Part { number: 1, details: PartDetails { name: "Battery", grams_each: 1001 } }
   db.part_lists.put("kite", Private("kite", PartList { parts: [battery], last_number: 1 }))
   db
 }
 
-// Saves Kite, with a load and a history that match, and with none of the mutations' checks.
+// Saves Kite, with a load that matches, and with none of the mutations' checks.
 fn force(edit db: State, satellite: Satellite) {
   db.satellites.put("kite", Private("kite", satellite))
   db.loads.put("dawn", Private(brokers, Load { capacity: 9000, booked: satellite.booked }))
+}
+
+fn add_entry(edit db: State, user_id: Str, event: Event, at: Moment = Moment.epoch()) {
+  entry = Entry { at, user_id, event, note: "" }
   db.history.put(("kite", db.history.count_under("kite") + 1), Private("kite", entry))
 }
 
-// Returns the rule that stops this edit, or "" if none does. Only "broker" is a broker.
-fn broken_rule(user_id: Str, now: Moment = Moment.epoch(), make_edit: fn(edit State)) -> Text {
-  before = sample_state()
+// Returns the first rule that stops this edit, or "" if none does. Only "broker" is a broker.
+fn broken_rule(
+  user_id: Str,
+  now: Moment = Moment.epoch(),
+  start: Satellite = kite,
+  make_edit: fn(edit State),
+) -> Text {
+  before = sample_state(start)
   role = if user_id == "broker" { Role.broker } else { Role.customer }
   var after = copy before, tx = saved_state.fake_tx(user_id, now, role.rank())
   make_edit(edit after)
   saved_state.run_rules(before, after, edit tx)
   if tx.broken_rule is some(rule) { "{rule.text()}" } else { "" }
+}
+
+// The same, for an edit that saves Kite and adds an entry to its history.
+fn broken_by(
+  user_id: Str,
+  satellite: Satellite,
+  event: Event,
+  now: Moment = Moment.epoch(),
+  start: Satellite = kite,
+) -> Text {
+  broken_rule(user_id, now, start, db => {
+    force(edit db, satellite)
+    add_entry(edit db, user_id, event, now)
+  })
+}
+
+fn set_growth(edit db: State, launch: Launch, now: Moment = Moment.epoch()) {
+  db.launches.put("dawn", launch)
+  add_entry(edit db, "broker", :set_growth(launch.growth), now)
 }
 
 test "only a broker can set someone else's name" {
@@ -57,7 +87,7 @@ test "only a broker can set someone else's name" {
 
 test "only a broker can change a launch" {
   launch = Launch { ..dawn, growth: no_growth }
-  expect broken_rule("broker", db => db.launches.put("dawn", launch)) == ""
+  expect broken_rule("broker", db => set_growth(edit db, launch)) == ""
   expect broken_rule("ann", db => db.launches.put("dawn", launch)).contains("only a broker")
 
   larger = Private(brokers, Load { capacity: 9001, booked: 2000 })
@@ -67,8 +97,10 @@ test "only a broker can change a launch" {
 
 test "a closed launch's percentages are fixed, even by a change that opens it again" {
   launch = Launch { ..dawn, growth: no_growth, date: each(dawn.date, day("2027-10-01")) }
-  expect broken_rule("broker", midnight - 1ms, db => db.launches.put("dawn", launch)) == ""
-  expect broken_rule("broker", midnight, db => db.launches.put("dawn", launch)).contains("fixed")
+  in_time = midnight - 1ms
+  expect broken_rule("broker", in_time, db => set_growth(edit db, launch, in_time)) == ""
+  expect broken_rule("broker", midnight, db => set_growth(edit db, launch, midnight))
+    .contains("fixed")
 }
 
 test "a launch is never given a date that has passed" {
@@ -89,6 +121,7 @@ test "only a broker can change a satellite's team" {
   expect broken_rule("ann", db => db.teams.remove(("ann", "kite"))).contains("team")
   expect broken_rule("broker", db => db.teams.put(("bo", "kite"), seat)) == ""
   expect broken_rule(each("ann", "bo"), db => db.teams.put(("bo", "kite"), seat)).contains("team")
+  expect broken_rule("bo", db => db.teams.put(("bo", "unborn"), seat)).contains("team")
 }
 
 test "nobody can change another customer's satellite" {
@@ -113,6 +146,20 @@ test "a satellite that has a booking isn't deleted" {
   expect broken_rule("ann", db => db.satellites.remove("kite")).contains("has a booking")
 }
 
+type Leftover = parts | history | team
+
+test "a satellite's parts, history and team are deleted with it" {
+  left = each(none, some(Leftover.parts), some(Leftover.history), some(Leftover.team))
+  rule = broken_rule("ann", start: Satellite { ..kite, booked: 0 }, db => {
+    db.satellites.remove("kite")
+    if left != :parts { db.part_lists.remove("kite") }
+    if left != :history { db.history.remove(("kite", 1)) }
+    if left != :team { db.teams.remove(("ann", "kite")) }
+  })
+
+  expect if left is none { rule == "" } else { rule.contains("deleted with it") }
+}
+
 test "only its team can change a satellite's parts" {
   list = Private("kite", PartList { last_number: 9 })
   expect broken_rule("ann", db => db.part_lists.put("kite", list)) == ""
@@ -125,14 +172,15 @@ test "a satellite never moves to another launch" {
 }
 
 test "only its team can ask for mass for a satellite" {
+  expect broken_by("ann", kite, :asked(500), start: settled) == ""
+  expect broken_by("broker", kite, :asked(500), start: settled).contains("only its team")
   greedy = Satellite { ..kite, request: Request { ..request, extra: 900 } }
-  expect broken_rule("ann", db => force(edit db, greedy)) == ""
   expect broken_rule("broker", db => force(edit db, greedy)).contains("only its team")
 }
 
 test "a booking only grows when a broker grants a request" {
   granted = Satellite { ..kite, booked: 2500, request: none }
-  expect broken_rule("broker", db => force(edit db, granted)) == ""
+  expect broken_by("broker", granted, :granted(500, 500)) == ""
   expect broken_rule("ann", db => force(edit db, granted)).contains("only grows")
   for wrong in [Satellite { ..granted, booked: 2501 }, Satellite { ..granted, request }] {
     expect broken_rule("broker", db => force(edit db, wrong)).contains("only grows")
@@ -140,15 +188,15 @@ test "a booking only grows when a broker grants a request" {
 }
 
 test "nobody gives back mass that their likely total needs" {
-  expect broken_rule("ann", db => force(edit db, Satellite { ..kite, booked: 1202 })) == ""
-  expect broken_rule("broker", db => force(edit db, Satellite { ..kite, booked: 0 })) == ""
+  expect broken_by("ann", Satellite { ..kite, booked: 1202 }, :gave_back(798)) == ""
+  expect broken_by("broker", Satellite { ..settled, booked: 0 }, :canceled(2000)) == ""
   (who, booked) = each(("ann", 1201), ("ann", 0), ("broker", 1500))
   expect broken_rule(who, db => force(edit db, Satellite { ..kite, booked })).contains("gives back")
 }
 
 test "no booking changes or is asked for after its launch day" {
   granted = Satellite { ..kite, booked: 2500, request: none }
-  expect broken_rule("broker", midnight - 1ms, db => force(edit db, granted)) == ""
+  expect broken_by("broker", granted, :granted(500, 500), midnight - 1ms) == ""
   expect broken_rule("broker", midnight, db => force(edit db, granted)).contains("launch day")
 
   greedy = Satellite { ..kite, request: Request { ..request, extra: 900 } }
@@ -160,12 +208,99 @@ test "a rocket's load is the sum of its bookings" {
   expect broken_rule("broker", db => db.loads.put("dawn", emptied)).contains("sum of its bookings")
 }
 
-test "each change to a booking is added to its history, which is never rewritten" {
-  unrecorded = broken_rule("ann", db => {
-    force(edit db, Satellite { ..kite, booked: 1500 })
-    db.history.remove(("kite", 2))
+test "each change to a booking, a request or the percentages is added to its history" {
+  changed = each(Satellite { ..kite, booked: 1500 }, settled)
+  expect broken_rule("ann", db => force(edit db, changed)).contains("added to its history")
+
+  launch = Launch { ..dawn, growth: no_growth }
+  expect broken_rule("broker", db => db.launches.put("dawn", launch))
+    .contains("each satellite's history")
+}
+
+test "a history is never rewritten" {
+  expect broken_rule("broker", db => db.history.remove(("kite", 1))).contains("rewritten")
+  amended = Entry { at: Moment.epoch(), user_id: "broker", event: :granted(2000, 2000), note: "Oh" }
+  expect broken_rule("broker", db => db.history.put(("kite", 1), Private("kite", amended)))
+    .contains("rewritten")
+}
+
+// Who does it, Kite before and after, and the one event that's true of that.
+const steps: List<(Text, Satellite, Satellite, Event)> = [
+  ("ann", settled, kite, :asked(500)),
+  ("ann", kite, settled, :withdrew(500)),
+  ("broker", kite, settled, :declined(500)),
+  ("broker", kite, Satellite { ..settled, booked: 2300 }, :granted(300, 500)),
+  ("ann", kite, Satellite { ..kite, booked: 1700 }, :gave_back(300)),
+  ("broker", kite, Satellite { ..settled, booked: 0 }, :canceled(2000)),
+]
+
+fn sample_events() -> List<Event> {
+  var events: List<Event> = [:set_growth(no_growth), :set_growth(usual_growth)]
+  for grams in [Grams(0), 299, 300, 301, 500, 2000] {
+    events += [
+      :asked(grams),
+      :withdrew(grams),
+      :declined(grams),
+      :gave_back(grams),
+      :canceled(grams),
+    ]
+    events += [:granted(grams, 500), :granted(300, grams)]
+  }
+
+  events
+}
+
+test "an entry of the wrong kind or amount is refused" {
+  (who, start, changed, true_event) = steps[each(0..steps.size)]
+  expect broken_by(who, changed, true_event, start: start) == ""
+  for event in sample_events().filter(it => it != true_event) {
+    expect broken_by(who, changed, event, start: start).contains("just what happened")
+  }
+}
+
+test "an entry for something that didn't happen is refused" {
+  (who, start) = (each("ann", "bo", "broker"), each(kite, settled))
+  for event in sample_events() {
+    expect broken_by(who, start, event, start: start).contains("just what happened")
+  }
+}
+
+test "an open request can't be replaced, or outlast a canceled booking" {
+  greedy = Satellite { ..kite, request: Request { ..request, extra: 900 } }
+  expect broken_by("ann", greedy, :asked(900)).contains("just what happened")
+  expect broken_by("broker", Satellite { ..kite, booked: 0 }, :canceled(2000))
+    .contains("just what happened")
+}
+
+test "an entry has the name of whoever made the change, its time, its satellite and the next number" {
+  entry = Entry { at: Moment.epoch(), user_id: "ann", event: :withdrew(500), note: "" }
+  (number, row) = each(
+    (3, Private("kite", entry)),
+    (2, Private("hawk", entry)),
+    (2, Private("kite", Entry { ..entry, user_id: "broker" })),
+    (2, Private("kite", Entry { ..entry, at: midnight })),
+  )
+
+  rule = broken_rule("ann", db => {
+    force(edit db, settled)
+    add_entry(edit db, "ann", :withdrew(500))
+    db.history.put(("kite", number), row)
   })
 
-  expect unrecorded.contains("added to its history")
-  expect broken_rule("broker", db => db.history.remove(("kite", 1))).contains("rewritten")
+  expect rule.contains("just what happened")
+}
+
+// No change gets past the rules above to reach this one, so it's tried by itself.
+test "a booking is what its history adds up to" {
+  before = sample_state(kite)
+  booked = each(899, 900, 901)
+  var after = copy before
+  force(edit after, Satellite { ..kite, booked })
+  for event in [
+    Event.gave_back(300), :canceled(1700), :asked(950), :granted(900, 950), :declined(7),
+  ] {
+    add_entry(edit after, "ann", event)
+  }
+
+  expect histories_add_up(before, after) == (booked == 900)
 }
