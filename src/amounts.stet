@@ -1,0 +1,174 @@
+// Proves that the amount that's typed is the one that's saved, and that a summary shows what's
+// saved. State's rules can't see a call or its reply. They'd also hold if every call were refused,
+// so this proves exactly when a grant or a give-back is accepted. Nothing calls this code.
+import calls { Edit, Seen }
+import server/backend { Now, Staff, Tx, User }
+import server/private_rows
+import ../share/budget { Budget }
+import ../share/mass { Growth, TypedMass }
+import ../share/part { Parts }
+import ./bookings
+import ./decisions
+import ./launches { LaunchDetails }
+import ./records { Load, Note, Satellite }
+import ./satellites { Booking, Summary }
+import ./state { State }
+
+pub fn grant_is_exact(
+  staff: Staff,
+  edit db: State,
+  edit tx: Tx,
+  seen: Seen<Booking>,
+  mass: TypedMass,
+  note: Note,
+) -> ProofOnly<Bool> fails nothing {
+  claim result
+
+  spec is_allowed = staff.role >= 1 and may_grant(db, seen.value, mass.units, tx.now)
+  decisions.grant(staff, edit db, edit tx, seen, mass, note) catch _ {
+    return proof_only(not is_allowed)
+  }
+
+  proof_only(is_allowed and only_gains(old db, db, seen.value.id, mass.units))
+}
+
+spec fn may_grant(db: State, seen: Booking, grams: Int, now: Moment) -> Bool {
+  satellite = satellite_in(db, seen.id) else return false
+  request = satellite.request else return false
+  load = load_in(db, satellite.launch_id) else return false
+  is_current(db, seen, now) and grams <= request.extra and load.booked + grams <= load.capacity
+}
+
+pub fn give_back_is_exact(
+  user: User,
+  edit db: State,
+  edit tx: Tx,
+  seen: Seen<Booking>,
+  mass: TypedMass,
+) -> ProofOnly<Bool> fails nothing {
+  claim result
+
+  spec is_on_team = user.role < 1 and db.teams.row((user.id, seen.value.id)) is not none
+  spec is_allowed = is_on_team and may_give_back(db, seen.value, mass.units, tx.now)
+  bookings.give_back(user, edit db, edit tx, seen, mass) catch _ {
+    return proof_only(not is_allowed)
+  }
+
+  proof_only(is_allowed and only_gains(old db, db, seen.value.id, -mass.units))
+}
+
+spec fn may_give_back(db: State, seen: Booking, grams: Int, now: Moment) -> Bool {
+  satellite = satellite_in(db, seen.id) else return false
+  launch = db.launches.row(satellite.launch_id) else return false
+  parts = parts_in(db, seen.id) else return false
+  is_current(db, seen, now)
+    and satellite.booked - grams >= budget.likely_total(parts, launch.growth)
+}
+
+pub fn request_is_exact(
+  user: User,
+  edit db: State,
+  edit tx: Tx,
+  seen: Seen<Booking>,
+  mass: TypedMass,
+  reason: Note,
+) -> ProofOnly<Bool> fails nothing {
+  claim result
+
+  bookings.ask_for_more(user, edit db, edit tx, seen, mass, reason) catch _ {
+    return proof_only(true)
+  }
+
+  proof_only(satellite_in(db, seen.value.id)?.request?.extra == mass.units)
+}
+
+pub fn first_capacity_is_exact(
+  staff: Staff,
+  edit db: State,
+  edit tx: Tx,
+  details: LaunchDetails,
+) -> ProofOnly<Bool> fails nothing {
+  claim result
+
+  id = launches.add(staff, edit db, edit tx, details) catch _ { return proof_only(true) }
+  proof_only(load_in(db, id)?.capacity == details.capacity.units)
+}
+
+pub fn new_capacity_is_exact(
+  staff: Staff,
+  edit db: State,
+  edit tx: Tx,
+  id: Text,
+  shown: LaunchDetails,
+  typed: LaunchDetails,
+) -> ProofOnly<Bool> fails nothing {
+  claim result
+
+  _ = launches.update(staff, edit db, edit tx, id, Edit.of(shown, typed)) catch _ {
+    return proof_only(true)
+  }
+
+  proof_only(load_in(db, id)?.capacity == typed.capacity.units)
+}
+
+pub fn growth_is_exact(
+  staff: Staff,
+  edit db: State,
+  edit tx: Tx,
+  id: Text,
+  shown: Growth,
+  typed: Growth,
+) -> ProofOnly<Bool> fails nothing {
+  claim result
+
+  _ = launches.set_growth(staff, edit db, edit tx, id, Edit.of(shown, typed)) catch _ {
+    return proof_only(true)
+  }
+
+  proof_only(db.launches.row(id)?.growth == typed)
+}
+
+pub fn summary_is_exact(user: User, db: State, now: Now, id: Text) -> ProofOnly<Bool>
+    fails nothing {
+  claim result
+
+  summary = satellites.summary(user, db, now, id) catch _ { return proof_only(true) }
+  proof_only(shows_what_is_saved(summary, db, id))
+}
+
+spec fn shows_what_is_saved(summary: Summary, db: State, id: Str) -> Bool {
+  satellite = satellite_in(db, id) else return false
+  launch = db.launches.row(satellite.launch_id) else return false
+  parts = parts_in(db, id) else return false
+  summary.booking.booked == satellite.booked
+    and summary.booking.request == satellite.request
+    and summary.launch.growth == launch.growth
+    and summary.budget == Budget(parts, launch.growth, satellite.booked)
+}
+
+// Whether the booking is as it was seen, and its launch is still open.
+spec fn is_current(db: State, seen: Booking, now: Moment) -> Bool {
+  satellite = satellite_in(db, seen.id) else return false
+  launch = db.launches.row(satellite.launch_id) else return false
+  satellite.booked == seen.booked and satellite.request == seen.request and launch.is_open(now)
+}
+
+// Whether this satellite's booking has gained `grams`, and no other satellite has changed.
+spec fn only_gains(before: State, after: State, id: Str, grams: Int) -> Bool {
+  (some(was), some(now)) = (satellite_in(before, id), satellite_in(after, id)) else return false
+  now.booked == was.booked + grams and after.satellites.differs_only_at(before.satellites, id)
+}
+
+// These don't ask access.stet, or a mistake there would change the claims along with the code.
+spec fn satellite_in(db: State, id: Str) -> Satellite? {
+  (try db.satellites.row(id)).read(private_rows.read_as(id))
+}
+
+spec fn load_in(db: State, launch_id: Str) -> Load? {
+  (try db.loads.row(launch_id)).read(private_rows.read_as(state.brokers))
+}
+
+spec fn parts_in(db: State, id: Str) -> Parts? {
+  row = db.part_lists.row(id) else return some([])
+  (try row.read(private_rows.read_as(id))).parts
+}
