@@ -59,12 +59,19 @@ pub fn part_list(db: State, user: User, id: Str, action: Action) -> PartList {
 // The newest entries of a satellite's history, each with its number.
 pub fn latest_entries(db: State, user: User, id: Str, count: Size) -> List<(Int, Entry)> {
   reader = reader_for(db, user, id, :see)
-  rows = db.history.all().under(id).reversed().limit(count).to_list()
-  rows.filter_map(((key, row)) => some((key.1, try row.read(reader))))
+  last = db.history.count_under(id)
+  numbers = List.filled_by(min(count, last), i => last - i)
+  numbers.filter_map(number => some((number, try db.history.get((id, number))?.read(reader))))
 }
 
 // The satellites whose teams this user is on.
 pub fn own_satellite_ids(db: State, user: User) -> List<Text> {
+  claim every id: Text {
+    result.has(id) == (user.role < 1 and db.teams.row((user.id, id)) is not none)
+  }
+
+  claim result.strictly_sorted((a, b) => a < b)
+
   if roles.is_broker(user.role) { return [] }
   db.teams.all().under(user.id).keys().map(key => key.1)
 }

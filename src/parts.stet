@@ -21,7 +21,7 @@ export mutation add(user: User, edit db: State, id: Text, details: PartDetails) 
 // Adds all of them, or none.
 export mutation add_all(user: User, edit db: State, id: Text, imported: List<PartDetails>) {
   var saved = access.part_list(db, user, id, :act_for_team)
-  for details in imported { append(edit saved, details) }
+  append_all(edit saved, imported)
   db.part_lists.put(id, Private(id, saved))
 }
 
@@ -60,6 +60,10 @@ export mutation remove(user: User, edit db: State, id: Text, seen: Seen<Part>) {
   seen.check_unchanged(saved.parts[at])
   _ = saved.parts.remove(at)
   db.part_lists.put(id, Private(id, saved))
+}
+
+fn append_all(edit saved: PartList, imported: [PartDetails]) {
+  for details in imported { append(edit saved, details) }
 }
 
 fn append(edit saved: PartList, details: PartDetails) {

@@ -61,7 +61,10 @@ export query summary(user: User, db: State, now: Now, id: Text) -> Summary {
 
 // Lists the user's satellites, with the next to fly first and those that have flown last.
 export query mine(user: User, db: State, now: Now) -> List<Summary> {
-  summaries = access.own_satellite_ids(db, user).map(id => summarize(db, user, now, id))
+  in_flight_order(access.own_satellite_ids(db, user).map(id => summarize(db, user, now, id)))
+}
+
+fn in_flight_order(summaries: [Summary]) -> List<Summary> {
   summaries.sorted_by(it => (not it.launch.is_open, it.launch.date, it.details.name[..]))
 }
 
@@ -77,9 +80,9 @@ export mutation start(
   After(NewSatellite { id: codec.hex(Random.bytes(16)), launch_id, application })
 }
 
-data NewSatellite { id: Text, launch_id: Text, application: Application }
+pub data NewSatellite { id: Text, launch_id: Text, application: Application }
 
-NewSatellite is backend.Change {
+pub NewSatellite is backend.Change {
   fn save(self, user: User, edit db: State, edit tx: Tx) -> Text {
     Application { name, customer, mass, reason } = @application
     access.check_is_customer(user)

@@ -64,6 +64,8 @@ pub fn State.team_of(self, satellite_id: Str) -> List<Text> {
     result.has(user_id) == (@teams.row((user_id, satellite_id)) is not none)
   }
 
+  claim result.strictly_sorted((a, b) => a < b)
+
   @teams.all_with_key(it => it.satellite, satellite_id).keys().map(key => key.0)
 }
 
