@@ -1,3 +1,4 @@
+import sim
 import tasks
 import server/scenarios { TestClient, wait }
 import ./account { joined, signed_in }
@@ -46,7 +47,7 @@ test "mass that was spare when the screen was drawn is kept if a new part needs 
   })
 }
 
-test "two people who give back the same mass at once only give it once" {
+test "two people who give back the same mass at once only give it once" (_seed: sim.Seed) {
   play(() => {
     (_, ann, kite) = kite_with_battery()
     giving = Server.bookings.give_back(seen(ann, kite), 0.3)

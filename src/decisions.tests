@@ -1,3 +1,4 @@
+import sim
 import tasks
 import server/scenarios { TestClient, wait }
 import ./account { joined, signed_in }
@@ -43,7 +44,9 @@ test "a broker grants up to what was asked and what is unbooked, to the gram" {
   })
 }
 
-test "of four increases that are granted together, only the two that fit go through" {
+test "of four increases that are granted together, only the two that fit go through" (
+  _seed: sim.Seed,
+) {
   play(() => {
     (broker, ann) = (signed_in("admin"), joined("ann"))
     launch = add_launch(broker)

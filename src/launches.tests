@@ -1,3 +1,4 @@
+import sim
 import tasks
 import server/scenarios { TestClient, anonymous, wait }
 import ./account { joined, signed_in }
@@ -60,7 +61,9 @@ test "the capacity can be lowered to what is booked, and no further" {
   })
 }
 
-test "if the capacity is lowered just as a request is granted, only one of them happens" {
+test "if the capacity is lowered just as a request is granted, only one of them happens" (
+  _seed: sim.Seed,
+) {
   play(() => {
     (broker, ann) = (signed_in("admin"), joined("ann"))
     launch = add_launch(broker)

@@ -1,3 +1,4 @@
+import sim
 import tasks
 import server/scenarios { TestClient, kill, start }
 import ../share/budget { Budget }
@@ -69,7 +70,7 @@ test "a stale screen can't change a part that has been edited, or one that has t
   })
 }
 
-test "parts that are added at the same time are all kept" {
+test "parts that are added at the same time are all kept" (_seed: sim.Seed) {
   play(() => {
     (_, ann, kite) = kite_with_battery()
     bolt = PartDetails { name: "Bolt", grams_each: 5 }
