@@ -1,17 +1,21 @@
 import calls { Edit, Seen }
+import json
 import server/access_test { Customer }
 import server/request_search
-import server/scenarios { TestClient, anonymous }
+import server/scenarios { TestClient, anonymous, checkpoint }
 import server/two_worlds
+import ../share/mass { Growth, usual_growth }
 import ../share/part { Part, PartDetails }
-import ./account { joined, signed_in }
+import ./account { joined, mailed_code, signed_in }
 import ./bookings
 import ./decisions { ask_now, book }
-import ./launches { add_launch }
+import ./launches { add_launch, launch_edit }
 import ./main { play }
 import ./parts { add_part, first_part }
-import ./people { invited }
-import ./satellites { ask_for_place, seen }
+import ./people { id_of, invited }
+import ./satellites { SatelliteDetails, ask_for_place, seen }
+import ./teams
+import ./reset
 
 // This fails if a user can see or change what's another's, or use what's only for staff. It finds
 // each export by itself, and what everyone is meant to see is listed as shared.
@@ -59,6 +63,13 @@ test "a customer can't tell what another has listed, booked or asked for" with s
     bo.send(Server.bookings.withdraw_request(seen(bo, hawk)))
     bo.send(Server.bookings.give_back(seen(bo, hawk), 1))
     _ = ask_for_place(bo, launch, "Wren", 50)
+
+    // These links are for other people, since setting Bo's own password would sign him out.
+    for (outsider, guest) in [(copy bo, "cy"), (anonymous(), "di")] {
+      since = checkpoint()
+      broker.send(Server.people.invite(guest, "{guest}@example.com", :customer))
+      outsider.send(Server.reset.set_password(mailed_code(guest, since), "a-password"))
+    }
   })
 }
 
@@ -98,8 +109,16 @@ fn set_up_users(name: Str) -> Customer {
 
 // The tests copy these requests, and replay them as other people and with other values.
 fn use_every_feature(broker: TestClient, customer: TestClient, name: Str) {
+  broker.send(Server.launches.remove(add_launch(broker)))
   launch = add_launch(broker)
+  _ = broker.send(launch_edit(broker, launch, "2027-09-01", 10))  // so that a few grants fill it
   id = book(broker, customer, launch, "Booked for {name}", 5)
+  details = customer.send(Server.satellites.summary(id)).details
+  renamed = SatelliteDetails { ..details, customer: "Lab of {name}" }
+  _ = customer.send(Server.satellites.rename(id, Edit.of(details, renamed)))
+  manage_people(broker, id, name)
+  growth = Edit.of(usual_growth, Growth { ..usual_growth, estimated: 25 })
+  _ = broker.send(Server.launches.set_growth(launch, growth))
   for kind in ["Mockup", "Battery"] { add_part(customer, id, "{kind} of {name}", 400, :estimated) }
   make_first_part_heavier(customer, id)
   customer.send(Server.parts.weigh(id, Seen.of(first_part(customer, id)), 460))
@@ -114,6 +133,27 @@ fn use_every_feature(broker: TestClient, customer: TestClient, name: Str) {
   broker.send(Server.decisions.cancel_booking(seen(broker, dropped)))
   customer.send(Server.satellites.delete(seen(customer, dropped)))
   _ = ask_for_place(customer, launch, "Wanted by {name}", 5)
+}
+
+fn manage_people(admin: TestClient, satellite_id: Str, name: Str) {
+  (gone, guest) = ("gone-{name}", "guest-{name}")
+  for person in [copy gone, copy guest] {
+    admin.send(Server.people.invite(person, "{person}@example.com", :broker))
+    id = id_of(admin, person)
+    admin.send(Server.people.set_role(id, :customer))
+    for is_disabled in [true, false] { admin.send(Server.people.set_disabled(id, is_disabled)) }
+    admin.send(Server.teams.add(satellite_id, id))
+    admin.send(Server.teams.remove(satellite_id, id))
+  }
+
+  admin.send(Server.people.withdraw(id_of(admin, gone)))
+
+  // Those changes ended the guest's link, so this sends one for the search to accept or withdraw.
+  // It can't read mail, so it learns the code from a request that doesn't use it up.
+  since = checkpoint()
+  admin.send(Server.people.invite(guest, "{guest}@example.com", :customer))
+  too_short = json.fill(`{"code": ?, "password": "x"}`, mailed_code(guest, since))
+  expect anonymous().post("/_calls/reset/set_password", too_short).status() == 400
 }
 
 fn make_first_part_heavier(customer: TestClient, id: Str) {

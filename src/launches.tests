@@ -39,7 +39,7 @@ test "only a broker can add a launch, and not in the past" {
   })
 }
 
-fn change(
+pub fn launch_edit(
   broker: TestClient,
   id: Str,
   date: Str,
@@ -54,10 +54,10 @@ test "the capacity can be lowered to what is booked, and no further" {
     (broker, ann) = (signed_in("admin"), joined("ann"))
     launch = add_launch(broker)
     _ = book(broker, ann, launch, "Kite", 60)
-    expect broker.send(change(broker, launch, "2027-09-01", 59.999)) fails e
+    expect broker.send(launch_edit(broker, launch, "2027-09-01", 59.999)) fails e
       and e.message == "60.000 kg is already booked."
-    expect ann.send(change(broker, launch, "2027-09-01", 900)) fails e and e.kind is :forbidden
-    expect broker.send(change(broker, launch, "2027-09-01", 60)).capacity == 60
+    expect ann.send(launch_edit(broker, launch, "2027-09-01", 900)) fails e and e.kind is :forbidden
+    expect broker.send(launch_edit(broker, launch, "2027-09-01", 60)).capacity == 60
   })
 }
 
@@ -68,7 +68,7 @@ test "if the capacity is lowered just as a request is granted, only one of them 
     (broker, ann) = (signed_in("admin"), joined("ann"))
     launch = add_launch(broker)
     kite = satellites.ask_for_place(ann, launch, "Kite", 80)
-    lowering = change(broker, launch, "2027-09-01", 50)
+    lowering = launch_edit(broker, launch, "2027-09-01", 50)
     granting = Server.decisions.grant(satellites.seen(broker, kite), 80)
     simulate(only: [], () => {
       replies = tasks.map_index(2, i => if i == 0 {
@@ -87,12 +87,12 @@ test "a launch that has slipped opens again once it's given a new date" {
     (broker, ann) = (signed_in("admin"), joined("ann"))
     launch = add_launch(broker, date: "2027-03-01")
     wait(40h)
-    expect broker.send(change(broker, launch, "2027-03-02", 100)) fails e
+    expect broker.send(launch_edit(broker, launch, "2027-03-02", 100)) fails e
       and e.message.contains("passed")
     no_growth = Edit.of(usual_growth, Growth { estimated: 0, calculated: 0, weighed: 0 })
     expect broker.send(Server.launches.set_growth(launch, no_growth)) fails e
       and e.message.contains("closed")
-    _ = broker.send(change(broker, launch, "2027-04-01", 100))
+    _ = broker.send(launch_edit(broker, launch, "2027-04-01", 100))
     _ = book(broker, ann, launch, "Kite", 5)
   })
 }
