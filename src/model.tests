@@ -1,0 +1,254 @@
+// Compares the server with a plain model of NOTES.md, which shares none of its code. Masses are a
+// few grams, so that random steps often land on a limit.
+import calls { Edit, Seen }
+import sim
+import tasks
+import server/scenarios { TestClient, kill, move_clock, start }
+import ../share/mass { Growth, Kilograms, Stage, Tenths, TypedMass, usual_growth }
+import ../share/part { PartDetails }
+import ./account { joined, signed_in }
+import ./bookings
+import ./decisions
+import ./history
+import ./launches { LaunchDetails, add_launch, launch_edit }
+import ./main { play }
+import ./manifests { Manifest }
+import ./parts
+import ./records { Event }
+import ./satellites { Summary, ask_for_place }
+
+with scenarios
+
+type Team = ann | bo
+type Few = Int where 1 <= it <= 8
+type Capacity = Int where 8 <= it <= 24
+type Rate = Int where 0 <= it <= 100
+
+type Step =
+  | ask(Team, Few)
+  | withdraw(Team)
+  | give_back(Team, Few)
+  | add_part(Team, Few, Stage)
+  | grant(Team, Few)
+  | decline(Team)
+  | cancel(Team)
+  | set_estimated(Rate)
+  | set_capacity(Capacity)
+
+// ## The model
+
+// `asked` is 0 if no request is open.
+data Place { booked: Int = 0, asked: Int, parts: List<(Int, Stage)> = [], events: List<Event> }
+data Model { places: List<Place>, capacity: Int, estimated: Int = 20, is_open: Bool = true }
+
+fn Model.booked(self) -> Int { @places.sum(place => place.booked) }
+
+fn Model.likely(self, team: Int) -> Int {
+  @places[team].parts.sum(((grams, stage)) => {
+    percent = [@estimated, 10, 2][Int(stage)]
+    grams + (grams * percent).ceil_div(100)
+  })
+}
+
+// Takes a step from a screen that showed `shown`, and returns false if it's refused.
+fn Model.take_step(edit self, step: Step, shown: Model) -> Bool {
+  match step {
+    :add_part(team, grams, stage) => @places[Int(team)].parts.push((grams, stage))
+    :set_capacity(capacity) => {
+      if @capacity != shown.capacity or capacity < @booked() { return false }
+      @capacity = capacity
+    }
+    :set_estimated(rate) => {
+      if @estimated != shown.estimated or not @is_open { return false }
+      if rate == @estimated { return true }
+      @estimated = rate
+      for edit place in @places { place.events.push(:set_growth(growth_with(rate))) }
+    }
+    :ask(team, _) | :give_back(team, _) | :grant(team, _) => return @decide(Int(team), step, shown)
+    :withdraw(team) | :decline(team) | :cancel(team) => return @decide(Int(team), step, shown)
+  }
+
+  true
+}
+
+fn Model.decide(edit self, team: Int, step: Step, shown: Model) -> Bool {
+  (booked, asked) = (@places[team].booked, @places[team].asked)
+  if (booked, asked) != (shown.places[team].booked, shown.places[team].asked) { return false }
+  (new_booked, new_asked, event): (Int, Int, Event) = match step {
+    :withdraw(_) if asked > 0 => (booked, 0, :withdrew(asked))
+    :decline(_) if asked > 0 => (booked, 0, :declined(asked))
+    :ask(_, grams) if @is_open and asked == 0 => (booked, grams, :asked(grams))
+    :cancel(_) if @is_open and booked > 0 => (0, 0, :canceled(booked))
+    :give_back(_, grams) if @is_open and booked - grams >= @likely(team) =>
+      (booked - grams, asked, :gave_back(grams))
+    :grant(_, grams) if @is_open and grams <= asked and @booked() + grams <= @capacity =>
+      (booked + grams, 0, :granted(grams, asked))
+    else => return false
+  }
+
+  edit place = @places[team]
+  place.booked = new_booked
+  place.asked = new_asked
+  place.events.push(event)
+  true
+}
+
+fn growth_with(rate: Rate) -> Growth {
+  Growth { ..usual_growth, estimated: Tenths.units(rate * 10) }
+}
+
+// ## The server
+
+data Portal { broker: TestClient, teams: List<TestClient>, launch: Text, ids: List<Text> }
+
+fn typed(grams: Int) -> TypedMass { Kilograms.units(grams) }
+
+fn Portal.manifest(self) -> Manifest { @broker.send(Server.manifests.of_launch(@launch)) }
+
+// Takes a step from a screen that showed `shown`, and returns false if it's refused.
+fn Portal.take_step(self, step: Step, shown: Manifest) -> Bool {
+  seen = @ids.map(
+    id => Seen.of(
+      (shown.satellites.first_where(it => it.id == id) else panic("it's aboard")).booking
+    )
+  )
+  reply = match step {
+    :ask(team, grams) =>
+      @teams[Int(team)].post_call(Server.bookings.ask_for_more(seen[Int(team)], typed(grams), ""))
+    :withdraw(team) =>
+      @teams[Int(team)].post_call(Server.bookings.withdraw_request(seen[Int(team)]))
+    :give_back(team, grams) =>
+      @teams[Int(team)].post_call(Server.bookings.give_back(seen[Int(team)], typed(grams)))
+    :add_part(team, grams_each, stage) => @teams[Int(team)].post_call(
+      Server.parts.add(@ids[Int(team)], PartDetails { name: "Bolt", grams_each, stage })
+    )
+    :grant(team, grams) => @broker.post_call(Server.decisions.grant(seen[Int(team)], typed(grams)))
+    :decline(team) => @broker.post_call(Server.decisions.decline(seen[Int(team)]))
+    :cancel(team) => @broker.post_call(Server.decisions.cancel_booking(seen[Int(team)]))
+    :set_estimated(rate) => @broker.post_call(
+      Server.launches.set_growth(@launch, Edit.of(shown.launch.growth, growth_with(rate)))
+    )
+    :set_capacity(grams) => {
+      details = LaunchDetails { ..shown.details, capacity: typed(grams) }
+      @broker.post_call(Server.launches.update(@launch, Edit.of(shown.details, details)))
+    }
+  }
+
+  expect reply.status() is 200 | 400
+  reply.status() == 200
+}
+
+// ## What people see of either
+
+data Figures { booked: Int, asked: Int, likely: Int, events: List<Event> }
+data Picture { capacity: Int, booked: Int, satellites: List<Figures> }
+
+fn Model.picture(self) -> Picture {
+  each_team = List.filled_by(2, team => {
+    Place { booked, asked, events, .. } = @places[team]
+    Figures { booked, asked, likely: @likely(team), events }
+  })
+
+  Picture { capacity: @capacity, booked: @booked(), satellites: each_team }
+}
+
+fn Portal.picture(self) -> Picture {
+  manifest = @manifest()
+  each_team = List.filled_by(2, team => {
+    summary = @teams[team].send(Server.satellites.summary(@ids[team]))
+    expect manifest.satellites.has(Summary { ..summary, is_on_team: false })
+    latest = @teams[team].send(Server.history.of_satellite(@ids[team])).latest
+    Figures {
+      booked: summary.booking.booked,
+      asked: summary.booking.request?.extra else 0,
+      likely: summary.budget.likely,
+      events: latest.reversed().map(it => it.event),
+    }
+  })
+
+  Picture { capacity: manifest.capacity, booked: manifest.booked, satellites: each_team }
+}
+
+// ## The tests
+
+// Of the rocket's 18 g, 5 g are left. Each team has asked for more than half of that, and has mass
+// to spare.
+const first_steps: List<Step> = [
+  :grant(:ann, 7), :add_part(:ann, 2, :estimated), :ask(:ann, 5),
+  :grant(:bo, 6), :add_part(:bo, 1, :calculated), :ask(:bo, 4),
+]
+
+fn set_up() -> (Portal, Model) {
+  (broker, teams) = (signed_in("admin"), [joined("ann"), joined("bo")])
+  launch = add_launch(broker, date: "2027-03-01")
+  _ = broker.send(launch_edit(broker, launch, "2027-03-01", 0.018))
+  ids = teams.map(team => ask_for_place(team, launch, "Kite", 0.007))
+  portal = Portal { broker, teams, launch, ids }
+  var model = Model {
+    places: List.filled(2, Place { asked: 7, events: [:asked(7)] }),
+    capacity: 18,
+  }
+
+  for step in first_steps { take_in_both(portal, edit model, step) }
+  (portal, model)
+}
+
+fn take_in_both(portal: Portal, edit model: Model, step: Step) {
+  expect portal.take_step(step, portal.manifest()) == model.take_step(step, copy model)
+}
+
+type Steps = List<Step> where it.size <= 24
+
+test "the server agrees with the model, before and after the launch closes" (
+  early: Steps,
+  late: Steps,
+) {
+  play(() => {
+    (portal, first) = set_up()
+    var model = first
+    for step in early {
+      take_in_both(portal, edit model, step)
+      expect portal.picture() == model.picture()
+    }
+
+    kill()
+    start([])
+    move_clock(15h)
+    model.is_open = false
+    for step in late { take_in_both(portal, edit model, step) }
+    expect portal.picture() == model.picture()
+  })
+}
+
+const orders = [[0, 1, 2], [0, 2, 1], [1, 0, 2], [1, 2, 0], [2, 0, 1], [2, 1, 0]]
+
+// Sends the steps at once, and expects what taking them one at a time, in some order, would give.
+fn race(steps: [Step]) {
+  play(() => {
+    (portal, first) = set_up()
+    shown = portal.manifest()
+    accepted = simulate(only: [], () => tasks.map_index(3, i => portal.take_step(steps[i], shown)))
+    picture = portal.picture()
+    expect orders.any(order => {
+      var model = copy first
+      order.all(i => model.take_step(steps[i], first) == accepted[i]) and model.picture() == picture
+    })
+  })
+}
+
+test "any three steps at once take effect one at a time" (a: Step, b: Step, c: Step) {
+  race([a, b, c])
+}
+
+// Random steps seldom compete for the very same grams.
+const close_calls: List<List<Step>> = [
+  [:grant(:ann, 5), :grant(:bo, 4), :set_capacity(17)],
+  [:grant(:ann, 5), :grant(:ann, 5), :withdraw(:ann)],
+  [:give_back(:ann, 4), :add_part(:ann, 1, :weighed), :set_estimated(100)],
+  [:give_back(:ann, 4), :grant(:bo, 4), :set_capacity(13)],
+  [:cancel(:ann), :give_back(:ann, 1), :decline(:ann)],
+]
+
+test "steps that compete for the same grams take effect one at a time" (seed: sim.Seed) {
+  race(close_calls[Int(seed) % close_calls.size])
+}
