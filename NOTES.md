@@ -27,7 +27,7 @@ The brief leaves these open. Each says what the app does today.
 - The part that we say to weigh next frees at least as much allowance as any other would.
 - Customers never see each other's parts or bookings, or anything that's worked out from them.
 - No booking changes after its launch day.
-- Every change to a booking is in the satellite's history, which is never rewritten.
+- Every change to a booking is in the satellite's history, which is never rewritten. A booking is what its history adds up to.
 
 ## Other rules
 - Parts are typed in whole grams, bookings in kilograms to the gram, and percentages to a tenth.

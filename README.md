@@ -9,33 +9,54 @@ Open http://127.0.0.1:8081, sign in as that admin, who is the first broker, and 
 Anyone can create a customer's account, unless share/joining.stet says otherwise. Admins give out roles, and can demote or disable each other. NOTES.md has the rules, and the questions that the brief left open.
 
 ## What's proved
-`stet prove` shows these for every input, and takes Stet's store on trust.
+`stet prove` shows these for every input. It takes Stet's store on trust, including that changes take effect one at a time, and that sign-in finds the right person and role. A proof says nothing of a call that panics, which saves nothing.
 
-**For every mutation,** including any that's added later. They're also checked at each change (src/state.stet).
+**For every mutation,** including any that's added later. They're also checked at each change (src/state.stet), and none is skipped.
 - The bookings on a rocket never total more than its capacity.
-- A booking only grows when a broker grants its team's request, by no more than was asked, and that uses the request up.
-- A customer never lowers a booking below its likely total.
-- Only a satellite's team changes its parts or asks for mass for it, and no other customer can change it.
+- A booking only grows when a broker grants its team's request, by no more than was asked, and that uses the request up. An open request is never replaced by another.
+- A customer never lowers a booking below its likely total. A broker can cancel one, but can't trim it.
+- Only a satellite's team starts, renames or deletes it, changes its parts, asks for mass, withdraws a request or gives mass back. A broker never counts as its team.
 - Only a broker changes a launch, or the team of a satellite that exists.
-- No booking changes once its launch has closed. That this is at the end of the launch day is only tested.
+- A launch closes at the end of its day in UTC. After that no booking changes or is asked for, and its percentages are fixed, until it's given a new date. That date can't be in the past.
+- A launch that has satellites isn't removed, nor a satellite that has a booking. A satellite's parts, history and team are deleted with it.
+- Each change to a booking, a request or the percentages adds one entry to the satellite's history, with the right kind, amount, person and time. No other entry is added, and none is rewritten. An entry's note is only tested.
+
+These are about changes. Of the rows that an earlier release saved, a start checks only that loads and histories add up.
+
+**For the amounts** (src/amounts.stet).
+- A grant adds just what was typed to the booking, and a give-back takes just that off it. Neither changes another satellite.
+- Each is accepted exactly when the right person sends it from a screen that's up to date, the launch is open, and the amount is allowed.
+- A request for more, a capacity and the percentages are saved as they were typed. For a satellite's first request and for its parts, that's only tested.
+- A satellite's summary gives its saved booking and request, and the sums below for its saved parts and its launch's percentages.
 
 **For the sums** (share/).
 - A line's allowance is its stage's percentage of its mass, rounded up to a gram. The likely total adds up the lines and their allowances.
-- A satellite with parts is called "within booking" exactly when its likely total is no more than its booking.
-- No part would free more allowance than the one that's advised, and none is advised only if none would free any.
-- The checks on a grant and on giving back accept every amount that's allowed. That the right amount is then saved is only tested.
+- The weighed, calculated and estimated subtotals each add up just that stage's parts, and the rest of the likely total is allowance.
+- A satellite with parts and a booking is "Within booking" exactly when its likely total fits, "Likely over" when only its listed mass does, and "Over" when that doesn't either.
+- No part would free more allowance than the one that's advised, a tie goes to the one that was listed first, and none is advised only if none would free any.
 
-**For privacy** (src/privacy.stet). The replies that give a customer a satellite's summary and its parts, and their refusals, don't depend on another team's satellite or parts, or on any rocket's load. The compiler also checks that only src/access.stet and the rules can grant the right to read a private row.
+**For privacy** (src/privacy.stet). No reply or refusal that's listed here depends on any rocket's load, or on another team's satellites, parts, histories or members, or on how many there are.
+- It covers what a customer reads: the launches on offer, their list of satellites, and a satellite's summary, parts, history and team.
+- It covers what they do: starting, renaming or deleting a satellite, asking, withdrawing, giving back, and each change to parts. Apart from deleting, where just the reply is covered, it also shows that none copies anything hidden into their own rows.
+- It treats launches and people's names as known, and a new satellite's random id as unused. It says nothing of how long a reply takes, or of what a broker's decision or note gives away. An export that's added later needs a proof of its own.
+
+The compiler also checks that only src/access.stet and the rules can grant the right to read a private row.
+
+## What's checked at run time
+That a booking is what its whole history adds up to is checked at each change, and on all the rows when a new release starts. Each step of that sum is proved, as above.
 
 ## What's only tested
-- That no other reply tells a customer about another's parts or booking. One test tries every route as a stranger, and another compares a customer's replies with and without a neighbor.
-- Everything on the page, including its figures, bars and tables, and how many weighings would bring a satellite back within its booking.
-- Histories, and importing and downloading parts.
-- People who act at once, stale screens, lost replies, crashes and restarts.
+- That the other routes keep customers apart: accounts, password resets, and refusing a customer what's for brokers. One test tries every route as a stranger, and another compares a customer's replies with and without a neighbor.
+- That only an admin gives out roles.
+- That the mutations other than a grant and a give-back accept what they should, and the figures in a broker's manifest and a history's reply. src/model.tests compares the server with a plain model of bookings, and a search sends generated requests to every route, looking for a panic.
+- Everything on the page, including its words, figures, bars and tables, and how many weighings would bring a satellite back within its booking.
+- Importing and downloading parts.
+- People who act at once. With `--thorough`, each of four races is run some 200 times in varied orders, and three calls at once have to match the model in some order.
+- Stale screens, lost replies, crashes and restarts.
 
 ## Finding your way
 - share/ has the arithmetic, which the server and the page both use.
-- src/ is the server. Start with records.stet, state.stet and access.stet. The other files export what the screens call.
+- src/ is the server. Start with records.stet, state.stet and access.stet. amounts.stet and privacy.stet are only proofs, and most of the other files export what the screens call.
 - site/src/ is the page, which starts in app.stet. Its tests are in src/screens/, since they run the real server too.
 - `stet test` runs the tests, some of them in Chromium. Run `stet accept` after changing a saved type.
 

@@ -20,7 +20,7 @@ pub fn likely_total(parts: Parts, growth: Growth) -> Size {
 pub data Budget { weighed: Size, calculated: Size, estimated: Size, likely: Size, booked: Grams }
 
 pub fn Budget.new(parts: Parts, growth: Growth, booked: Grams) -> Budget {
-  claim never panics
+  claim never panics  // The proof about a customer's list of satellites needs this.
   claim result.likely == likely_total(parts, growth) and result.booked == booked
   claim result.weighed == mass_at(parts, :weighed)
   claim result.calculated == mass_at(parts, :calculated)

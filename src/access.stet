@@ -56,7 +56,8 @@ pub fn part_list(db: State, user: User, id: Str, action: Action) -> PartList {
   row.read(reader) else fail no_such_satellite()
 }
 
-// The newest entries of a satellite's history, each with its number.
+// The newest entries of a satellite's history, each with its number. They're fetched by number,
+// since privacy.stet's proof can't follow a walk that has a limit.
 pub fn latest_entries(db: State, user: User, id: Str, count: Size) -> List<(Int, Entry)> {
   reader = reader_for(db, user, id, :see)
   last = db.history.count_under(id)

@@ -62,6 +62,7 @@ export mutation remove(user: User, edit db: State, id: Text, seen: Seen<Part>) {
   db.part_lists.put(id, Private(id, saved))
 }
 
+// This is kept apart from the State, so that privacy.stet's proof needn't look inside the loop.
 fn append_all(edit saved: PartList, imported: [PartDetails]) {
   for details in imported { append(edit saved, details) }
 }

@@ -64,6 +64,7 @@ export query mine(user: User, db: State, now: Now) -> List<Summary> {
   in_flight_order(access.own_satellite_ids(db, user).map(id => summarize(db, user, now, id)))
 }
 
+// This is kept apart from the State, so that privacy.stet's proof needn't look inside the sort.
 fn in_flight_order(summaries: [Summary]) -> List<Summary> {
   summaries.sorted_by(it => (not it.launch.is_open, it.launch.date, it.details.name[..]))
 }

@@ -1,6 +1,6 @@
-// What the server saves, and the rules that every change has to follow, which rules.stet spells
-// out. Rows are held in memory, and each change is synced to a log on disk before the reply is
-// sent.
+// What the server saves, and the rules that every change has to follow, which rules.stet and
+// history_rules.stet spell out. Rows are held in memory, and each change is synced to a log on disk
+// before the reply is sent.
 part rules
 part history_rules
 
