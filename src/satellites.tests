@@ -1,7 +1,9 @@
+import sim
+import tasks
 import server/scenarios { TestClient, wait }
 import ./account { joined, signed_in }
 import ./launches { add_launch }
-import ./decisions
+import ./decisions { grant_now }
 import ./main { play }
 import ./manifests
 import ./parts { kite_with_battery }
@@ -81,5 +83,39 @@ test "satellites and launches are listed with the next to fly first, and those t
     expected: List<Text> = ["Crane", "Booby", "Auk"]
     expect ann.send(Server.satellites.mine()).map(it => it.details.name) == expected
     expect broker.send(Server.manifests.all()).map(it => it.satellites[0].details.name) == expected
+  })
+}
+
+test "a customer can have 100 satellites with no booking, and any number that have one" {
+  play(() => {
+    (broker, ann) = (signed_in("admin"), joined("ann"))
+    (dawn, dusk) = (add_launch(broker), add_launch(broker))
+    flock = List.filled_by(100, i => ask_for_place(ann, dawn, "Dove {i}", 1))
+    expect ask_for_place(ann, dusk, "Kite", 1) fails e and e.message.contains("100 satellites")
+    _ = ask_for_place(joined("bo"), dawn, "Hawk", 1)
+
+    // A satellite whose request is closed is still on the broker's screens, so it still counts.
+    broker.send(Server.decisions.decline(seen(broker, flock[0])))
+    expect ask_for_place(ann, dusk, "Kite", 1) fails e and e.kind is :invalid
+
+    ann.send(Server.satellites.delete(seen(ann, flock[0])))
+    _ = ask_for_place(ann, dusk, "Kite", 1)
+    grant_now(broker, flock[1], 1)
+    _ = ask_for_place(ann, dusk, "Wren", 1)
+    expect ann.send(Server.satellites.mine()).size == 101
+  })
+}
+
+test "of three satellites that are started at once, only the one that's within the limit is saved" (
+  _seed: sim.Seed,
+) {
+  play(() => {
+    (launch, ann) = (add_launch(signed_in("admin")), joined("ann"))
+    for i in 0..99 { _ = ask_for_place(ann, launch, "Dove {i}", 1) }
+    application = Application { name: "Kite", customer: "Kite Lab", mass: 1, reason: "" }
+    simulate(only: [], () => {
+      replies = tasks.map_index(3, _ => ann.post_call(Server.satellites.start(launch, application)))
+      expect replies.map(reply => reply.status()).sorted() == [200, 400, 400]
+    })
   })
 }
