@@ -42,6 +42,10 @@ pub data Satellite {
   request: Request? = none,
 }
 
+// How many satellites with no booking one customer can have before they're refused another. Anyone
+// can be a customer, and all their satellites are on the brokers' screens.
+pub const max_unbooked_satellites = 100
+
 pub data PartList { parts: Parts = [], last_number: Int = 0 }
 
 pub type Event =

@@ -44,6 +44,16 @@ fn teams_own_satellites(before: State, after: State, caller: Caller) -> Bool {
   })
 }
 
+// This counts only when a satellite is started, so it never stops a broker canceling a booking.
+fn founders_have_few_unbooked(before: State, after: State, caller: Caller) -> Bool {
+  after.satellites.all_changes(before.satellites, (_, old_row, _) => {
+    if old_row is not none { return true }
+    seats = after.teams.all().under(caller.id).keys()
+    seats.count(((_, id)) => booked_in(after.satellites.get(id)) == 0)
+      <= records.max_unbooked_satellites
+  })
+}
+
 fn teams_list_parts(before: State, after: State, caller: Caller) -> Bool {
   after.part_lists.all_changes(before.part_lists, (id, _, _) => caller.acts_for(before, id))
 }

@@ -208,6 +208,11 @@ pub State is saved_state.Stored {
       new_entries_are_true(before, after, caller, tx.now),
     )
     proved require truthful
+
+    tx.guard_rule(
+      "nobody starts a satellite while they have too many with no booking",
+      founders_have_few_unbooked(before, after, caller),
+    )
   }
 
   // A Load can't have more booked than its capacity. So this is what keeps the bookings themselves

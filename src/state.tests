@@ -142,6 +142,20 @@ test "a broker can't start, rename or delete a satellite" {
   }
 }
 
+// Kite has a booking, so it isn't counted.
+test "nobody starts a satellite while they have too many with no booking" {
+  count = each(100, 101)
+  rule = broken_rule("ann", db => {
+    for i in 0..count {
+      id: Text = "dove {i}"
+      db.satellites.put(id, Private(id, Satellite { ..settled, booked: 0 }))
+      db.teams.put(("ann", id), seat)
+    }
+  })
+
+  expect if count == 100 { rule == "" } else { rule.contains("too many with no booking") }
+}
+
 test "a satellite that has a booking isn't deleted" {
   expect broken_rule("ann", db => db.satellites.remove("kite")).contains("has a booking")
 }
