@@ -37,6 +37,7 @@ The brief leaves these open. Each says what the app does today.
 - A satellite is "likely over" if only its allowance takes it past its booking, and "over" if its listed parts do.
 - A launch closes at the end of its day in UTC. Its percentages are then fixed too, but parts can still change, and requests can be declined or withdrawn. A new date, which can't be in the past, opens it again.
 - A launch can only be removed while it has no satellites, and a satellite can only be deleted while it has no booking. Its parts and history go with it.
+- A customer who is on the teams of 100 satellites that have no booking can't start another. Declined and canceled ones count until they're deleted.
 - A satellite lists up to 500 parts, each of up to 10,000 pieces of up to 10,000 kg. Its screen shows the latest 200 entries of its history.
 - An import adds all of its rows or none, and never replaces a part. It needs the columns Name, Stage, Quantity and Grams each. A subsystem that's missing or unknown becomes Other.
 - Teammates see each other's names and email addresses.

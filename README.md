@@ -45,6 +45,8 @@ The compiler also checks that only src/access.stet and the rules can grant the r
 ## What's checked at run time
 That a booking is what its whole history adds up to is checked at each change, and on all the rows when a new release starts. Each step of that sum is proved, as above.
 
+The limit on a customer's satellites that have no booking is checked whenever one is started.
+
 ## What's only tested
 - That the other routes keep customers apart: accounts, password resets, and refusing a customer what's for brokers. One test tries every route as a stranger, and another compares a customer's replies with and without a neighbor.
 - That only an admin gives out roles.

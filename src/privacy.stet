@@ -237,6 +237,13 @@ pub fn starting_hides(
   proved require agree_on(one, other, new.id)  // It's random, so neither world has any rows for it.
   claim result
 
+  // The limit on satellites with no booking counts only the customer's own.
+  (ids, other_ids) = (access.own_satellite_ids(one, user), access.own_satellite_ids(other, user))
+  proof same_members_sorted(ids, other_ids, (a, b) => a < b)
+  prove every id in ids {
+    one.teams.row((user.id, id)) is not none and agree_on(one, other, id)
+  }
+
   same_effect(edit one, edit other, user, (edit db) => new.save(user, edit db, edit tx))
 }
 

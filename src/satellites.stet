@@ -8,7 +8,7 @@ import ../share/mass { Grams, TypedMass }
 import ./access
 import ./history
 import ./launches { Offer }
-import ./records { Name, Note, Request, Satellite, Seat }
+import ./records { Name, Note, Request, Satellite, Seat, max_unbooked_satellites }
 import ./state { State }
 
 pub data SatelliteDetails { name: Name, customer: Name }
@@ -88,6 +88,11 @@ pub NewSatellite is backend.Change {
     Application { name, customer, mass, reason } = @application
     access.check_is_customer(user)
     _ = launches.find_open(db, @launch_id, tx.now)
+    if unbooked_count(db, user) >= max_unbooked_satellites {
+      fail calls.invalid(
+        "You already have {max_unbooked_satellites} satellites with no booking. Delete one, or wait for the broker to book one."
+      )
+    }
 
     request = Request { extra: mass.units, reason, asked_at: tx.now }
     db.satellites.insert(@id, Private(@id, Satellite {
@@ -102,6 +107,12 @@ pub NewSatellite is backend.Change {
     history.record(edit db, tx, @id, :asked(request.extra), note: reason)
     @id
   }
+}
+
+fn unbooked_count(db: State, user: User) -> Int {
+  access.own_satellite_ids(db, user)
+    .map(id => access.satellite(db, user, id, :see).booked)
+    .count(booked => booked == 0)
 }
 
 export mutation rename(
