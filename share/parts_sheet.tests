@@ -42,3 +42,19 @@ test "a downloaded sheet reads back as the same parts" (details: PartDetails) {
   named = PartDetails { ..details, name }
   expect read(write([Part { number: 1, details: named }], usual_growth)) == [named]
 }
+
+test "two ditto marks don't hide the cells between them" {
+  header = "Name\tSubsystem\tStage\tQuantity\tGrams each\nFrame\tStructure\tweighed\t1\t100"
+  expect read("{header}\nPanel\t\"\tweighed\t4\t900\nBolt\t\"\tweighed\t1\t5") fails e
+    and e.reason.starts_with("Row 3: a quote mark")
+}
+
+test "a comma in a number doesn't cut it short, even if the last column is blank" {
+  expect read("Name,Stage,Quantity,Grams each,Notes\nBattery,weighed,1,1,200,") fails e
+    and e.reason.contains("more cells")
+}
+
+test "of two columns with the same name, neither is guessed to be the one that's meant" {
+  expect read("Name,Stage,Quantity,Grams each,quantity\nBolt,weighed,1,10,40") fails e
+    and e.reason == "The first row has two columns called “Quantity”."
+}
