@@ -58,3 +58,47 @@ test "of two columns with the same name, neither is guessed to be the one that's
   expect read("Name,Stage,Quantity,Grams each,quantity\nBolt,weighed,1,10,40") fails e
     and e.reason == "The first row has two columns called “Quantity”."
 }
+
+// What someone might type in a column that we don't read.
+table Remark | typed: Str {
+  blank      | ""
+  words      | "as drawn"
+  ditto      | "\""
+  inches     | "3\""
+  unclosed   | "\"flight spare"
+}
+
+// Each sheet has one kind of slip. Two kinds in one row can add up to a table with no sign of
+// either.
+type Slip = nothing | quote_marks | commas_in_numbers | repeated_heading
+
+data TypedRow { quantity: Quantity, grams_each: PieceMass, stage: Stage, remarks: [Remark; 3] }
+
+test "a sheet that a person has typed gives just the parts that they meant, or is refused" (
+  rows: [TypedRow; 3],
+  turn: u8,
+) {
+  (slip, separator) = (each(Slip.all), each(",", ";", "\t"))
+  spare = if slip is :repeated_heading { "Quantity" } else { "Total" }
+  var lines: List<List<Text>> = [
+    ["Name", "Stage", "Supplier", "Finish", "Quantity", "Grams each", spare, "Notes"],
+  ]
+  var meant = List<PartDetails>()
+  for i, row in rows {
+    TypedRow { quantity, grams_each, stage, remarks } = row
+    part = PartDetails { name: "Part {i}", quantity, grams_each, stage }
+    typed = remarks.map(it => if slip is :quote_marks or it is :words { it.typed } else { "" })
+    grams = if slip is :commas_in_numbers { grams_each.with_commas() } else { "{grams_each}" }
+    lines.push([part.name, stage.label, typed[0], typed[1], "{quantity}", grams, "7", typed[2]])
+    meant.push(part)
+  }
+
+  first = Int(turn) % 8  // The columns may start anywhere.
+  sheet = lines.map(cells => (cells[first..] + cells[..first]).join(separator)).join("\n")
+  found = read(sheet) catch _ {
+    expect slip is not :nothing
+    return
+  }
+
+  expect found == meant
+}
