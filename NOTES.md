@@ -39,6 +39,7 @@ The brief leaves these open. Each says what the app does today.
 - A launch can only be removed while it has no satellites, and a satellite can only be deleted while it has no booking. Its parts and history go with it.
 - A customer who is on the teams of 100 satellites that have no booking can't start another. Declined and canceled ones count until they're deleted.
 - A satellite lists up to 500 parts, each of up to 10,000 pieces of up to 10,000 kg. Its screen shows the latest 200 entries of its history.
-- An import adds all of its rows or none, and never replaces a part. It needs the columns Name, Stage, Quantity and Grams each. A subsystem that's missing or unknown becomes Other.
+- An import adds all of its rows or none, and never replaces a part. It needs one column each of Name, Stage, Quantity and Grams each. A subsystem that's missing or unknown becomes Other.
+- An import is refused if a row has more cells than the first, or if quote marks seem to have joined cells or rows. That also refuses a CSV file with a note of several lines and many commas, whose cells can be pasted instead.
 - Teammates see each other's names and email addresses.
 - Nobody is emailed about a request or a decision. Open screens show them at once.

@@ -42,29 +42,52 @@ pub fn read(text: Str) -> List<PartDetails> fails Unreadable {
   }
 
   header = rows.first() else return []
-  for column in needed_columns {
-    if not header.any(name => is_same(name, column)) {
-      fail Unreadable { reason: "The first row has no column called “{column}”." }
-    }
-  }
+  check_header(header)
 
   var parts = List<PartDetails>()
   for index, cells in rows {
-    if index == 0 or cells.all(it => it.is_blank()) { continue }
-    parts.push(read_row(header, cells) catch problem {
+    if cells.all(it => it.is_blank()) { continue }
+    _ = {
+      check_cells_line_up(cells, header.size, separator)
+      if index > 0 { parts.push(read_row(header, cells)) }
+    } catch problem {
       fail Unreadable { reason: "Row {index + 1}: {problem.reason}" }
-    })
+    }
   }
 
   parts
 }
 
-fn read_row(header: [Text], cells: [Text]) -> PartDetails {
-  // An unquoted comma, as in 1,200, would otherwise cut a number short.
-  if cells.size > header.size and not cells[header.size..].all(it => it.is_blank()) {
-    fail Unreadable { reason: "it has more cells than the first row." }
+fn check_header(header: [Text]) {
+  for column in needed_columns {
+    count = header.count(name => is_same(name, column))
+    if count == 0 {
+      fail Unreadable { reason: "The first row has no column called “{column}”." }
+    }
+
+    if count > 1 {
+      fail Unreadable { reason: "The first row has two columns called “{column}”." }
+    }
+  }
+}
+
+// Refuses a row whose cells may be under the wrong headings, or that has swallowed another row.
+fn check_cells_line_up(cells: [Text], width: Size, separator: csv.Separator) {
+  // A stray quote, such as a ditto mark, makes one cell of everything up to the next.
+  text = cells.join("")
+  separators = text.bytes.count(byte => byte == separator)
+  holds_a_row = separators >= width - 1 and (text.has('\n') or text.has('\r'))
+  if holds_a_row or (separators > 0 and cells.size < width) {
+    fail Unreadable { reason: "a quote mark (\") seems to have joined several cells into one." }
   }
 
+  // An unquoted comma, as in 1,200, cuts a number short. The extra cell may well be blank.
+  if cells.size > width {
+    fail Unreadable { reason: "it has more cells than the first row." }
+  }
+}
+
+fn read_row(header: [Text], cells: [Text]) -> PartDetails {
   name = PartName.of(csv.unescape_formula(cell(header, cells, "Name")))
     else fail Unreadable { reason: "the name has to be 1 to 80 characters." }
   stage = Stage.all.first_where(it => is_same(it.label, cell(header, cells, "Stage")))

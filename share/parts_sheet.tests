@@ -47,6 +47,10 @@ test "two ditto marks don't hide the cells between them" {
   header = "Name\tSubsystem\tStage\tQuantity\tGrams each\nFrame\tStructure\tweighed\t1\t100"
   expect read("{header}\nPanel\t\"\tweighed\t4\t900\nBolt\t\"\tweighed\t1\t5") fails e
     and e.reason.starts_with("Row 3: a quote mark")
+
+  // Here one pair of marks joins two rows, and another takes away the cell that's left over.
+  twice = "Bolt,weighed,\",\",1,1,7,\"\nNut,weighed,\",\"spare,1,1,7,\""
+  expect read("Name,Stage,Supplier,Finish,Quantity,Grams each,Total,Notes\n{twice}") fails _
 }
 
 test "a comma in a number doesn't cut it short, even if the last column is blank" {
@@ -101,4 +105,10 @@ test "a sheet that a person has typed gives just the parts that they meant, or i
   }
 
   expect found == meant
+}
+
+test "a row may leave off its last cells, and a note may have commas and several lines" {
+  note = each("", ",\"Bought in May, from stock.\nCheck the thread, too.\"")
+  expect read("Name,Stage,Quantity,Grams each,Notes\nBolt,weighed,4,2{note}")
+    == [PartDetails { name: "Bolt", quantity: 4, grams_each: 2, stage: :weighed }]
 }
