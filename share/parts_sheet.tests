@@ -112,3 +112,7 @@ test "a row may leave off its last cells, and a note may have commas and several
   expect read("Name,Stage,Quantity,Grams each,Notes\nBolt,weighed,4,2{note}")
     == [PartDetails { name: "Bolt", quantity: 4, grams_each: 2, stage: :weighed }]
 }
+
+test "a mistake's row is the one that a spreadsheet shows, which counts blank lines" {
+  expect problem("Bolt,weighed,4,2\n\n\nNut,guessed,4,1").starts_with("Row 5: the stage")
+}
