@@ -34,28 +34,33 @@ pub fn write(parts: [Part], growth: Growth) -> Text {
 // Reads a CSV file or pasted cells. The first row names the columns, which may be in any order.
 pub fn read(text: Str) -> List<PartDetails> fails Unreadable {
   separator = csv.guess_separator(text)
-  rows = csv.rows(
-    csv.repair(text, separator, leniency: csv.Leniency { quotes: :allow_bare }),
-    separator,
-  ) catch problem {
+  rows = numbered_rows(text, separator) catch problem {
     fail Unreadable { reason: "That isn't a table: {problem}." }
   }
 
-  header = rows.first() else return []
+  (_, header) = rows.first() else return []
   check_header(header)
 
   var parts = List<PartDetails>()
-  for index, cells in rows {
+  for index, (number, cells) in rows {
     if cells.all(it => it.is_blank()) { continue }
     _ = {
       check_cells_line_up(cells, header.size, separator)
       if index > 0 { parts.push(read_row(header, cells)) }
     } catch problem {
-      fail Unreadable { reason: "Row {index + 1}: {problem.reason}" }
+      fail Unreadable { reason: "Row {number}: {problem.reason}" }
     }
   }
 
   parts
+}
+
+// Each row comes with the number that a spreadsheet shows beside it.
+fn numbered_rows(text: Str, separator: csv.Separator) -> List<(Size, List<Text>)> {
+  repaired = csv.repair(text, separator, leniency: csv.Leniency { quotes: :allow_bare })
+  var reader = csv.reader(repaired, separator), rows = List<(Size, List<Text>)>()
+  while reader.next() { rows.push((reader.row_number, reader.row)) }
+  rows
 }
 
 fn check_header(header: [Text]) {
