@@ -128,3 +128,14 @@ test "a long list is in pages, and its subtotal covers them all" {
     expect subtotal(tab) == "26 parts: 1,251 g + 251 g allowance = 1,502 g"
   })
 }
+
+test "a downloaded list says that it's UTF-8, so that Excel shows its names as they were typed" {
+  play(() => {
+    (_, ann, kite) = kite_with_battery()
+    add_part(ann, kite, "Düse, 50 µm", 5, :weighed)
+    tab = ann.open_tab("/satellites/{kite}")
+    tab.click("Download")
+    expect tab.downloads()[0].body.starts_with("\u{feff}Name,")
+    expect tab.downloads()[0].text().contains("Düse, 50 µm")
+  })
+}
