@@ -28,7 +28,7 @@ pub fn write(parts: [Part], growth: Growth) -> Text {
     ])
   }
 
-  sheet.take_text()
+  "\u{feff}{sheet.take_text()}"  // Without this mark, Excel garbles any letter that isn't ASCII.
 }
 
 // Reads a CSV file or pasted cells. The first row names the columns, which may be in any order.
