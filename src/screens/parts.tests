@@ -139,3 +139,16 @@ test "a downloaded list says that it's UTF-8, so that Excel shows its names as t
     expect tab.downloads()[0].text().contains("Düse, 50 µm")
   })
 }
+
+test "a list that's shown ten at a time keeps its pages when it gets shorter" {
+  play(() => {
+    (_, ann, kite) = kite_with_battery()
+    bolt = PartDetails { name: "Bolt", grams_each: 10 }
+    ann.send(Server.parts.add_all(kite, List.filled(25, bolt)))
+    tab = ann.open_tab("/satellites/{kite}")
+    tab.type(css("select"), "10")
+    tab.click("Remove Battery")
+    tab.click(css("dialog button", text: "Remove"))
+    expect column(tab, 1).size == 10 and tab.is_visible("Next page")
+  })
+}
