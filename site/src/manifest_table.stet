@@ -5,6 +5,7 @@ import ../../share/budget { Verdict }
 import ../../share/units { kilograms }
 import ../../src/satellites { Summary }
 import ./mass_bar { MassBar, VerdictBadge }
+import ./pager { Pager }
 
 // The table sorts by these fields. A satellite with no booking has no margin.
 data Row {
@@ -69,5 +70,5 @@ pub view ManifestTable(aboard: List<Summary>) {
       }
     }
   </data_table.Table>
-  if aboard.size > data_table.Query {}.page_size { <data_table.Footer table={@table}/> }
+  <Pager table={@table}/>
 }

@@ -11,6 +11,7 @@ import ../../share/parts_sheet
 import ../../share/units { grams, percent }
 import ../../src/parts
 import ./import_dialog { ImportDialog }
+import ./pager { Pager }
 import ./part_dialogs { AddPartDialog, EditPartDialog, WeighDialog }
 
 // The table sorts and filters by these fields.
@@ -109,7 +110,7 @@ pub view PartsPanel(id: Text, lines: List<Part>, growth: Growth, may_change: Boo
   if not lines.is_empty() {
     <Subtotal rows={@table.matching_rows()} out_of={lines.size}/>
   }
-  if lines.size > data_table.Query {}.page_size { <data_table.Footer table={@table}/> }
+  <Pager table={@table}/>
   if @task is some(open) {
     <TaskDialog id={id} open={open} lines={lines} growth={growth} on.close={@task = none}/>
   }
