@@ -9,6 +9,10 @@ The brief leaves these open. Each says what the app does today.
 - **What if a satellite outgrows its booking?** The part or the growth percentage is saved anyway, since the list has to tell the truth. The team and the broker are shown how far over it is.
 - **May a broker take mass away?** They can cancel a whole booking, for a customer who won't fly, but can't trim one. The team keeps its parts, and can ask again.
 - **Must a less certain stage have a larger percentage?** No. The broker is warned, but may set each from 0% to 100%.
+- **May a team walk away from its booking and leave no record?** Yes, while the launch is open. It can remove its parts, give all its mass back and delete the satellite, and the history goes too. The alternative is to keep any satellite that has ever had a booking.
+- **May a broker delete a satellite that has no booking?** No, only its team can. So a stranger's satellites stay on the brokers' screens even once the account is disabled, and keep a launch from being removed.
+- **How much may one stranger add?** Up to 100 satellites with no booking, but any number of requests and withdrawals, each of which is kept. Accounts aren't limited either, so hundreds of them could still swamp the brokers' screens. share/joining.stet can make the site invitation only.
+- **May someone who is made a broker grant a request that they made as a customer?** Yes. They stay on the team's list too. The alternative is to leave that team's requests to another broker.
 
 ## Rules that must always hold
 
@@ -40,6 +44,7 @@ The brief leaves these open. Each says what the app does today.
 - A customer who is on the teams of 100 satellites that have no booking can't start another. Declined and canceled ones count until they're deleted.
 - A satellite lists up to 500 parts, each of up to 10,000 pieces of up to 10,000 kg. Its screen shows the latest 200 entries of its history.
 - An import adds all of its rows or none, and never replaces a part. It needs one column each of Name, Stage, Quantity and Grams each. A subsystem that's missing or unknown becomes Other.
-- An import is refused if a row has more cells than the first, or if quote marks seem to have joined cells or rows. That also refuses a CSV file with a note of several lines and many commas, whose cells can be pasted instead.
+- An import is refused if a row has more cells than the first, or if quote marks seem to have joined cells or rows. That also refuses a few sound CSV files, such as one with a note of several lines and many commas, whose cells can be pasted instead.
+- Disabling someone who has been invited ends their link. Once they're enabled, they need inviting again.
 - Teammates see each other's names and email addresses.
 - Nobody is emailed about a request or a decision. Open screens show them at once.

@@ -14,7 +14,7 @@ Anyone can create a customer's account, unless share/joining.stet says otherwise
 **For every mutation,** including any that's added later. They're also checked at each change (src/state.stet), and none is skipped.
 - The bookings on a rocket never total more than its capacity.
 - A booking only grows when a broker grants its team's request, by no more than was asked, and that uses the request up. An open request is never replaced by another.
-- A customer never lowers a booking below its likely total. A broker can cancel one, but can't trim it.
+- A customer never lowers a booking below the likely total of the parts that are listed at that moment. A broker can cancel one, but can't trim it.
 - Only a satellite's team starts, renames or deletes it, changes its parts, asks for mass, withdraws a request or gives mass back. A broker never counts as its team.
 - Only a broker changes a launch, or the team of a satellite that exists.
 - A launch closes at the end of its day in UTC. After that no booking changes or is asked for, and its percentages are fixed, until it's given a new date. That date can't be in the past.
@@ -52,8 +52,8 @@ The limit on a customer's satellites that have no booking is checked whenever on
 - That only an admin gives out roles.
 - That the mutations other than a grant and a give-back accept what they should, and the figures in a broker's manifest and a history's reply. src/model.tests compares the server with a plain model of bookings, and a search sends generated requests to every route, looking for a panic.
 - Everything on the page, including its words, figures, bars and tables, and how many weighings would bring a satellite back within its booking.
-- Importing and downloading parts.
-- People who act at once. With `--thorough`, each of four races is run some 200 times in varied orders, and three calls at once have to match the model in some order.
+- Importing and downloading parts. Generated sheets with stray quotes, commas in numbers or a repeated heading have to be read as they were meant, or refused.
+- People who act at once. With `--thorough`, each of five races is run some 200 times in varied orders, and three calls at once have to match the model in some order.
 - Stale screens, lost replies, crashes and restarts.
 
 ## Finding your way

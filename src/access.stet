@@ -12,7 +12,8 @@ pub type Standing = team | broker | outsider
 
 pub type Action = see | act_for_team | decide
 
-// Someone who is made a broker stops acting for their team, so they can't grant their own request.
+// Someone who is made a broker stops acting for their team, so they can't ask for mass and then
+// grant it. They can still grant a request that was already open.
 pub fn standing(db: State, user: User, id: Str) -> Standing {
   if roles.is_broker(user.role) { return :broker }
   if db.teams.has((user.id, id)) { :team } else { :outsider }
