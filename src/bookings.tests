@@ -10,7 +10,7 @@ import ./satellites { ask_for_place, booking, seen }
 
 with scenarios
 
-fn give_back_now(team: TestClient, id: Str, mass: TypedMass) {
+pub fn give_back_now(team: TestClient, id: Str, mass: TypedMass) {
   team.send(Server.bookings.give_back(seen(team, id), mass))
 }
 

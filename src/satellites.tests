@@ -1,9 +1,10 @@
 import sim
 import tasks
-import server/scenarios { TestClient, wait }
+import server/scenarios { TestClient, kill, wait }
 import ./account { joined, signed_in }
+import ./bookings { give_back_now }
 import ./launches { add_launch }
-import ./decisions { grant_now }
+import ./decisions { ask_now, book, grant_now }
 import ./main { play }
 import ./manifests
 import ./parts { kite_with_battery }
@@ -22,6 +23,8 @@ pub fn seen(viewer: TestClient, id: Str) -> Seen<Booking> { Seen.of(booking(view
 pub fn booking(viewer: TestClient, id: Str) -> Booking {
   viewer.send(Server.satellites.summary(id)).booking
 }
+
+pub fn delete_now(team: TestClient, id: Str) { team.send(Server.satellites.delete(seen(team, id))) }
 
 test "a customer who asks for a place has a satellite with nothing booked yet" {
   play(() => {
@@ -69,6 +72,38 @@ test "only its team can rename or delete a satellite, and not delete it while it
     expect broker.send(Server.manifests.of_launch(launch.id)).satellites.is_empty()
     expect broker.send(Server.parts.list(kite)).is_empty()
     expect broker.send(Server.history.of_satellite(kite)).latest.is_empty()
+  })
+}
+
+test "a team that gives all its mass back can't delete the record of it, and can ask again" {
+  play(() => {
+    (broker, ann) = (signed_in("admin"), joined("ann"))
+    kite = book(broker, ann, add_launch(broker), "Kite", 18)
+    give_back_now(ann, kite, 18)
+    expect delete_now(ann, kite) fails e
+      and e.message == "It has had a booking, so it's kept as a record. The broker can delete it."
+
+    expect booking(broker, kite).booked == 0
+    expect broker.send(Server.history.of_satellite(kite)).latest.map(it => it.event)
+      == [:gave_back(18_000), :granted(18_000, 18_000), :asked(18_000)]
+    ask_now(ann, kite, 5)
+    expect booking(broker, kite).request?.extra == 5000
+  })
+}
+
+test "a grant that was saved before the server started keeps its satellite, and a refusal doesn't" {
+  play(() => {
+    (broker, ann) = (signed_in("admin"), joined("ann"))
+    launch = add_launch(broker)
+    (kite, wren) = (book(broker, ann, launch, "Kite", 18), ask_for_place(ann, launch, "Wren", 4))
+    give_back_now(ann, kite, 18)
+    broker.send(Server.decisions.decline(seen(broker, wren)))
+
+    kill()
+    scenarios.start([])
+    expect delete_now(ann, kite) fails e and e.message.contains("kept as a record")
+    delete_now(ann, wren)
+    expect ann.send(Server.satellites.mine()).map(it => it.id) == [kite]
   })
 }
 
