@@ -65,6 +65,15 @@ fn history_is_fixed(before: State, after: State) -> Bool {
   })
 }
 
+// Each booking begins with a grant, and a history only goes whole, so this keeps all of it.
+fn grants_outlast_customers(before: State, after: State, caller: Caller) -> Bool {
+  caller.is_broker or after.history.all_old_rows(before.history, row => not tells_of_grant(row))
+}
+
+fn tells_of_grant(row: Private<Entry>) -> Bool {
+  inside(row) is some(entry) and entry.event is :granted(_, _)
+}
+
 fn histories_add_up(before: State, after: State) -> Bool {
   after.history.totals_match(
     before.history,

@@ -191,6 +191,12 @@ pub State is saved_state.Stored {
     )
     proved require fixed
 
+    lasting = tx.keeps_rule(
+      "no customer removes the record of a booking",
+      grants_outlast_customers(before, after, caller),
+    )
+    proved require lasting
+
     recorded = tx.keeps_rule(
       "each change to a booking or a request is added to its history",
       changes_are_recorded(before, after),

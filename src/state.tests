@@ -23,12 +23,18 @@ const no_growth = Growth { estimated: 0, calculated: 0, weighed: 0 }
 const midnight = day("2027-09-02").start_of_day()
 
 // Ann is Kite's team. It needs 1,202 g and has 2,000 g booked, and unless it's `settled`, she has
-// asked for 500 g more.
+// asked for 500 g more. If it has nothing booked, it never had.
 fn sample_state(satellite: Satellite) -> State {
   var db = State {}
   db.launches.put("dawn", dawn)
   force(edit db, satellite)
-  add_entry(edit db, "broker", :granted(satellite.booked, 2000))
+  answer: Event = if satellite.booked > 0 {
+    :granted(satellite.booked, 2000)
+  } else {
+    :declined(2000)
+  }
+
+  add_entry(edit db, "broker", answer)
   db.teams.put(("ann", "kite"), seat)
   battery = Part { number: 1, details: PartDetails { name: "Battery", grams_each: 1001 } }
   db.part_lists.put("kite", Private("kite", PartList { parts: [battery], last_number: 1 }))
@@ -53,7 +59,10 @@ fn broken_rule(
   start: Satellite = kite,
   make_edit: fn(edit State),
 ) -> Text {
-  before = sample_state(start)
+  broken_from(sample_state(start), user_id, now, make_edit)
+}
+
+fn broken_from(before: State, user_id: Str, now: Moment, make_edit: fn(edit State)) -> Text {
   role = if user_id == "broker" { Role.broker } else { Role.customer }
   var after = copy before, tx = saved_state.fake_tx(user_id, now, role.rank())
   make_edit(edit after)
@@ -172,6 +181,21 @@ test "a satellite's parts, history and team are deleted with it" {
   })
 
   expect if left is none { rule == "" } else { rule.contains("deleted with it") }
+}
+
+fn erase_kite(edit db: State) {
+  db.satellites.remove("kite")
+  db.part_lists.remove("kite")
+  _ = db.history.remove_range(:under("kite"))
+  db.teams.remove(("ann", "kite"))
+}
+
+test "no customer removes the record of a booking" {
+  var before = sample_state(kite)
+  force(edit before, Satellite { ..settled, booked: 0 })
+  (who, ending) = each(("ann", Event.gave_back(2000)), ("broker", Event.canceled(2000)))
+  add_entry(edit before, who, ending)
+  expect broken_from(before, "ann", Moment.epoch(), erase_kite).contains("record of a booking")
 }
 
 test "only its team can change a satellite's parts" {
