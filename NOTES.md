@@ -9,7 +9,6 @@ The brief leaves these open. Each says what the app does today.
 - **What if a satellite outgrows its booking?** The part or the growth percentage is saved anyway, since the list has to tell the truth. The team and the broker are shown how far over it is.
 - **May a broker take mass away?** They can cancel a whole booking, for a customer who won't fly, but can't trim one. The team keeps its parts, and can ask again.
 - **Must a less certain stage have a larger percentage?** No. The broker is warned, but may set each from 0% to 100%.
-- **May a team walk away from its booking and leave no record?** Yes, while the launch is open. It can remove its parts, give all its mass back and delete the satellite, and the history goes too. The alternative is to keep any satellite that has ever had a booking.
 - **May a broker delete a satellite that has no booking?** No, only its team can. So a stranger's satellites stay on the brokers' screens even once the account is disabled, and keep a launch from being removed.
 - **How much may one stranger add?** Up to 100 satellites with no booking, but any number of requests and withdrawals, each of which is kept. Accounts aren't limited either, so hundreds of them could still swamp the brokers' screens. share/joining.stet can make the site invitation only.
 - **May someone who is made a broker grant a request that they made as a customer?** Yes. They stay on the team's list too. The alternative is to leave that team's requests to another broker.
@@ -32,6 +31,7 @@ The brief leaves these open. Each says what the app does today.
 - Customers never see each other's parts or bookings, or anything that's worked out from them.
 - No booking changes after its launch day.
 - Every change to a booking is in the satellite's history, which is never rewritten. A booking is what its history adds up to.
+- Once mass has been booked for a satellite, no customer can remove its history.
 
 ## Other rules
 - Parts are typed in whole grams, bookings in kilograms to the gram, and percentages to a tenth.
@@ -41,6 +41,7 @@ The brief leaves these open. Each says what the app does today.
 - A satellite is "likely over" if only its allowance takes it past its booking, and "over" if its listed parts do.
 - A launch closes at the end of its day in UTC. Its percentages are then fixed too, but parts can still change, and requests can be declined or withdrawn. A new date, which can't be in the past, opens it again.
 - A launch can only be removed while it has no satellites, and a satellite can only be deleted while it has no booking. Its parts and history go with it.
+- A team can only delete a satellite that has never had a booking, which means that its history has no grant. Any other is kept as a record, and their screen says so once nothing is booked.
 - A customer who is on the teams of 100 satellites that have no booking can't start another. Declined and canceled ones count until they're deleted.
 - A satellite lists up to 500 parts, each of up to 10,000 pieces of up to 10,000 kg. Its screen shows the latest 200 entries of its history.
 - An import adds all of its rows or none, and never replaces a part. It needs one column each of Name, Stage, Quantity and Grams each. A subsystem that's missing or unknown becomes Other.

@@ -66,6 +66,12 @@ pub fn latest_entries(db: State, user: User, id: Str, count: Size) -> List<(Int,
   numbers.filter_map(number => some((number, try db.history.get((id, number))?.read(reader))))
 }
 
+// Whether mass has ever been booked for a satellite, even if none is now.
+pub fn has_had_booking(db: State, user: User, id: Str) -> Bool {
+  _ = reader_for(db, user, id, :see)
+  db.has_grant(id)
+}
+
 // The satellites whose teams this user is on.
 pub fn own_satellite_ids(db: State, user: User) -> List<Text> {
   claim every id: Text {

@@ -13,7 +13,7 @@ import ./launches { add_launch, launch_edit }
 import ./main { play }
 import ./parts { add_part, first_part }
 import ./people { id_of, invited }
-import ./satellites { SatelliteDetails, ask_for_place, seen }
+import ./satellites { SatelliteDetails, ask_for_place, delete_now, seen }
 import ./teams
 import ./reset
 
@@ -131,7 +131,7 @@ fn use_every_feature(broker: TestClient, customer: TestClient, name: Str) {
 
   dropped = book(broker, customer, launch, "Dropped by {name}", 5)
   broker.send(Server.decisions.cancel_booking(seen(broker, dropped)))
-  customer.send(Server.satellites.delete(seen(customer, dropped)))
+  delete_now(customer, ask_for_place(customer, launch, "Mistake by {name}", 5))
   _ = ask_for_place(customer, launch, "Wanted by {name}", 5)
 }
 

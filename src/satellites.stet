@@ -37,6 +37,7 @@ pub data Summary {
   details: SatelliteDetails,
   launch: Offer,
   booking: Booking,
+  has_had_booking: Bool,
   budget: Budget,
   is_on_team: Bool,  // If not, the viewer is a broker.
 }
@@ -50,6 +51,7 @@ pub fn summarize(db: State, user: User, now: Moment, id: Str) -> Summary {
     details: SatelliteDetails(satellite),
     launch: Offer(satellite.launch_id, launch, now),
     booking: Booking(id, satellite),
+    has_had_booking: access.has_had_booking(db, user, id),
     budget: Budget(parts, launch.growth, satellite.booked),
     is_on_team: access.standing(db, user, id) is :team,
   }
@@ -90,7 +92,7 @@ pub NewSatellite is backend.Change {
     _ = launches.find_open(db, @launch_id, tx.now)
     if unbooked_count(db, user) >= max_unbooked_satellites {
       fail calls.invalid(
-        "You already have {max_unbooked_satellites} satellites with no booking. Delete one, or wait for the broker to book one."
+        "You already have {max_unbooked_satellites} satellites with no booking. Delete one that has never had a booking, or ask the broker to book or delete one."
       )
     }
 
@@ -132,11 +134,18 @@ export mutation rename(
   details
 }
 
-// A booked satellite can't be deleted, since that would give back mass that its parts need.
+// A team can't delete a satellite that has ever had a booking, since the broker has to be able to
+// show who held mass, and when they gave it up.
 export mutation delete(user: User, edit db: State, seen: Seen<Booking>) {
   id = seen.value.id
   if as_seen(db, user, seen, :act_for_team).booked > 0 {
-    fail calls.invalid("It has mass booked. Ask the broker to cancel the booking first.")
+    fail calls.invalid(
+      "It has mass booked, so it's kept as a record. The broker can delete it once none is booked."
+    )
+  }
+
+  if access.has_had_booking(db, user, id) {
+    fail calls.invalid("It has had a booking, so it's kept as a record. The broker can delete it.")
   }
 
   db.satellites.remove(id)

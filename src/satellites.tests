@@ -7,7 +7,7 @@ import ./launches { add_launch }
 import ./decisions { ask_now, book, grant_now }
 import ./main { play }
 import ./manifests
-import ./parts { kite_with_battery }
+import ./parts { add_part, kite_with_battery }
 
 with scenarios
 
@@ -55,23 +55,60 @@ test "a launch takes requests to the end of its day, and is then no longer offer
   })
 }
 
-test "only its team can rename or delete a satellite, and not delete it while it's booked" {
+test "only its team can rename a satellite, and they can't delete one that has had a booking" {
   play(() => {
     (broker, ann, kite) = kite_with_battery()
-    Summary { details, launch, .. } = ann.send(Server.satellites.summary(kite))
+    details = ann.send(Server.satellites.summary(kite)).details
     renaming =
       Server.satellites.rename(kite, Edit.of(details, SatelliteDetails { ..details, name: "Hawk" }))
     expect broker.send(renaming) fails e and e.kind is :forbidden
-    expect ann.send(Server.satellites.delete(seen(ann, kite))) fails e
-      and e.message.contains("has mass booked")
+    expect delete_now(ann, kite) fails e
+      and e.message.contains("has mass booked, so it's kept as a record")
 
     broker.send(Server.decisions.cancel_booking(seen(broker, kite)))
-    expect broker.send(Server.satellites.delete(seen(ann, kite))) fails e and e.kind is :forbidden
-    ann.send(Server.satellites.delete(seen(ann, kite)))
-    expect ann.send(Server.satellites.mine()).is_empty()
-    expect broker.send(Server.manifests.of_launch(launch.id)).satellites.is_empty()
-    expect broker.send(Server.parts.list(kite)).is_empty()
-    expect broker.send(Server.history.of_satellite(kite)).latest.is_empty()
+    expect delete_now(broker, kite) fails e and e.kind is :forbidden
+    expect delete_now(ann, kite) fails e and e.message.contains("kept as a record")
+  })
+}
+
+test "a team deletes a satellite that was only declined, which another customer can't even find" {
+  play(() => {
+    (broker, ann, cy) = (signed_in("admin"), joined("ann"), joined("cy"))
+    launch = add_launch(broker)
+    wren = ask_for_place(cy, launch, "Wren", 4)
+    add_part(cy, wren, "Battery", 400, :estimated)
+    broker.send(Server.decisions.decline(seen(broker, wren)))
+
+    real = ann.post_call(Server.satellites.delete(seen(cy, wren)))
+    made_up = ann.post_call(Server.satellites.delete(Seen.of(Booking {
+      id: "none",
+      booked: 0,
+      request: none,
+    })))
+
+    expect real.status() == 404 and made_up.status() == 404
+    expect real.body == made_up.body
+
+    delete_now(cy, wren)
+    expect cy.send(Server.satellites.mine()).is_empty()
+    expect broker.send(Server.manifests.of_launch(launch)).satellites.is_empty()
+    expect broker.send(Server.parts.list(wren)).is_empty()
+    expect broker.send(Server.history.of_satellite(wren)).latest.is_empty()
+  })
+}
+
+test "a grant keeps its satellite even when it's too old to be among the entries that are shown" {
+  play(() => {
+    (broker, ann) = (signed_in("admin"), joined("ann"))
+    kite = book(broker, ann, add_launch(broker), "Kite", 18)
+    give_back_now(ann, kite, 18)
+    for _ in 0..100 {
+      ask_now(ann, kite, 1)
+      ann.send(Server.bookings.withdraw_request(seen(ann, kite)))
+    }
+
+    expect ann.send(Server.satellites.summary(kite)).has_had_booking
+    expect delete_now(ann, kite) fails e and e.message.contains("kept as a record")
   })
 }
 
@@ -138,6 +175,11 @@ test "a customer can have 100 satellites with no booking, and any number that ha
     grant_now(broker, flock[1], 1)
     _ = ask_for_place(ann, dusk, "Wren", 1)
     expect ann.send(Server.satellites.mine()).size == 101
+
+    // One that once had a booking counts too.
+    grant_now(broker, flock[2], 1)
+    give_back_now(ann, flock[2], 1)
+    expect ask_for_place(ann, dusk, "Tern", 1) fails e and e.message.contains("100 satellites")
   })
 }
 

@@ -25,7 +25,7 @@ pub type State {
   pub part_lists: store.Table<Text, Private<PartList>> = store.Table(),
 
   // The key is a satellite's id, which owns the row, and then a number that counts from 1.
-  pub history: store.Table<(Text, Int), Private<Entry>> = store.Table(),
+  pub history: store.Table<(Text, Int), Private<Entry>, store.InMemory, ByGrant> = store.Table(),
 
   // The key is a user's id, and then a satellite's.
   pub teams: store.Table<(Text, Text), Seat, store.InMemory, BySatellite> = store.Table(),
@@ -39,6 +39,15 @@ pub data ByLaunch { launch: store.Index<Text> }
 pub ByLaunch is store.Indexes<Text, Private<Satellite>> {
   fn add_keys(edit self, _id: Text, row: Private<Satellite>) {
     @launch.add(row.read_for_index(@launch).launch_id)
+  }
+}
+
+// A history has no limit, so its grants are found by their satellite's id, and not by reading it.
+pub data ByGrant { granted_to: store.Index<Text> }
+
+pub ByGrant is store.Indexes<(Text, Int), Private<Entry>> {
+  fn add_keys(edit self, key: (Text, Int), row: Private<Entry>) {
+    if row.read_for_index(@granted_to).event is :granted(_, _) { @granted_to.add(key.0) }
   }
 }
 
@@ -57,6 +66,14 @@ pub fn State.satellites_on(self, launch_id: Str) -> List<Text> {
   }
 
   @satellites.all_with_key(it => it.launch, launch_id).keys()
+}
+
+pub fn State.has_grant(self, satellite_id: Str) -> Bool {
+  claim result == any number: Int {
+    @history.row((satellite_id, number)) is some(row) and tells_of_grant(row)
+  }
+
+  @history.count_by(it => it.granted_to, satellite_id) > 0
 }
 
 pub fn State.team_of(self, satellite_id: Str) -> List<Text> {

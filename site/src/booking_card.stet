@@ -29,6 +29,11 @@ pub view BookingCard(satellite: Summary, latest: Happening?) {
       <div class="alert latest"><HappeningText happening={happening}/></div>
     }
     if satellite.is_on_team {
+      if satellite.has_had_booking and satellite.booking.booked == 0 {
+        <p class="kept muted">
+          "This satellite has had a booking, so it's kept as a record. The broker can delete it."
+        </p>
+      }
       <TeamButtons satellite={satellite}/>
     } else {
       <BrokerButtons satellite={satellite}/>

@@ -27,7 +27,7 @@ pub view SatelliteMenu(satellite: Summary) {
   <menus.Menu aria-label="More" class="icon">
     view label() { <Icon name={icons.ellipsis}/> }
     <menus.MenuItem on.click={@is_renaming = true}>"Rename…"</menus.MenuItem>
-    if satellite.booking.booked == 0 {
+    if not satellite.has_had_booking {
       <menus.MenuItem on.click={delete()}>"Delete…"</menus.MenuItem>
     }
   </menus.Menu>

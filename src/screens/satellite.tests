@@ -1,8 +1,8 @@
 import test_tabs { BrowserTab, css }
 import server/scenarios { becomes_true }
 import ../account { joined, signed_in }
-import ../bookings
-import ../decisions { ask_now }
+import ../bookings { give_back_now }
+import ../decisions { ask_now, grant_now }
 import ../launches { add_launch }
 import ../main { play }
 import ../parts { add_part, kite_with_battery }
@@ -157,6 +157,27 @@ test "a team renames a satellite that has no booking, and then deletes it" {
     tab.click("Delete…")
     tab.click("Delete")
     expect tab.address() == "/" and tab.count(css(".tile")) == 0
+  })
+}
+
+test "a team isn't offered Delete once it has had a booking, and is told why" {
+  play(() => {
+    (broker, ann) = (signed_in("admin"), joined("ann"))
+    kite = ask_for_place(ann, add_launch(broker), "Kite", 18)
+    tab = ann.open_tab("/satellites/{kite}")
+    expect tab.count(css(".kept")) == 0
+    grant_now(broker, kite, 18)
+    if each(true, false) {
+      give_back_now(ann, kite, 18)
+    } else {
+      broker.send(Server.decisions.cancel_booking(seen(broker, kite)))
+    }
+
+    test_tabs.wait(2s)
+    expect tab.texts(css(".kept"))
+      == ["This satellite has had a booking, so it's kept as a record. The broker can delete it."]
+    tab.click("More")
+    expect tab.is_visible("Rename…") and not tab.is_visible("Delete…")
   })
 }
 
