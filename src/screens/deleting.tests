@@ -2,10 +2,14 @@
 import test_tabs { css }
 import server/scenarios { wait }
 import ../account { joined, signed_in }
+import ../bookings { give_back_now }
+import ../decisions { ask_now, grant_now }
 import ../launches { add_launch }
 import ../main { play }
+import ../parts { add_part }
 import ../people { id_of }
-import ../satellites { ask_for_place }
+import ../satellites { ask_for_place, seen }
+import ../teams
 
 with scenarios, test_tabs
 
@@ -27,5 +31,41 @@ test "a broker deletes a disabled stranger's satellite, and can then remove its 
     tab.visit("/")
     expect tab.count(css(".tile")) == 1 and not tab.screen().contains("1 request")
     broker.send(Server.launches.remove(launch))
+  })
+}
+
+type Past = declined | gave_all_back | canceled | kept_a_gram
+
+test "whatever has happened to a satellite, a broker can delete it exactly when nothing is booked" {
+  (past, is_asking) = (each(Past.all), each(true, false))
+  (has_team, is_closed) = (each(true, false), each(true, false))
+  play(() => {
+    (broker, ann) = (signed_in("admin"), joined("ann"))
+    launch = add_launch(broker, date: "2027-03-01")
+    kite = ask_for_place(ann, launch, "Kite", 18)
+    if past is not :declined { grant_now(broker, kite, 18) }
+    match past {
+      :declined => broker.send(Server.decisions.decline(seen(broker, kite)))
+      :gave_all_back => give_back_now(ann, kite, 18)
+      :canceled => broker.send(Server.decisions.cancel_booking(seen(broker, kite)))
+      :kept_a_gram => give_back_now(ann, kite, 17.999)
+    }
+
+    add_part(ann, kite, "Battery", 400, :estimated)
+    if is_asking { ask_now(ann, kite, 3) }
+    if not has_team { broker.send(Server.teams.remove(kite, id_of(broker, "ann"))) }
+    if is_closed { wait(15h) }
+
+    tab = broker.open_tab("/satellites/{kite}")
+    expect tab.is_visible("Delete satellite…") == (past is not :kept_a_gram)
+    if past is :kept_a_gram { return }
+    tab.click("Delete satellite…")
+    expect tab.has_text(css("dialog"), "once had a booking") == (past is not :declined)
+    expect tab.has_text(css("dialog"), "request for 3.000 kg") == is_asking
+    tab.click("Delete")
+    expect tab.address() == "/launches/{launch}"
+    for table in ["satellites", "part_lists", "history", "teams"] {
+      expect scenarios.stored_rows(table).is_empty()
+    }
   })
 }
