@@ -9,7 +9,6 @@ The brief leaves these open. Each says what the app does today.
 - **What if a satellite outgrows its booking?** The part or the growth percentage is saved anyway, since the list has to tell the truth. The team and the broker are shown how far over it is.
 - **May a broker take mass away?** They can cancel a whole booking, for a customer who won't fly, but can't trim one. The team keeps its parts, and can ask again.
 - **Must a less certain stage have a larger percentage?** No. The broker is warned, but may set each from 0% to 100%.
-- **May a broker delete a satellite that has no booking?** No, only its team can. So a stranger's satellites stay on the brokers' screens even once the account is disabled, and keep a launch from being removed.
 - **How much may one stranger add?** Up to 100 satellites with no booking, but any number of requests and withdrawals, each of which is kept. Accounts aren't limited either, so hundreds of them could still swamp the brokers' screens. share/joining.stet can make the site invitation only.
 - **May someone who is made a broker grant a request that they made as a customer?** Yes. They stay on the team's list too. The alternative is to leave that team's requests to another broker.
 
@@ -18,8 +17,8 @@ The brief leaves these open. Each says what the app does today.
 ### Who may see and do what
 - **A visitor** can only sign in, create an account or reset a password.
 - **A customer** sees each launch's name, rocket, date and growth percentages, and can ask for a place on one. That starts a satellite, with them as its team.
-- **A satellite's team** sees its parts, booking and history. Only they can rename or delete it, change its parts, ask for more mass, withdraw a request or give mass back.
-- **A broker** sees every satellite. Only a broker can add or change a launch, set its growth percentages, grant or decline a request, cancel a booking, or change a team. A broker never acts for a team, even one that they were on.
+- **A satellite's team** sees its parts, booking and history. Only they can rename it, change its parts, ask for more mass, withdraw a request or give mass back. They can delete it if it has never had a booking.
+- **A broker** sees every satellite. Only a broker can add or change a launch, set its growth percentages, grant or decline a request, cancel a booking, or change a team. A broker can delete any satellite that has no mass booked, whether or not it once had, and whether its launch is open or closed. A broker never acts for a team, even one that they were on.
 - **An admin** is a broker who also gives out roles.
 
 ### Mass
@@ -32,6 +31,8 @@ The brief leaves these open. Each says what the app does today.
 - No booking changes after its launch day.
 - Every change to a booking is in the satellite's history, which is never rewritten. A booking is what its history adds up to.
 - Once mass has been booked for a satellite, no customer can remove its history.
+- Nobody deletes a satellite that has mass booked, even at the moment that it's granted.
+- Deleting a satellite changes nothing that a customer outside its team can see.
 
 ## Other rules
 - Parts are typed in whole grams, bookings in kilograms to the gram, and percentages to a tenth.
@@ -40,8 +41,9 @@ The brief leaves these open. Each says what the app does today.
 - A satellite has one open request at a time. Granting part of it closes it, and so does canceling the booking.
 - A satellite is "likely over" if only its allowance takes it past its booking, and "over" if its listed parts do.
 - A launch closes at the end of its day in UTC. Its percentages are then fixed too, but parts can still change, and requests can be declined or withdrawn. A new date, which can't be in the past, opens it again.
-- A launch can only be removed while it has no satellites, and a satellite can only be deleted while it has no booking. Its parts and history go with it.
-- A team can only delete a satellite that has never had a booking, which means that its history has no grant. Any other is kept as a record, and their screen says so once nothing is booked.
+- A launch can only be removed while it has no satellites. A satellite's parts, history, team and open request are deleted with it.
+- A satellite has had a booking if its history has a grant. Its team is then not offered Delete, and once nothing is booked, their screen says that it's kept as a record.
+- A broker's confirmation for deleting names the satellite and its customer, says what will be lost, and says so if it once had a booking. It's refused if the history has a new entry since they saw it. That covers a booking or a request that has changed and changed back, and new percentages too.
 - A customer who is on the teams of 100 satellites that have no booking can't start another. Declined and canceled ones count until they're deleted.
 - A satellite lists up to 500 parts, each of up to 10,000 pieces of up to 10,000 kg. Its screen shows the latest 200 entries of its history.
 - An import adds all of its rows or none, and never replaces a part. It needs one column each of Name, Stage, Quantity and Grams each. A subsystem that's missing or unknown becomes Other.

@@ -8,7 +8,7 @@ import ../share/mass { Growth, usual_growth }
 import ../share/part { Part, PartDetails }
 import ./account { joined, mailed_code, signed_in }
 import ./bookings
-import ./decisions { ask_now, book }
+import ./decisions { ask_now, book, deleting }
 import ./launches { add_launch, launch_edit }
 import ./main { play }
 import ./parts { add_part, first_part }
@@ -131,6 +131,7 @@ fn use_every_feature(broker: TestClient, customer: TestClient, name: Str) {
 
   dropped = book(broker, customer, launch, "Dropped by {name}", 5)
   broker.send(Server.decisions.cancel_booking(seen(broker, dropped)))
+  broker.send(deleting(broker, dropped))
   delete_now(customer, ask_for_place(customer, launch, "Mistake by {name}", 5))
   _ = ask_for_place(customer, launch, "Wanted by {name}", 5)
 }

@@ -1,4 +1,4 @@
-// What a broker decides about a booking.
+// What a broker decides about a booking, or about a satellite that has none.
 import calls { Seen }
 import server/backend { Staff, Tx, User }
 import ../share/mass { Grams, TypedMass }
@@ -78,6 +78,25 @@ export mutation cancel_booking(
   satellite.booked = 0
   satellite.request = none
   access.save_satellite(edit db, seen.value.id, satellite)
+}
+
+// What a broker saw of a satellite when they chose to delete it. Mass may have been granted and
+// given back since then, which leaves the booking as it was, and only shows in the history.
+pub data Deletion { booking: Booking, history_size: Int }
+
+export mutation delete_satellite(staff: Staff, edit db: State, seen: Seen<Deletion>) {
+  id = seen.value.booking.id
+  satellite = access.satellite(db, User.of_staff(staff), id, :decide)
+  seen.check_unchanged(Deletion {
+    booking: Booking(id, satellite),
+    history_size: db.history.count_under(id),
+  })
+
+  if satellite.booked > 0 {
+    fail calls.invalid("It has mass booked, so it can't be deleted.")
+  }
+
+  satellites.erase(edit db, id)
 }
 
 fn open_request(satellite: Satellite) -> Request {

@@ -2,10 +2,14 @@ import sim
 import tasks
 import server/scenarios { TestClient, wait }
 import ./account { joined, signed_in }
-import ./bookings
+import ./bookings { give_back_now }
 import ./launches { add_launch }
 import ./main { play }
-import ./satellites { ask_for_place, booking, seen }
+import ./manifests
+import ./parts { add_part }
+import ./people { invited }
+import ./satellites { ask_for_place, booking, delete_now, seen }
+import ./teams
 
 with scenarios
 
@@ -28,6 +32,15 @@ pub fn grant_now(broker: TestClient, id: Str, mass: TypedMass) {
 
 pub fn ask_now(customer: TestClient, id: Str, mass: TypedMass) {
   customer.send(Server.bookings.ask_for_more(seen(customer, id), mass, "A larger battery"))
+}
+
+// Returns the call that deletes a satellite as it is now.
+pub fn deleting(viewer: TestClient, id: Str) -> calls.ExportCall<()> {
+  summary = viewer.send(Server.satellites.summary(id))
+  Server.decisions.delete_satellite(Seen.of(Deletion {
+    booking: summary.booking,
+    history_size: summary.history_size,
+  }))
 }
 
 test "a broker grants up to what was asked and what is unbooked, to the gram" {
@@ -122,5 +135,86 @@ test "a grant is saved once, even if the server crashes or its disk fails" {
     _ = simulate(() => same_call.post_call(granting))
     same_call.send(granting)
     expect booking(ann, kite).booked == 10_000
+  })
+}
+
+// The status and the body of each reply that a customer can get about a satellite.
+fn replies_about(customer: TestClient, id: Str) -> List<(Int, Text)> {
+  replies = [
+    customer.post_call(Server.launches.offers()),
+    customer.post_call(Server.satellites.mine()),
+    customer.post_call(Server.satellites.summary(id)),
+    customer.post_call(Server.parts.list(id)),
+    customer.post_call(Server.history.of_satellite(id)),
+    customer.post_call(Server.teams.of_satellite(id)),
+  ]
+
+  replies.map(reply => (reply.status(), copy reply.body))
+}
+
+test "only a broker deletes a satellite whose booking was canceled, and a neighbor can't tell" {
+  play(() => {
+    (broker, ann, bo) = (signed_in("admin"), joined("ann"), joined("bo"))
+    launch = add_launch(broker)
+    (kite, hawk) = (book(broker, ann, launch, "Kite", 18), book(broker, bo, launch, "Hawk", 10))
+    add_part(ann, kite, "Battery", 400, :estimated)
+    add_part(bo, hawk, "Camera", 900, :estimated)
+    broker.send(Server.decisions.cancel_booking(seen(broker, hawk)))
+    expect delete_now(bo, hawk) fails e and e.message.contains("kept as a record")
+    expect bo.send(deleting(bo, hawk)) fails e and e.kind is :forbidden
+
+    earlier = (replies_about(ann, kite), replies_about(ann, hawk))
+    broker.send(deleting(broker, hawk))
+    expect bo.send(Server.satellites.mine()).is_empty()
+    expect replies_about(bo, hawk) == replies_about(bo, "nothing")
+    expect (replies_about(ann, kite), replies_about(ann, hawk)) == earlier
+  })
+}
+
+test "a broker can't delete a satellite that has even a gram booked" {
+  play(() => {
+    broker = signed_in("admin")
+    kite = book(broker, joined("ann"), add_launch(broker), "Kite", 0.001)
+    expect broker.send(deleting(broker, kite)) fails e
+      and e.message == "It has mass booked, so it can't be deleted."
+  })
+}
+
+type Change = asked | withdrawn | granted | given_back
+
+test "a delete is refused if the request or the booking has changed, even if it has changed back" {
+  change = each(Change.all)
+  play(() => {
+    (broker, ann) = (signed_in("admin"), joined("ann"))
+    kite = ask_for_place(ann, add_launch(broker), "Kite", 5)
+    broker.send(Server.decisions.decline(seen(broker, kite)))
+    stale = deleting(broker, kite)
+    ask_now(ann, kite, 18)
+    if change is :withdrawn { ann.send(Server.bookings.withdraw_request(seen(ann, kite))) }
+    if change is :granted | :given_back { grant_now(broker, kite, 18) }
+    if change is :given_back { give_back_now(ann, kite, 18) }
+    expect broker.send(stale) fails e and e.code == "changed_elsewhere"
+  })
+}
+
+test "if one broker deletes a satellite just as another grants it mass, only one of them succeeds" (
+  _seed: sim.Seed,
+) {
+  play(() => {
+    (first, (second, _)) = (signed_in("admin"), invited("cy", :broker))
+    launch = add_launch(first)
+    kite = ask_for_place(joined("ann"), launch, "Kite", 10)
+    (granting, deletion) = (Server.decisions.grant(seen(first, kite), 10), deleting(second, kite))
+    statuses = simulate(only: [], () => tasks.map_index(2, i => {
+      if i == 0 { first.post_call(granting).status() } else { second.post_call(deletion).status() }
+    }))
+
+    manifest = first.send(Server.manifests.of_launch(launch))
+    aboard = manifest.satellites.map(it => it.booking.booked)
+    if statuses[0] == 200 {
+      expect statuses[1] == 400 and aboard == [10_000] and manifest.booked == 10_000
+    } else {
+      expect statuses == [404, 200] and aboard.is_empty() and manifest.booked == 0
+    }
   })
 }

@@ -36,10 +36,11 @@ fn outsiders_keep_off(before: State, after: State, caller: Caller) -> Bool {
   })
 }
 
-// A broker may change a satellite's booking, and nothing else about it.
+// A broker may change a satellite's booking or delete it, and do nothing else to it.
 fn teams_own_satellites(before: State, after: State, caller: Caller) -> Bool {
   after.satellites.all_changes(before.satellites, (id, old_row, new_row) => {
     names_in(new_row) == names_in(old_row)
+      or (caller.is_broker and new_row is none)
       or if old_row is none { caller.acts_for(after, id) } else { caller.acts_for(before, id) }
   })
 }
@@ -55,7 +56,11 @@ fn founders_have_few_unbooked(before: State, after: State, caller: Caller) -> Bo
 }
 
 fn teams_list_parts(before: State, after: State, caller: Caller) -> Bool {
-  after.part_lists.all_changes(before.part_lists, (id, _, _) => caller.acts_for(before, id))
+  after.part_lists.all_changes(before.part_lists, (id, _, list) => {
+    goes_with_satellite =
+      list is none and before.satellites.has(id) and not after.satellites.has(id)
+    caller.acts_for(before, id) or (caller.is_broker and goes_with_satellite)
+  })
 }
 
 fn teams_make_requests(before: State, after: State, caller: Caller) -> Bool {

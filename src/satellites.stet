@@ -38,6 +38,7 @@ pub data Summary {
   launch: Offer,
   booking: Booking,
   has_had_booking: Bool,
+  history_size: Int,
   budget: Budget,
   is_on_team: Bool,  // If not, the viewer is a broker.
 }
@@ -52,6 +53,7 @@ pub fn summarize(db: State, user: User, now: Moment, id: Str) -> Summary {
     launch: Offer(satellite.launch_id, launch, now),
     booking: Booking(id, satellite),
     has_had_booking: access.has_had_booking(db, user, id),
+    history_size: db.history.count_under(id),
     budget: Budget(parts, launch.growth, satellite.booked),
     is_on_team: access.standing(db, user, id) is :team,
   }
@@ -148,6 +150,11 @@ export mutation delete(user: User, edit db: State, seen: Seen<Booking>) {
     fail calls.invalid("It has had a booking, so it's kept as a record. The broker can delete it.")
   }
 
+  erase(edit db, id)
+}
+
+// Removes a satellite with all that belongs to it. It mustn't have any mass booked.
+pub fn erase(edit db: State, id: Str) {
   db.satellites.remove(id)
   db.part_lists.remove(id)
   _ = db.history.remove_range(:under(id))

@@ -145,7 +145,7 @@ pub State is saved_state.Stored {
     proved require own
 
     named = tx.keeps_rule(
-      "only its team can start, rename or delete a satellite",
+      "only its team can start or rename a satellite",
       teams_own_satellites(before, after, caller),
     )
     proved require named

@@ -139,15 +139,14 @@ test "nobody can change another customer's satellite" {
   expect broken_rule("bo", db => db.satellites.put("kite", renamed)).contains("another customer's")
 }
 
-test "a broker can't start, rename or delete a satellite" {
+test "a broker can't start or rename a satellite" {
   renamed = each(Satellite { ..kite, name: "Hawk" }, Satellite { ..kite, customer: "Bo's lab" })
   hawk = Private("hawk", Satellite { ..kite, booked: 0, request: none })
   for rule in [
     broken_rule("broker", db => db.satellites.put("kite", Private("kite", renamed))),
     broken_rule("broker", db => db.satellites.put("hawk", hawk)),
-    broken_rule("broker", db => db.satellites.remove("kite")),
   ] {
-    expect rule.contains("start, rename or delete")
+    expect rule.contains("start or rename")
   }
 }
 
@@ -166,14 +165,14 @@ test "nobody starts a satellite while they have too many with no booking" {
 }
 
 test "a satellite that has a booking isn't deleted" {
-  expect broken_rule("ann", db => db.satellites.remove("kite")).contains("has a booking")
+  expect broken_rule(each("ann", "broker"), erase_kite).contains("has a booking")
 }
 
 type Leftover = parts | history | team
 
 test "a satellite's parts, history and team are deleted with it" {
   left = each(none, some(Leftover.parts), some(Leftover.history), some(Leftover.team))
-  rule = broken_rule("ann", start: Satellite { ..kite, booked: 0 }, db => {
+  rule = broken_rule(each("ann", "broker"), start: Satellite { ..kite, booked: 0 }, db => {
     db.satellites.remove("kite")
     if left != :parts { db.part_lists.remove("kite") }
     if left != :history { db.history.remove(("kite", 1)) }
@@ -196,12 +195,19 @@ test "no customer removes the record of a booking" {
   (who, ending) = each(("ann", Event.gave_back(2000)), ("broker", Event.canceled(2000)))
   add_entry(edit before, who, ending)
   expect broken_from(before, "ann", Moment.epoch(), erase_kite).contains("record of a booking")
+  expect broken_from(before, "broker", Moment.epoch(), erase_kite) == ""
+}
+
+test "another customer can't delete a satellite" {
+  expect broken_rule("bo", start: Satellite { ..kite, booked: 0 }, erase_kite)
+    .contains("another customer's")
 }
 
 test "only its team can change a satellite's parts" {
   list = Private("kite", PartList { last_number: 9 })
   expect broken_rule("ann", db => db.part_lists.put("kite", list)) == ""
   expect broken_rule(each("bo", "broker"), db => db.part_lists.put("kite", list)).contains("parts")
+  expect broken_rule(each("bo", "broker"), db => db.part_lists.remove("kite")).contains("parts")
 }
 
 test "a satellite never moves to another launch" {

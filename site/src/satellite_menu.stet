@@ -1,4 +1,4 @@
-// Renaming and deleting a satellite, which only its team can do.
+// How a team renames or deletes its satellite.
 import calls
 import editing { Draft }
 import icons { Icon }

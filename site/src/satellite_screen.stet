@@ -8,6 +8,7 @@ import ../../src/parts
 import ../../src/satellites
 import ../../src/teams
 import ./booking_card { BookingCard }
+import ./delete_button { DeleteButton }
 import ./history_panel { HistoryPanel }
 import ./layout { Shell }
 import ./mass_bar { MassBar, MassLegend, VerdictBadge }
@@ -43,7 +44,11 @@ view SatelliteScreen(id: Text, edit tab: Tab = :parts) at "/satellites/{id}" in 
         " on {@launch.rocket} · {locale.date(@launch.date)}"
       </p>
     </hgroup>
-    if @satellite.is_on_team { <SatelliteMenu satellite={@satellite}/> }
+    if @satellite.is_on_team {
+      <SatelliteMenu satellite={@satellite}/>
+    } else {
+      <DeleteButton satellite={@satellite}/>
+    }
   </header>
   <BudgetCard budget={@satellite.budget}/>
   <div class="tiles">

@@ -1,14 +1,14 @@
 // A broker clears away satellites that have no mass booked.
 import test_tabs { css }
-import server/scenarios { wait }
+import server/scenarios { becomes_true, wait }
 import ../account { joined, signed_in }
 import ../bookings { give_back_now }
-import ../decisions { ask_now, grant_now }
+import ../decisions { ask_now, book, grant_now }
 import ../launches { add_launch }
 import ../main { play }
 import ../parts { add_part }
 import ../people { id_of }
-import ../satellites { ask_for_place, seen }
+import ../satellites { ask_for_place, booking, seen }
 import ../teams
 
 with scenarios, test_tabs
@@ -31,6 +31,65 @@ test "a broker deletes a disabled stranger's satellite, and can then remove its 
     tab.visit("/")
     expect tab.count(css(".tile")) == 1 and not tab.screen().contains("1 request")
     broker.send(Server.launches.remove(launch))
+  })
+}
+
+test "a broker cancels a booking and deletes its satellite, which leaves the team's open screens" {
+  play(() => {
+    (broker, bo) = (signed_in("admin"), joined("bo"))
+    hawk = book(broker, bo, add_launch(broker), "Hawk", 10)
+    (desk, list, lab) =
+      (broker.open_tab("/satellites/{hawk}"), bo.open_tab("/"), bo.open_tab("/satellites/{hawk}"))
+    desk.click("Cancel booking…")
+    desk.click("Cancel the booking")
+    desk.click("Delete satellite…")
+    expect desk.is_visible("Delete Hawk (Hawk Lab)?")
+    expect desk.is_visible(
+      "Its parts, its history and its team go too. It once had a booking, and the record of that will be lost. This can't be undone."
+    )
+    desk.click("Cancel")
+    expect list.count(css(".tile")) == 1
+
+    desk.click("Delete satellite…")
+    desk.click("Delete")
+    expect becomes_true(5s, () => list.count(css(".tile")) == 0)
+    expect becomes_true(5s, () => lab.is_visible("That satellite can't be found."))
+  })
+}
+
+test "a confirmation is taken away if mass is granted while it's open" {
+  play(() => {
+    broker = signed_in("admin")
+    kite = ask_for_place(joined("ann"), add_launch(broker), "Kite", 18)
+    tab = broker.open_tab("/satellites/{kite}")
+    tab.click("Delete satellite…")
+    grant_now(broker, kite, 18)
+    expect becomes_true(
+      5s,
+      () => tab.screen().contains("This page changed before you could answer"),
+    )
+    expect tab.count(css("dialog")) == 0 and booking(broker, kite).booked == 18_000
+  })
+}
+
+test "a broker who missed a whole booking while confirming is refused, and is then told of it" {
+  play(() => {
+    (broker, ann) = (signed_in("admin"), joined("ann"))
+    kite = ask_for_place(ann, add_launch(broker), "Kite", 5)
+    broker.send(Server.decisions.decline(seen(broker, kite)))
+    tab = broker.open_tab("/satellites/{kite}")
+    tab.click("Delete satellite…")
+
+    tab.set_network(:offline)
+    ask_now(ann, kite, 18)
+    grant_now(broker, kite, 18)
+    give_back_now(ann, kite, 18)
+    tab.set_network(:ok)
+    wait(each(0s, 1m))
+    tab.click("Delete")
+    expect becomes_true(5s, () => tab.screen().contains("has changed since you opened it"))
+    tab.click("Delete satellite…")
+    expect tab.has_text(css("dialog"), "It once had a booking")
   })
 }
 
