@@ -1,8 +1,13 @@
 // An import's preview shows each row as it was read, before anything is saved.
 import test_tabs { BrowserTab, css }
 import server/scenarios
+import ../../share/mass { Stage }
+import ../../share/part { Subsystem }
+import ../account { joined, signed_in }
+import ../launches { add_launch }
 import ../main { play }
 import ../parts { kite_with_battery }
+import ../satellites { ask_for_place }
 
 with scenarios, test_tabs
 
@@ -26,5 +31,47 @@ test "a preview shows the row in which 1,200 g was read as 1 g, and Cancel saves
     expect tab.texts(css(".preview")) == ["2 parts, 1,321 g before allowance"]
     tab.click("Cancel")
     expect ann.send(Server.parts.list(kite)).map(it => it.details.name) == ["Battery"]
+  })
+}
+
+// Names repeat, some subsystems are unknown, and every seventh mass has a comma in it.
+fn sheet_of(count: Size) -> Text {
+  rows = List.filled_by(count, i => {
+    subsystem = Subsystem.all.get(i % 12)?.label else "Gadgets"
+    grams = if i % 7 == 0 { "2,400" } else { "{i * 31}" }
+    "Part {i % 20},{subsystem},{Stage.all[i % 3].name},{i + 1},{grams}"
+  })
+
+  "Name,Subsystem,Stage,Quantity,Grams each,Notes\n{rows.join("\n")}"
+}
+
+fn rows_on_every_page(tab: BrowserTab) -> List<Text> {
+  var rows = shown_rows(tab)
+  while tab.is_visible("Next page") and tab.is_enabled("Next page") {
+    tab.click("Next page")
+    rows.append(shown_rows(tab))
+  }
+
+  rows
+}
+
+test "a preview lists just the parts that are then saved, in order, however many there are" {
+  set_time_limit(2m)
+  count = each(1, 25, 26, 500)
+  play(() => {
+    ann = joined("ann")
+    kite = ask_for_place(ann, add_launch(signed_in("admin")), "Kite", 5)
+    tab = ann.open_tab("/satellites/{kite}")
+    tab.click("Import")
+    tab.type(css("textarea"), sheet_of(count))
+    shown = rows_on_every_page(tab)
+    expect ann.send(Server.parts.list(kite)).is_empty()
+
+    tab.click("Add these parts")
+    saved = ann.send(Server.parts.list(kite)).map(line => line.details)
+    expect saved.size == count
+    expect shown == saved.map(it => {
+      "{it.name} | {it.subsystem.label} | {it.stage.label} | {it.quantity.with_commas()} | {it.grams_each.with_commas()} g"
+    })
   })
 }
