@@ -47,6 +47,7 @@ The brief leaves these open. Each says what the app does today.
 - A customer who is on the teams of 100 satellites that have no booking can't start another. Declined and canceled ones count until they're deleted.
 - A satellite lists up to 500 parts, each of up to 10,000 pieces of up to 10,000 kg. Its screen shows the latest 200 entries of its history.
 - An import adds all of its rows or none, and never replaces a part. It needs one column each of Name, Stage, Quantity and Grams each. A subsystem that's missing or unknown becomes Other.
+- Before anything is saved, an import's preview lists every row as it was read, in the sheet's order, with its name, subsystem, stage, quantity and grams each.
 - An import is refused if a row has more cells than the first, or if quote marks seem to have joined cells or rows. That also refuses a few sound CSV files, such as one with a note of several lines and many commas, whose cells can be pasted instead.
 - Disabling someone who has been invited ends their link. Once they're enabled, they need inviting again.
 - Teammates see each other's names and email addresses.

@@ -8,6 +8,8 @@ Open http://127.0.0.1:8081, sign in as that admin, who is the first broker, and 
 
 Anyone can create a customer's account, unless share/joining.stet says otherwise. Admins give out roles, and can demote or disable each other. NOTES.md has the rules, and the questions that the brief left open.
 
+In an imported CSV sheet, a comma that's not in quotes always ends a cell. So under `Name,Stage,Quantity,Grams each,Notes`, the row `Frame,weighed,1,1,200` is a frame of 1 g with the note "200". Write `1200`, and check the preview, which lists every row as it was read. A sheet whose cells are separated by tabs or semicolons isn't cut at commas.
+
 ## What's proved
 `stet prove` shows these for every input. It takes Stet's store on trust, including that changes take effect one at a time, and that sign-in finds the right person and role. A proof says nothing of a call that panics, which saves nothing.
 
@@ -52,7 +54,7 @@ The limit on a customer's satellites that have no booking is checked whenever on
 - That only an admin gives out roles.
 - That the mutations other than a grant and a give-back accept what they should, and the figures in a broker's manifest and a history's reply. src/model.tests compares the server with a plain model of bookings, and a search sends generated requests to every route, looking for a panic.
 - Everything on the page, including its words, figures, bars and tables, and how many weighings would bring a satellite back within its booking.
-- Importing and downloading parts. Generated sheets with stray quotes, commas in numbers or a repeated heading have to be read as they were meant, or refused.
+- Importing and downloading parts. Generated sheets with stray quotes, commas in numbers or a repeated heading have to be read as they were meant, or refused, unless the slip leaves a valid table, as above. The preview has to list just the parts that are then saved.
 - People who act at once. With `--thorough`, each of five races is run some 200 times in varied orders, and three calls at once have to match the model in some order.
 - Stale screens, lost replies, crashes and restarts.
 

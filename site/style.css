@@ -54,7 +54,7 @@ fieldset[name=code] { display: contents }
 .subtotal { max-width: none; text-align: end; font-variant-numeric: tabular-nums }
 .subtotal b { color: var(--foreground) }
 .stages label small { display: block }
-.preview { padding: .6rem .8rem; border-radius: var(--radius); background: var(--muted); font-variant-numeric: tabular-nums }
+.preview { max-width: none; padding: .6rem .8rem; border-radius: var(--radius); background: var(--muted); font-variant-numeric: tabular-nums }
 
 .tiles > .card { align-content: start }
 .card > h2:has(svg) { display: flex; align-items: center; gap: .5rem }
@@ -73,6 +73,8 @@ fieldset[name=code] { display: contents }
 .add-teammate { align-items: start; max-width: 36rem }
 .add-teammate input { width: 100% }
 .sheet { min-height: 8rem; max-height: 16rem; font-family: ui-monospace, monospace; font-size: .8rem; white-space: pre }
+.form-dialog:has(.sheet) { width: 46rem }
+.imported .wrap { overflow-wrap: anywhere }
 .people { align-items: start }
 .load .stats > div { border: 0; padding-top: 0 }
 

@@ -6,6 +6,7 @@ import ../../share/parts_sheet
 import ../../share/units { grams }
 import ../../src/parts
 import ./form_dialog { FormDialog }
+import ./import_table { ImportTable }
 
 type Reading = ready(List<PartDetails>) | unreadable(Text)
 
@@ -69,4 +70,5 @@ view Findings(found: List<PartDetails>, existing: List<Part>) {
       "{repeats.with_noun("name is", "names are")} already on the list. Importing adds parts, and doesn't replace any."
     </p>
   }
+  <ImportTable found={found}/>
 }

@@ -21,7 +21,7 @@ test "a preview shows the row in which 1,200 g was read as 1 g, and Cancel saves
     (_, ann, kite) = kite_with_battery()
     tab = ann.open_tab("/satellites/{kite}")
     tab.click("Import")
-    tab.type(css("textarea"), """
+    tab.paste(css("textarea"), """
       Name,Subsystem,Stage,Quantity,Grams each,Notes
       Wheel,ADCS,calculated,4,330,spare
       Frame,Structure,weighed,1,1,200
@@ -63,7 +63,7 @@ test "a preview lists just the parts that are then saved, in order, however many
     kite = ask_for_place(ann, add_launch(signed_in("admin")), "Kite", 5)
     tab = ann.open_tab("/satellites/{kite}")
     tab.click("Import")
-    tab.type(css("textarea"), sheet_of(count))
+    tab.paste(css("textarea"), sheet_of(count))
     shown = rows_on_every_page(tab)
     expect ann.send(Server.parts.list(kite)).is_empty()
 
@@ -71,7 +71,47 @@ test "a preview lists just the parts that are then saved, in order, however many
     saved = ann.send(Server.parts.list(kite)).map(line => line.details)
     expect saved.size == count
     expect shown == saved.map(it => {
-      "{it.name} | {it.subsystem.label} | {it.stage.label} | {it.quantity.with_commas()} | {it.grams_each.with_commas()} g"
+      "{it.name} | {it.subsystem.label} | {it.stage.label} | {it.quantity} | {it.grams_each.with_commas()} g"
     })
+  })
+}
+
+test "sorting a preview saves nothing, and a shorter sheet isn't hidden on an earlier page" {
+  play(() => {
+    (_, ann, kite) = kite_with_battery()
+    tab = ann.open_tab("/satellites/{kite}")
+    tab.click("Import")
+    tab.paste(css("textarea"), sheet_of(26))
+    tab.click(css("dialog th button", text: "Each"))
+    tab.click("Next page")
+    expect shown_rows(tab).size == 1 and ann.send(Server.parts.list(kite)).size == 1
+
+    tab.press_in(css("textarea"), "ctrl+a")
+    tab.paste(css("textarea"), sheet_of(2))
+    expect shown_rows(tab).size == 2
+  })
+}
+
+test "the last row of the largest import can be reached on a phone, and added from there" {
+  set_time_limit(5m)
+  play(() => {
+    ann = joined("ann")
+    kite = ask_for_place(ann, add_launch(signed_in("admin")), "Kite", 5)
+    tab = ann.open_tab("/satellites/{kite}")
+    tab.resize(390, 800)
+    tab.click("Import")
+    widest = "{"W".repeat(80)},Attitude control,calculated,10000,10000000"
+    tab.paste(css("textarea"), "{sheet_of(499)}\n{widest}")
+    expect rows_on_every_page(tab).size == 500
+    tab.hover(css("dialog tbody tr:last-child"))
+    last = tab.bounding_box(css("dialog tbody tr:last-child"))
+    expect 0.0 <= last.y and last.y + last.height <= 800.0
+    expect not tab.overflows_horizontally(css("dialog"))
+      and not tab.overflows_horizontally(css(".imported"))
+    tab.resize(1280, 800)
+    expect not tab.overflows_horizontally(css(".imported"))
+    tab.resize(390, 800)
+    tab.click("Add these parts")
+    expect ann.send(Server.parts.list(kite)).size == 500
   })
 }
