@@ -1,10 +1,12 @@
 import test_tabs { css, open_blank_tab }
 import server/scenarios { becomes_true, wait }
-import ../account { sign_in_by_form }
-import ../decisions { ask_now }
+import ../account { joined, sign_in_by_form, signed_in }
+import ../bookings
+import ../decisions { ask_now, book }
+import ../launches { add_launch }
 import ../main { play }
 import ../people { invited }
-import ../satellites { booking }
+import ../satellites { booking, seen }
 import ./launch { Rideshare, rideshare }
 
 with scenarios, test_tabs
@@ -61,6 +63,22 @@ test "a broker cancels a booking from the satellite's screen" {
     tab.click("Cancel booking…")
     tab.click("Cancel the booking")
     expect tab.is_visible("No mass is booked") and booking(ann, kite).booked == 0
+  })
+}
+
+test "the confirmation for canceling a booking says that its open request will be closed too" {
+  play(() => {
+    (broker, ann) = (signed_in("admin"), joined("ann"))
+    kite = book(broker, ann, add_launch(broker), "Kite", 18)
+    ask_now(ann, kite, 3)
+    tab = broker.open_tab("/satellites/{kite}")
+    tab.click("Cancel booking…")
+    usual = "All 18.000 kg becomes unbooked. The team keeps its parts list, and can ask for a place again."
+    expect tab.texts(css("dialog p"))
+      == [copy usual, "Its open request for 3.000 kg will be closed too."]
+
+    ann.send(Server.bookings.withdraw_request(seen(ann, kite)))
+    expect becomes_true(5s, () => tab.texts(css("dialog p")) == [copy usual])
   })
 }
 
