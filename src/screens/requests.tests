@@ -2,11 +2,12 @@ import test_tabs { css, open_blank_tab }
 import server/scenarios { becomes_true, wait }
 import ../account { joined, sign_in_by_form, signed_in }
 import ../bookings
-import ../decisions { ask_now, book }
+import ../decisions { ask_now, book, grant_now }
 import ../launches { add_launch }
 import ../main { play }
+import ../manifests
 import ../people { invited }
-import ../satellites { booking, seen }
+import ../satellites { ask_for_place, booking, seen }
 import ./launch { Rideshare, rideshare }
 
 with scenarios, test_tabs
@@ -79,6 +80,43 @@ test "the confirmation for canceling a booking says that its open request will b
 
     ann.send(Server.bookings.withdraw_request(seen(ann, kite)))
     expect becomes_true(5s, () => tab.texts(css("dialog p")) == [copy usual])
+  })
+}
+
+// Each button that closes a request once it's confirmed, and the button that confirms it.
+table Closing   | opener: Str         | accept: Str {
+  grant         | "Grant Kite"        | "Grant"
+  decline       | "Decline Kite"      | "Decline"
+  cancel        | "Cancel booking…"   | "Cancel the booking"
+  broker_delete | "Delete satellite…" | "Delete"
+  team_delete   | "Delete…"           | "Delete"
+}
+
+test "no confirmation closes a request without giving its mass" {
+  closing = each(Closing.all)
+  play(() => {
+    (broker, ann) = (signed_in("admin"), joined("ann"))
+    launch = add_launch(broker)
+    kite = ask_for_place(ann, launch, "Kite", 18)
+    if closing is :broker_delete | :team_delete {
+      broker.send(Server.decisions.decline(seen(broker, kite)))
+    } else {
+      grant_now(broker, kite, 18)
+    }
+
+    ask_now(ann, kite, 3.217)
+    tab = match closing {
+      :grant | :decline => broker.open_tab("/launches/{launch}")
+      :cancel | :broker_delete => broker.open_tab("/satellites/{kite}")
+      :team_delete => ann.open_tab("/satellites/{kite}")
+    }
+
+    if closing is :team_delete { tab.click("More") }
+    tab.click(closing.opener)
+    expect tab.has_text(css("dialog"), "3.217 kg")
+    tab.click(closing.accept)
+    expect broker.send(Server.manifests.of_launch(launch)).satellites
+      .all(it => it.booking.request is none)
   })
 }
 
