@@ -38,7 +38,7 @@ The brief leaves these open. Each says what the app does today.
 - Parts are typed in whole grams, bookings in kilograms to the gram, and percentages to a tenth.
 - A new launch adds 20% to estimated parts, 10% to calculated and 2% to weighed, until the broker changes that. A change applies at once to all its satellites, and goes in their histories.
 - What weighing would free is the part's allowance now, less its allowance as a weighed part of the same mass. Of two parts that free the same, the one that was listed first is advised.
-- A satellite has one open request at a time. Granting part of it closes it, and so does canceling the booking.
+- A satellite has one open request at a time. Granting part of it closes it, and so does canceling the booking. The confirmations for canceling and deleting say so when a request is open, and give its mass.
 - A satellite is "likely over" if only its allowance takes it past its booking, and "over" if its listed parts do.
 - A launch closes at the end of its day in UTC. Its percentages are then fixed too, but parts can still change, and requests can be declined or withdrawn. A new date, which can't be in the past, opens it again.
 - A launch can only be removed while it has no satellites. A satellite's parts, history, team and open request are deleted with it.

@@ -57,6 +57,9 @@ pub view CancelDialog(satellite: Summary, on.close) {
       <p>
         "All {kilograms(satellite.booking.booked)} becomes unbooked. The team keeps its parts list, and can ask for a place again."
       </p>
+      if satellite.booking.request is some(request) {
+        <p>"Its open request for {kilograms(request.extra)} will be closed too."</p>
+      }
       <NoteField/>
       <footer>
         <button class="danger">"Cancel the booking"</button>

@@ -5,6 +5,7 @@ import icons { Icon }
 import router
 import widgets/dialog
 import widgets/menus
+import ../../share/units { kilograms }
 import ../../src/satellites { SatelliteDetails, Summary }
 import ./form_dialog { FormButtons, FormDialog }
 import ./layout { Field }
@@ -17,7 +18,12 @@ pub view SatelliteMenu(satellite: Summary) {
     skip if running
 
     question = "Delete {satellite.details.name}?"
-    detail = "Its parts and its history go too, for the whole team. This can't be undone."
+    var detail = "Its parts and its history go too, for the whole team."
+    if satellite.booking.request is some(request) {
+      detail += " So does its open request for {kilograms(request.extra)}."
+    }
+
+    detail += " This can't be undone."
     if await dialog.confirm(question, detail: detail, accept: "Delete", is_destructive: true) {
       await Server.satellites.delete(@decision.seen)
       router.replace("/")
