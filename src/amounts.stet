@@ -1,6 +1,7 @@
 // Proves that the amount that's typed is the one that's saved, and that a summary shows what's
 // saved. State's rules can't see a call or its reply. They'd also hold if every call were refused,
-// so this proves exactly when a grant or a give-back is accepted. Nothing calls this code.
+// so this proves exactly when a grant, a give-back or a delete is accepted. Nothing calls this
+// code.
 import calls { Edit, Seen }
 import server/backend { Now, Staff, Tx, User }
 import server/private_rows
@@ -8,7 +9,8 @@ import ../share/budget { Budget }
 import ../share/mass { Growth, TypedMass }
 import ../share/part { Parts }
 import ./bookings
-import ./decisions
+import ./decisions { Deletion }
+import ./history
 import ./launches { LaunchDetails }
 import ./records { Load, Note, Satellite }
 import ./satellites { Booking, Summary }
@@ -63,6 +65,47 @@ spec fn may_give_back(db: State, seen: Booking, grams: Int, now: Moment) -> Bool
   parts = parts_in(db, seen.id) else return false
   is_current(db, seen, now)
     and satellite.booked - grams >= budget.likely_total(parts, launch.growth)
+}
+
+pub fn team_delete_is_exact(user: User, edit db: State, seen: Seen<Booking>) -> ProofOnly<Bool>
+    fails nothing {
+  claim result
+
+  id = seen.value.id
+  spec is_on_team = user.role < 1 and db.teams.row((user.id, id)) is not none
+  spec is_allowed = is_on_team and is_unbooked_as_seen(db, seen.value) and not was_granted(db, id)
+  satellites.delete(user, edit db, seen) catch _ { return proof_only(not is_allowed) }
+  proof_only(is_allowed and only_loses(old db, db, id))
+}
+
+pub fn broker_delete_is_exact(staff: Staff, edit db: State, seen: Seen<Deletion>) -> ProofOnly<Bool>
+    fails nothing {
+  claim result
+
+  id = seen.value.booking.id
+  spec is_allowed = staff.role >= 1
+    and is_unbooked_as_seen(db, seen.value.booking)
+    and db.history.count_in(:under(id)) == seen.value.history_size
+  decisions.delete_satellite(staff, edit db, seen) catch _ { return proof_only(not is_allowed) }
+  proof_only(is_allowed and only_loses(old db, db, id))
+}
+
+spec fn is_unbooked_as_seen(db: State, seen: Booking) -> Bool {
+  satellite = satellite_in(db, seen.id) else return false
+  satellite.booked == 0 and seen.booked == 0 and satellite.request == seen.request
+}
+
+spec fn was_granted(db: State, id: Str) -> Bool {
+  any number: Int {
+    db.history.row((id, number)) is some(row)
+      and row.read(private_rows.read_as(row.owner)) is some(entry)
+      and entry.event is :granted(_, _)
+  }
+}
+
+// Whether this satellite has gone, and no other satellite has changed.
+spec fn only_loses(before: State, after: State, id: Str) -> Bool {
+  after.satellites.row(id) is none and after.satellites.differs_only_at(before.satellites, id)
 }
 
 pub fn request_is_exact(
@@ -144,6 +187,13 @@ spec fn shows_what_is_saved(summary: Summary, db: State, id: Str) -> Bool {
     and summary.booking.request == satellite.request
     and summary.launch.growth == launch.growth
     and summary.budget == Budget(parts, launch.growth, satellite.booked)
+}
+
+pub fn history_tells_of_bookings(user: User, db: State, id: Text) -> ProofOnly<Bool> fails nothing {
+  claim result
+
+  past = history.of_satellite(user, db, id) catch _ { return proof_only(true) }
+  proof_only(past.has_had_booking == was_granted(db, id))
 }
 
 // Whether the booking is as it was seen, and its launch is still open.

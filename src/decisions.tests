@@ -36,10 +36,10 @@ pub fn ask_now(customer: TestClient, id: Str, mass: TypedMass) {
 
 // Returns the call that deletes a satellite as it is now.
 pub fn deleting(viewer: TestClient, id: Str) -> calls.ExportCall<()> {
-  summary = viewer.send(Server.satellites.summary(id))
+  past = viewer.send(Server.history.of_satellite(id))
   Server.decisions.delete_satellite(Seen.of(Deletion {
-    booking: summary.booking,
-    history_size: summary.history_size,
+    booking: booking(viewer, id),
+    history_size: past.latest.size + past.earlier,
   }))
 }
 

@@ -9,7 +9,7 @@ import ./state { State }
 pub data Happening { key number: Int, at: Moment, who: Text, event: Event, note: Text }
 
 // `earlier` is how many older ones have been left out.
-pub data History { latest: List<Happening>, earlier: Int }
+pub data History { latest: List<Happening>, earlier: Int, has_had_booking: Bool }
 
 const most_shown = 200
 
@@ -22,7 +22,11 @@ export query of_satellite(user: User, db: State, id: Text) -> History {
     note: entry.note,
   })
 
-  History { latest, earlier: db.history.count_under(id) - latest.size }
+  History {
+    latest,
+    earlier: db.history.count_under(id) - latest.size,
+    has_had_booking: access.has_had_booking(db, user, id),
+  }
 }
 
 pub fn record(edit db: State, tx: Tx, id: Str, event: Event, note: Note = "") {
@@ -60,6 +64,33 @@ pub fn record_for_each(edit db: State, tx: Tx, ids: [Text], event: Event) {
 
     db.history.insert(key, Private(key.0, entry))
   }
+}
+
+// This removes an entry at a time, since privacy.stet's proof can't count what `remove_range`
+// leaves.
+pub fn erase(edit db: State, id: Str) {
+  spec was = old db
+  claim db.history.count_in(:under(id)) == 0
+  claim every number: Int { db.history.row((id, number)) is none }
+  claim only_loses_entries(was, db, id)
+
+  keys = db.history.keys_in(:under(id))
+  for done, key in keys {
+    invariant every i in 0..done { db.history.row(keys[i]) is none }
+    invariant only_loses_entries(was, db, id)
+
+    db.history.remove(key)
+  }
+}
+
+spec fn only_loses_entries(before: State, after: State, id: Str) -> Bool {
+  (every key: (Text, Int) {
+    identical(after.history.row(key), before.history.row(key))
+      or (key.0 == id and after.history.row(key) is none)
+  })
+    and every other: Text {
+      other == id or after.history.count_in(:under(other)) == before.history.count_in(:under(other))
+    }
 }
 
 spec fn is_added(before: State, after: State, key: (Text, Int)) -> Bool {

@@ -19,7 +19,7 @@ test "a history gives its latest 200 entries, newest first, and counts the rest"
     }
 
     // The request, the grant and the first gram that was given back are left out.
-    History { latest, earlier } = ann.send(Server.history.of_satellite(kite))
+    History { latest, earlier, .. } = ann.send(Server.history.of_satellite(kite))
     expect earlier == 3
     expect latest.map(it => it.number) == List.filled_by(200, i => 203 - i)
     expect latest.map(it => it.event) == List.filled_by(200, i => Event.gave_back(201 - i))

@@ -3,12 +3,13 @@
 // replies, refusals included. Nothing calls this code. Add a function for each new export that
 // takes a `User` and the State.
 import calls { Edit, Seen }
-import server/backend { Now, Tx, User }
+import server/backend { Now, Staff, Tx, User }
 import server/private_rows { Private }
 import ../share/mass { TypedMass }
 import ../share/part { Part, PartDetails, PieceMass }
 import ./access
 import ./bookings
+import ./decisions { Deletion }
 import ./history
 import ./launches
 import ./parts
@@ -260,7 +261,7 @@ pub fn renaming_hides(
   same_effect(edit one, edit other, user, (edit db) => satellites.rename(user, edit db, id, change))
 }
 
-// This only compares the replies, since the proof can't count what's left of the other histories.
+// This only compares the replies. What a delete leaves behind is at the end of this file.
 pub fn deleting_hides(
   edit one: State,
   edit other: State,
@@ -345,4 +346,34 @@ pub fn removing_a_part_hides(
   claim result
 
   same_effect(edit one, edit other, user, (edit db) => parts.remove(user, edit db, id, seen))
+}
+
+// ## What other people do
+
+// For a customer outside a satellite's team, the world looks alike before and after it's deleted.
+// So by the proofs above, none of their replies changes.
+pub fn team_delete_is_unseen(
+  edit db: State,
+  outsider: User,
+  user: User,
+  seen: Seen<Booking>,
+) -> ProofOnly<Bool> fails nothing {
+  proved require outsider.role == 0 and db.teams.row((outsider.id, seen.value.id)) is none
+  claim result
+
+  _ = satellites.delete(user, edit db, seen) catch _ {}
+  proof_only(look_alike(old db, db, outsider))
+}
+
+pub fn broker_delete_is_unseen(
+  edit db: State,
+  outsider: User,
+  staff: Staff,
+  seen: Seen<Deletion>,
+) -> ProofOnly<Bool> fails nothing {
+  proved require outsider.role == 0 and db.teams.row((outsider.id, seen.value.booking.id)) is none
+  claim result
+
+  _ = decisions.delete_satellite(staff, edit db, seen) catch _ {}
+  proof_only(look_alike(old db, db, outsider))
 }

@@ -37,8 +37,6 @@ pub data Summary {
   details: SatelliteDetails,
   launch: Offer,
   booking: Booking,
-  has_had_booking: Bool,
-  history_size: Int,
   budget: Budget,
   is_on_team: Bool,  // If not, the viewer is a broker.
 }
@@ -52,8 +50,6 @@ pub fn summarize(db: State, user: User, now: Moment, id: Str) -> Summary {
     details: SatelliteDetails(satellite),
     launch: Offer(satellite.launch_id, launch, now),
     booking: Booking(id, satellite),
-    has_had_booking: access.has_had_booking(db, user, id),
-    history_size: db.history.count_under(id),
     budget: Budget(parts, launch.growth, satellite.booked),
     is_on_team: access.standing(db, user, id) is :team,
   }
@@ -157,7 +153,7 @@ export mutation delete(user: User, edit db: State, seen: Seen<Booking>) {
 pub fn erase(edit db: State, id: Str) {
   db.satellites.remove(id)
   db.part_lists.remove(id)
-  _ = db.history.remove_range(:under(id))
+  history.erase(edit db, id)
   team = db.team_of(id)
   for done, user_id in team {
     invariant every i in 0..done { db.teams.row((team[i], id)) is none }

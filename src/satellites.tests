@@ -107,7 +107,7 @@ test "a grant keeps its satellite even when it's too old to be among the entries
       ann.send(Server.bookings.withdraw_request(seen(ann, kite)))
     }
 
-    expect ann.send(Server.satellites.summary(kite)).has_had_booking
+    expect ann.send(Server.history.of_satellite(kite)).has_had_booking
     expect delete_now(ann, kite) fails e and e.message.contains("kept as a record")
   })
 }

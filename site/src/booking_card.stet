@@ -5,7 +5,7 @@ import widgets/relative_time { RelativeTime }
 import widgets/toasts
 import ../../share/units { kilograms, typed_kilograms }
 import ../../src/bookings
-import ../../src/history { Happening }
+import ../../src/history { History }
 import ../../src/satellites { Booking, Summary }
 import ./decision_dialogs { CancelDialog }
 import ./form_dialog { FormButtons, FormDialog }
@@ -13,7 +13,7 @@ import ./history_panel { HappeningText }
 import ./layout { Field }
 
 // With no request open, it shows what happened last, so that a team sees the broker's answer.
-pub view BookingCard(satellite: Summary, latest: Happening?) {
+pub view BookingCard(satellite: Summary, past: History) {
   <div class="card stack booking">
     <h2><Icon name={icons.ticket}/>"Booking"</h2>
     <p class="position">{position(satellite)}</p>
@@ -25,11 +25,11 @@ pub view BookingCard(satellite: Summary, latest: Happening?) {
           if not request.reason.is_blank() { <p class="quoted">{request.reason}</p> }
         </div>
       </div>
-    } else if latest is some(happening) {
+    } else if past.latest.first() is some(happening) {
       <div class="alert latest"><HappeningText happening={happening}/></div>
     }
     if satellite.is_on_team {
-      if satellite.has_had_booking and satellite.booking.booked == 0 {
+      if past.has_had_booking and satellite.booking.booked == 0 {
         <p class="kept muted">
           "This satellite has had a booking, so it's kept as a record. The broker can delete it."
         </p>

@@ -4,11 +4,14 @@ import router
 import widgets/dialog
 import ../../share/units { kilograms }
 import ../../src/decisions { Deletion }
+import ../../src/history { History }
 import ../../src/satellites { Summary }
 
-pub view DeleteButton(satellite: Summary) {
-  live decision =
-    calls.deciding_on(Deletion { booking: satellite.booking, history_size: satellite.history_size })
+pub view DeleteButton(satellite: Summary, past: History) {
+  live decision = calls.deciding_on(Deletion {
+    booking: satellite.booking,
+    history_size: past.latest.size + past.earlier,
+  })
 
   action delete() {
     skip if running
@@ -16,7 +19,7 @@ pub view DeleteButton(satellite: Summary) {
     question = "Delete {satellite.details.name} ({satellite.details.customer})?"
     if await dialog.confirm(
       question,
-      detail: losses(satellite),
+      detail: losses(satellite, past),
       accept: "Delete",
       is_destructive: true,
     ) {
@@ -30,13 +33,13 @@ pub view DeleteButton(satellite: Summary) {
   }
 }
 
-fn losses(satellite: Summary) -> Text {
+fn losses(satellite: Summary, past: History) -> Text {
   var text = "Its parts, its history and its team go too."
   if satellite.booking.request is some(request) {
     text += " So does its open request for {kilograms(request.extra)}."
   }
 
-  if satellite.has_had_booking {
+  if past.has_had_booking {
     text += " It once had a booking, and the record of that will be lost."
   }
 

@@ -10,7 +10,7 @@ import ../../src/satellites { SatelliteDetails, Summary }
 import ./form_dialog { FormButtons, FormDialog }
 import ./layout { Field }
 
-pub view SatelliteMenu(satellite: Summary) {
+pub view SatelliteMenu(satellite: Summary, has_had_booking: Bool) {
   live decision = calls.deciding_on(satellite.booking)
   var is_renaming = false
 
@@ -33,7 +33,7 @@ pub view SatelliteMenu(satellite: Summary) {
   <menus.Menu aria-label="More" class="icon">
     view label() { <Icon name={icons.ellipsis}/> }
     <menus.MenuItem on.click={@is_renaming = true}>"Rename…"</menus.MenuItem>
-    if not satellite.has_had_booking {
+    if not has_had_booking {
       <menus.MenuItem on.click={delete()}>"Delete…"</menus.MenuItem>
     }
   </menus.Menu>

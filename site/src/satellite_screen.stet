@@ -45,9 +45,9 @@ view SatelliteScreen(id: Text, edit tab: Tab = :parts) at "/satellites/{id}" in 
       </p>
     </hgroup>
     if @satellite.is_on_team {
-      <SatelliteMenu satellite={@satellite}/>
+      <SatelliteMenu satellite={@satellite} has_had_booking={@past.has_had_booking}/>
     } else {
-      <DeleteButton satellite={@satellite}/>
+      <DeleteButton satellite={@satellite} past={@past}/>
     }
   </header>
   <BudgetCard budget={@satellite.budget}/>
@@ -59,7 +59,7 @@ view SatelliteScreen(id: Text, edit tab: Tab = :parts) at "/satellites/{id}" in 
       totals={@satellite.budget}
       may_change={@satellite.is_on_team}
     />
-    <BookingCard satellite={@satellite} latest={@past.latest.first()}/>
+    <BookingCard satellite={@satellite} past={@past}/>
   </div>
   <tabs.Tabs
     id="details"
