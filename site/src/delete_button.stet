@@ -29,7 +29,7 @@ pub view DeleteButton(satellite: Summary, past: History) {
   }
 
   if satellite.booking.booked == 0 {
-    <button class="ghost" on.click={delete()}>"Delete satellite…"</button>
+    <button on.click={delete()}>"Delete satellite…"</button>
   }
 }
 

@@ -1,5 +1,6 @@
 import test_tabs { css }
 import server/scenarios { TestClient }
+import ../bookings { give_back_now }
 import ../decisions { ask_now, book }
 import ../main { play }
 import ../parts { add_part }
@@ -23,6 +24,22 @@ test "every screen fits a phone, even with the longest names" {
 
     expect fits(ann, "/") and fits(ann, "/account")
     expect fits(broker, "/") and fits(broker, "/people") and fits(broker, "/launches/{launch}")
+  })
+}
+
+test "a broker's confirmation for deleting fits a phone, even with the longest names" {
+  set_time_limit(5m)
+  play(() => {
+    Rideshare { broker, ann, launch, .. } = rideshare()
+    id = book(broker, ann, launch, "W".repeat(55), 10)
+    give_back_now(ann, id, 10)
+    ask_now(ann, id, 20_000)
+    expect fits(ann, "/satellites/{id}") and fits(broker, "/satellites/{id}")
+
+    tab = broker.open_tab("/satellites/{id}")
+    tab.resize(390, 800)
+    tab.click("Delete satellite…")
+    expect not tab.overflows_horizontally(css("dialog"))
   })
 }
 
