@@ -1,16 +1,7 @@
 # Notes
 
 ## Open questions
-The brief leaves these open. Each says what the app does today.
-
-- **Is an allowance rounded for each piece, or for each line?** For each line of the parts list. Four brackets of 11 g at 10% get 5 g, and not 8 g. The likely total adds up the rounded lines.
-- **May the broker see a customer's parts?** Yes, since they have to judge requests. They can't change them.
-- **May a customer see how much of the rocket is unbooked?** No. With two customers, it would give away the other's booking. So a request is never refused for being more than is left. A broker who grants only part of one may still hint at it.
-- **What if a satellite outgrows its booking?** The part or the growth percentage is saved anyway, since the list has to tell the truth. The team and the broker are shown how far over it is.
-- **May a broker take mass away?** They can cancel a whole booking, for a customer who won't fly, but can't trim one. The team keeps its parts, and can ask again.
-- **Must a less certain stage have a larger percentage?** No. The broker is warned, but may set each from 0% to 100%.
-- **How much may one stranger add?** Up to 100 satellites with no booking, but any number of requests and withdrawals, each of which is kept. Accounts aren't limited either, so hundreds of them could still swamp the brokers' screens. share/joining.stet can make the site invitation only.
-- **May someone who is made a broker grant a request that they made as a customer?** Yes. They stay on the team's list too. The alternative is to leave that team's requests to another broker.
+None.
 
 ## Rules that must always hold
 
@@ -18,16 +9,17 @@ The brief leaves these open. Each says what the app does today.
 - **A visitor** can only sign in, create an account or reset a password.
 - **A customer** sees each launch's name, rocket, date and growth percentages, and can ask for a place on one. That starts a satellite, with them as its team.
 - **A satellite's team** sees its parts, booking and history. Only they can rename it, change its parts, ask for more mass, withdraw a request or give mass back. They can delete it if it has never had a booking.
-- **A broker** sees every satellite. Only a broker can add or change a launch, set its growth percentages, grant or decline a request, cancel a booking, or change a team. A broker can delete any satellite that has no mass booked, whether or not it once had, and whether its launch is open or closed. A broker never acts for a team, even one that they were on.
+- **A broker** sees every satellite, and its parts, which they can't change. Only a broker can add or change a launch, set its growth percentages, grant or decline a request, cancel a booking, or change a team. A broker can delete any satellite that has no mass booked, whether or not it once had, and whether its launch is open or closed. A broker never acts for a team, even one that they were on. They stay on its list, and may grant a request that was already open, since the history names who granted it.
 - **An admin** is a broker who also gives out roles.
 
 ### Mass
 - The bookings on a rocket never total more than its capacity, even when two increases are granted at the same moment, or the capacity is lowered.
 - A booking only grows when the broker grants a request, and by no more than was asked. No request is granted twice.
 - Nobody can give back mass that their likely total needs.
-- An allowance is rounded up to a whole gram, and never down.
+- A broker can cancel a whole booking, but can't trim one. The team keeps its parts, and can ask again.
+- An allowance is rounded up to a whole gram, and never down. That's done for each line of the parts list, so four brackets of 11 g at 10% get 5 g, and not 8 g. The likely total adds up the rounded lines.
 - The part that we say to weigh next frees at least as much allowance as any other would.
-- Customers never see each other's parts or bookings, or anything that's worked out from them.
+- Customers never see each other's parts or bookings, or anything that's worked out from them, such as how much of the rocket is unbooked. So a request is never refused for being more than is left, though a broker who grants only part of one may hint at it.
 - No booking changes after its launch day.
 - Every change to a booking is in the satellite's history, which is never rewritten. A booking is what its history adds up to.
 - Once mass has been booked for a satellite, no customer can remove its history.
@@ -37,6 +29,8 @@ The brief leaves these open. Each says what the app does today.
 ## Other rules
 - Parts are typed in whole grams, bookings in kilograms to the gram, and percentages to a tenth.
 - A new launch adds 20% to estimated parts, 10% to calculated and 2% to weighed, until the broker changes that. A change applies at once to all its satellites, and goes in their histories.
+- Each percentage can be from 0% to 100%. The broker is warned if a less certain stage has a smaller one, but may save it.
+- A part or a percentage is saved even if it takes a satellite over its booking, since the list has to tell the truth. The team and the broker are shown how far over it is.
 - What weighing would free is the part's allowance now, less its allowance as a weighed part of the same mass. Of two parts that free the same, the one that was listed first is advised.
 - A satellite has one open request at a time. Granting part of it closes it, and so does canceling the booking. The confirmations for canceling and deleting say so when a request is open, and give its mass.
 - A satellite is "likely over" if only its allowance takes it past its booking, and "over" if its listed parts do.
@@ -44,7 +38,7 @@ The brief leaves these open. Each says what the app does today.
 - A launch can only be removed while it has no satellites. A satellite's parts, history, team and open request are deleted with it.
 - A satellite has had a booking if its history has a grant. Its team is then not offered Delete, and once nothing is booked, their screen says that it's kept as a record.
 - A broker's confirmation for deleting names the satellite and its customer, says what will be lost, and says so if it once had a booking. It's refused if the history has a new entry since they saw it. That covers a booking or a request that has changed and changed back, and new percentages too.
-- A customer who is on the teams of 100 satellites that have no booking can't start another. Declined and canceled ones count until they're deleted.
+- A customer who is on the teams of 100 satellites that have no booking can't start another. Declined ones, and those that once had a booking, count until they're deleted. Histories and accounts have no limit.
 - A satellite lists up to 500 parts, each of up to 10,000 pieces of up to 10,000 kg. Its screen shows the latest 200 entries of its history.
 - An import adds all of its rows or none, and never replaces a part. It needs one column each of Name, Stage, Quantity and Grams each. A subsystem that's missing or unknown becomes Other.
 - Before anything is saved, an import's preview lists every row as it was read, in the sheet's order, with its name, subsystem, stage, quantity and grams each.

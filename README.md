@@ -6,7 +6,9 @@ A launch broker's portal for small satellites that share a rocket. Each customer
 
 Open http://127.0.0.1:8081, sign in as that admin, who is the first broker, and add a launch. Then create a customer's account in another browser, and ask for a place. `stet run` prints the code that it would mail. It needs Node 22.15 or later. The server also starts with no settings, but then has no broker.
 
-Anyone can create a customer's account, unless share/joining.stet says otherwise. Admins give out roles, and can demote or disable each other. NOTES.md has the rules, and the questions that the brief left open.
+Anyone can create a customer's account, unless share/joining.stet says otherwise. Admins give out roles, and can demote or disable each other. NOTES.md has the rules.
+
+A customer can't start another satellite while they have 100 with no booking, and those that once had a booking count too. Histories and accounts have no limit. If strangers abuse that, the remedy is to make the site invitation only, by setting `anyone_may_join` to false in share/joining.stet.
 
 In an imported CSV sheet, a comma that's not in quotes always ends a cell. So under `Name,Stage,Quantity,Grams each,Notes`, the row `Frame,weighed,1,1,200` is a frame of 1 g with the note "200". Write `1200`, and check the preview, which lists every row as it was read. A sheet whose cells are separated by tabs or semicolons isn't cut at commas.
 
@@ -17,10 +19,11 @@ In an imported CSV sheet, a comma that's not in quotes always ends a cell. So un
 - The bookings on a rocket never total more than its capacity.
 - A booking only grows when a broker grants its team's request, by no more than was asked, and that uses the request up. An open request is never replaced by another.
 - A customer never lowers a booking below the likely total of the parts that are listed at that moment. A broker can cancel one, but can't trim it.
-- Only a satellite's team starts, renames or deletes it, changes its parts, asks for mass, withdraws a request or gives mass back. A broker never counts as its team.
+- Only a satellite's team starts or renames it, changes its parts, asks for mass, withdraws a request or gives mass back. A broker never counts as its team.
+- Only its team or a broker deletes a satellite. Once its history has a grant, no customer removes that history.
 - Only a broker changes a launch, or the team of a satellite that exists.
 - A launch closes at the end of its day in UTC. After that no booking changes or is asked for, and its percentages are fixed, until it's given a new date. That date can't be in the past.
-- A launch that has satellites isn't removed, nor a satellite that has a booking. A satellite's parts, history and team are deleted with it.
+- A launch that has satellites isn't removed, nor a satellite that has mass booked. A satellite's parts, history and team are deleted with it.
 - Each change to a booking, a request or the percentages adds one entry to the satellite's history, with the right kind, amount, person and time. No other entry is added, and none is rewritten. An entry's note is only tested.
 
 These are about changes. Of the rows that an earlier release saved, a start checks only that loads and histories add up.
@@ -28,6 +31,8 @@ These are about changes. Of the rows that an earlier release saved, a start chec
 **For the amounts** (src/amounts.stet).
 - A grant adds just what was typed to the booking, and a give-back takes just that off it. Neither changes another satellite.
 - Each is accepted exactly when the right person sends it from a screen that's up to date, the launch is open, and the amount is allowed.
+- A team's delete is accepted exactly when its screen is up to date, nothing is booked and the history has no grant. A broker's is accepted exactly when nothing is booked, and the booking, the request and the number of entries in the history are as they saw them. Each removes that satellite and changes no other.
+- A history's reply says that there has been a booking exactly when the history has a grant, however old.
 - A request for more, a capacity and the percentages are saved as they were typed. For a satellite's first request and for its parts, that's only tested.
 - A satellite's summary gives its saved booking and request, and the sums below for its saved parts and its launch's percentages.
 
@@ -40,9 +45,10 @@ These are about changes. Of the rows that an earlier release saved, a start chec
 **For privacy** (src/privacy.stet). No reply or refusal that's listed here depends on any rocket's load, or on another team's satellites, parts, histories or members, or on how many there are.
 - It covers what a customer reads: the launches on offer, their list of satellites, and a satellite's summary, parts, history and team.
 - It covers what they do: starting, renaming or deleting a satellite, asking, withdrawing, giving back, and each change to parts. Apart from deleting, where just the reply is covered, it also shows that none copies anything hidden into their own rows.
+- When a team or a broker deletes a satellite, nothing that those replies depend on changes for a customer outside its team.
 - It treats launches and people's names as known, and a new satellite's random id as unused. It says nothing of how long a reply takes, or of what a broker's decision or note gives away. An export that's added later needs a proof of its own.
 
-The compiler also checks that only src/access.stet and the rules can grant the right to read a private row.
+The compiler also checks that only src/access.stet and the rules can grant the right to read a private row. That doesn't cover an index, such as the one that tells whether a satellite has had a grant.
 
 ## What's checked at run time
 That a booking is what its whole history adds up to is checked at each change, and on all the rows when a new release starts. Each step of that sum is proved, as above.
@@ -52,10 +58,10 @@ The limit on a customer's satellites that have no booking is checked whenever on
 ## What's only tested
 - That the other routes keep customers apart: accounts, password resets, and refusing a customer what's for brokers. One test tries every route as a stranger, and another compares a customer's replies with and without a neighbor.
 - That only an admin gives out roles.
-- That the mutations other than a grant and a give-back accept what they should, and the figures in a broker's manifest and a history's reply. src/model.tests compares the server with a plain model of bookings, and a search sends generated requests to every route, looking for a panic.
+- That the mutations other than a grant, a give-back and deleting a satellite accept what they should, and the figures in a broker's manifest and the entries in a history's reply. src/model.tests compares the server with a plain model of bookings, and a search sends generated requests to every route, looking for a panic.
 - Everything on the page, including its words, figures, bars and tables, and how many weighings would bring a satellite back within its booking.
 - Importing and downloading parts. Generated sheets with stray quotes, commas in numbers or a repeated heading have to be read as they were meant, or refused, unless the slip leaves a valid table, as above. The preview has to list just the parts that are then saved.
-- People who act at once. With `--thorough`, each of five races is run some 200 times in varied orders, and three calls at once have to match the model in some order.
+- People who act at once. With `--thorough`, each of six races is run some 200 times in varied orders, and three calls at once have to match the model in some order.
 - Stale screens, lost replies, crashes and restarts.
 
 ## Finding your way
