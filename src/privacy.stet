@@ -141,6 +141,8 @@ pub fn own_satellites_hide(one: State, other: State, user: User, now: Now) -> Pr
 
   (ids, other_ids) = (access.own_satellite_ids(one, user), access.own_satellite_ids(other, user))
   proof same_members_sorted(ids, other_ids, (a, b) => a < b)
+
+  // The worlds agree on each of the customer's satellites, and so on its summary.
   prove every id in ids {
     one.teams.row((user.id, id)) is not none and agree_on(one, other, id)
   }
