@@ -1,7 +1,7 @@
 # Notes
 
 ## Open questions
-None.
+- **Must a broker be able to delete a satellite whose history has been flooded?** A delete is one change, so it has to fit in one request's memory. One with 500,000 entries is deleted in about 4 seconds, but one with 800,000 is refused, and nothing changes. A script can write that many in five minutes. The alternatives are a limit on histories, or deleting one in several changes, which gives up the rule that it goes whole with its satellite.
 
 ## Rules that must always hold
 

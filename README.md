@@ -8,12 +8,12 @@ Open http://127.0.0.1:8081, sign in as that admin, who is the first broker, and 
 
 Anyone can create a customer's account, unless share/joining.stet says otherwise. Admins give out roles, and can demote or disable each other. NOTES.md has the rules.
 
-A customer can't start another satellite while they have 100 with no booking, and those that once had a booking count too. Histories and accounts have no limit. If strangers abuse that, the remedy is to make the site invitation only, by setting `anyone_may_join` to false in share/joining.stet.
+A customer can't start another satellite while they have 100 with no booking, and those that once had a booking count too. Histories and accounts have no limit. If strangers abuse that, the remedy is to make the site invitation only, by setting `anyone_may_join` to false in share/joining.stet. Do that early, since a satellite with much over 500,000 entries in its history is too large to delete.
 
 In an imported CSV sheet, a comma that's not in quotes always ends a cell. So under `Name,Stage,Quantity,Grams each,Notes`, the row `Frame,weighed,1,1,200` is a frame of 1 g with the note "200". Write `1200`, and check the preview, which lists every row as it was read. A sheet whose cells are separated by tabs or semicolons isn't cut at commas.
 
 ## What's proved
-`stet prove` shows these for every input. It takes Stet's store on trust, including that changes take effect one at a time, and that sign-in finds the right person and role. A proof says nothing of a call that panics, which saves nothing.
+`stet prove` shows these for every input. It takes Stet's store on trust, including that changes take effect one at a time, and that sign-in finds the right person and role. A proof says nothing of a call that panics or runs out of memory, which saves nothing.
 
 **For every mutation,** including any that's added later. They're also checked at each change (src/state.stet), and none is skipped.
 - The bookings on a rocket never total more than its capacity.
