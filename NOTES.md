@@ -1,15 +1,15 @@
 # Notes
 
 ## Open questions
-- **Must a broker be able to delete a satellite whose history has been flooded?** A delete is one change, so it has to fit in one request's memory. One with 500,000 entries is deleted in about 4 seconds, but one with 800,000 is refused, and nothing changes. A script can write that many in five minutes. The alternatives are a limit on histories, or deleting one in several changes, which gives up the rule that it goes whole with its satellite.
+None.
 
 ## Rules that must always hold
 
 ### Who may see and do what
 - **A visitor** can only sign in, create an account or reset a password.
 - **A customer** sees each launch's name, rocket, date and growth percentages, and can ask for a place on one. That starts a satellite, with them as its team.
-- **A satellite's team** sees its parts, booking and history. Only they can rename it, change its parts, ask for more mass, withdraw a request or give mass back. They can delete it if it has never had a booking.
-- **A broker** sees every satellite, and its parts, which they can't change. Only a broker can add or change a launch, set its growth percentages, grant or decline a request, cancel a booking, or change a team. A broker can delete any satellite that has no mass booked, whether or not it once had, and whether its launch is open or closed. A broker never acts for a team, even one that they were on. They stay on its list, and may grant a request that was already open, since the history names who granted it.
+- **A satellite's team** sees its parts, booking, history and trend. Only they can rename it, change its parts, ask for more mass, withdraw a request or give mass back. They can delete it if it has never had a booking.
+- **A broker** sees every satellite, and its parts and trend, which they can't change. Only a broker can add or change a launch, set its growth percentages, grant or decline a request, cancel a booking, or change a team. A broker can delete any satellite that has no mass booked, whether or not it once had, and whether its launch is open or closed. A broker never acts for a team, even one that they were on. They stay on its list, and may grant a request that was already open, since the history names who granted it.
 - **An admin** is a broker who also gives out roles.
 
 ### Mass
@@ -26,6 +26,11 @@
 - Nobody deletes a satellite that has mass booked, even at the moment that it's granted.
 - Deleting a satellite changes nothing that a customer outside its team can see.
 
+### Revisions and trends
+- A saved revision leaves exactly the list that its preview showed, and changes no booking or request.
+- A trend's newest point always gives the satellite's present listed mass and likely total, and a point from an earlier day never changes.
+- No customer outside a satellite's team learns anything of its trend or its updates.
+
 ## Other rules
 - Parts are typed in whole grams, bookings in kilograms to the gram, and percentages to a tenth.
 - A new launch adds 20% to estimated parts, 10% to calculated and 2% to weighed, until the broker changes that. A change applies at once to all its satellites, and goes in their histories.
@@ -35,14 +40,25 @@
 - A satellite has one open request at a time. Granting part of it closes it, and so does canceling the booking. The confirmations for canceling and deleting say so when a request is open, and give its mass.
 - A satellite is "likely over" if only its allowance takes it past its booking, and "over" if its listed parts do.
 - A launch closes at the end of its day in UTC. Its percentages are then fixed too, but parts can still change, and requests can be declined or withdrawn. A new date, which can't be in the past, opens it again.
-- A launch can only be removed while it has no satellites. A satellite's parts, history, team and open request are deleted with it.
+- A launch can only be removed while it has no satellites. A satellite's parts, history, trend, team and open request are deleted with it.
 - A satellite has had a booking if its history has a grant. Its team is then not offered Delete, and once nothing is booked, their screen says that it's kept as a record.
 - A broker's confirmation for deleting names the satellite and its customer, says what will be lost, and says so if it once had a booking. It's refused if the history has a new entry since they saw it. That covers a booking or a request that has changed and changed back, and new percentages too.
 - A customer who is on the teams of 100 satellites that have no booking can't start another. Declined ones, and those that once had a booking, count until they're deleted. Histories and accounts have no limit.
 - A satellite lists up to 500 parts, each of up to 10,000 pieces of up to 10,000 kg. Its screen shows the latest 200 entries of its history.
-- An import adds all of its rows or none, and never replaces a part. It needs one column each of Name, Stage, Quantity and Grams each. A subsystem that's missing or unknown becomes Other.
+- An import either adds to the list or revises it, and saves all of its rows or none. Adding is the default, and never replaces a part. A sheet needs one column each of Name, Stage, Quantity and Grams each. A subsystem that's missing or unknown becomes Other.
 - Before anything is saved, an import's preview lists every row as it was read, in the sheet's order, with its name, subsystem, stage, quantity and grams each.
 - An import is refused if a row has more cells than the first, or if quote marks seem to have joined cells or rows. That also refuses a few sound CSV files, such as one with a note of several lines and many commas, whose cells can be pasted instead.
+- A revision matches rows to parts by name, ignoring spaces at either end but not capitals. Where a name repeats, its rows and parts pair off in order.
+- A matched part takes its row's values, and keeps its place and its name as it was typed. It keeps its subsystem only if the sheet has no Subsystem column. Other rows are added at the end, and other parts are removed.
+- A revision's preview marks each row as new, changed or unchanged, with the old value beside each changed one, and lists the parts to be removed. It counts each kind, can show just the changes, and gives the likely total before and after, with the outlook against the booking. It names each weighed part that would be removed or stop being weighed.
+- A revision is refused if the parts aren't as they were in its preview, and the sheet is kept for a fresh one. New percentages or a new booking don't stop it. A sheet with no parts, or over 500, is refused.
+- An update is any save of a satellite's parts, by hand or from a sheet, even one that changes nothing. New percentages aren't an update.
+- A trend has one point for each day in UTC on which its satellite was updated, or new percentages changed its likely total. The point gives the listed mass and the likely total after that day's last such event. Nothing is made up for the days before trends were kept.
+- If the server's clock is set back to before the day of a trend's newest point, that point takes the new figures, and keeps its day.
+- A trend is shown as a chart, with today's booking as a line, and as a table of every point, newest first, with how far the likely total moved.
+- A broker's launch screen gives the day of each satellite's last update, where that's known. A booked satellite on an open launch is marked stale once that day is more than 30 days ago, in UTC. One with no known update isn't.
+- "Likely mass aboard" adds up the booked satellites. It counts one with no parts at its booking, and says how many it counted that way.
+- An import's buttons stay in view, however long its preview. A mass and its unit are never split over two lines.
 - Disabling someone who has been invited ends their link. Once they're enabled, they need inviting again.
 - Teammates see each other's names and email addresses.
 - Nobody is emailed about a request or a decision. Open screens show them at once.
