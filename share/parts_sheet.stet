@@ -7,6 +7,9 @@ import ./part { Part, PartDetails, PartName, PieceMass, Quantity, Subsystem }
 // Why a sheet can't be read, in words for the person who pasted it.
 pub data Unreadable { reason: Text }
 
+// With no Subsystem column, each row's subsystem is Other.
+pub data Sheet { rows: List<PartDetails>, has_subsystems: Bool }
+
 // A missing column isn't given a default, since a misspelled "Quantity" would then hide some mass.
 const needed_columns: List<Text> = ["Name", "Stage", "Quantity", "Grams each"]
 
@@ -32,13 +35,13 @@ pub fn write(parts: [Part], growth: Growth) -> Text {
 }
 
 // Reads a CSV file or pasted cells. The first row names the columns, which may be in any order.
-pub fn read(text: Str) -> List<PartDetails> fails Unreadable {
+pub fn read(text: Str) -> Sheet fails Unreadable {
   separator = csv.guess_separator(text)
   rows = numbered_rows(text, separator) catch problem {
     fail Unreadable { reason: "That isn't a table: {problem}." }
   }
 
-  (_, header) = rows.first() else return []
+  (_, header) = rows.first() else return Sheet { rows: [], has_subsystems: false }
   check_header(header)
 
   var parts = List<PartDetails>()
@@ -52,7 +55,7 @@ pub fn read(text: Str) -> List<PartDetails> fails Unreadable {
     }
   }
 
-  parts
+  Sheet { rows: parts, has_subsystems: header.any(name => is_same(name, "Subsystem")) }
 }
 
 // Each row comes with the number that a spreadsheet shows beside it.

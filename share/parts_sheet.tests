@@ -7,7 +7,7 @@ fn problem(rows: Str) -> Text {
 
 test "pasted cells are read by their columns' names" {
   pasted = "grams each\tNAME\tQuantity\tStage\tSubsystem\n12\t Bolt, M3 \t40\tweighed\tGadgets\n\t\t\t\t\n900\t3\" dish\t1\tEstimated\tradio\n"
-  expect read(pasted) == [
+  expect read(pasted).rows == [
     PartDetails {
       name: "Bolt, M3",
       subsystem: :other,
@@ -23,7 +23,7 @@ test "pasted cells are read by their columns' names" {
       stage: :estimated,
     },
   ]
-  expect read("").is_empty()
+  expect read("").rows.is_empty()
 }
 
 test "a mistake is reported with its row, and is never guessed at" {
@@ -40,7 +40,7 @@ test "a mistake is reported with its row, and is never guessed at" {
 test "a downloaded sheet reads back as the same parts" (details: PartDetails) {
   name = each("Bolt", "=SUM(A1)", "-Z panel", "Dish, 3\"", "a;b;c", "Düse")
   named = PartDetails { ..details, name }
-  expect read(write([Part { number: 1, details: named }], usual_growth)) == [named]
+  expect read(write([Part { number: 1, details: named }], usual_growth)).rows == [named]
 }
 
 test "two ditto marks don't hide the cells between them" {
@@ -104,12 +104,12 @@ test "a sheet that a person has typed gives just the parts that they meant, or i
     return
   }
 
-  expect found == meant
+  expect found.rows == meant
 }
 
 test "a row may leave off its last cells, and a note may have commas and several lines" {
   note = each("", ",\"Bought in May, from stock.\nCheck the thread, too.\"")
-  expect read("Name,Stage,Quantity,Grams each,Notes\nBolt,weighed,4,2{note}")
+  expect read("Name,Stage,Quantity,Grams each,Notes\nBolt,weighed,4,2{note}").rows
     == [PartDetails { name: "Bolt", quantity: 4, grams_each: 2, stage: :weighed }]
 }
 

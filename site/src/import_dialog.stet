@@ -11,7 +11,8 @@ import ./import_table { ImportTable }
 type Reading = ready(List<PartDetails>) | unreadable(Text)
 
 fn try_reading(text: Str) -> Reading {
-  :ready(parts_sheet.read(text) catch problem { return :unreadable(problem.reason) })
+  sheet = parts_sheet.read(text) catch problem { return :unreadable(problem.reason) }
+  :ready(sheet.rows)
 }
 
 const example =
