@@ -11,7 +11,7 @@ import ./bookings
 import ./decisions { ask_now, book, deleting }
 import ./launches { add_launch, launch_edit }
 import ./main { play }
-import ./parts { add_part, first_part }
+import ./parts { add_part, first_part, revise_now }
 import ./people { id_of, invited }
 import ./satellites { SatelliteDetails, ask_for_place, delete_now, seen }
 import ./teams
@@ -59,6 +59,7 @@ test "a customer can't tell what another has listed, booked or asked for" with s
 
     // The rocket is full in only one of the worlds.
     make_first_part_heavier(bo, hawk)
+    revise_now(bo, hawk, "Name,Stage,Quantity,Grams each\nCamera,weighed,1,920")
     ask_now(bo, hawk, 50)
     bo.send(Server.bookings.withdraw_request(seen(bo, hawk)))
     bo.send(Server.bookings.give_back(seen(bo, hawk), 1))
@@ -120,6 +121,11 @@ fn use_every_feature(broker: TestClient, customer: TestClient, name: Str) {
   growth = Edit.of(usual_growth, Growth { ..usual_growth, estimated: 25 })
   _ = broker.send(Server.launches.set_growth(launch, growth))
   for kind in ["Mockup", "Battery"] { add_part(customer, id, "{kind} of {name}", 400, :estimated) }
+  revise_now(customer, id, """
+    Name,Stage,Quantity,Grams each
+    Mockup of {name},estimated,1,400
+    Radio of {name},estimated,1,400
+    """)
   make_first_part_heavier(customer, id)
   customer.send(Server.parts.weigh(id, Seen.of(first_part(customer, id)), 460))
   customer.send(Server.parts.remove(id, Seen.of(first_part(customer, id))))

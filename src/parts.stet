@@ -4,6 +4,8 @@ import calls { Edit, Seen }
 import server/backend { User }
 import server/private_rows { Private }
 import ../share/part { Part, PartDetails, Parts, PieceMass, max_parts }
+import ../share/parts_sheet { Sheet }
+import ../share/revision { Revision }
 import ./access
 import ./records { PartList }
 import ./state { State }
@@ -23,6 +25,17 @@ export mutation add_all(user: User, edit db: State, id: Text, imported: List<Par
   var saved = access.part_list(db, user, id, :act_for_team)
   append_all(edit saved, imported)
   db.part_lists.put(id, Private(id, saved))
+}
+
+// `seen` is the list that the preview was worked out from.
+export mutation revise(user: User, edit db: State, id: Text, seen: Seen<Parts>, sheet: Sheet) {
+  saved = access.part_list(db, user, id, :act_for_team)
+  seen.check_unchanged(saved.parts)
+  planned = Revision(saved.parts, sheet) catch problem { fail calls.invalid(problem.reason) }
+  db.part_lists.put(id, Private(id, PartList {
+    parts: planned.parts(saved.last_number),
+    last_number: saved.last_number + sheet.rows.size,
+  }))
 }
 
 export mutation update(

@@ -1,13 +1,15 @@
 import sim
 import tasks
-import server/scenarios { TestClient, kill, start }
+import server/scenarios { TestClient, kill, start, wait }
 import ../share/budget { Budget }
 import ../share/mass { Stage }
+import ../share/part { Subsystem }
 import ./account { joined, signed_in }
-import ./decisions { book }
+import ./decisions { ask_now, book }
+import ./history
 import ./launches { add_launch }
 import ./main { play }
-import ./satellites
+import ./satellites { ask_for_place, booking }
 
 with scenarios
 
@@ -109,5 +111,137 @@ test "an import that would pass the limit on parts adds nothing, and the largest
     expect likely(ann, kite) == 1202
     ann.send(Server.parts.add_all(kite, List.filled(499, heaviest)))
     expect likely(ann, kite) == 1202 + 499 * 120_000_000_000
+  })
+}
+
+// ## Revising
+
+// These list at 8,464 g, and their likely total is 9,643 g.
+pub const first_sheet = """
+  Name,Subsystem,Stage,Quantity,Grams each
+  Telescope,Payload,estimated,1,5000
+  Frame,Structure,weighed,1,2100
+  Wheel,Attitude control,calculated,4,330
+  Bracket,Structure,calculated,4,11
+  """
+
+// These list at 9,271 g, and their likely total is 10,076 g.
+pub const march_sheet = """
+  Name,Stage,Quantity,Grams each
+  Radio,estimated,1,451
+  Wheel,calculated,4,330
+  Telescope,calculated,1,5400
+  Frame,weighed,1,2100
+  """
+
+pub fn sheet_from(text: Str) -> Sheet {
+  parts_sheet.read(text) catch _ { panic("it's readable") }
+}
+
+pub data Project { broker: TestClient, ann: TestClient, launch: Text, kite: Text }
+
+// Ann's Kite has 10 kg booked, and she has entered the first sheet's parts one at a time.
+pub fn kite_with_telescope(launch_date: Str = "2027-09-01") -> Project {
+  (broker, ann) = (signed_in("admin"), joined("ann"))
+  launch = add_launch(broker, date: launch_date)
+  kite = book(broker, ann, launch, "Kite", 10)
+  for details in sheet_from(first_sheet).rows { ann.send(Server.parts.add(kite, details)) }
+  Project { broker, ann, launch, kite }
+}
+
+// Returns the call that revises a list as it is now.
+pub fn revising(viewer: TestClient, id: Str, text: Str) -> calls.ExportCall<()> {
+  Server.parts.revise(id, Seen.of(viewer.send(Server.parts.list(id))), sheet_from(text))
+}
+
+pub fn revise_now(team: TestClient, id: Str, text: Str) { team.send(revising(team, id, text)) }
+
+// A sheet of estimated parts of 10 g, each with a name of its own.
+pub fn many_parts(name: Str, count: Size) -> Text {
+  rows = List.filled_by(count, i => "{name} {i + 1},estimated,1,10")
+  "Name,Stage,Quantity,Grams each\n{rows.join("\n")}"
+}
+
+test "a revision may go over the booking, even after the launch, and leaves the booking alone" {
+  play(() => {
+    Project { ann, kite, .. } = kite_with_telescope(launch_date: "2027-03-01")
+    ask_now(ann, kite, 1)
+    wait(each(0s, 15h))
+    earlier = (booking(ann, kite), ann.send(Server.history.of_satellite(kite)))
+    revise_now(ann, kite, march_sheet)
+    expect ann.send(Server.parts.list(kite)).map(it => (it.details.name, it.details.subsystem)) == [
+      ("Telescope", Subsystem.payload),
+      ("Frame", :structure),
+      ("Wheel", :attitude),
+      ("Radio", :other),
+    ]
+    expect likely(ann, kite) == 10_076
+    expect (booking(ann, kite), ann.send(Server.history.of_satellite(kite))) == earlier
+  })
+}
+
+test "a revision doesn't give a removed part's number to another" {
+  play(() => {
+    Project { ann, kite, .. } = kite_with_telescope()
+    bracket = ann.send(Server.parts.list(kite))[3]
+    for sheet in [march_sheet, first_sheet, march_sheet] { revise_now(ann, kite, sheet) }
+    add_part(ann, kite, "Bolt", 5, :weighed)
+    expect Set.of(ann.send(Server.parts.list(kite)).map(it => it.number)).size == 5
+    expect ann.send(Server.parts.remove(kite, Seen.of(bracket))) fails e
+      and e.message == "Someone has removed that part."
+  })
+}
+
+test "a revision is refused if its sheet is empty or too long, or it isn't from the team" {
+  play(() => {
+    Project { broker, ann, kite, .. } = kite_with_telescope()
+    (bo, listed) = (joined("bo"), ann.send(Server.parts.list(kite)))
+    expect revise_now(ann, kite, many_parts("Bolt", 0)) fails e and e.message.contains("no parts")
+    expect revise_now(ann, kite, many_parts("Bolt", 501)) fails e
+      and e.message.contains("up to 500")
+    expect revise_now(broker, kite, march_sheet) fails e and e.kind is :forbidden
+
+    (seen, sheet) = (Seen<Parts>.of(each(copy listed, [])), sheet_from(march_sheet))
+    real = bo.post_call(Server.parts.revise(kite, seen, sheet))
+    made_up = bo.post_call(Server.parts.revise("none", seen, sheet))
+    expect real.status() == 404 and made_up.status() == 404 and real.body == made_up.body
+    expect ann.send(Server.parts.list(kite)) == listed
+  })
+}
+
+test "of a revision and a weighing at the same time, only one is saved" (_seed: sim.Seed) {
+  play(() => {
+    Project { ann, kite, .. } = kite_with_telescope()
+    sent = [
+      revising(ann, kite, march_sheet),
+      revising(ann, kite, many_parts("Bolt", 2)),
+      Server.parts.weigh(kite, Seen.of(first_part(ann, kite)), 4000),
+    ]
+
+    simulate(only: [], () => {
+      statuses = tasks.map_index(3, i => ann.post_call(sent[i]).status())
+      expect statuses.sorted() == [200, 400, 400]
+      expect likely(ann, kite) == [10_076, 24, 7723][statuses.find(200) else panic("one was saved")]
+    })
+  })
+}
+
+test "the largest list can be revised with the largest sheet" {
+  play(() => {
+    ann = joined("ann")
+    kite = ask_for_place(ann, add_launch(signed_in("admin")), "Kite", 5)
+    for letter in ["🛰", "\u{1}", "\u{2}"] {
+      name = letter.repeat(80)
+      heaviest = PartDetails {
+        name,
+        subsystem: :propulsion,
+        quantity: 10_000,
+        grams_each: 10_000_000,
+      }
+
+      sheet = Sheet { rows: List.filled(500, heaviest), has_subsystems: true }
+      ann.send(Server.parts.revise(kite, Seen.of(ann.send(Server.parts.list(kite))), sheet))
+      expect ann.send(Server.parts.list(kite)).map(it => it.details) == sheet.rows
+    }
   })
 }
