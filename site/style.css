@@ -53,7 +53,7 @@ fieldset[name=code] { display: contents }
 .row-buttons { display: flex; justify-content: end; gap: 2px }
 .subtotal { max-width: none; text-align: end; font-variant-numeric: tabular-nums }
 .subtotal b { color: var(--foreground) }
-.stages label small { display: block }
+:is(.stages, .modes) label small { display: block }
 .preview { max-width: none; padding: .6rem .8rem; border-radius: var(--radius); background: var(--muted); font-variant-numeric: tabular-nums }
 
 .tiles > .card { align-content: start }
@@ -74,7 +74,10 @@ fieldset[name=code] { display: contents }
 .add-teammate input { width: 100% }
 .sheet { min-height: 8rem; max-height: 16rem; font-family: ui-monospace, monospace; font-size: .8rem; white-space: pre }
 .form-dialog:has(.sheet) { width: 46rem }
-.imported .wrap { overflow-wrap: anywhere }
+.imported .wrap, .names { overflow-wrap: anywhere }
+.preview.stack { --gap: .3rem }
+.form-dialog:has(.sheet) footer .alert { flex-basis: 100%; max-width: none }
+.revised small { display: block }
 .people { align-items: start }
 .load .stats > div { border: 0; padding-top: 0 }
 

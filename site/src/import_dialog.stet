@@ -1,27 +1,47 @@
-// Adding many parts at once, from a spreadsheet.
+// Adding many parts at once from a spreadsheet, or revising the whole list from one.
 import calls
 import uploads
-import ../../share/part { Part, PartDetails }
-import ../../share/parts_sheet
+import ../../share/budget { Budget }
+import ../../share/mass { Growth }
+import ../../share/part { Part, PartDetails, Parts }
+import ../../share/parts_sheet { Sheet }
+import ../../share/revision { Revision }
 import ../../share/units { grams }
 import ../../src/parts
 import ./form_dialog { FormDialog }
 import ./import_table { ImportTable }
+import ./revision_preview { RevisionPreview }
 
-type Reading = ready(List<PartDetails>) | unreadable(Text)
+table Mode | label: Str        | meaning: Str                   | button: Str {
+  add      | "Add to the list" | "Every row becomes a new part" | "Add these parts"
+  revise   | "Revise the list" | "Rows match parts by name, and other parts are removed" | "Save this revision"
+}
 
-fn try_reading(text: Str) -> Reading {
-  sheet = parts_sheet.read(text) catch problem { return :unreadable(problem.reason) }
-  :ready(sheet.rows)
+type Reading = blank | addition(List<PartDetails>) | revision(Sheet, Revision) | unreadable(Text)
+
+fn try_reading(text: Str, mode: Mode, existing: Parts) -> Reading {
+  if text.is_blank() { return :blank }
+  {
+    sheet = parts_sheet.read(text)
+    if mode is :add { :addition(sheet.rows) } else { :revision(sheet, Revision(existing, sheet)) }
+  } catch problem {
+    :unreadable(problem.reason)
+  }
 }
 
 const example =
   "Name,Subsystem,Stage,Quantity,Grams each\nReaction wheel,Attitude control,Weighed,4,330"
 
-pub view ImportDialog(id: Text, existing: List<Part>, on.close) {
+pub view ImportDialog(id: Text, existing: Parts, growth: Growth, totals: Budget, on.close) {
   var text = ""
-  live reading = try_reading(@text)
-  live found = if @reading is :ready(rows) { rows } else { [] }
+  var mode = Mode.add
+  live reading = try_reading(@text, @mode, existing)
+  live found = if @reading is :addition(rows) { rows } else { [] }
+
+  fn finish() {
+    @text = ""
+    on.close()
+  }
 
   action open_file(file: File) {
     restart if running
@@ -33,11 +53,26 @@ pub view ImportDialog(id: Text, existing: List<Part>, on.close) {
   <FormDialog title="Import parts" on.close={on.close()}>
     <form
       on.submit={
+        if @found.is_empty() { return }
         await Server.parts.add_all(id, @found)
-        @text = ""
-        on.close()
+        finish()
       }
     >
+      <fieldset class="modes">
+        <legend class="sr-only">"What to do with the sheet"</legend>
+        for choice in Mode.all {
+          <label>
+            <input
+              type="radio"
+              name="mode"
+              aria-label={choice.label}
+              checked={@mode == choice}
+              on.change={@mode = choice}
+            />
+            <span>{choice.label}<small>{choice.meaning}</small></span>
+          </label>
+        }
+      </fieldset>
       <label>
         "Paste cells from a spreadsheet, with their headings"
         <textarea class="sheet" value={edit @text} placeholder={example} autofocus></textarea>
@@ -53,12 +88,44 @@ pub view ImportDialog(id: Text, existing: List<Part>, on.close) {
       </div>
       if @reading is :unreadable(reason) { <p class="alert danger" role="alert">{reason}</p> }
       if not @found.is_empty() { <Findings found={@found} existing={existing}/> }
+      if @reading is :revision(_, planned) {
+        <RevisionPreview planned={planned} growth={growth} before={totals}/>
+      }
       <footer>
-        <button class="primary" disabled={@found.is_empty()}>"Add these parts"</button>
+        if @reading is :revision(sheet, _) {
+          <ReviseButton id={id} existing={existing} sheet={sheet} on.save={finish()}/>
+        } else {
+          <button class="primary" disabled={@found.is_empty()}>{@mode.button}</button>
+        }
         <button type="button" on.click={on.close()}>"Cancel"</button>
       </footer>
     </form>
   </FormDialog>
+}
+
+// This comes and goes with the preview, so only a change to the parts since then stops a save.
+view ReviseButton(id: Text, existing: Parts, sheet: Sheet, on.save) {
+  live decision = calls.deciding_on(existing)
+  var is_refused = false
+
+  fn save() {
+    @is_refused = false
+    await Server.parts.revise(id, @decision.seen, sheet) catch refusal {
+      if refusal.code != "changed_elsewhere" { fail refusal }
+      @is_refused = true
+      return
+    }
+
+    await on.save()
+  }
+
+  // The page's usual notice would cover the button.
+  if @is_refused {
+    <p class="alert danger" role="alert">
+      "The list has changed, so nothing was saved. Check the fresh preview, and save again."
+    </p>
+  }
+  <button type="button" class="primary" on.click={await save()}>{Mode.revise.button}</button>
 }
 
 view Findings(found: List<PartDetails>, existing: List<Part>) {
@@ -68,7 +135,7 @@ view Findings(found: List<PartDetails>, existing: List<Part>) {
   <p class="preview">"{found.size.with_noun("part", "parts")}, {grams(listed)} before allowance"</p>
   if repeats > 0 {
     <p class="alert warning">
-      "{repeats.with_noun("name is", "names are")} already on the list. Importing adds parts, and doesn't replace any."
+      "{repeats.with_noun("name is", "names are")} already on the list. Adding doesn't replace any parts. To do that, revise the list."
     </p>
   }
   <ImportTable found={found}/>

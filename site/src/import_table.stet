@@ -15,7 +15,7 @@ fn Row.new(position: Int, details: PartDetails) -> Row {
   Row { position, name, subsystem: subsystem.label, stage: stage.label, quantity, each: grams_each }
 }
 
-pub view ImportTable(found: List<PartDetails>) {
+pub view ImportTable(found: List<PartDetails>, label: Str = "Rows as they were read") {
   live rows = List.filled_by(found.size, i => Row(i, found[i]))
   live columns = [
     data_table.column("name", "Part", cell_class: "wrap"),
@@ -26,7 +26,7 @@ pub view ImportTable(found: List<PartDetails>) {
   ]
   live table = data_table.table(@rows, row => "{row.position}", @columns)
 
-  <data_table.Table table={@table} label="Rows as they were read" class="imported">
+  <data_table.Table table={@table} label={label} class="imported">
     view cell(row, field) {
       match field {
         "each" => "{grams(row.each)}"

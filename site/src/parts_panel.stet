@@ -5,8 +5,9 @@ import fields
 import icons { Icon }
 import extra/data_table
 import widgets/dialog
+import ../../share/budget { Budget }
 import ../../share/mass { Growth, Stage }
-import ../../share/part { Part, Subsystem }
+import ../../share/part { Part, Parts, Subsystem }
 import ../../share/parts_sheet
 import ../../share/units { grams, percent }
 import ../../src/parts
@@ -61,7 +62,7 @@ fn columns(may_change: Bool) -> List<data_table.Column> {
 // The dialog that's open, with the number of its part.
 type Task = adding | importing | editing(Int) | weighing(Int)
 
-pub view PartsPanel(id: Text, lines: List<Part>, growth: Growth, may_change: Bool) {
+pub view PartsPanel(id: Text, lines: Parts, growth: Growth, totals: Budget, may_change: Bool) {
   var task: Task? = none
   live rows = lines.map(line => Row(line, growth))
   live shown_columns = columns(may_change)
@@ -112,7 +113,14 @@ pub view PartsPanel(id: Text, lines: List<Part>, growth: Growth, may_change: Boo
   }
   <Pager table={@table}/>
   if @task is some(open) {
-    <TaskDialog id={id} open={open} lines={lines} growth={growth} on.close={@task = none}/>
+    <TaskDialog
+      id={id}
+      open={open}
+      lines={lines}
+      growth={growth}
+      totals={totals}
+      on.close={@task = none}
+    />
   }
 }
 
@@ -166,10 +174,16 @@ view RowButtons(id: Text, line: Part, on.open: Task) {
 }
 
 // A row may leave the table while its dialog is open, so the dialogs are drawn outside it.
-view TaskDialog(id: Text, open: Task, lines: List<Part>, growth: Growth, on.close) {
+view TaskDialog(id: Text, open: Task, lines: Parts, growth: Growth, totals: Budget, on.close) {
   match open {
     :adding => <AddPartDialog id={id} growth={growth} on.close={on.close()}/>
-    :importing => <ImportDialog id={id} existing={lines} on.close={on.close()}/>
+    :importing => <ImportDialog
+      id={id}
+      existing={lines}
+      growth={growth}
+      totals={totals}
+      on.close={on.close()}
+    />
     :editing(number) => if find(lines, number) is some(line) {
       <EditPartDialog key={number} id={id} line={line} growth={growth} on.close={on.close()}/>
     }

@@ -76,6 +76,7 @@ view SatelliteScreen(id: Text, edit tab: Tab = :parts) at "/satellites/{id}" in 
         id={id}
         lines={@lines}
         growth={@launch.growth}
+        totals={@satellite.budget}
         may_change={@satellite.is_on_team}
       />
       :history => <HistoryPanel past={@past}/>
