@@ -73,10 +73,12 @@ fieldset[name=code] { display: contents }
 .add-teammate { align-items: start; max-width: 36rem }
 .add-teammate input { width: 100% }
 .sheet { min-height: 8rem; max-height: 16rem; font-family: ui-monospace, monospace; font-size: .8rem; white-space: pre }
-.form-dialog:has(.sheet) { width: 46rem }
+.form-dialog:has(.sheet) { width: 46rem; padding-bottom: 0; scroll-padding-bottom: 5rem }
+.form-dialog:has(.sheet) form > footer { position: sticky; bottom: 0; z-index: 5; padding-block: .8rem; border-top: 1px solid var(--border); background: var(--popover) }
+.form-dialog:has(.sheet) form > footer .alert { flex-basis: 100%; max-width: none }
+.form-dialog:has(.sheet) form > footer + * { margin-bottom: 1rem }
 .imported .wrap, .names { overflow-wrap: anywhere }
 .preview.stack { --gap: .3rem }
-.form-dialog:has(.sheet) footer .alert { flex-basis: 100%; max-width: none }
 .revised small { display: block }
 .people { align-items: start }
 .load .stats > div { border: 0; padding-top: 0 }

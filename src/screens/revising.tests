@@ -189,3 +189,44 @@ test "a sheet that's empty, too long or unreadable can't be saved, and the page 
     expect tab.is_visible(reason) and tab.is_disabled("Save this revision")
   })
 }
+
+fn is_in_view(tab: BrowserTab, target: Str) -> Bool {
+  (box, frame) = (tab.bounding_box(target), tab.bounding_box(css("dialog")))
+  frame.y <= box.y and box.y + box.height <= min(frame.y + frame.height, 800.0)
+}
+
+fn names_on_every_page(tab: BrowserTab, section: Str) -> List<Text> {
+  (names, next) =
+    (css("{section} tbody tr > :first-child"), css("{section} [aria-label='Next page']"))
+  var found = tab.texts(names)
+  while tab.is_enabled(next) {
+    tab.click(next)
+    found.append(tab.texts(names))
+  }
+
+  found
+}
+
+test "500 new and 500 removed parts can all be reached on a phone, with the buttons in view" {
+  set_time_limit(5m)
+  play(() => {
+    Project { ann, kite, .. } = kite_with_telescope()
+    long = "W".repeat(76)
+    revise_now(ann, kite, many_parts(long, 500).replace("estimated", "weighed"))
+    tab = ann.open_tab("/satellites/{kite}")
+    tab.resize(390, 800)
+    start_revising(tab, many_parts("Nut", 500))
+    expect summary(tab)[0] == "500 new, 0 changed, 0 unchanged, 500 removed"
+    expect is_in_view(tab, "Save this revision") and is_in_view(tab, "Cancel")
+    expect names_on_every_page(tab, ".revised") == List.filled_by(500, i => "Nut {i + 1}")
+    expect is_in_view(tab, "Save this revision")
+    expect names_on_every_page(tab, ".removed") == List.filled_by(500, i => "{long} {i + 1}")
+    expect not tab.overflows_horizontally(css("dialog"))
+
+    tab.click("Add to the list")
+    expect is_in_view(tab, "Add these parts") and is_in_view(tab, "Cancel")
+    tab.click("Revise the list")
+    tab.click("Save this revision")
+    expect saved(ann, kite) == List.filled_by(500, i => "Nut {i + 1}, Other, estimated, 1 × 10")
+  })
+}
