@@ -8,7 +8,7 @@ pub type Grams = Int where 0 <= it <= 1_000_000_000
 pub type Kilograms = Decimal(3)
 
 pub type TypedMass = Kilograms
-  where 0.001 <= it <= 1_000_000, "Enter a mass from 0.001 to 1,000,000 kg."
+  where 0.001 <= it <= 1_000_000, "Enter a mass from 0.001 to 1,000,000\u{a0}kg."
 
 pub type Tenths = Decimal(1)
 pub type Percent = Tenths where 0 <= it <= 100, "Enter a percentage from 0 to 100."

@@ -35,6 +35,8 @@
 .tile:hover { border-color: var(--primary) }
 h1, h2, hgroup p, .tile p, .list li > div { overflow-wrap: anywhere }
 
+.offers li small { white-space: normal }
+
 .form-dialog { width: 30rem }
 .form-dialog > h2 { margin-bottom: 1rem }
 .pair { display: grid; grid-template-columns: 1fr 1fr; gap: 1rem; align-items: start }
@@ -46,6 +48,10 @@ h1, h2, hgroup p, .tile p, .list li > div { overflow-wrap: anywhere }
 .sign-in-again > .row { order: -1 }
 .sign-in-again::backdrop { background: var(--background) }
 fieldset[name=code] { display: contents }
+
+/* A mass can't wrap, so one that's too long for its column gets a wider one. */
+.stats { display: flex; flex-wrap: wrap }
+.stats > div { flex: 1 1 8rem; min-width: min-content }
 
 .budget { --bar-height: 1.9rem }
 .budget h2 { font-size: 1.25rem }
@@ -84,6 +90,7 @@ fieldset[name=code] { display: contents }
 .load .stats > div { border: 0; padding-top: 0 }
 
 @media (max-width: 40rem) {
+  .stats > div { flex-basis: 40% }
   .stats dd { font-size: 1.35rem }
   .budget > .row { flex-direction: column-reverse; align-items: start }
   .budget > .row .end, .growth .end, .parts-tools .end { margin-inline-start: 0 }

@@ -18,7 +18,8 @@ test "a team can give back its spare mass, and not a gram more" {
   play(() => {
     (broker, ann, kite) = kite_with_battery()
     expect give_back_now(ann, kite, 0.799) fails e
-      and e.message == "Your likely total is 1.202 kg, so you can give back at most 0.798 kg."
+      and e.message
+        == "Your likely total is 1.202\u{a0}kg, so you can give back at most 0.798\u{a0}kg."
     expect give_back_now(broker, kite, 0.1) fails e and e.kind is :forbidden
     give_back_now(ann, kite, 0.798)
     expect booking(ann, kite).booked == 1202
@@ -32,7 +33,7 @@ test "mass that's given back can be granted to someone else" {
     launch = add_launch(broker)
     (kite, hawk) = (book(broker, ann, launch, "Kite", 100), ask_for_place(bo, launch, "Hawk", 30))
     give_back_now(ann, kite, 25)
-    expect grant_now(broker, hawk, 30) fails e and e.message == "Only 25.000 kg is unbooked."
+    expect grant_now(broker, hawk, 30) fails e and e.message == "Only 25.000\u{a0}kg is unbooked."
     grant_now(broker, hawk, 25)
   })
 }
@@ -43,7 +44,7 @@ test "mass that was spare when the screen was drawn is kept if a new part needs 
     stale = seen(ann, kite)
     add_part(ann, kite, "Antenna", 500, :calculated)
     expect ann.send(Server.bookings.give_back(stale, 0.798)) fails e
-      and e.message.contains("at most 0.248 kg")
+      and e.message.contains("at most 0.248\u{a0}kg")
   })
 }
 

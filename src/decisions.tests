@@ -49,8 +49,10 @@ test "a broker grants up to what was asked and what is unbooked, to the gram" {
     launch = add_launch(broker)
     kite = book(broker, ann, launch, "Kite", 60)
     ask_now(ann, kite, 50)
-    expect grant_now(broker, kite, 50.001) fails e and e.message == "They only asked for 50.000 kg."
-    expect grant_now(broker, kite, 40.001) fails e and e.message == "Only 40.000 kg is unbooked."
+    expect grant_now(broker, kite, 50.001) fails e
+      and e.message == "They only asked for 50.000\u{a0}kg."
+    expect grant_now(broker, kite, 40.001) fails e
+      and e.message == "Only 40.000\u{a0}kg is unbooked."
     grant_now(broker, kite, 40)
     expect booking(ann, kite) == Booking { id: kite, booked: 100_000, request: none }
     expect grant_now(broker, kite, 1) fails e and e.message.contains("no open request")
@@ -69,7 +71,7 @@ test "of four increases that are granted together, only the two that fit go thro
     simulate(only: [], () => {
       replies = tasks.map_index(grants.size, i => broker.post_call(grants[i]))
       expect replies.count(reply => reply.status() == 200) == 2
-      expect replies.count(reply => reply.contains("Only 4.000 kg is unbooked.")) == 2
+      expect replies.count(reply => reply.contains("Only 4.000\u{a0}kg is unbooked.")) == 2
       expect ids.sum(id => booking(ann, id).booked) == 96_000
     })
   })

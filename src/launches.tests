@@ -55,7 +55,7 @@ test "the capacity can be lowered to what is booked, and no further" {
     launch = add_launch(broker)
     _ = book(broker, ann, launch, "Kite", 60)
     expect broker.send(launch_edit(broker, launch, "2027-09-01", 59.999)) fails e
-      and e.message == "60.000 kg is already booked."
+      and e.message == "60.000\u{a0}kg is already booked."
     expect ann.send(launch_edit(broker, launch, "2027-09-01", 900)) fails e and e.kind is :forbidden
     expect broker.send(launch_edit(broker, launch, "2027-09-01", 60)).capacity == 60
   })

@@ -26,7 +26,7 @@ pub view CustomerHome(own: List<Summary>, offers: List<Offer>) {
   <section>
     <h2>"Upcoming launches"</h2>
     if offers.is_empty() { <p class="muted">"The broker hasn't announced any."</p> }
-    <ul class="list">
+    <ul class="list offers">
       for offer in offers { <OfferRow offer={offer}/> }
     </ul>
   </section>

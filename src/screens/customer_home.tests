@@ -19,7 +19,7 @@ test "a new customer asks for a place, after a mistake that's explained" {
     tab.type("Organization", "Kite Lab")
     tab.type("Mass to book (kg)", "0")
     tab.click("Send request")
-    expect tab.is_visible("Enter a mass from 0.001 to 1,000,000 kg.")
+    expect tab.is_visible("Enter a mass from 0.001 to 1,000,000\u{a0}kg.")
 
     tab.type("Mass to book (kg)", "12.5")
     tab.set_network(each(:ok, :lost_reply(1)))

@@ -120,7 +120,7 @@ test "whatever has happened to a satellite, a broker can delete it exactly when 
     if past is :kept_a_gram { return }
     tab.click("Delete satellite…")
     expect tab.has_text(css("dialog"), "once had a booking") == (past is not :declined)
-    expect tab.has_text(css("dialog"), "request for 3.000 kg") == is_asking
+    expect tab.has_text(css("dialog"), "request for 3.000\u{a0}kg") == is_asking
     tab.click("Delete")
     expect tab.address() == "/launches/{launch}"
     for table in ["satellites", "part_lists", "history", "teams"] {

@@ -76,11 +76,11 @@ test "a broker previews new percentages, and the customer is told of them once t
     )
     expect desk.texts(css(".impacts div")) == ["Kite", "Hawk"]
     expect desk.has_text(css("dialog"), "Is that what you mean?")
-    expect lab.is_visible("Likely to fit, with 6.000 kg to spare")
+    expect lab.is_visible("Likely to fit, with 6.000\u{a0}kg to spare")
 
     desk.click("Save")
     expect desk.texts(css(".growth li")) == ["Estimated +52.5%", "Calculated +1%", "Weighed +2%"]
-    expect becomes_true(5s, () => lab.is_visible("Likely to be 0.500 kg over the booking"))
+    expect becomes_true(5s, () => lab.is_visible("Likely to be 0.500\u{a0}kg over the booking"))
     expect lab.texts(css(".latest .sentence"))
       == ["Admin set growth to 52.5% for estimated parts, 1% for calculated and 2% for weighed."]
   })

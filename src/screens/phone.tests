@@ -1,7 +1,9 @@
 import test_tabs { css }
 import server/scenarios { TestClient }
+import ../../share/part { PartDetails }
 import ../bookings { give_back_now }
 import ../decisions { ask_now, book }
+import ../launches { launch_edit }
 import ../main { play }
 import ../parts { add_part }
 import ./launch { Rideshare, rideshare }
@@ -40,6 +42,41 @@ test "a broker's confirmation for deleting fits a phone, even with the longest n
     tab.resize(390, 800)
     tab.click("Delete satellite…")
     expect not tab.overflows_horizontally(css("dialog"))
+  })
+}
+
+test "a phone shows an upcoming launch's percentages whole" {
+  set_time_limit(5m)
+  play(() => {
+    tab = rideshare().ann.open_tab("/")
+    tab.resize(320, 800)
+    terms = css(".offers li:first-child small")
+    expect tab.has_text(
+      terms,
+      "Adds 20% for estimated parts, 10% for calculated and 2% for weighed",
+    )
+    expect not tab.overflows_horizontally(terms)
+  })
+}
+
+test "a phone keeps even a very large mass on one line with its unit" {
+  set_time_limit(5m)
+  play(() => {
+    Rideshare { broker, ann, launch, kite } = rideshare()
+    _ = broker.send(launch_edit(broker, launch, "2027-09-01", 1_000_000))
+    ann.send(Server.parts.add(kite, PartDetails {
+      name: "Lead",
+      quantity: 100,
+      grams_each: 10_000_000,
+    }))
+
+    for address in ["/satellites/{kite}", "/launches/{launch}"] {
+      tab = broker.open_tab(address)
+      tab.resize(390, 800)
+      expect tab.bounding_boxes(css(".stats dd")).all(box => box.height < 40.0)
+      expect not tab.overflows_horizontally(css(".stats"))
+        and not tab.overflows_horizontally(css("html"))
+    }
   })
 }
 

@@ -21,13 +21,15 @@ test "a broker grants one request and declines another, and the customer sees it
       == ["Wren asks for a place, with 25.000 kg", "Kite asks for 4.000 kg more"]
     expect desk.texts(css(".requests small"))
       == ["Wren Lab · likely 5.100 kg · now", "Kite Lab · likely 6.000 kg spare · now"]
-    expect desk.is_visible("29.000 kg has been asked for, which is 9.000 kg more than is unbooked.")
+    expect desk.is_visible(
+      "29.000\u{a0}kg has been asked for, which is 9.000\u{a0}kg more than is unbooked."
+    )
 
     desk.click("Grant Kite")
     desk.type("Note for the customer (optional)", "That's the last of it.")
     desk.click("Grant")
     expect desk.texts(css(".load dd"))[2] == "16.000 kg"
-    expect becomes_true(5s, () => lab.is_visible("Likely to fit, with 10.000 kg to spare"))
+    expect becomes_true(5s, () => lab.is_visible("Likely to fit, with 10.000\u{a0}kg to spare"))
     expect lab.is_visible("That's the last of it.")
 
     desk.click("Grant Wren")
@@ -51,7 +53,7 @@ test "of two brokers who grant the same unbooked mass, the second is told what's
     second.set_network(:late_request(2s))
     second.click("Grant")
     first.click("Grant")
-    expect becomes_true(10s, () => second.is_visible("Only 5.000 kg is unbooked."))
+    expect becomes_true(10s, () => second.is_visible("Only 5.000\u{a0}kg is unbooked."))
     wait(5s)
     expect first.texts(css(".load dd"))[1] == "95.000 kg"
   })
@@ -113,7 +115,7 @@ test "no confirmation closes a request without giving its mass" {
 
     if closing is :team_delete { tab.click("More") }
     tab.click(closing.opener)
-    expect tab.has_text(css("dialog"), "3.217 kg")
+    expect tab.has_text(css("dialog"), "3.217\u{a0}kg")
     tab.click(closing.accept)
     expect broker.send(Server.manifests.of_launch(launch)).satellites
       .all(it => it.booking.request is none)

@@ -72,13 +72,15 @@ test "a team that tries to give back too much is told how much it can" {
   play(() => {
     (_, ann, kite) = kite_with_battery()
     tab = ann.open_tab("/satellites/{kite}")
-    expect tab.has_text(css(".position"), "Up to 0.798 kg could be given back.")
+    expect tab.has_text(css(".position"), "Up to 0.798\u{a0}kg could be given back.")
     expect tab.texts(css(".outlook"))
       == ["Weighing everything would free 0.180 kg, if each part comes out as listed."]
     tab.click("Give mass back")
     tab.type("Mass to give back (kg)", "0.8")
     tab.click("Give it back")
-    expect tab.is_visible("Your likely total is 1.202 kg, so you can give back at most 0.798 kg.")
+    expect tab.is_visible(
+      "Your likely total is 1.202\u{a0}kg, so you can give back at most 0.798\u{a0}kg."
+    )
     tab.type("Mass to give back (kg)", "0.798")
     tab.click("Give it back")
     expect headline(tab) == "Likely to fit, with nothing to spare"
@@ -91,7 +93,7 @@ test "a team that's over is offered its shortfall to ask for, and can withdraw t
     (_, ann, kite) = kite_with_battery()
     add_part(ann, kite, "Camera", 1000, :calculated)
     tab = ann.open_tab("/satellites/{kite}")
-    expect tab.has_text(css(".position"), "It would take 0.302 kg more")
+    expect tab.has_text(css(".position"), "It would take 0.302\u{a0}kg more")
     tab.click("Ask for more")
     expect tab.value("Extra mass (kg)") == "0.302"
     tab.click("Send request")
