@@ -3,7 +3,7 @@
 import calls
 import server/backend { User }
 import server/private_rows { Private, Reader }
-import ./records { Entry, Load, PartList, Satellite }
+import ./records { Entry, Load, PartList, Satellite, Trend }
 import ./roles
 import ./state { State }
 
@@ -54,6 +54,13 @@ pub fn satellite(db: State, user: User, id: Str, action: Action) -> Satellite {
 pub fn part_list(db: State, user: User, id: Str, action: Action) -> PartList {
   reader = reader_for(db, user, id, action)
   row = db.part_lists.get(id) else return PartList {}
+  row.read(reader) else fail no_such_satellite()
+}
+
+// A satellite has no trend until its first point.
+pub fn trend(db: State, user: User, id: Str, action: Action) -> Trend {
+  reader = reader_for(db, user, id, action)
+  row = db.trends.get(id) else return Trend {}
   row.read(reader) else fail no_such_satellite()
 }
 

@@ -10,6 +10,7 @@ import ./parts { add_part }
 import ./people { invited }
 import ./satellites { ask_for_place, booking, delete_now, seen }
 import ./teams
+import ./trends
 
 with scenarios
 
@@ -147,6 +148,7 @@ fn replies_about(customer: TestClient, id: Str) -> List<(Int, Text)> {
     customer.post_call(Server.satellites.mine()),
     customer.post_call(Server.satellites.summary(id)),
     customer.post_call(Server.parts.list(id)),
+    customer.post_call(Server.trends.of_satellite(id)),
     customer.post_call(Server.history.of_satellite(id)),
     customer.post_call(Server.teams.of_satellite(id)),
   ]

@@ -9,6 +9,7 @@ import ./access
 import ./history
 import ./records { Launch, Load, Name }
 import ./state { State }
+import ./trends
 
 pub data LaunchDetails { name: Name, rocket: Name, date: time.Date, capacity: TypedMass }
 
@@ -69,7 +70,7 @@ export mutation update(
 
 // This moves every customer's likely total, so each satellite's history says why.
 export mutation set_growth(
-  _: Staff,
+  staff: Staff,
   edit db: State,
   edit tx: Tx,
   id: Text,
@@ -80,7 +81,9 @@ export mutation set_growth(
   if growth == launch.growth { return growth }
 
   db.launches.put(id, Launch { ..launch, growth })
-  history.record_for_each(edit db, tx, db.satellites_on(id), :set_growth(growth))
+  aboard = db.satellites_on(id)
+  history.record_for_each(edit db, tx, aboard, :set_growth(growth))
+  trends.record_growth(edit db, User.of_staff(staff), tx.now, aboard, launch.growth, growth)
   growth
 }
 

@@ -1,7 +1,7 @@
 // A satellite's parts list. A part is saved even if it takes the satellite over its booking, since
 // the list has to tell the truth.
 import calls { Edit, Seen }
-import server/backend { User }
+import server/backend { Tx, User }
 import server/private_rows { Private }
 import ../share/part { Part, PartDetails, Parts, PieceMass, max_parts }
 import ../share/parts_sheet { Sheet }
@@ -9,38 +9,53 @@ import ../share/revision { Revision }
 import ./access
 import ./records { PartList }
 import ./state { State }
+import ./trends
 
 export query list(user: User, db: State, id: Text) -> Parts {
   access.part_list(db, user, id, :see).parts
 }
 
-export mutation add(user: User, edit db: State, id: Text, details: PartDetails) {
+export mutation add(user: User, edit db: State, edit tx: Tx, id: Text, details: PartDetails) {
   var saved = access.part_list(db, user, id, :act_for_team)
   append(edit saved, details)
-  db.part_lists.put(id, Private(id, saved))
+  save(edit db, user, tx.now, id, saved)
 }
 
 // Adds all of them, or none.
-export mutation add_all(user: User, edit db: State, id: Text, imported: List<PartDetails>) {
+export mutation add_all(
+  user: User,
+  edit db: State,
+  edit tx: Tx,
+  id: Text,
+  imported: List<PartDetails>,
+) {
   var saved = access.part_list(db, user, id, :act_for_team)
   append_all(edit saved, imported)
-  db.part_lists.put(id, Private(id, saved))
+  save(edit db, user, tx.now, id, saved)
 }
 
 // `seen` is the list that the preview was worked out from.
-export mutation revise(user: User, edit db: State, id: Text, seen: Seen<Parts>, sheet: Sheet) {
+export mutation revise(
+  user: User,
+  edit db: State,
+  edit tx: Tx,
+  id: Text,
+  seen: Seen<Parts>,
+  sheet: Sheet,
+) {
   saved = access.part_list(db, user, id, :act_for_team)
   seen.check_unchanged(saved.parts)
   planned = Revision(saved.parts, sheet) catch problem { fail calls.invalid(problem.reason) }
-  db.part_lists.put(id, Private(id, PartList {
+  save(edit db, user, tx.now, id, PartList {
     parts: planned.parts(saved.last_number),
     last_number: saved.last_number + sheet.rows.size,
-  }))
+  })
 }
 
 export mutation update(
   user: User,
   edit db: State,
+  edit tx: Tx,
   id: Text,
   number: Int,
   change: Edit<PartDetails>,
@@ -49,13 +64,14 @@ export mutation update(
   at = position(saved, number)
   details = change.over(saved.parts[at].details)
   saved.parts[at].details = details
-  db.part_lists.put(id, Private(id, saved))
+  save(edit db, user, tx.now, id, saved)
   details
 }
 
 export mutation weigh(
   user: User,
   edit db: State,
+  edit tx: Tx,
   id: Text,
   seen: Seen<Part>,
   grams_each: PieceMass,
@@ -64,15 +80,20 @@ export mutation weigh(
   at = position(saved, seen.value.number)
   seen.check_unchanged(saved.parts[at])
   saved.parts[at].details = PartDetails { ..seen.value.details, grams_each, stage: :weighed }
-  db.part_lists.put(id, Private(id, saved))
+  save(edit db, user, tx.now, id, saved)
 }
 
-export mutation remove(user: User, edit db: State, id: Text, seen: Seen<Part>) {
+export mutation remove(user: User, edit db: State, edit tx: Tx, id: Text, seen: Seen<Part>) {
   var saved = access.part_list(db, user, id, :act_for_team)
   at = position(saved, seen.value.number)
   seen.check_unchanged(saved.parts[at])
   _ = saved.parts.remove(at)
-  db.part_lists.put(id, Private(id, saved))
+  save(edit db, user, tx.now, id, saved)
+}
+
+fn save(edit db: State, user: User, now: Moment, id: Str, take changed: PartList) {
+  trends.record_update(edit db, user, now, id, changed.parts)
+  db.part_lists.put(id, Private(id, changed))
 }
 
 // This is kept apart from the State, so that privacy.stet's proof needn't look inside the loop.

@@ -282,32 +282,45 @@ pub fn adding_a_part_hides(
   edit one: State,
   edit other: State,
   user: User,
+  edit tx: Tx,
   id: Text,
   details: PartDetails,
 ) -> ProofOnly<Bool> fails nothing {
   proved require look_alike(one, other, user)
   claim result
 
-  same_effect(edit one, edit other, user, (edit db) => parts.add(user, edit db, id, details))
+  same_effect(
+    edit one,
+    edit other,
+    user,
+    (edit db) => parts.add(user, edit db, edit tx, id, details),
+  )
 }
 
 pub fn importing_hides(
   edit one: State,
   edit other: State,
   user: User,
+  edit tx: Tx,
   id: Text,
   imported: List<PartDetails>,
 ) -> ProofOnly<Bool> fails nothing {
   proved require look_alike(one, other, user)
   claim result
 
-  same_effect(edit one, edit other, user, (edit db) => parts.add_all(user, edit db, id, imported))
+  same_effect(
+    edit one,
+    edit other,
+    user,
+    (edit db) => parts.add_all(user, edit db, edit tx, id, imported),
+  )
 }
 
 pub fn editing_a_part_hides(
   edit one: State,
   edit other: State,
   user: User,
+  edit tx: Tx,
   id: Text,
   number: Int,
   change: Edit<PartDetails>,
@@ -319,7 +332,7 @@ pub fn editing_a_part_hides(
     edit one,
     edit other,
     user,
-    (edit db) => parts.update(user, edit db, id, number, change),
+    (edit db) => parts.update(user, edit db, edit tx, id, number, change),
   )
 }
 
@@ -327,6 +340,7 @@ pub fn weighing_hides(
   edit one: State,
   edit other: State,
   user: User,
+  edit tx: Tx,
   id: Text,
   seen: Seen<Part>,
   grams: PieceMass,
@@ -334,20 +348,31 @@ pub fn weighing_hides(
   proved require look_alike(one, other, user)
   claim result
 
-  same_effect(edit one, edit other, user, (edit db) => parts.weigh(user, edit db, id, seen, grams))
+  same_effect(
+    edit one,
+    edit other,
+    user,
+    (edit db) => parts.weigh(user, edit db, edit tx, id, seen, grams),
+  )
 }
 
 pub fn removing_a_part_hides(
   edit one: State,
   edit other: State,
   user: User,
+  edit tx: Tx,
   id: Text,
   seen: Seen<Part>,
 ) -> ProofOnly<Bool> fails nothing {
   proved require look_alike(one, other, user)
   claim result
 
-  same_effect(edit one, edit other, user, (edit db) => parts.remove(user, edit db, id, seen))
+  same_effect(
+    edit one,
+    edit other,
+    user,
+    (edit db) => parts.remove(user, edit db, edit tx, id, seen),
+  )
 }
 
 // ## What other people do

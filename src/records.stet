@@ -48,6 +48,12 @@ pub const max_unbooked_satellites = 100
 
 pub data PartList { parts: Parts = [], last_number: Int = 0 }
 
+// A satellite's listed mass and likely total, at the end of a day in UTC.
+pub data Point { day: time.Date, listed: Size, likely: Size }
+
+// The oldest point is first. `updated_on` is when the parts were last saved, if that's known.
+pub data Trend { points: List<Point> = [], updated_on: time.Date? = none }
+
 pub type Event =
   | asked(Grams)
   | withdrew(Grams)

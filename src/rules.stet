@@ -140,6 +140,7 @@ fn nothing_is_left_behind(before: State, after: State) -> Bool {
   after.satellites.all_changes(before.satellites, (id, _, new_row) => {
     new_row is not none
       or (not after.part_lists.has(id)
+        and not after.trends.has(id)
         and after.history.count_under(id) == 0
         and before.team_of(id).all(user_id => not after.teams.has((user_id, id))))
   })

@@ -153,6 +153,7 @@ export mutation delete(user: User, edit db: State, seen: Seen<Booking>) {
 pub fn erase(edit db: State, id: Str) {
   db.satellites.remove(id)
   db.part_lists.remove(id)
+  db.trends.remove(id)
   history.erase(edit db, id)
   team = db.team_of(id)
   for done, user_id in team {

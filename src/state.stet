@@ -9,7 +9,7 @@ import server/private_rows { Private }
 import server/saved_state
 import server/store
 import ../share/budget
-import ./records { Entry, Event, Launch, Load, PartList, Request, Satellite, Seat, UserName }
+import ./records { Entry, Event, Launch, Load, PartList, Request, Satellite, Seat, Trend, UserName }
 import ./roles { Role }
 
 pub type State {
@@ -23,6 +23,7 @@ pub type State {
   // Each of these is owned by its satellite's id, which is also its key.
   pub satellites: store.Table<Text, Private<Satellite>, store.InMemory, ByLaunch> = store.Table(),
   pub part_lists: store.Table<Text, Private<PartList>> = store.Table(),
+  pub trends: store.Table<Text, Private<Trend>> = store.Table(),
 
   // The key is a satellite's id, which owns the row, and then a number that counts from 1.
   pub history: store.Table<(Text, Int), Private<Entry>, store.InMemory, ByGrant> = store.Table(),
@@ -106,8 +107,17 @@ pub State is saved_state.Stored {
   // nothing is saved. Each `proved require` has `stet prove` show that no mutation can break one.
   fn rules(before: State, after: State, edit tx: saved_state.Tx) {
     // A new table won't compile until it's listed here. Give it a rule in rules.stet too.
-    State { names: _, launches: _, loads: _, satellites: _, part_lists: _, history: _, teams: _ } =
-      after
+    State {
+      names: _,
+      launches: _,
+      loads: _,
+      satellites: _,
+      part_lists: _,
+      trends: _,
+      history: _,
+      teams: _,
+    } = after
+
     caller = Caller { id: tx.user_id, is_broker: roles.is_broker(tx.role) }
 
     launch = tx.keeps_rule(
@@ -197,7 +207,7 @@ pub State is saved_state.Stored {
     proved require own_name
 
     whole = tx.keeps_rule(
-      "a satellite's parts, history and team are deleted with it",
+      "a satellite's parts, trend, history and team are deleted with it",
       nothing_is_left_behind(before, after),
     )
     proved require whole

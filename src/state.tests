@@ -3,6 +3,7 @@
 import ../share/mass { Grams, Growth, usual_growth }
 import ../share/part { Part, PartDetails }
 import ./launches { day }
+import ./records { Point }
 
 const dawn = Launch { name: "Dawn", rocket: "Heron", date: day("2027-09-01"), growth: usual_growth }
 const request = Request { extra: 500, reason: "", asked_at: Moment.epoch() }
@@ -16,6 +17,7 @@ const kite = Satellite {
 }
 
 const settled = Satellite { ..kite, request: none }
+const first_point = Point { day: day("1970-01-01"), listed: 1001, likely: 1202 }
 const seat = Seat { email: "someone@example.com" }
 const no_growth = Growth { estimated: 0, calculated: 0, weighed: 0 }
 
@@ -38,6 +40,11 @@ fn sample_state(satellite: Satellite) -> State {
   db.teams.put(("ann", "kite"), seat)
   battery = Part { number: 1, details: PartDetails { name: "Battery", grams_each: 1001 } }
   db.part_lists.put("kite", Private("kite", PartList { parts: [battery], last_number: 1 }))
+  db.trends.put("kite", Private("kite", Trend {
+    points: [first_point],
+    updated_on: first_point.day,
+  }))
+
   db
 }
 
@@ -168,13 +175,20 @@ test "a satellite that has a booking isn't deleted" {
   expect broken_rule(each("ann", "broker"), erase_kite).contains("has a booking")
 }
 
-type Leftover = parts | history | team
+type Leftover = parts | trend | history | team
 
-test "a satellite's parts, history and team are deleted with it" {
-  left = each(none, some(Leftover.parts), some(Leftover.history), some(Leftover.team))
+test "a satellite's parts, trend, history and team are deleted with it" {
+  left = each(
+    none,
+    some(Leftover.parts),
+    some(Leftover.trend),
+    some(Leftover.history),
+    some(Leftover.team),
+  )
   rule = broken_rule(each("ann", "broker"), start: Satellite { ..kite, booked: 0 }, db => {
     db.satellites.remove("kite")
     if left != :parts { db.part_lists.remove("kite") }
+    if left != :trend { db.trends.remove("kite") }
     if left != :history { db.history.remove(("kite", 1)) }
     if left != :team { db.teams.remove(("ann", "kite")) }
   })
@@ -185,6 +199,7 @@ test "a satellite's parts, history and team are deleted with it" {
 fn erase_kite(edit db: State) {
   db.satellites.remove("kite")
   db.part_lists.remove("kite")
+  db.trends.remove("kite")
   _ = db.history.remove_range(:under("kite"))
   db.teams.remove(("ann", "kite"))
 }

@@ -123,7 +123,7 @@ test "whatever has happened to a satellite, a broker can delete it exactly when 
     expect tab.has_text(css("dialog"), "request for 3.000\u{a0}kg") == is_asking
     tab.click("Delete")
     expect tab.address() == "/launches/{launch}"
-    for table in ["satellites", "part_lists", "history", "teams"] {
+    for table in ["satellites", "part_lists", "trends", "history", "teams"] {
       expect scenarios.stored_rows(table).is_empty()
     }
   })
