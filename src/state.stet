@@ -1,15 +1,19 @@
-// What the server saves, and the rules that every change has to follow, which rules.stet and
-// history_rules.stet spell out. Rows are held in memory, and each change is synced to a log on disk
-// before the reply is sent.
+// What the server saves, and the rules that every change has to follow, which rules.stet,
+// history_rules.stet and trend_rules.stet spell out. Rows are held in memory, and each change is
+// synced to a log on disk before the reply is sent.
 part rules
 part history_rules
+part trend_rules
 
+import time
 import server/members
 import server/private_rows { Private }
 import server/saved_state
 import server/store
 import ../share/budget
-import ./records { Entry, Event, Launch, Load, PartList, Request, Satellite, Seat, Trend, UserName }
+import ./records {
+  Entry, Event, Launch, Load, PartList, Point, Request, Satellite, Seat, Trend, UserName,
+}
 import ./roles { Role }
 
 pub type State {
@@ -241,6 +245,30 @@ pub State is saved_state.Stored {
       new_entries_are_true(before, after, caller, tx.now),
     )
     proved require truthful
+
+    updated = tx.keeps_rule(
+      "each change to a satellite's parts is an update in its trend",
+      updates_are_plotted(before, after, tx.now),
+    )
+    proved require updated
+
+    moved = tx.keeps_rule(
+      "new percentages add a point to each trend that they move",
+      growth_is_plotted(before, after, tx.now),
+    )
+    proved require moved
+
+    present = tx.keeps_rule(
+      "a trend only changes for an update or new percentages, and to the present masses",
+      new_points_are_true(before, after, caller, tx.now),
+    )
+    proved require present
+
+    past = tx.keeps_rule(
+      "a trend's points from earlier days never change",
+      earlier_points_stay(before, after, tx.now),
+    )
+    proved require past
 
     tx.guard_rule(
       "nobody starts a satellite while they have too many with no booking",

@@ -3,7 +3,6 @@
 import ../share/mass { Grams, Growth, usual_growth }
 import ../share/part { Part, PartDetails }
 import ./launches { day }
-import ./records { Point }
 
 const dawn = Launch { name: "Dawn", rocket: "Heron", date: day("2027-09-01"), growth: usual_growth }
 const request = Request { extra: 500, reason: "", asked_at: Moment.epoch() }
@@ -94,6 +93,13 @@ fn broken_by(
 fn set_growth(edit db: State, launch: Launch, now: Moment = Moment.epoch()) {
   db.launches.put("dawn", launch)
   add_entry(edit db, "broker", :set_growth(launch.growth), now)
+  plot(edit db, Point { day: time.date(now), listed: 1001, likely: 1001 }, first_point.day)
+}
+
+// Puts a point after Kite's first, or in its place if they're for the same day.
+fn plot(edit db: State, point: Point, updated_on: time.Date?) {
+  points: List<Point> = if point.day == first_point.day { [point] } else { [first_point, point] }
+  db.trends.put("kite", Private("kite", Trend { points, updated_on }))
 }
 
 test "only a broker can set someone else's name" {
@@ -220,7 +226,12 @@ test "another customer can't delete a satellite" {
 
 test "only its team can change a satellite's parts" {
   list = Private("kite", PartList { last_number: 9 })
-  expect broken_rule("ann", db => db.part_lists.put("kite", list)) == ""
+  rule = broken_rule("ann", db => {
+    db.part_lists.put("kite", list)
+    plot(edit db, Point { ..first_point, listed: 0, likely: 0 }, first_point.day)
+  })
+
+  expect rule == ""
   expect broken_rule(each("bo", "broker"), db => db.part_lists.put("kite", list)).contains("parts")
   expect broken_rule(each("bo", "broker"), db => db.part_lists.remove("kite")).contains("parts")
 }
@@ -362,4 +373,80 @@ test "a booking is what its history adds up to" {
   }
 
   expect histories_add_up(before, after) == (booked == 900)
+}
+
+// ## Trends
+
+// The day after Kite's first point.
+const next_day = day("1970-01-02")
+
+// What an update on that day gives, if Kite's parts are as they were.
+const second_point = Point { ..first_point, day: next_day }
+
+fn broken_next_day(user_id: Str, make_edit: fn(edit State)) -> Text {
+  broken_rule(user_id, next_day.start_of_day(), kite, make_edit)
+}
+
+test "each change to a satellite's parts is an update in its trend" {
+  emptied = Point { day: next_day, listed: 0, likely: 0 }
+  (point, updated_on) = each(
+    (emptied, next_day),
+    (emptied, first_point.day),
+    (second_point, next_day),
+    (first_point, first_point.day),
+    (Point { ..emptied, day: first_point.day }, next_day),
+  )
+
+  rule = broken_next_day("ann", db => {
+    db.part_lists.put("kite", Private("kite", PartList {}))
+    plot(edit db, point, updated_on)
+  })
+
+  is_right = (point, updated_on) == (emptied, next_day)
+  expect if is_right { rule == "" } else { rule.contains("an update in its trend") }
+}
+
+test "new percentages add a point to each trend that they move, and aren't an update" {
+  (launch, now) = (Launch { ..dawn, growth: no_growth }, next_day.start_of_day())
+  expect broken_next_day("broker", db => set_growth(edit db, launch, now)) == ""
+  (point, updated_on, reason) = each(
+    (first_point, first_point.day, "each trend that they move"),
+    (second_point, first_point.day, "each trend that they move"),
+    (Point { ..second_point, likely: 1001 }, next_day, "only changes for an update"),
+  )
+
+  rule = broken_next_day("broker", db => {
+    set_growth(edit db, launch, now)
+    plot(edit db, point, updated_on)
+  })
+
+  expect rule.contains(reason)
+}
+
+test "only its team can add a point that nothing has moved, and it has to be true" {
+  expect broken_next_day("ann", db => plot(edit db, second_point, next_day)) == ""
+  (who, point, updated_on) = each(
+    ("bo", second_point, next_day),
+    ("broker", second_point, next_day),
+    ("broker", second_point, first_point.day),
+    ("ann", second_point, first_point.day),
+    ("ann", Point { ..second_point, listed: 1000 }, next_day),
+    ("ann", Point { ..second_point, likely: 1201 }, next_day),
+  )
+
+  expect broken_next_day(who, db => plot(edit db, point, updated_on))
+    .contains("only changes for an update")
+}
+
+test "a trend's points from earlier days are never changed, removed or made up" {
+  points: List<Point> = each(
+    [second_point],
+    [Point { ..first_point, likely: 1201 }, second_point],
+    [Point { ..first_point, day: day("1969-12-31") }, first_point, second_point],
+  )
+
+  trend = Private("kite", Trend { points, updated_on: next_day })
+  expect broken_next_day("ann", db => db.trends.put("kite", trend)).contains("earlier days")
+  expect broken_next_day(each("ann", "broker"), db => db.trends.remove("kite"))
+    .contains("earlier days")
 }

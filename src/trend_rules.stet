@@ -1,0 +1,58 @@
+// What State's rules about trends test. Between them, a trend's newest point stays true, and its
+// earlier ones stay as they were.
+part of state
+
+// A rule can't see a save that changes nothing. amounts.stet covers those.
+fn updates_are_plotted(before: State, after: State, now: Moment) -> Bool {
+  after.part_lists.all_changes(before.part_lists, (id, _, _) => {
+    not after.satellites.has(id)
+      or (is_plotted(after, id, now) and updated_in(after.trends.get(id)) == time.date(now))
+  })
+}
+
+fn growth_is_plotted(before: State, after: State, now: Moment) -> Bool {
+  after.launches.all_changes(before.launches, (launch_id, old_row, new_row) => {
+    (some(was), some(launch)) = (old_row, new_row) else return true
+    launch.growth == was.growth
+      or after.satellites_on(launch_id)
+        .all(id => masses_in(after, id) == masses_in(before, id) or is_plotted(after, id, now))
+  })
+}
+
+// Only a team makes an update. Otherwise a trend only changes along with the likely total.
+fn new_points_are_true(before: State, after: State, caller: Caller, now: Moment) -> Bool {
+  after.trends.all_changes(before.trends, (id, old_row, new_row) => {
+    if new_row is none { return true }
+    is_update = caller.acts_for(before, id) and updated_in(new_row) == time.date(now)
+    is_growth =
+      updated_in(new_row) == updated_in(old_row) and masses_in(after, id) != masses_in(before, id)
+    is_plotted(after, id, now) and (is_update or is_growth)
+  })
+}
+
+// This also keeps a point from being made up for an earlier day.
+fn earlier_points_stay(before: State, after: State, now: Moment) -> Bool {
+  after.trends.all_changes(before.trends, (id, old_row, new_row) => {
+    if new_row is none { return not after.satellites.has(id) }
+    today = time.date(now)
+    points_in(new_row).filter(it => it.day < today)
+      == points_in(old_row).filter(it => it.day < today)
+  })
+}
+
+// Whether the newest point gives the present masses, and isn't from before today.
+fn is_plotted(db: State, id: Str, now: Moment) -> Bool {
+  newest = points_in(db.trends.get(id)).last() else return false
+  newest.day >= time.date(now) and masses_in(db, id) == some((newest.listed, newest.likely))
+}
+
+// A satellite's listed mass and likely total, or none if there's no such satellite.
+fn masses_in(db: State, id: Str) -> (Size, Size)? {
+  launch = try db.launches.get((try inside(try db.satellites.get(id))).launch_id)
+  row = db.part_lists.get(id) else return some((0, 0))
+  parts = (try inside(row)).parts
+  some((parts.sum(line => line.listed()), budget.likely_total(parts, launch.growth)))
+}
+
+fn points_in(row: Private<Trend>?) -> List<Point> { inside(row else return [])?.points else [] }
+fn updated_in(row: Private<Trend>?) -> time.Date? { (try inside(try row)).updated_on }
