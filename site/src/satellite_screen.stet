@@ -15,10 +15,12 @@ import ./mass_bar { MassBar, MassLegend, VerdictBadge }
 import ./parts_panel { PartsPanel }
 import ./satellite_menu { SatelliteMenu }
 import ./team_panel { TeamPanel }
+import ./trend_panel { TrendPanel }
 import ./weigh_next { WeighNext }
 
 table Tab | label: Str {
   parts   | "Parts"
+  trend   | "Trend"
   history | "History"
   team    | "Team"
 }
@@ -79,6 +81,7 @@ view SatelliteScreen(id: Text, edit tab: Tab = :parts) at "/satellites/{id}" in 
         totals={@satellite.budget}
         may_change={@satellite.is_on_team}
       />
+      :trend => <TrendPanel id={id} booked={@satellite.booking.booked}/>
       :history => <HistoryPanel past={@past}/>
       :team => <TeamPanel id={id} team={@team} may_change={not @satellite.is_on_team}/>
     }

@@ -19,7 +19,7 @@ test "every screen fits a phone, even with the longest names" {
     add_part(ann, id, "M".repeat(80), 8_000_000, :estimated)
     ask_now(ann, id, 20_000)
 
-    for tab_name in ["parts", "history", "team"] {
+    for tab_name in ["parts", "trend", "history", "team"] {
       expect fits(ann, "/satellites/{id}?tab={tab_name}")
       expect fits(broker, "/satellites/{id}?tab={tab_name}")
     }
