@@ -73,7 +73,8 @@ fieldset[name=code] { display: contents }
 
 .load { --rocket-height: 4.5rem }
 .manifest small { display: block }
-.manifest .mass-bar { --bar-height: .6rem; min-width: 11rem }
+.manifest .mass-bar { --bar-height: .6rem; min-width: clamp(3rem, 100vw - 53rem, 11rem) }
+.last-update { display: inline-flex; flex-wrap: wrap; align-items: center; gap: 0 .5rem }
 .trio { display: grid; grid-template-columns: repeat(3, 1fr); gap: 1rem; align-items: start }
 .impacts .badge { min-width: 7.5rem; justify-content: center }
 .add-teammate { align-items: start; max-width: 36rem }
@@ -91,7 +92,7 @@ fieldset[name=code] { display: contents }
 
 @media (max-width: 40rem) {
   .stats > div { flex-basis: 40% }
-  .stats dd { font-size: 1.35rem }
+  .stats dt + dd { font-size: 1.35rem }
   .budget > .row { flex-direction: column-reverse; align-items: start }
   .budget > .row .end, .growth .end, .parts-tools .end { margin-inline-start: 0 }
   .requests li { flex-wrap: wrap }

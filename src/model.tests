@@ -5,7 +5,8 @@ import sim
 import tasks
 import server/scenarios { TestClient, kill, move_clock, start }
 import ../share/mass { Growth, Kilograms, Stage, Tenths, TypedMass, usual_growth }
-import ../share/part { PartDetails }
+import ../share/part { PartDetails, Parts }
+import ../share/parts_sheet { Sheet }
 import ./account { joined, signed_in }
 import ./bookings
 import ./decisions
@@ -16,6 +17,7 @@ import ./manifests { Manifest }
 import ./parts
 import ./records { Event }
 import ./satellites { Summary, ask_for_place }
+import ./trends
 
 with scenarios
 
@@ -29,6 +31,7 @@ type Step =
   | withdraw(Team)
   | give_back(Team, Few)
   | add_part(Team, Few, Stage)
+  | revise(Team, Few, Stage)
   | grant(Team, Few)
   | decline(Team)
   | cancel(Team)
@@ -37,9 +40,22 @@ type Step =
 
 // ## The model
 
-// `asked` is 0 if no request is open.
-data Place { booked: Int = 0, asked: Int, parts: List<(Int, Stage)> = [], events: List<Event> }
-data Model { places: List<Place>, capacity: Int, estimated: Int = 20, is_open: Bool = true }
+// `asked` is 0 if no request is open. A day is one of March's, and has the listed mass and the
+// likely total in `trend`.
+data Place {
+  booked: Int = 0,
+  asked: Int,
+  parts: List<(Int, Stage)> = [],
+  events: List<Event>,
+  trend: Map<Int, (Int, Int)> = Map(),
+  updated_on: Int? = none,
+}
+
+data Model { places: List<Place>, capacity: Int, estimated: Int = 20, today: Int = 1 }
+
+const launch_day = 2
+
+fn Model.is_open(self) -> Bool { @today <= launch_day }
 
 fn Model.booked(self) -> Int { @places.sum(place => place.booked) }
 
@@ -50,18 +66,39 @@ fn Model.likely(self, team: Int) -> Int {
   })
 }
 
+fn Model.plot(edit self, team: Int) {
+  masses = (@places[team].parts.sum(((grams, _)) => grams), @likely(team))
+  @places[team].trend[@today] = masses
+}
+
+fn Model.save_parts(edit self, team: Int, take listed: List<(Int, Stage)>) {
+  @places[team].parts = listed
+  @places[team].updated_on = @today
+  @plot(team)
+}
+
 // Takes a step from a screen that showed `shown`, and returns false if it's refused.
 fn Model.take_step(edit self, step: Step, shown: Model) -> Bool {
   match step {
-    :add_part(team, grams, stage) => @places[Int(team)].parts.push((grams, stage))
+    :add_part(team, grams, stage) =>
+      @save_parts(Int(team), @places[Int(team)].parts + [(grams, stage)])
+    :revise(team, grams, stage) => {
+      if @places[Int(team)].parts != shown.places[Int(team)].parts { return false }
+      @save_parts(Int(team), [(grams, stage)])
+    }
     :set_capacity(capacity) => {
       if @capacity != shown.capacity or capacity < @booked() { return false }
       @capacity = capacity
     }
     :set_estimated(rate) => {
-      if @estimated != shown.estimated or not @is_open { return false }
+      if @estimated != shown.estimated or not @is_open() { return false }
       if rate == @estimated { return true }
+      earlier = [@likely(0), @likely(1)]
       @estimated = rate
+      for team in 0..2 {
+        if @likely(team) != earlier[team] { @plot(team) }
+      }
+
       for edit place in @places { place.events.push(:set_growth(growth_with(rate))) }
     }
     :ask(team, _) | :give_back(team, _) | :grant(team, _) => return @decide(Int(team), step, shown)
@@ -77,11 +114,11 @@ fn Model.decide(edit self, team: Int, step: Step, shown: Model) -> Bool {
   (new_booked, new_asked, event): (Int, Int, Event) = match step {
     :withdraw(_) if asked > 0 => (booked, 0, :withdrew(asked))
     :decline(_) if asked > 0 => (booked, 0, :declined(asked))
-    :ask(_, grams) if @is_open and asked == 0 => (booked, grams, :asked(grams))
-    :cancel(_) if @is_open and booked > 0 => (0, 0, :canceled(booked))
-    :give_back(_, grams) if @is_open and booked - grams >= @likely(team) =>
+    :ask(_, grams) if @is_open() and asked == 0 => (booked, grams, :asked(grams))
+    :cancel(_) if @is_open() and booked > 0 => (0, 0, :canceled(booked))
+    :give_back(_, grams) if @is_open() and booked - grams >= @likely(team) =>
       (booked - grams, asked, :gave_back(grams))
-    :grant(_, grams) if @is_open and grams <= asked and @booked() + grams <= @capacity =>
+    :grant(_, grams) if @is_open() and grams <= asked and @booked() + grams <= @capacity =>
       (booked + grams, 0, :granted(grams, asked))
     else => return false
   }
@@ -105,8 +142,15 @@ fn typed(grams: Int) -> TypedMass { Kilograms.units(grams) }
 
 fn Portal.manifest(self) -> Manifest { @broker.send(Server.manifests.of_launch(@launch)) }
 
-// Takes a step from a screen that showed `shown`, and returns false if it's refused.
-fn Portal.take_step(self, step: Step, shown: Manifest) -> Bool {
+data Screens { manifest: Manifest, lists: List<Parts> }
+
+fn Portal.screens(self) -> Screens {
+  Screens { manifest: @manifest(), lists: @ids.map(id => @broker.send(Server.parts.list(id))) }
+}
+
+// Takes a step from these screens, and returns false if it's refused.
+fn Portal.take_step(self, step: Step, screens: Screens) -> Bool {
+  shown = screens.manifest
   seen = @ids.map(
     id => Seen.of(
       (shown.satellites.first_where(it => it.id == id) else panic("it's aboard")).booking
@@ -122,6 +166,15 @@ fn Portal.take_step(self, step: Step, shown: Manifest) -> Bool {
     :add_part(team, grams_each, stage) => @teams[Int(team)].post_call(
       Server.parts.add(@ids[Int(team)], PartDetails { name: "Bolt", grams_each, stage })
     )
+    :revise(team, grams_each, stage) => {
+      sheet = Sheet {
+        rows: [PartDetails { name: "Bolt", grams_each, stage }],
+        has_subsystems: false,
+      }
+
+      listed = Seen.of(screens.lists[Int(team)])
+      @teams[Int(team)].post_call(Server.parts.revise(@ids[Int(team)], listed, sheet))
+    }
     :grant(team, grams) => @broker.post_call(Server.decisions.grant(seen[Int(team)], typed(grams)))
     :decline(team) => @broker.post_call(Server.decisions.decline(seen[Int(team)]))
     :cancel(team) => @broker.post_call(Server.decisions.cancel_booking(seen[Int(team)]))
@@ -140,13 +193,22 @@ fn Portal.take_step(self, step: Step, shown: Manifest) -> Bool {
 
 // ## What people see of either
 
-data Figures { booked: Int, asked: Int, likely: Int, events: List<Event> }
+data Figures {
+  booked: Int,
+  asked: Int,
+  likely: Int,
+  events: List<Event>,
+  trend: List<(Int, Int, Int)>,
+  updated_on: Int?,
+}
+
 data Picture { capacity: Int, booked: Int, satellites: List<Figures> }
 
 fn Model.picture(self) -> Picture {
   each_team = List.filled_by(2, team => {
-    Place { booked, asked, events, .. } = @places[team]
-    Figures { booked, asked, likely: @likely(team), events }
+    Place { booked, asked, events, updated_on, .. } = @places[team]
+    trend = @places[team].trend.map((day, (listed, likely)) => (day, listed, likely))
+    Figures { booked, asked, likely: @likely(team), events, trend, updated_on }
   })
 
   Picture { capacity: @capacity, booked: @booked(), satellites: each_team }
@@ -158,11 +220,14 @@ fn Portal.picture(self) -> Picture {
     summary = @teams[team].send(Server.satellites.summary(@ids[team]))
     expect manifest.satellites.has(Summary { ..summary, is_on_team: false })
     latest = @teams[team].send(Server.history.of_satellite(@ids[team])).latest
+    points = @teams[team].send(Server.trends.of_satellite(@ids[team]))
     Figures {
       booked: summary.booking.booked,
       asked: summary.booking.request?.extra else 0,
       likely: summary.budget.likely,
       events: latest.reversed().map(it => it.event),
+      trend: points.map(it => (Int(it.day.day), Int(it.listed), Int(it.likely))),
+      updated_on: summary.updated_on.map(it => Int(it.day)),
     }
   })
 
@@ -180,8 +245,8 @@ const first_steps: List<Step> = [
 
 fn set_up() -> (Portal, Model) {
   (broker, teams) = (signed_in("admin"), [joined("ann"), joined("bo")])
-  launch = add_launch(broker, date: "2027-03-01")
-  _ = broker.send(launch_edit(broker, launch, "2027-03-01", 0.018))
+  launch = add_launch(broker, date: "2027-03-02")
+  _ = broker.send(launch_edit(broker, launch, "2027-03-02", 0.018))
   ids = teams.map(team => ask_for_place(team, launch, "Kite", 0.007))
   portal = Portal { broker, teams, launch, ids }
   var model = Model {
@@ -194,7 +259,12 @@ fn set_up() -> (Portal, Model) {
 }
 
 fn take_in_both(portal: Portal, edit model: Model, step: Step) {
-  expect portal.take_step(step, portal.manifest()) == model.take_step(step, copy model)
+  expect portal.take_step(step, portal.screens()) == model.take_step(step, copy model)
+}
+
+fn start_next_day(edit model: Model) {
+  model.today += 1
+  trends.set_clock("2027-03-{model.today.zero_pad(2)}T00:00:00Z")
 }
 
 type Steps = List<Step> where it.size <= 24
@@ -206,15 +276,15 @@ test "the server agrees with the model, before and after the launch closes" (
   play(() => {
     (portal, first) = set_up()
     var model = first
-    for step in early {
+    for at, step in early {
+      if at == early.size / 2 { start_next_day(edit model) }
       take_in_both(portal, edit model, step)
       expect portal.picture() == model.picture()
     }
 
     kill()
     start([])
-    move_clock(15h)
-    model.is_open = false
+    while model.is_open() { start_next_day(edit model) }
     for step in late { take_in_both(portal, edit model, step) }
     expect portal.picture() == model.picture()
   })
@@ -226,7 +296,7 @@ const orders = [[0, 1, 2], [0, 2, 1], [1, 0, 2], [1, 2, 0], [2, 0, 1], [2, 1, 0]
 fn race(steps: [Step]) {
   play(() => {
     (portal, first) = set_up()
-    shown = portal.manifest()
+    shown = portal.screens()
     accepted = simulate(only: [], () => tasks.map_index(3, i => portal.take_step(steps[i], shown)))
     picture = portal.picture()
     expect orders.any(order => {
@@ -246,6 +316,7 @@ const close_calls: List<List<Step>> = [
   [:grant(:ann, 5), :grant(:ann, 5), :withdraw(:ann)],
   [:give_back(:ann, 4), :add_part(:ann, 1, :weighed), :set_estimated(100)],
   [:give_back(:ann, 4), :grant(:bo, 4), :set_capacity(13)],
+  [:give_back(:ann, 4), :revise(:ann, 4, :weighed), :add_part(:ann, 1, :weighed)],
   [:cancel(:ann), :give_back(:ann, 1), :decline(:ann)],
 ]
 

@@ -1,6 +1,7 @@
 // A customer's satellites, and how they start one.
 import calls { Edit, Seen }
 import codec
+import time
 import server/backend { After, Now, Tx, User }
 import server/private_rows { Private }
 import ../share/budget { Budget }
@@ -38,6 +39,8 @@ pub data Summary {
   launch: Offer,
   booking: Booking,
   budget: Budget,
+  updated_on: time.Date?,
+  is_stale: Bool,
   is_on_team: Bool,  // If not, the viewer is a broker.
 }
 
@@ -45,14 +48,23 @@ pub fn summarize(db: State, user: User, now: Moment, id: Str) -> Summary {
   satellite = access.satellite(db, user, id, :see)
   launch = launches.find(db, satellite.launch_id)
   parts = access.part_list(db, user, id, :see).parts
+  updated_on = access.trend(db, user, id, :see).updated_on
   Summary {
     id,
     details: SatelliteDetails(satellite),
     launch: Offer(satellite.launch_id, launch, now),
     booking: Booking(id, satellite),
     budget: Budget(parts, launch.growth, satellite.booked),
+    updated_on,
+    is_stale: satellite.booked > 0 and launch.is_open(now) and is_long_ago(updated_on, now),
     is_on_team: access.standing(db, user, id) is :team,
   }
+}
+
+const days_until_stale = 30
+
+fn is_long_ago(day: time.Date?, now: Moment) -> Bool {
+  day is some(known) and time.date(now).day_number() - known.day_number() > days_until_stale
 }
 
 export query summary(user: User, db: State, now: Now, id: Text) -> Summary {

@@ -1,8 +1,10 @@
 import calls { Edit, Seen }
 import sim
 import tasks
+import server/saved_state
 import server/scenarios { TestClient, checkpoint, kill, move_clock, start, stored_rows }
 import ../share/mass { usual_growth }
+import ../share/part { Part }
 import ./account { joined, signed_in }
 import ./decisions { book, deleting }
 import ./launches { add_launch, day }
@@ -10,6 +12,7 @@ import ./main { play }
 import ./parts {
   Project, add_part, first_part, kite_with_telescope, many_parts, march_sheet, revise_now, revising,
 }
+import ./records { Launch, PartList, Satellite, Seat }
 import ./satellites { ask_for_place, delete_now, seen }
 import ./manifests
 
@@ -173,4 +176,46 @@ test "a trend is deleted with its satellite, by a broker or by its team" {
     delete_now(ann, wren)
     expect stored_rows("trends").is_empty()
   })
+}
+
+// ## Rows from before there were trends
+
+fn kite_with_no_trend() -> State {
+  var db = State {}
+  launch = Launch { name: "Dawn", rocket: "Heron", date: day("2027-09-01"), growth: usual_growth }
+  kite = Satellite { name: "Kite", customer: "Kite Lab", launch_id: "dawn", booked: 10_000 }
+  rows = parts.sheet_from(parts.first_sheet).rows
+  listed = List.filled_by(rows.size, i => Part { number: i + 1, details: rows[i] })
+  db.launches.put("dawn", launch)
+  db.satellites.put("kite", Private("kite", kite))
+  db.part_lists.put("kite", Private("kite", PartList { parts: listed, last_number: 4 }))
+  db.teams.put(("ann", "kite"), Seat { email: "ann@example.com" })
+  db
+}
+
+const in_june = day("2027-06-01")
+
+test "a list from before there were trends has no points and isn't stale, until it's saved" {
+  (ann, now) = (backend.fake_user("ann"), in_june.start_of_day())
+  var db = kite_with_no_trend(), tx = saved_state.fake_tx("ann", now)
+  summary = satellites.summarize(db, ann, now, "kite")
+  expect of_satellite(ann, db, "kite").is_empty()
+  expect summary.updated_on is none and not summary.is_stale
+
+  parts.remove(ann, edit db, edit tx, "kite", Seen.of(parts.list(ann, db, "kite")[3]))
+  expect of_satellite(ann, db, "kite") == [Point { day: in_june, listed: 8420, likely: 9594 }]
+  satellites.erase(edit db, "kite")
+  expect db.trends.size() == 0
+}
+
+test "new percentages give such a list a point, and still no day of last update" {
+  (ann, now) = (backend.fake_user("ann"), in_june.start_of_day())
+  var db = kite_with_no_trend()
+  record_growth(edit db, ann, now, ["kite"], usual_growth, Growth {
+    ..usual_growth,
+    calculated: 15,
+  })
+
+  expect of_satellite(ann, db, "kite") == [Point { day: in_june, listed: 8464, likely: 9711 }]
+  expect satellites.summarize(db, ann, now, "kite").updated_on is none
 }

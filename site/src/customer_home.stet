@@ -33,7 +33,7 @@ pub view CustomerHome(own: List<Summary>, offers: List<Offer>) {
 }
 
 view SatelliteTile(satellite: Summary) {
-  Summary { id, details, launch, booking, budget, is_on_team: _ } = satellite
+  Summary { id, details, launch, booking, budget, .. } = satellite
 
   <a class="card stack tile" href="/satellites/{id}" aria-label={details.name}>
     <div class="row">

@@ -2,6 +2,7 @@
 import locale
 import router
 import widgets/dialog
+import ../../share/budget { Budget }
 import ../../share/units { kilograms }
 import ../../src/launches
 import ../../src/manifests { Manifest }
@@ -55,6 +56,7 @@ view LaunchScreen(id: Text) at "/launches/{id}" in Shell {
 view LoadCard(manifest: Manifest) {
   // A satellite with no booking isn't flying, so its parts don't count toward the rocket.
   flying = manifest.satellites.filter(it => it.booking.booked > 0)
+  unlisted = flying.count(it => it.budget.verdict() is :no_parts)
 
   <div class="card stack load">
     <dl class="stats">
@@ -63,10 +65,19 @@ view LoadCard(manifest: Manifest) {
       <div><dt>"Unbooked"</dt><dd>{kilograms(manifest.capacity - manifest.booked)}</dd></div>
       <div>
         <dt>"Likely mass aboard"</dt>
-        <dd>{kilograms(flying.sum(it => it.budget.likely))}</dd>
+        <dd>{kilograms(flying.sum(it => mass_aboard(it.budget)))}</dd>
+        if unlisted > 0 {
+          <dd>
+            "{unlisted.with_noun("satellite with no parts is counted at its booking", "satellites with no parts are counted at their bookings")}"
+          </dd>
+        }
       </div>
     </dl>
     <Rocket manifest={manifest}/>
     <RocketLegend/>
   </div>
+}
+
+fn mass_aboard(totals: Budget) -> Int {
+  if totals.verdict() is :no_parts { totals.booked } else { totals.likely }
 }

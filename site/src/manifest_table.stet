@@ -1,5 +1,7 @@
 // Every satellite on a launch, with its likely mass beside its booking.
 import fields
+import locale
+import time
 import extra/data_table
 import ../../share/budget { Verdict }
 import ../../share/units { kilograms }
@@ -16,6 +18,8 @@ data Row {
   likely: Int,
   booked: Int,
   margin: Int?,
+  updated_on: time.Date?,
+  is_stale: Bool,
 }
 
 Row is fields.Fields { writes_null = true }
@@ -30,6 +34,8 @@ fn Row.new(satellite: Summary) -> Row {
     likely: totals.likely,
     booked: totals.booked,
     margin: if totals.booked > 0 { totals.spare() } else { none },
+    updated_on: satellite.updated_on,
+    is_stale: satellite.is_stale,
   }
 }
 
@@ -42,6 +48,7 @@ pub view ManifestTable(aboard: List<Summary>) {
     data_table.column("likely", "Likely"),
     data_table.column("booked", "Booked"),
     data_table.column("margin", "Spare"),
+    data_table.column("updated_on", "Last update"),
   ]
   live table = data_table.table(@rows, row => row.id, @columns, default_sort: "-booked")
 
@@ -62,6 +69,7 @@ pub view ManifestTable(aboard: List<Summary>) {
         }
         "likely" => "{kilograms(row.likely)}"
         "booked" => "{kilograms(row.booked)}"
+        "updated_on" => <LastUpdate day={row.updated_on} is_stale={row.is_stale}/>
         else => if row.margin is some(spare) {
           <b class.danger={spare < 0}>{kilograms(spare)}</b>
         } else {
@@ -71,4 +79,11 @@ pub view ManifestTable(aboard: List<Summary>) {
     }
   </data_table.Table>
   <Pager table={@table}/>
+}
+
+view LastUpdate(day: time.Date?, is_stale: Bool) {
+  <span class="last-update">
+    if day is some(known) { "{locale.date(known)}" } else { "–" }
+    if is_stale { " "<span class="badge warning">"Stale"</span> }
+  </span>
 }
