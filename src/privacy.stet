@@ -6,21 +6,23 @@ import calls { Edit, Seen }
 import server/backend { Now, Staff, Tx, User }
 import server/private_rows { Private }
 import ../share/mass { TypedMass }
-import ../share/part { Part, PartDetails, PieceMass }
+import ../share/part { Part, PartDetails, Parts, PieceMass }
+import ../share/parts_sheet { Sheet }
 import ./access
 import ./bookings
 import ./decisions { Deletion }
 import ./history
 import ./launches
 import ./parts
-import ./records { Entry, Load, Note, PartList, Satellite, Seat }
+import ./records { Entry, Load, Note, PartList, Satellite, Seat, Trend }
 import ./satellites { Booking, NewSatellite, SatelliteDetails, Summary }
 import ./state { State }
 import ./teams
+import ./trends
 
 // The worlds have the same launches and names, and the same rows for each of this customer's
 // satellites. All else may differ: every rocket's load, how many other satellites there are, and
-// their parts, bookings, histories and teams.
+// their parts, trends, bookings, histories and teams.
 //
 // This doesn't ask access.stet, or a mistake there would change the rule along with the code.
 spec fn look_alike(one: State, other: State, user: User) -> Bool {
@@ -36,6 +38,7 @@ spec fn look_alike(one: State, other: State, user: User) -> Bool {
 spec fn agree_on(one: State, other: State, id: Text) -> Bool {
   identical(one.satellites.row(id), other.satellites.row(id))
     and identical(one.part_lists.row(id), other.part_lists.row(id))
+    and identical(one.trends.row(id), other.trends.row(id))
     and one.history.count_in(:under(id)) == other.history.count_in(:under(id))
     and (every number: Int {
       identical(one.history.row((id, number)), other.history.row((id, number)))
@@ -49,6 +52,7 @@ spec fn agree_on(one: State, other: State, id: Text) -> Bool {
 pub type Secret =
   | satellite(Private<Satellite>)
   | parts(Private<PartList>)
+  | trend(Private<Trend>)
   | entry(number: Int, row: Private<Entry>)
   | seat(member: Text, row: Seat)
   | load(launch_id: Text, row: Private<Load>)
@@ -69,6 +73,7 @@ pub fn secrets_may_differ(
   match secret {
     :satellite(row) => other.satellites.put(id, row)
     :parts(row) => other.part_lists.put(id, row)
+    :trend(row) => other.trends.put(id, row)
     :entry(number, row) => other.history.put((id, number), row)
     :seat(member, row) => if member != user.id { other.teams.put((member, id), row) }
     :load(launch_id, row) => other.loads.put(launch_id, row)
@@ -112,6 +117,14 @@ pub fn parts_list_hides(one: State, other: State, user: User, id: Text) -> Proof
   claim result
 
   same_reply(one, other, db => parts.list(user, db, id))
+}
+
+pub fn trend_hides(one: State, other: State, user: User, id: Text) -> ProofOnly<Bool>
+    fails nothing {
+  proved require look_alike(one, other, user)
+  claim result
+
+  same_reply(one, other, db => trends.of_satellite(user, db, id))
 }
 
 pub fn history_hides(one: State, other: State, user: User, id: Text) -> ProofOnly<Bool>
@@ -313,6 +326,26 @@ pub fn importing_hides(
     edit other,
     user,
     (edit db) => parts.add_all(user, edit db, edit tx, id, imported),
+  )
+}
+
+pub fn revising_hides(
+  edit one: State,
+  edit other: State,
+  user: User,
+  edit tx: Tx,
+  id: Text,
+  seen: Seen<Parts>,
+  sheet: Sheet,
+) -> ProofOnly<Bool> fails nothing {
+  proved require look_alike(one, other, user)
+  claim result
+
+  same_effect(
+    edit one,
+    edit other,
+    user,
+    (edit db) => parts.revise(user, edit db, edit tx, id, seen, sheet),
   )
 }
 
