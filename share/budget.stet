@@ -5,6 +5,12 @@ must only panic explicitly
 import ./mass { Grams, Growth, Stage }
 import ./part { Part, Parts }
 
+pub fn listed_total(parts: Parts) -> Size {
+  claim result == parts.sum(line => line.details.quantity * line.details.grams_each)
+
+  parts.sum(line => line.listed())
+}
+
 // The mass that a satellite is likely to have once it's built.
 pub fn likely_total(parts: Parts, growth: Growth) -> Size {
   claim result == parts.sum(line => line.listed() + line.allowance(growth))

@@ -70,6 +70,8 @@ pub fn State.satellites_on(self, launch_id: Str) -> List<Text> {
     result.has(id) == (@satellites.row(id) is some(row) and launch_in(row) == launch_id)
   }
 
+  claim result.strictly_sorted((a, b) => a < b)
+
   @satellites.all_with_key(it => it.launch, launch_id).keys()
 }
 

@@ -34,10 +34,12 @@ fn new_points_are_true(before: State, after: State, caller: Caller, now: Moment)
 fn earlier_points_stay(before: State, after: State, now: Moment) -> Bool {
   after.trends.all_changes(before.trends, (id, old_row, new_row) => {
     if new_row is none { return not after.satellites.has(id) }
-    today = time.date(now)
-    points_in(new_row).filter(it => it.day < today)
-      == points_in(old_row).filter(it => it.day < today)
+    agree_before(time.date(now), points_in(old_row), points_in(new_row))
   })
+}
+
+pub fn agree_before(day: time.Date, one: [Point], other: [Point]) -> Bool {
+  one.filter(it => it.day < day) == other.filter(it => it.day < day)
 }
 
 // Whether the newest point gives the present masses, and isn't from before today.
@@ -51,7 +53,7 @@ fn masses_in(db: State, id: Str) -> (Size, Size)? {
   launch = try db.launches.get((try inside(try db.satellites.get(id))).launch_id)
   row = db.part_lists.get(id) else return some((0, 0))
   parts = (try inside(row)).parts
-  some((parts.sum(line => line.listed()), budget.likely_total(parts, launch.growth)))
+  some((budget.listed_total(parts), budget.likely_total(parts, launch.growth)))
 }
 
 fn points_in(row: Private<Trend>?) -> List<Point> { inside(row else return [])?.points else [] }

@@ -7,7 +7,7 @@ import ../share/mass { Growth }
 import ../share/part { Parts }
 import ./access
 import ./launches
-import ./records { Point, Trend }
+import ./records { PartList, Point, Trend }
 import ./state { State }
 
 // The oldest point is first.
@@ -22,7 +22,8 @@ pub fn record_update(edit db: State, user: User, now: Moment, id: Str, parts: Pa
   db.trends.put(id, Private(id, Trend { points, updated_on: time.date(now) }))
 }
 
-// For a broker's new percentages, which aren't an update.
+// For a broker's new percentages, which aren't an update. The rules' proof can't follow the loop,
+// so the claims say what becomes of each trend.
 pub fn record_growth(
   edit db: State,
   user: User,
@@ -31,25 +32,91 @@ pub fn record_growth(
   was: Growth,
   growth: Growth,
 ) {
-  for id in ids {
-    parts = access.part_list(db, user, id, :see).parts
-    if budget.likely_total(parts, growth) == budget.likely_total(parts, was) { continue }
-    var trend = access.trend(db, user, id, :see)
-    trend.points = with_point(trend.points, now, parts, growth)
-    db.trends.put(id, Private(id, trend))
+  proved require ids.strictly_sorted((a, b) => a < b)
+  spec before = old db
+  claim if succeeds {
+    every id in ids {
+      follows_growth(before, id, db.trends.row(id), now, was, growth)
+    }
   }
+
+  claim if succeeds {
+    every id: Text {
+      ids.has(id) or identical(db.trends.row(id), before.trends.row(id))
+    }
+  }
+
+  for done, id in ids {
+    invariant every i in 0..done {
+      follows_growth(before, ids[i], db.trends.row(ids[i]), now, was, growth)
+    }
+
+    invariant every other: Text {
+      ids[..done].has(other) or identical(db.trends.row(other), before.trends.row(other))
+    }
+
+    prove not ids[..done].has(id)
+    parts = access.part_list(db, user, id, :see).parts
+    if budget.likely_total(parts, growth) != budget.likely_total(parts, was) {
+      var trend = access.trend(db, user, id, :see)
+      trend.points = with_point(trend.points, now, parts, growth)
+      db.trends.put(id, Private(id, trend))
+    }
+
+    prove follows_growth(before, id, db.trends.row(id), now, was, growth)
+  }
+}
+
+// Whether `row` is what new percentages should make of a satellite's trend.
+spec fn follows_growth(
+  db: State,
+  id: Text,
+  row: Private<Trend>?,
+  now: Moment,
+  was: Growth,
+  growth: Growth,
+) -> Bool {
+  opaque
+
+  list = saved_or(db.part_lists.row(id), PartList {}) else return false
+  (listed, likely) = (budget.listed_total(list.parts), budget.likely_total(list.parts, growth))
+  if likely == budget.likely_total(list.parts, was) { return identical(row, db.trends.row(id)) }
+  earlier = saved_or(db.trends.row(id), Trend {}) else return false
+  trend = saved_or(row, Trend {}) else return false
+  newest = trend.points.last() else return false
+  trend.updated_on == earlier.updated_on
+    and state.agree_before(time.date(now), earlier.points, trend.points)
+    and newest.day >= time.date(now)
+    and (newest.listed, newest.likely) == (listed, likely)
+}
+
+spec fn saved_or<T>(row: Private<T>?, blank: T) -> T? {
+  stored = row else return some(blank)
+  stored.read(private_rows.read_as(stored.owner))
 }
 
 // If the clock has been set back, the newest point may be from after today. It then takes the new
 // figures, so that it's still the newest, and no earlier day's point changes.
 fn with_point(take points: List<Point>, now: Moment, parts: Parts, growth: Growth) -> List<Point> {
+  spec today = time.date(now)
+  claim state.agree_before(today, old points, result)
+  claim result.last() is some(newest)
+    and newest.day >= today
+    and newest.listed == budget.listed_total(parts)
+    and newest.likely == budget.likely_total(parts, growth)
+
+  // There's only one point for a day.
+  claim if (old points).strictly_sorted((a, b) => a.day < b.day) {
+    result.strictly_sorted((a, b) => a.day < b.day)
+  }
+
   var day = time.date(now)
   if points.last()?.day is some(newest) and newest >= day {
     day = newest
     _ = points.pop()
   }
 
-  listed = parts.sum(line => line.listed())
+  listed = budget.listed_total(parts)
   points.push(Point { day, listed, likely: budget.likely_total(parts, growth) })
   points
 }
