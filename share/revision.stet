@@ -25,6 +25,24 @@ pub type Lines = List<Line> where it.size <= max_parts
 pub data Revision { lines: Lines, removed: List<Part> }
 
 pub fn Revision.new(parts: Parts, sheet: Sheet) -> Revision fails Unreadable {
+  claim succeeds == (1 <= sheet.rows.size <= 500)
+  claim if succeeds { result.lines.size == sheet.rows.size }
+  claim if succeeds {
+    every line in result.lines { follows(line, sheet) }
+  }
+
+  // No row is dropped or used twice, and no part goes without being listed as removed.
+  claim if succeeds {
+    every row in 0..sheet.rows.size { result.lines.count(line => line.row == row) == 1 }
+  }
+
+  claim if succeeds {
+    every listed: Part {
+      result.lines.count(line => line.was == listed) + result.removed.count_of(listed)
+        == parts.count_of(listed)
+    }
+  }
+
   if sheet.rows.is_empty() {
     fail Unreadable { reason: "The sheet has no parts, so it can't revise the list." }
   }
@@ -39,7 +57,19 @@ pub fn Revision.new(parts: Parts, sheet: Sheet) -> Revision fails Unreadable {
   var unmatched =
     List.filled_by(sheet.rows.size, row => Line { row, was: none, details: sheet.rows[row] })
   var matched = List<Line>(), removed = List<Part>()
-  for listed in parts {
+  for done, listed in parts {
+    invariant matched.size + unmatched.size == sheet.rows.size
+    invariant every line in unmatched { line.was is none and follows(line, sheet) }
+    invariant every line in matched { follows(line, sheet) }
+    invariant every row in 0..sheet.rows.size {
+      matched.count(line => line.row == row) + unmatched.count(line => line.row == row) == 1
+    }
+
+    invariant every other: Part {
+      matched.count(line => line.was == other) + removed.count_of(other)
+        == parts[..done].count_of(other)
+    }
+
     name = unicode.trim(listed.details.name)
     if unmatched.find_where(line => names[line.row] == name) is some(at) {
       matched.push(unmatched.remove(at).matched_with(listed, sheet.has_subsystems))
@@ -51,6 +81,18 @@ pub fn Revision.new(parts: Parts, sheet: Sheet) -> Revision fails Unreadable {
   Revision { lines: matched + unmatched, removed }
 }
 
+// Whether a line has its row's values, and only matches a part of the same name.
+spec fn follows(line: Line, sheet: Sheet) -> Bool {
+  row = sheet.rows.get(line.row) else return false
+  was = line.was else return line.details == row
+  unicode.trim(was.details.name) == unicode.trim(row.name)
+    and line.details.name == was.details.name
+    and line.details.subsystem
+      == (if sheet.has_subsystems { row.subsystem } else { was.details.subsystem })
+    and (line.details.stage, line.details.quantity, line.details.grams_each)
+      == (row.stage, row.quantity, row.grams_each)
+}
+
 // The two names differ at most in spaces that nobody can see, so that isn't made a change.
 fn Line.matched_with(self, listed: Part, has_subsystems: Bool) -> Line {
   subsystem = if has_subsystems { @details.subsystem } else { listed.details.subsystem }
@@ -60,6 +102,8 @@ fn Line.matched_with(self, listed: Part, has_subsystems: Bool) -> Line {
 
 // The revised list. Each row has a number after `last_number` set aside, in case its part is new.
 pub fn Revision.parts(self, last_number: Int = 0) -> Parts {
+  claim result.map(it => it.details) == @lines.map(it => it.details)
+
   @lines.map(line => Part {
     number: line.was?.number else (last_number + 1 + line.row),
     details: line.details,

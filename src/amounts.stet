@@ -1,20 +1,24 @@
 // Proves that the amount that's typed is the one that's saved, and that a summary shows what's
 // saved. State's rules can't see a call or its reply. They'd also hold if every call were refused,
-// so this proves exactly when a grant, a give-back or a delete is accepted. Nothing calls this
-// code.
+// so this proves exactly when a grant, a give-back, a revision or a delete is accepted. Nothing
+// calls this code.
 import calls { Edit, Seen }
+import time
 import server/backend { Now, Staff, Tx, User }
 import server/private_rows
 import ../share/budget { Budget }
 import ../share/mass { Growth, TypedMass }
 import ../share/part { Parts }
+import ../share/parts_sheet { Sheet }
 import ./bookings
 import ./decisions { Deletion }
 import ./history
 import ./launches { LaunchDetails }
-import ./records { Load, Note, Satellite }
+import ./parts as part_lists
+import ./records { Load, Note, Satellite, Trend }
 import ./satellites { Booking, Summary }
 import ./state { State }
+import ./trends
 
 pub fn grant_is_exact(
   staff: Staff,
@@ -171,12 +175,60 @@ pub fn growth_is_exact(
   proof_only(db.launches.row(id)?.growth == typed)
 }
 
+pub fn revision_is_exact(
+  user: User,
+  edit db: State,
+  edit tx: Tx,
+  id: Text,
+  seen: Seen<Parts>,
+  sheet: Sheet,
+) -> ProofOnly<Bool> fails nothing {
+  claim result
+
+  spec is_on_team = user.role < 1 and db.teams.row((user.id, id)) is not none
+  spec is_allowed = is_on_team and may_revise(db, id, seen.value) and 1 <= sheet.rows.size <= 500
+  part_lists.revise(user, edit db, edit tx, id, seen, sheet) catch _ {
+    return proof_only(not is_allowed)
+  }
+
+  proof_only(
+    is_allowed and only_changes_parts(old db, db, id) and was_updated(db, id, time.date(tx.now))
+  )
+}
+
+spec fn may_revise(db: State, id: Str, seen: Parts) -> Bool {
+  satellite = satellite_in(db, id) else return false
+  db.launches.row(satellite.launch_id) is not none
+    and trend_in(db, id) is not none
+    and parts_in(db, id) == some(seen)
+}
+
+spec fn only_changes_parts(before: State, after: State, id: Str) -> Bool {
+  identical(after.satellites, before.satellites)
+    and identical(after.loads, before.loads)
+    and identical(after.history, before.history)
+    and after.part_lists.differs_only_at(before.part_lists, id)
+}
+
+// State's rules can't see this for a revision that changes nothing.
+spec fn was_updated(db: State, id: Str, today: time.Date) -> Bool {
+  trend = trend_in(db, id) else return false
+  trend.updated_on == today and trend.points.last() is some(newest) and newest.day >= today
+}
+
+pub fn trend_is_exact(user: User, db: State, id: Text) -> ProofOnly<Bool> fails nothing {
+  claim result
+
+  points = trends.of_satellite(user, db, id) catch _ { return proof_only(true) }
+  proof_only(trend_in(db, id)?.points == points)
+}
+
 pub fn summary_is_exact(user: User, db: State, now: Now, id: Text) -> ProofOnly<Bool>
     fails nothing {
   claim result
 
   summary = satellites.summary(user, db, now, id) catch _ { return proof_only(true) }
-  proof_only(shows_what_is_saved(summary, db, id))
+  proof_only(shows_what_is_saved(summary, db, id) and shows_last_update(summary, db, id, now))
 }
 
 spec fn shows_what_is_saved(summary: Summary, db: State, id: Str) -> Bool {
@@ -187,6 +239,15 @@ spec fn shows_what_is_saved(summary: Summary, db: State, id: Str) -> Bool {
     and summary.booking.request == satellite.request
     and summary.launch.growth == launch.growth
     and summary.budget == Budget(parts, launch.growth, satellite.booked)
+}
+
+spec fn shows_last_update(summary: Summary, db: State, id: Str, now: Moment) -> Bool {
+  satellite = satellite_in(db, id) else return false
+  launch = db.launches.row(satellite.launch_id) else return false
+  trend = trend_in(db, id) else return false
+  is_old = trend.updated_on is some(day) and day.day_number() + 30 < time.date(now).day_number()
+  summary.updated_on == trend.updated_on
+    and summary.is_stale == (is_old and satellite.booked > 0 and launch.is_open(now))
 }
 
 pub fn history_tells_of_bookings(user: User, db: State, id: Text) -> ProofOnly<Bool> fails nothing {
@@ -221,4 +282,9 @@ spec fn load_in(db: State, launch_id: Str) -> Load? {
 spec fn parts_in(db: State, id: Str) -> Parts? {
   row = db.part_lists.row(id) else return some([])
   (try row.read(private_rows.read_as(id))).parts
+}
+
+spec fn trend_in(db: State, id: Str) -> Trend? {
+  row = db.trends.row(id) else return some(Trend {})
+  row.read(private_rows.read_as(id))
 }

@@ -43,9 +43,16 @@ export mutation revise(
   seen: Seen<Parts>,
   sheet: Sheet,
 ) {
+  // The list that's saved is the one that the page showed.
+  claim if succeeds {
+    db.part_lists.row(id)?.read(private_rows.read_as(id)) is some(revised)
+      and revised.parts.map(it => it.details)
+        == Revision(seen.value, sheet).lines.map(it => it.details)
+  }
+
   saved = access.part_list(db, user, id, :act_for_team)
   seen.check_unchanged(saved.parts)
-  planned = Revision(saved.parts, sheet) catch problem { fail calls.invalid(problem.reason) }
+  planned = Revision(seen.value, sheet) catch problem { fail calls.invalid(problem.reason) }
   save(edit db, user, tx.now, id, PartList {
     parts: planned.parts(saved.last_number),
     last_number: saved.last_number + sheet.rows.size,

@@ -272,6 +272,10 @@ pub State is saved_state.Stored {
     )
     proved require past
 
+    if not tx.skips_proof {
+      proved require if trends_are_current(before) { trends_are_current(after) }
+    }
+
     tx.guard_rule(
       "nobody starts a satellite while they have too many with no booking",
       founders_have_few_unbooked(before, after, caller),

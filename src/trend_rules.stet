@@ -2,7 +2,7 @@
 // earlier ones stay as they were.
 part of state
 
-// A rule can't see a save that changes nothing. amounts.stet covers those.
+// A save that changes nothing is an update too, but a rule can't see one.
 fn updates_are_plotted(before: State, after: State, now: Moment) -> Bool {
   after.part_lists.all_changes(before.part_lists, (id, _, _) => {
     not after.satellites.has(id)
@@ -40,6 +40,17 @@ fn earlier_points_stay(before: State, after: State, now: Moment) -> Bool {
 
 pub fn agree_before(day: time.Date, one: [Point], other: [Point]) -> Bool {
   one.filter(it => it.day < day) == other.filter(it => it.day < day)
+}
+
+// Every change keeps this true, and it's true before there are any trends.
+spec fn trends_are_current(db: State) -> Bool {
+  every id: Text {
+    if db.trends.row(id) is some(row) {
+      inside(row) is some(trend)
+        and trend.points.last() is some(newest)
+        and masses_in(db, id) == some((newest.listed, newest.likely))
+    }
+  }
 }
 
 // Whether the newest point gives the present masses, and isn't from before today.
