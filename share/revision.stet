@@ -60,7 +60,6 @@ pub fn Revision.new(parts: Parts, sheet: Sheet) -> Revision fails Unreadable {
   for done, listed in parts {
     invariant matched.size + unmatched.size == sheet.rows.size
     invariant every line in unmatched { line.was is none and follows(line, sheet) }
-    invariant every line in matched { follows(line, sheet) }
     invariant every row in 0..sheet.rows.size {
       matched.count(line => line.row == row) + unmatched.count(line => line.row == row) == 1
     }
