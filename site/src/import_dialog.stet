@@ -20,7 +20,7 @@ table Mode | label: Str        | meaning: Str                   | button: Str {
 type Reading = blank | addition(List<PartDetails>) | revision(Sheet, Revision) | unreadable(Text)
 
 fn try_reading(text: Str, mode: Mode, existing: Parts) -> Reading {
-  if text.is_blank() { return :blank }
+  if text.is_empty() { return :blank }
   {
     sheet = parts_sheet.read(text)
     if mode is :add { :addition(sheet.rows) } else { :revision(sheet, Revision(existing, sheet)) }
