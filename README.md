@@ -1,6 +1,6 @@
 # Room for Our Satellite
 
-A launch broker's portal for small satellites that share a rocket. Each customer lists their parts as estimated, calculated or weighed. The app adds the broker's growth allowance, and shows whether the satellite is likely to stay within its booked mass, and which part to weigh next. Customers give back spare mass or ask for more, and the broker grants it from what is unbooked.
+A launch broker's portal for small satellites that share a rocket. Each customer lists their parts as estimated, calculated or weighed. The app adds the broker's growth allowance, and shows whether the satellite is likely to stay within its booked mass, and which part to weigh next. A team can revise its list from a spreadsheet, and a trend shows how its mass has moved. Customers give back spare mass or ask for more, and the broker grants it from what is unbooked.
 
     ADMIN_EMAIL=you@example.com ADMIN_PASSWORD=a-long-password stet run --watch
 
@@ -23,8 +23,10 @@ In an imported CSV sheet, a comma that's not in quotes always ends a cell. So un
 - Only its team or a broker deletes a satellite. Once its history has a grant, no customer removes that history.
 - Only a broker changes a launch, or the team of a satellite that exists.
 - A launch closes at the end of its day in UTC. After that no booking changes or is asked for, and its percentages are fixed, until it's given a new date. That date can't be in the past.
-- A launch that has satellites isn't removed, nor a satellite that has mass booked. A satellite's parts, history and team are deleted with it.
+- A launch that has satellites isn't removed, nor a satellite that has mass booked. A satellite's parts, trend, history and team are deleted with it.
 - Each change to a booking, a request or the percentages adds one entry to the satellite's history, with the right kind, amount, person and time. No other entry is added, and none is rewritten. An entry's note is only tested.
+- A trend's newest point always gives its satellite's present listed mass and likely total. A point from before today is never changed or made up, and only goes with its satellite.
+- Each change to a satellite's parts makes today its day of last update, and gives its trend a point. New percentages that change its likely total give it a point, and aren't an update. Nothing but those, or a save by its team, changes a trend. If the clock has been set back, the point may have a later day than today.
 
 These are about changes. Of the rows that an earlier release saved, a start checks only that loads and histories add up.
 
@@ -32,19 +34,22 @@ These are about changes. Of the rows that an earlier release saved, a start chec
 - A grant adds just what was typed to the booking, and a give-back takes just that off it. Neither changes another satellite.
 - Each is accepted exactly when the right person sends it from a screen that's up to date, the launch is open, and the amount is allowed.
 - A team's delete is accepted exactly when its screen is up to date, nothing is booked and the history has no grant. A broker's is accepted exactly when nothing is booked, and the booking, the request and the number of entries in the history are as they saw them. Each removes that satellite and changes no other.
+- A revision is accepted exactly when its team sends it, the parts are as they were in its preview, and the sheet has 1 to 500 parts. It counts as an update even if it changes nothing, and it changes no booking, request or history, and no other satellite's parts. It saves just the list that the preview is worked out from, which is claimed in src/parts.stet. Drawing that preview is only tested.
+- A trend's reply gives its saved points.
 - A history's reply says that there has been a booking exactly when the history has a grant, however old.
-- A request for more, a capacity and the percentages are saved as they were typed. For a satellite's first request and for its parts, that's only tested.
-- A satellite's summary gives its saved booking and request, and the sums below for its saved parts and its launch's percentages.
+- A request for more, a capacity and the percentages are saved as they were typed. For a satellite's first request, and for parts that aren't from a revision, that's only tested.
+- A satellite's summary gives its saved booking and request, and the sums below for its saved parts and its launch's percentages. It gives the saved day of its last update, and says that it's stale exactly when that's more than 30 days ago, mass is booked and the launch is open.
 
 **For the sums** (share/).
 - A line's allowance is its stage's percentage of its mass, rounded up to a gram. The likely total adds up the lines and their allowances.
 - The weighed, calculated and estimated subtotals each add up just that stage's parts, and the rest of the likely total is allowance.
 - A satellite with parts and a booking is "Within booking" exactly when its likely total fits, "Likely over" when only its listed mass does, and "Over" when that doesn't either.
 - No part would free more allowance than the one that's advised, a tie goes to the one that was listed first, and none is advised only if none would free any.
+- A revision uses each row of its sheet once, with that row's values, and only matches it with a part of the same name. Each part is either matched once or listed as removed. That it finds every match, pairs repeated names in order and keeps each part's place is only tested, against a plain model.
 
-**For privacy** (src/privacy.stet). No reply or refusal that's listed here depends on any rocket's load, or on another team's satellites, parts, histories or members, or on how many there are.
-- It covers what a customer reads: the launches on offer, their list of satellites, and a satellite's summary, parts, history and team.
-- It covers what they do: starting, renaming or deleting a satellite, asking, withdrawing, giving back, and each change to parts. Apart from deleting, where just the reply is covered, it also shows that none copies anything hidden into their own rows.
+**For privacy** (src/privacy.stet). No reply or refusal that's listed here depends on any rocket's load, or on another team's satellites, parts, trends, updates, histories or members, or on how many there are.
+- It covers what a customer reads: the launches on offer, their list of satellites, and a satellite's summary, parts, trend, history and team.
+- It covers what they do: starting, renaming or deleting a satellite, asking, withdrawing, giving back, and each change to parts, including a revision. Apart from deleting, where just the reply is covered, it also shows that none copies anything hidden into their own rows.
 - When a team or a broker deletes a satellite, nothing that those replies depend on changes for a customer outside its team.
 - It treats launches and people's names as known, and a new satellite's random id as unused. It says nothing of how long a reply takes, or of what a broker's decision or note gives away. An export that's added later needs a proof of its own.
 
@@ -58,22 +63,25 @@ The limit on a customer's satellites that have no booking is checked whenever on
 ## What's only tested
 - That the other routes keep customers apart: accounts, password resets, and refusing a customer what's for brokers. One test tries every route as a stranger, and another compares a customer's replies with and without a neighbor.
 - That only an admin gives out roles.
-- That the mutations other than a grant, a give-back and deleting a satellite accept what they should, and the figures in a broker's manifest and the entries in a history's reply. src/model.tests compares the server with a plain model of bookings, and a search sends generated requests to every route, looking for a panic.
-- Everything on the page, including its words, figures, bars and tables, and how many weighings would bring a satellite back within its booking.
+- That the mutations other than a grant, a give-back, a revision and deleting a satellite accept what they should, and the figures in a broker's manifest and the entries in a history's reply. src/model.tests compares the server with a plain model of bookings and trends, and a search sends generated requests to every route, looking for a panic.
+- That saving a part by hand counts as an update even if it changes nothing.
+- Everything on the page, including its words, figures, bars, tables and chart, a revision's counts and warnings, the likely mass aboard, and how many weighings would bring a satellite back within its booking.
 - Importing and downloading parts. Generated sheets with stray quotes, commas in numbers or a repeated heading have to be read as they were meant, or refused, unless the slip leaves a valid table, as above. The preview has to list just the parts that are then saved.
-- People who act at once. With `--thorough`, each of six races is run some 200 times in varied orders, and three calls at once have to match the model in some order.
+- People who act at once. With `--thorough`, each race is run many times in varied orders, and three calls at once have to match the model in some order.
 - Stale screens, lost replies, crashes and restarts.
 
 ## Finding your way
-- share/ has the arithmetic, which the server and the page both use.
+- share/ has the arithmetic and the matching of a sheet with a list, which the server and the page both use.
 - src/ is the server. Start with records.stet, state.stet and access.stet. amounts.stet and privacy.stet are only proofs, and most of the other files export what the screens call.
 - site/src/ is the page, which starts in app.stet. Its tests are in src/screens/, since they run the real server too.
 - `stet test` runs the tests, some of them in Chromium. Run `stet accept` after changing a saved type.
 
-The page uses Stet's look, data table, dialogs, menus, tabs, toasts, tooltips, combobox and file button. It leaves out the data table's editable grid, since a part's form previews its allowance and asks about a colleague's change, and the upload queue, since a sheet is read in the browser. Stet has no chart part, so the bars are plain markup.
+The page uses Stet's look, data table, dialogs, menus, tabs, toasts, tooltips, combobox and file button. It leaves out the data table's editable grid, since a part's form previews its allowance and asks about a colleague's change, and the upload queue, since a sheet is read in the browser. It leaves out the diff view, which compares lines of text, since a revision's preview compares parts' values. Stet has no chart part, so the bars are plain markup and the trend is plain SVG.
 
 ## Putting it online
 Stet's pages are experimental.
+
+Once a trend has a point, a release from before trends won't start on the data unless it's told to drop them (`stet doc STORE-MIGRATIONS.back`).
 
 For a hosting service, run `stet release --verify --target x86_64-linux-gnu` and then `stet deploy docker`, which adds a Dockerfile and out/backup. Ship everything in out/, and give it these settings. `stet doc DEPLOY BACKUPS` has the rest.
 - HOST=0.0.0.0 serves other machines, and PORT is 8080 by default. HOSTS lists the names that people call it by, separated by commas, such as notes.example.com or a router's nas.lan or nas.fritz.box. The server refuses any other, apart from an address or a local name such as localhost.
