@@ -1,7 +1,8 @@
 # Notes
 
 ## Open questions
-None.
+- **May a booked satellite be moved off a launch that has closed,** as when it missed its flight? The ticket on moves doesn't refuse that, but it would unbook mass after the launch day, which a rule below forbids. So it's refused until that launch is given a new date. A satellite with nothing booked can be moved off a closed launch.
+- **What should happen when the new launch has no room for the whole booking?** The ticket doesn't say. Bookings never total more than a capacity, and a move never trims one, so it's refused, and the broker is told how much is unbooked there. An open request needn't fit.
 
 ## Rules that must always hold
 
@@ -9,22 +10,27 @@ None.
 - **A visitor** can only sign in, create an account or reset a password.
 - **A customer** sees each launch's name, rocket, date and growth percentages, and can ask for a place on one. That starts a satellite, with them as its team.
 - **A satellite's team** sees its parts, booking, history and trend. Only they can rename it, change its parts, ask for more mass, withdraw a request or give mass back. They can delete it if it has never had a booking.
-- **A broker** sees every satellite, and its parts and trend, which they can't change. Only a broker can add or change a launch, set its growth percentages, grant or decline a request, cancel a booking, or change a team. A broker can delete any satellite that has no mass booked, whether or not it once had, and whether its launch is open or closed. A broker never acts for a team, even one that they were on. They stay on its list, and may grant a request that was already open, since the history names who granted it.
+- **A broker** sees every satellite, and its parts and trend, which they can't change. Only a broker can add or change a launch, set its growth percentages, grant or decline a request, cancel a booking, move a satellite to another launch, or change a team. A broker can delete any satellite that has no mass booked, whether or not it once had, and whether its launch is open or closed. A broker never acts for a team, even one that they were on. They stay on its list, and may grant a request that was already open, since the history names who granted it.
 - **An admin** is a broker who also gives out roles.
 
 ### Mass
-- The bookings on a rocket never total more than its capacity, even when two increases are granted at the same moment, or the capacity is lowered.
+- The bookings on a rocket never total more than its capacity, even when two increases are granted at the same moment, a satellite is moved to it, or the capacity is lowered.
 - A booking only grows when the broker grants a request, and by no more than was asked. No request is granted twice.
 - Nobody can give back mass that their likely total needs.
 - A broker can cancel a whole booking, but can't trim one. The team keeps its parts, and can ask again.
 - An allowance is rounded up to a whole gram, and never down. That's done for each line of the parts list, so four brackets of 11 g at 10% get 5 g, and not 8 g. The likely total adds up the rounded lines.
 - The part that we say to weigh next frees at least as much allowance as any other would.
 - Customers never see each other's parts or bookings, or anything that's worked out from them, such as how much of the rocket is unbooked. So a request is never refused for being more than is left, though a broker who grants only part of one may hint at it.
-- No booking changes after its launch day.
+- No booking changes after its launch day, or is moved off that launch.
 - Every change to a booking is in the satellite's history, which is never rewritten. A booking is what its history adds up to.
 - Once mass has been booked for a satellite, no customer can remove its history.
 - Nobody deletes a satellite that has mass booked, even at the moment that it's granted.
 - Deleting a satellite changes nothing that a customer outside its team can see.
+
+### Moves
+- Only a broker moves a satellite, and every move is in its history.
+- A move never changes a satellite's parts, team, booked mass or open request.
+- A move changes nothing that a customer outside the satellite's team can see.
 
 ### Revisions and trends
 - A saved revision leaves exactly the list that its preview showed, and changes no booking or request.
@@ -40,9 +46,13 @@ None.
 - A satellite has one open request at a time. Granting part of it closes it, and so does canceling the booking. The confirmations for canceling and deleting say so when a request is open, and give its mass.
 - A satellite is "likely over" if only its allowance takes it past its booking, and "over" if its listed parts do.
 - A launch closes at the end of its day in UTC. Its percentages are then fixed too, but parts can still change, and requests can be declined or withdrawn. A new date, which can't be in the past, opens it again.
-- A launch can only be removed while it has no satellites. A satellite's parts, history, trend, team and open request are deleted with it.
+- A satellite can be moved to any other open launch that has room for its booking. It takes its whole booking, its open request, and its parts, team, history and trend, and its mass on the old launch becomes unbooked. The new launch's percentages then apply, even if that takes it over its booking.
+- The confirmation for a move gives the booking, any open request, and the likely total now and with the new launch's percentages. The move is refused if the satellite's launch, booking or request isn't as the broker saw it. New parts or percentages don't stop it.
+- Any other decision about a booking or a request, by a broker or the team, is refused if the satellite isn't on the launch that their screen showed.
+- A move's entry in the history has the broker, the time, any note, the new percentages, and both launches' names as they were then.
+- A launch can only be removed while it has no satellites. A satellite's parts, history, trend, team and open request are deleted with it. Both confirmations for deleting name its trend among what will be lost.
 - A satellite has had a booking if its history has a grant. Its team is then not offered Delete, and once nothing is booked, their screen says that it's kept as a record.
-- A broker's confirmation for deleting names the satellite and its customer, says what will be lost, and says so if it once had a booking. It's refused if the history has a new entry since they saw it. That covers a booking or a request that has changed and changed back, and new percentages too.
+- A broker's confirmation for deleting names the satellite and its customer, says what will be lost, and says so if it once had a booking. It's refused if the history has a new entry since they saw it. That covers a booking or a request that has changed and changed back, and new percentages or a move too.
 - A customer who is on the teams of 100 satellites that have no booking can't start another. Declined ones, and those that once had a booking, count until they're deleted. Histories and accounts have no limit.
 - A satellite lists up to 500 parts, each of up to 10,000 pieces of up to 10,000 kg. Its screen shows the latest 200 entries of its history.
 - An import either adds to the list or revises it, and saves all of its rows or none. Adding is the default, and never replaces a part. A sheet needs one column each of Name, Stage, Quantity and Grams each. A subsystem that's missing or unknown becomes Other.
@@ -51,9 +61,9 @@ None.
 - A revision matches rows to parts by name, ignoring spaces at either end but not capitals. Where a name repeats, its rows and parts pair off in order.
 - A matched part takes its row's values, and keeps its place and its name as it was typed. It keeps its subsystem only if the sheet has no Subsystem column. Other rows are added at the end, and other parts are removed.
 - A revision's preview marks each row as new, changed or unchanged, with the old value beside each changed one, and lists the parts to be removed. It counts each kind, can show just the changes, and gives the likely total before and after, with the outlook against the booking. It names each weighed part that would be removed or stop being weighed.
-- A revision is refused if the parts aren't as they were in its preview, and the sheet is kept for a fresh one. New percentages or a new booking don't stop it. A sheet with no parts, or over 500, is refused.
-- An update is any save of a satellite's parts, by hand or from a sheet, even one that changes nothing. New percentages aren't an update.
-- A trend has one point for each day in UTC on which its satellite was updated, or new percentages changed its likely total. The point gives the listed mass and the likely total after that day's last such event. Nothing is made up for the days before trends were kept.
+- A revision is refused if the parts aren't as they were in its preview, and the sheet is kept for a fresh one. New percentages, a new booking or a move don't stop it. A sheet with no parts, or over 500, is refused.
+- An update is any save of a satellite's parts, by hand or from a sheet, even one that changes nothing. New percentages aren't an update, and nor is a move.
+- A trend has one point for each day in UTC on which its satellite was updated, or new percentages or a move changed its likely total. The point gives the listed mass and the likely total after that day's last such event. Nothing is made up for the days before trends were kept.
 - If the server's clock is set back to before the day of a trend's newest point, that point takes the new figures, and keeps its day.
 - A trend is shown as a chart, with today's booking as a line, and as a table of every point, newest first, with how far the likely total moved.
 - A broker's launch screen gives the day of each satellite's last update, where that's known. A booked satellite on an open launch is marked stale once that day is more than 30 days ago, in UTC. One with no known update isn't.
