@@ -34,7 +34,7 @@ pub view DeleteButton(satellite: Summary, past: History) {
 }
 
 fn losses(satellite: Summary, past: History) -> Text {
-  var text = "Its parts, its history and its team go too."
+  var text = "Its parts, its history, its trend and its team go too."
   if satellite.booking.request is some(request) {
     text += " So does its open request for {kilograms(request.extra)}."
   }

@@ -18,7 +18,7 @@ pub view SatelliteMenu(satellite: Summary, has_had_booking: Bool) {
     skip if running
 
     question = "Delete {satellite.details.name}?"
-    var detail = "Its parts and its history go too, for the whole team."
+    var detail = "Its parts, its history and its trend go too, for the whole team."
     if satellite.booking.request is some(request) {
       detail += " So does its open request for {kilograms(request.extra)}."
     }

@@ -45,7 +45,7 @@ test "a broker cancels a booking and deletes its satellite, which leaves the tea
     desk.click("Delete satellite…")
     expect desk.is_visible("Delete Hawk (Hawk Lab)?")
     expect desk.is_visible(
-      "Its parts, its history and its team go too. It once had a booking, and the record of that will be lost. This can't be undone."
+      "Its parts, its history, its trend and its team go too. It once had a booking, and the record of that will be lost. This can't be undone."
     )
     desk.click("Cancel")
     expect list.count(css(".tile")) == 1

@@ -157,6 +157,7 @@ test "a team renames a satellite that has no booking, and then deletes it" {
     expect tab.texts(css("h1")) == ["Hawk"]
     tab.click("More")
     tab.click("Delete…")
+    expect tab.has_text(css("dialog"), "Its parts, its history and its trend go too")
     tab.click("Delete")
     expect tab.address() == "/" and tab.count(css(".tile")) == 0
   })
