@@ -96,7 +96,7 @@ pub fn broker_delete_is_exact(staff: Staff, edit db: State, seen: Seen<Deletion>
 
 spec fn is_unbooked_as_seen(db: State, seen: Booking) -> Bool {
   satellite = satellite_in(db, seen.id) else return false
-  satellite.booked == 0 and seen.booked == 0 and satellite.request == seen.request
+  satellite.booked == 0 and is_as_seen(satellite, seen)
 }
 
 spec fn was_granted(db: State, id: Str) -> Bool {
@@ -235,8 +235,7 @@ spec fn shows_what_is_saved(summary: Summary, db: State, id: Str) -> Bool {
   satellite = satellite_in(db, id) else return false
   launch = db.launches.row(satellite.launch_id) else return false
   parts = parts_in(db, id) else return false
-  summary.booking.booked == satellite.booked
-    and summary.booking.request == satellite.request
+  is_as_seen(satellite, summary.booking)
     and summary.launch.growth == launch.growth
     and summary.budget == Budget(parts, launch.growth, satellite.booked)
 }
@@ -261,7 +260,13 @@ pub fn history_tells_of_bookings(user: User, db: State, id: Text) -> ProofOnly<B
 spec fn is_current(db: State, seen: Booking, now: Moment) -> Bool {
   satellite = satellite_in(db, seen.id) else return false
   launch = db.launches.row(satellite.launch_id) else return false
-  satellite.booked == seen.booked and satellite.request == seen.request and launch.is_open(now)
+  is_as_seen(satellite, seen) and launch.is_open(now)
+}
+
+spec fn is_as_seen(satellite: Satellite, seen: Booking) -> Bool {
+  satellite.launch_id == seen.launch_id
+    and satellite.booked == seen.booked
+    and satellite.request == seen.request
 }
 
 // Whether this satellite's booking has gained `grams`, and no other satellite has changed.

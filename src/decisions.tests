@@ -55,7 +55,8 @@ test "a broker grants up to what was asked and what is unbooked, to the gram" {
     expect grant_now(broker, kite, 40.001) fails e
       and e.message == "Only 40.000\u{a0}kg is unbooked."
     grant_now(broker, kite, 40)
-    expect booking(ann, kite) == Booking { id: kite, booked: 100_000, request: none }
+    expect booking(ann, kite)
+      == Booking { id: kite, launch_id: launch, booked: 100_000, request: none }
     expect grant_now(broker, kite, 1) fails e and e.message.contains("no open request")
   })
 }
@@ -81,7 +82,8 @@ test "of four increases that are granted together, only the two that fit go thro
 test "a request that has been replaced or withdrawn can't be decided from a stale screen" {
   play(() => {
     (broker, ann) = (signed_in("admin"), joined("ann"))
-    kite = ask_for_place(ann, add_launch(broker), "Kite", 5)
+    launch = add_launch(broker)
+    kite = ask_for_place(ann, launch, "Kite", 5)
     stale = seen(broker, kite)
     expect ask_now(ann, kite, 50) fails e and e.message.contains("already have a request")
     ann.send(Server.bookings.withdraw_request(seen(ann, kite)))
@@ -89,7 +91,17 @@ test "a request that has been replaced or withdrawn can't be decided from a stal
     ask_now(ann, kite, 50)
     expect broker.send(Server.decisions.decline(stale)) fails e and e.code == "changed_elsewhere"
     broker.send(Server.decisions.decline(seen(broker, kite)))
-    expect booking(ann, kite) == Booking { id: kite, booked: 0, request: none }
+    expect booking(ann, kite) == Booking { id: kite, launch_id: launch, booked: 0, request: none }
+  })
+}
+
+test "a request can't be granted from a screen that shows it on another launch" {
+  play(() => {
+    broker = signed_in("admin")
+    kite = ask_for_place(joined("ann"), add_launch(broker), "Kite", 5)
+    elsewhere = Seen.of(Booking { ..booking(broker, kite), launch_id: add_launch(broker) })
+    expect broker.send(Server.decisions.grant(elsewhere, 5)) fails e
+      and e.code == "changed_elsewhere"
   })
 }
 

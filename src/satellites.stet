@@ -20,10 +20,15 @@ fn SatelliteDetails.new(satellite: Satellite) -> SatelliteDetails {
 
 // A booking as someone saw it when they decided about it. They pass this back in place of an id,
 // and are refused if any of it has changed since.
-pub data Booking { id: Text, booked: Grams, request: Request? }
+pub data Booking { id: Text, launch_id: Text, booked: Grams, request: Request? }
 
 pub fn Booking.new(id: Str, satellite: Satellite) -> Booking {
-  Booking { id, booked: satellite.booked, request: satellite.request }
+  Booking {
+    id,
+    launch_id: satellite.launch_id,
+    booked: satellite.booked,
+    request: satellite.request,
+  }
 }
 
 // Returns the satellite that a decision is about, unless its booking has changed since it was seen.

@@ -82,6 +82,7 @@ test "a team deletes a satellite that was only declined, which another customer 
     real = ann.post_call(Server.satellites.delete(seen(cy, wren)))
     made_up = ann.post_call(Server.satellites.delete(Seen.of(Booking {
       id: "none",
+      launch_id: launch,
       booked: 0,
       request: none,
     })))
