@@ -4,8 +4,9 @@ part of state
 
 fn changes_are_recorded(before: State, after: State) -> Bool {
   after.satellites.all_changes(before.satellites, (id, old_row, new_row) => {
-    is_same =
-      booked_in(new_row) == booked_in(old_row) and request_in(new_row) == request_in(old_row)
+    is_same = booked_in(new_row) == booked_in(old_row)
+      and request_in(new_row) == request_in(old_row)
+      and not is_move(old_row, new_row)
     new_row is none or is_same or has_new_entry(before, after, id)
   })
 }
@@ -35,10 +36,10 @@ fn new_entries_are_true(before: State, after: State, caller: Caller, now: Moment
   })
 }
 
-// Whether this event is all that the change did to the satellite's booking and request.
+// Whether this event is all that the change did to the satellite's booking, request and launch.
 fn has_happened(event: Event, before: State, after: State, caller: Caller, id: Str) -> Bool {
   (old_row, new_row) = (before.satellites.get(id), after.satellites.get(id))
-  if new_row is none { return false }
+  if new_row is none or is_move(old_row, new_row) != (event is :moved(_, _, _)) { return false }
   (old_request, request) = (request_in(old_row), request_in(new_row))
   (gain, is_team) = (booked_in(new_row) - booked_in(old_row), caller.acts_for(after, id))
   match event {
@@ -55,6 +56,11 @@ fn has_happened(event: Event, before: State, after: State, caller: Caller, id: S
     :set_growth(growth) => gain == 0
       and request == old_request
       and before.launches.get(launch_in(new_row))?.growth != growth
+      and after.launches.get(launch_in(new_row))?.growth == growth
+    :moved(from, to, growth) => gain == 0
+      and request == old_request
+      and before.launches.get(launch_in(old_row))?.name == from
+      and after.launches.get(launch_in(new_row))?.name == to
       and after.launches.get(launch_in(new_row))?.growth == growth
   }
 }

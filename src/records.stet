@@ -54,6 +54,7 @@ pub data Point { day: time.Date, listed: Size, likely: Size }
 // The oldest point is first. `updated_on` is when the parts were last saved, if that's known.
 pub data Trend { points: List<Point> = [], updated_on: time.Date? = none }
 
+// A move has its launches' names as they were then, and the new one's percentages.
 pub type Event =
   | asked(Grams)
   | withdrew(Grams)
@@ -62,6 +63,7 @@ pub type Event =
   | gave_back(Grams)
   | canceled(Grams)
   | set_growth(Growth)
+  | moved(from: Name, to: Name, growth: Growth)
 
 // How many grams it adds to the booking.
 pub table Event.gain(self) -> Int {

@@ -36,7 +36,7 @@ fn outsiders_keep_off(before: State, after: State, caller: Caller) -> Bool {
   })
 }
 
-// A broker may change a satellite's booking or delete it, and do nothing else to it.
+// A broker may change a satellite's booking, move it or delete it, and do nothing else to it.
 fn teams_own_satellites(before: State, after: State, caller: Caller) -> Bool {
   after.satellites.all_changes(before.satellites, (id, old_row, new_row) => {
     names_in(new_row) == names_in(old_row)
@@ -124,12 +124,6 @@ fn covers_parts(db: State, id: Str, row: Private<Satellite>?) -> Bool {
   booked_in(row) >= budget.likely_total(list.parts, launch.growth)
 }
 
-fn satellites_stay(before: State, after: State) -> Bool {
-  after.satellites.all_changes(before.satellites, (_, old_row, new_row) => {
-    old_row is none or new_row is none or launch_in(new_row) == launch_in(old_row)
-  })
-}
-
 fn booked_satellites_stay(before: State, after: State) -> Bool {
   after.satellites.all_changes(before.satellites, (_, old_row, new_row) => {
     new_row is not none or booked_in(old_row) == 0
@@ -150,7 +144,42 @@ fn changes_are_in_time(before: State, after: State, now: Moment) -> Bool {
   after.satellites.all_changes(before.satellites, (_, old_row, new_row) => {
     is_asking = request_in(new_row) is not none and request_in(new_row) != request_in(old_row)
     if booked_in(new_row) == booked_in(old_row) and not is_asking { return true }
-    before.launches.get(launch_in(new_row)) is some(launch) and launch.is_open(now)
+    is_open_in(before, launch_in(new_row), now)
+  })
+}
+
+// ## How a satellite may move
+
+fn is_move(old_row: Private<Satellite>?, new_row: Private<Satellite>?) -> Bool {
+  old_row is not none and new_row is not none and launch_in(new_row) != launch_in(old_row)
+}
+
+fn brokers_move_satellites(before: State, after: State, caller: Caller) -> Bool {
+  after.satellites.all_changes(before.satellites, (_, old_row, new_row) => {
+    caller.is_broker or not is_move(old_row, new_row)
+  })
+}
+
+// Taking mass off a launch that has closed would change its bookings after its day.
+fn moves_are_in_time(before: State, after: State, now: Moment) -> Bool {
+  after.satellites.all_changes(before.satellites, (_, old_row, new_row) => {
+    not is_move(old_row, new_row)
+      or (is_open_in(before, launch_in(new_row), now)
+        and (booked_in(old_row) == 0 or is_open_in(before, launch_in(old_row), now)))
+  })
+}
+
+fn is_open_in(db: State, launch_id: Str, now: Moment) -> Bool {
+  db.launches.get(launch_id) is some(launch) and launch.is_open(now)
+}
+
+// Only a broker moves a satellite, and `teams_list_parts` already keeps them from its parts.
+fn satellites_move_whole(before: State, after: State) -> Bool {
+  after.satellites.all_changes(before.satellites, (id, old_row, new_row) => {
+    not is_move(old_row, new_row)
+      or (booked_in(new_row) == booked_in(old_row)
+        and request_in(new_row) == request_in(old_row)
+        and after.team_of(id) == before.team_of(id))
   })
 }
 

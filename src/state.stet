@@ -196,9 +196,23 @@ pub State is saved_state.Stored {
     )
     proved require enough
 
-    stays =
-      tx.keeps_rule("a satellite never moves to another launch", satellites_stay(before, after))
-    proved require stays
+    mover = tx.keeps_rule(
+      "only a broker can move a satellite to another launch",
+      brokers_move_satellites(before, after, caller),
+    )
+    proved require mover
+
+    open = tx.keeps_rule(
+      "no satellite moves to a closed launch, and no booking moves off one",
+      moves_are_in_time(before, after, tx.now),
+    )
+    proved require open
+
+    intact = tx.keeps_rule(
+      "a satellite moves with its booking, its request and its team as they were",
+      satellites_move_whole(before, after),
+    )
+    proved require intact
 
     in_time = tx.keeps_rule(
       "no booking changes or is asked for after its launch day",
@@ -231,7 +245,7 @@ pub State is saved_state.Stored {
     proved require lasting
 
     recorded = tx.keeps_rule(
-      "each change to a booking or a request is added to its history",
+      "each move, and each change to a booking or a request, is added to its history",
       changes_are_recorded(before, after),
     )
     proved require recorded
@@ -260,8 +274,14 @@ pub State is saved_state.Stored {
     )
     proved require moved
 
+    followed = tx.keeps_rule(
+      "a move that changes a likely total adds a point to its trend",
+      moves_are_plotted(before, after, tx.now),
+    )
+    proved require followed
+
     present = tx.keeps_rule(
-      "a trend only changes for an update or new percentages, and to the present masses",
+      "a trend only changes for an update, new percentages or a move, and to the present masses",
       new_points_are_true(before, after, caller, tx.now),
     )
     proved require present

@@ -236,11 +236,6 @@ test "only its team can change a satellite's parts" {
   expect broken_rule(each("bo", "broker"), db => db.part_lists.remove("kite")).contains("parts")
 }
 
-test "a satellite never moves to another launch" {
-  moved = Satellite { ..kite, launch_id: "dusk" }
-  expect broken_rule("ann", db => force(edit db, moved)).contains("another launch")
-}
-
 test "only its team can ask for mass for a satellite" {
   expect broken_by("ann", kite, :asked(500), start: settled) == ""
   expect broken_by("broker", kite, :asked(500), start: settled).contains("only its team")
@@ -306,6 +301,7 @@ const steps: List<(Text, Satellite, Satellite, Event)> = [
 
 fn sample_events() -> List<Event> {
   var events: List<Event> = [:set_growth(no_growth), :set_growth(usual_growth)]
+  events.push(:moved("Dawn", "Dawn", usual_growth))
   for grams in [Grams(0), 299, 300, 301, 500, 2000] {
     events += [
       :asked(grams),
@@ -449,4 +445,96 @@ test "a trend's points from earlier days are never changed, removed or made up" 
   expect broken_next_day("ann", db => db.trends.put("kite", trend)).contains("earlier days")
   expect broken_next_day(each("ann", "broker"), db => db.trends.remove("kite"))
     .contains("earlier days")
+}
+
+// ## Moves
+
+const dusk = Launch { ..dawn, name: "Dusk", growth: no_growth }
+const kite_on_dusk = Satellite { ..kite, launch_id: "dusk" }
+const to_dusk = Event.moved("Dawn", "Dusk", no_growth)
+
+// Moves Kite to Dusk just as it should be moved, and then makes a slip.
+fn broken_move(
+  user_id: Str = "broker",
+  now: Moment = Moment.epoch(),
+  start: Satellite = kite,
+  launch: Launch = dusk,
+  slip: fn(edit State),
+) -> Text {
+  var before = sample_state(start)
+  before.launches.put("dusk", launch)
+  before.loads.put("dusk", Private(brokers, Load { capacity: 9000 }))
+  broken_from(before, user_id, now, db => {
+    db.satellites.put("kite", Private("kite", Satellite { ..start, launch_id: "dusk" }))
+    db.loads.put("dawn", Private(brokers, Load { capacity: 9000 }))
+    db.loads.put("dusk", Private(brokers, Load { capacity: 9000, booked: start.booked }))
+    add_entry(edit db, user_id, to_dusk, now)
+    plot(edit db, Point { day: time.date(now), listed: 1001, likely: 1001 }, first_point.day)
+    slip(edit db)
+  })
+}
+
+fn no_slip(edit _db: State) {}
+
+test "only a broker can move a satellite to another launch" {
+  expect broken_move(no_slip) == ""
+  expect broken_move("ann", no_slip).contains("only a broker can move")
+  expect broken_move("bo", no_slip).contains("another customer's")
+}
+
+test "no satellite moves to a closed launch, and no booking moves off one" {
+  (unbooked, later) = (Satellite { ..kite, booked: 0 }, Launch { ..dusk, date: day("2027-10-01") })
+  expect broken_move(now: midnight - 1ms, no_slip) == ""
+  expect broken_move(now: midnight, start: unbooked, no_slip).contains("closed launch")
+  expect broken_move(now: midnight, launch: later, no_slip).contains("closed launch")
+  expect broken_move(now: midnight, start: unbooked, launch: later, no_slip) == ""
+
+  lost = Private("kite", Satellite { ..kite, launch_id: "nowhere" })
+  expect broken_move(db => db.satellites.put("kite", lost)).contains("closed launch")
+}
+
+test "a move never changes a satellite's parts, team, booked mass or open request" {
+  expect broken_move(db => db.part_lists.put("kite", Private("kite", PartList {})))
+    .contains("parts")
+  expect broken_move(db => db.teams.remove(("ann", "kite"))).contains("as they were")
+  expect broken_move(db => db.teams.put(("bo", "kite"), seat)).contains("as they were")
+  changed =
+    each(Satellite { ..kite_on_dusk, booked: 0 }, Satellite { ..kite_on_dusk, request: none })
+  expect broken_move(db => db.satellites.put("kite", Private("kite", changed)))
+    .contains("as they were")
+}
+
+test "a move's mass leaves one rocket's load and joins the other's" {
+  (id, booked) = each(("dawn", 2000), ("dusk", 0))
+  expect broken_move(db => db.loads.put(id, Private(brokers, Load { capacity: 9000, booked })))
+    .contains("sum of its bookings")
+}
+
+test "every move is in its history, with both launches' names and the new percentages" {
+  expect broken_move(db => db.history.remove(("kite", 2))).contains("added to its history")
+  for event in [
+    Event.moved("Dusk", "Dusk", no_growth),
+    :moved("Dawn", "Dawn", no_growth),
+    :moved("Dawn", "Dusk", usual_growth),
+    :set_growth(no_growth),
+  ] {
+    rule = broken_move(db => {
+      db.history.remove(("kite", 2))
+      add_entry(edit db, "broker", event)
+    })
+
+    expect rule.contains("just what happened")
+  }
+}
+
+test "a move that changes a likely total adds a point to its trend, and isn't an update" {
+  now = next_day.start_of_day()
+  expect broken_move(now: now, no_slip) == ""
+  (point, updated_on, reason) = each(
+    (first_point, first_point.day, "adds a point to its trend"),
+    (second_point, first_point.day, "adds a point to its trend"),
+    (Point { ..second_point, likely: 1001 }, next_day, "only changes for an update"),
+  )
+
+  expect broken_move(now: now, db => plot(edit db, point, updated_on)).contains(reason)
 }

@@ -19,6 +19,14 @@ fn growth_is_plotted(before: State, after: State, now: Moment) -> Bool {
   })
 }
 
+fn moves_are_plotted(before: State, after: State, now: Moment) -> Bool {
+  after.satellites.all_changes(before.satellites, (id, old_row, new_row) => {
+    not is_move(old_row, new_row)
+      or masses_in(after, id) == masses_in(before, id)
+      or is_plotted(after, id, now)
+  })
+}
+
 // Only a team makes an update. Otherwise a trend only changes along with the likely total.
 fn new_points_are_true(before: State, after: State, caller: Caller, now: Moment) -> Bool {
   after.trends.all_changes(before.trends, (id, old_row, new_row) => {

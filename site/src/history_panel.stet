@@ -35,5 +35,6 @@ fn predicate(happening: Happening) -> Text {
     :gave_back(grams) => "gave back {kilograms(grams)}"
     :canceled(grams) => "canceled the booking of {kilograms(grams)}"
     :set_growth(growth) => "set growth to {growth_text(growth)}"
+    :moved(from, to, growth) => "moved it from {from} to {to}, which adds {growth_text(growth)}"
   }
 }
