@@ -8,7 +8,7 @@ import ../share/mass { Growth, usual_growth }
 import ../share/part { Part, PartDetails }
 import ./account { joined, mailed_code, signed_in }
 import ./bookings
-import ./decisions { ask_now, book, deleting }
+import ./decisions { ask_now, book, deleting, moving }
 import ./launches { add_launch, launch_edit }
 import ./main { play }
 import ./parts { add_part, first_part, revise_now }
@@ -134,6 +134,7 @@ fn use_every_feature(broker: TestClient, customer: TestClient, name: Str) {
   customer.send(Server.bookings.withdraw_request(seen(customer, id)))
   ask_now(customer, id, 3)
   broker.send(Server.decisions.decline(seen(broker, id)))
+  for next in [add_launch(broker), copy launch] { broker.send(moving(broker, id, next, "Late")) }
 
   dropped = book(broker, customer, launch, "Dropped by {name}", 5)
   broker.send(Server.decisions.cancel_booking(seen(broker, dropped)))

@@ -9,6 +9,7 @@ import ./launches
 import ./records { Load, Note, Request, Satellite }
 import ./satellites { Booking }
 import ./state { State }
+import ./trends
 
 // Grants all or part of a request, and closes it. Changes take effect one at a time, so the load
 // that's read here is still the load when this is saved.
@@ -78,6 +79,38 @@ export mutation cancel_booking(
   satellite.booked = 0
   satellite.request = none
   access.save_satellite(edit db, seen.value.id, satellite)
+}
+
+// For a satellite that's running late. Its whole booking goes with it, so that has to fit, but its
+// open request and its likely total needn't.
+export mutation move_satellite(
+  staff: Staff,
+  edit db: State,
+  edit tx: Tx,
+  seen: Seen<Booking>,
+  launch_id: Text,
+  note: Note = "",
+) {
+  (user, id) = (User.of_staff(staff), seen.value.id)
+  satellite = satellites.as_seen(db, user, seen, :decide)
+  if launch_id == satellite.launch_id { fail calls.invalid("It's already on that launch.") }
+  (from, to) = (launches.find(db, satellite.launch_id), launches.find_open(db, launch_id, tx.now))
+  if satellite.booked > 0 and not from.is_open(tx.now) {
+    fail calls.invalid(
+      "The date of {from.name} has passed, so its bookings are closed. Give it a new date first."
+    )
+  }
+
+  unbooked = access.load(db, user, launch_id).unbooked()
+  if satellite.booked > unbooked {
+    fail calls.invalid(
+      "It has {kilograms(satellite.booked)} booked, and only {kilograms(unbooked)} is unbooked on {to.name}."
+    )
+  }
+
+  history.record(edit db, tx, id, :moved(from.name, to.name, to.growth), note: note)
+  trends.record_growth(edit db, user, tx.now, [id], from.growth, to.growth)
+  access.save_satellite(edit db, id, Satellite { ..satellite, launch_id })
 }
 
 // What a broker saw of a satellite when they chose to delete it. Mass may have been granted and

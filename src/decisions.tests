@@ -35,6 +35,11 @@ pub fn ask_now(customer: TestClient, id: Str, mass: TypedMass) {
   customer.send(Server.bookings.ask_for_more(seen(customer, id), mass, "A larger battery"))
 }
 
+// Returns the call that moves a satellite as it is now.
+pub fn moving(viewer: TestClient, id: Str, launch: Str, note: Note = "") -> calls.ExportCall<()> {
+  Server.decisions.move_satellite(seen(viewer, id), launch, note)
+}
+
 // Returns the call that deletes a satellite as it is now.
 pub fn deleting(viewer: TestClient, id: Str) -> calls.ExportCall<()> {
   past = viewer.send(Server.history.of_satellite(id))
@@ -154,7 +159,7 @@ test "a grant is saved once, even if the server crashes or its disk fails" {
 }
 
 // The status and the body of each reply that a customer can get about a satellite.
-fn replies_about(customer: TestClient, id: Str) -> List<(Int, Text)> {
+pub fn replies_about(customer: TestClient, id: Str) -> List<(Int, Text)> {
   replies = [
     customer.post_call(Server.launches.offers()),
     customer.post_call(Server.satellites.mine()),

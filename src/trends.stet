@@ -22,8 +22,8 @@ pub fn record_update(edit db: State, user: User, now: Moment, id: Str, parts: Pa
   db.trends.put(id, Private(id, Trend { points, updated_on: time.date(now) }))
 }
 
-// For a broker's new percentages, which aren't an update. The rules' proof can't follow the loop,
-// so the claims say what becomes of each trend.
+// For new percentages, which a broker has set or a move has brought, and which aren't an update.
+// The rules' proof can't follow the loop, so the claims say what becomes of each trend.
 pub fn record_growth(
   edit db: State,
   user: User,

@@ -30,7 +30,7 @@ pub fn set_calculated(broker: TestClient, launch: Str, percent: Int) {
   _ = broker.send(Server.launches.set_growth(launch, Edit.of(was, growth)))
 }
 
-fn points(viewer: TestClient, id: Str) -> List<Text> {
+pub fn points(viewer: TestClient, id: Str) -> List<Text> {
   viewer.send(Server.trends.of_satellite(id)).map(it => "{it.day} {it.listed} {it.likely}")
 }
 
