@@ -84,7 +84,7 @@ fieldset[name=code] { display: contents }
 .form-dialog:has(.sheet) form > footer { position: sticky; bottom: 0; z-index: 5; padding-block: .8rem; border-top: 1px solid var(--border); background: var(--popover) }
 .form-dialog:has(.sheet) form > footer .alert { flex-basis: 100%; max-width: none }
 .form-dialog:has(.sheet) form > footer + * { margin-bottom: 1rem }
-.imported .wrap, .names { overflow-wrap: anywhere }
+.imported .wrap, .names, form:has(.move), .latest { overflow-wrap: anywhere }
 .preview.stack { --gap: .3rem }
 .revised small { display: block }
 .people { align-items: start }

@@ -15,7 +15,6 @@ import ./parts { Project, add_part, kite_with_telescope }
 import ./people { invited }
 import ./records { Event, Name }
 import ./satellites { Booking, ask_for_place, booking, seen }
-import ./teams
 import ./trends { points, set_clock }
 
 with scenarios

@@ -69,6 +69,6 @@ pub view CancelDialog(satellite: Summary, on.close) {
   </FormDialog>
 }
 
-view NoteField() {
+pub view NoteField() {
   <label>"Note for the customer (optional)" <textarea name="note"></textarea></label>
 }

@@ -12,6 +12,7 @@ import ./delete_button { DeleteButton }
 import ./history_panel { HistoryPanel }
 import ./layout { Shell }
 import ./mass_bar { MassBar, MassLegend, VerdictBadge }
+import ./move_button { MoveButton }
 import ./parts_panel { PartsPanel }
 import ./satellite_menu { SatelliteMenu }
 import ./team_panel { TeamPanel }
@@ -49,6 +50,7 @@ view SatelliteScreen(id: Text, edit tab: Tab = :parts) at "/satellites/{id}" in 
     if @satellite.is_on_team {
       <SatelliteMenu satellite={@satellite} has_had_booking={@past.has_had_booking}/>
     } else {
+      <MoveButton satellite={@satellite} lines={@lines}/>
       <DeleteButton satellite={@satellite} past={@past}/>
     }
   </header>

@@ -5,8 +5,10 @@ import ../bookings { give_back_now }
 import ../decisions { ask_now, book }
 import ../launches { launch_edit }
 import ../main { play }
+import ../moves { add_named }
 import ../parts { add_part }
 import ./launch { Rideshare, rideshare }
+import ./moving { start_moving }
 
 with scenarios, test_tabs
 
@@ -42,6 +44,25 @@ test "a broker's confirmation for deleting fits a phone, even with the longest n
     tab.resize(390, 800)
     tab.click("Delete satellite…")
     expect not tab.overflows_horizontally(css("dialog"))
+  })
+}
+
+test "the confirmation for a move and its entry fit a phone, even with the longest names" {
+  set_time_limit(5m)
+  play(() => {
+    Rideshare { broker, ann, launch, .. } = rideshare()
+    id = book(broker, ann, launch, "W".repeat(55), 10)
+    next = add_named(broker, "M".repeat(60), "2027-11-01", 5)
+    tab = start_moving(broker, id, "{"M".repeat(60)} · Nov 1, 2027")
+    tab.resize(390, 800)
+    tab.click("Move")
+    expect tab.has_text(css("dialog"), "is unbooked on M")
+    expect not tab.overflows_horizontally(css("dialog"))
+      and not tab.overflows_horizontally(css(".move"))
+
+    _ = broker.send(launch_edit(broker, next, "2027-11-01", 50))
+    tab.click("Move")
+    expect tab.count(css("dialog")) == 0 and fits(ann, "/satellites/{id}?tab=history")
   })
 }
 
