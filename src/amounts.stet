@@ -1,7 +1,7 @@
 // Proves that the amount that's typed is the one that's saved, and that a summary shows what's
 // saved. State's rules can't see a call or its reply. They'd also hold if every call were refused,
-// so this proves exactly when a grant, a give-back, a revision or a delete is accepted. Nothing
-// calls this code.
+// so this proves exactly when a grant, a give-back, a move, a revision or a delete is accepted.
+// Nothing calls this code.
 import calls { Edit, Seen }
 import time
 import server/backend { Now, Staff, Tx, User }
@@ -69,6 +69,58 @@ spec fn may_give_back(db: State, seen: Booking, grams: Int, now: Moment) -> Bool
   parts = parts_in(db, seen.id) else return false
   is_current(db, seen, now)
     and satellite.booked - grams >= budget.likely_total(parts, launch.growth)
+}
+
+pub fn move_is_exact(
+  staff: Staff,
+  edit db: State,
+  edit tx: Tx,
+  seen: Seen<Booking>,
+  launch_id: Text,
+  note: Note,
+) -> ProofOnly<Bool> fails nothing {
+  // A row that was saved under another satellite's name couldn't be read.
+  proved require parts_in(db, seen.value.id) is not none and trend_in(db, seen.value.id) is not none
+  claim result
+
+  id = seen.value.id
+  spec is_allowed = staff.role >= 1 and may_move(db, seen.value, launch_id, tx.now)
+  decisions.move_satellite(staff, edit db, edit tx, seen, launch_id, note) catch _ {
+    return proof_only(not is_allowed)
+  }
+
+  prove is_allowed
+  prove only_moves(old db, db, id, launch_id)
+  prove newest_note(old db, db, id) == note
+  proof_only(
+    is_allowed and only_moves(old db, db, id, launch_id) and newest_note(old db, db, id) == note
+  )
+}
+
+spec fn may_move(db: State, seen: Booking, launch_id: Str, now: Moment) -> Bool {
+  satellite = satellite_in(db, seen.id) else return false
+  from = db.launches.row(satellite.launch_id) else return false
+  to = db.launches.row(launch_id) else return false
+  load = load_in(db, launch_id) else return false
+  is_as_seen(satellite, seen)
+    and launch_id != satellite.launch_id
+    and to.is_open(now)
+    and (satellite.booked == 0 or from.is_open(now))
+    and load.booked + satellite.booked <= load.capacity
+}
+
+// Whether this satellite is on that launch and otherwise as it was, and no other has changed.
+spec fn only_moves(before: State, after: State, id: Str, launch_id: Text) -> Bool {
+  was = satellite_in(before, id) else return false
+  satellite_in(after, id) == Satellite { ..was, launch_id }
+    and after.satellites.differs_only_at(before.satellites, id)
+    and identical(after.part_lists, before.part_lists)
+    and identical(after.teams, before.teams)
+}
+
+spec fn newest_note(before: State, after: State, id: Text) -> Text? {
+  row = try after.history.row((id, before.history.count_in(:under(id)) + 1))
+  (try row.read(private_rows.read_as(id))).note
 }
 
 pub fn team_delete_is_exact(user: User, edit db: State, seen: Seen<Booking>) -> ProofOnly<Bool>

@@ -109,8 +109,13 @@ export mutation move_satellite(
   }
 
   history.record(edit db, tx, id, :moved(from.name, to.name, to.growth), note: note)
-  trends.record_growth(edit db, user, tx.now, [id], from.growth, to.growth)
   access.save_satellite(edit db, id, Satellite { ..satellite, launch_id })
+  trends.record_growth(edit db, user, tx.now, id, from.growth, to.growth)
+
+  // The rules' proof needs to be told that a trend only changes along with the likely total.
+  prove identical(db.trends, (old db).trends) or db.part_lists.row(id) is not none
+  prove identical(db.trends, (old db).trends)
+    or state.masses_in(db, id) != state.masses_in(old db, id)
 }
 
 // What a broker saw of a satellite when they chose to delete it. Mass may have been granted and

@@ -83,7 +83,14 @@ export mutation set_growth(
   db.launches.put(id, Launch { ..launch, growth })
   aboard = db.satellites_on(id)
   history.record_for_each(edit db, tx, aboard, :set_growth(growth))
-  trends.record_growth(edit db, User.of_staff(staff), tx.now, aboard, launch.growth, growth)
+  trends.record_growth_for_each(
+    edit db,
+    User.of_staff(staff),
+    tx.now,
+    aboard,
+    launch.growth,
+    growth,
+  )
   growth
 }
 

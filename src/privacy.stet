@@ -410,8 +410,8 @@ pub fn removing_a_part_hides(
 
 // ## What other people do
 
-// For a customer outside a satellite's team, the world looks alike before and after it's deleted.
-// So by the proofs above, none of their replies changes.
+// For a customer outside a satellite's team, the world looks alike before and after it's deleted
+// or moved. So by the proofs above, none of their replies changes.
 pub fn team_delete_is_unseen(
   edit db: State,
   outsider: User,
@@ -435,5 +435,21 @@ pub fn broker_delete_is_unseen(
   claim result
 
   _ = decisions.delete_satellite(staff, edit db, seen) catch _ {}
+  proof_only(look_alike(old db, db, outsider))
+}
+
+pub fn move_is_unseen(
+  edit db: State,
+  outsider: User,
+  staff: Staff,
+  edit tx: Tx,
+  seen: Seen<Booking>,
+  launch_id: Text,
+  note: Note,
+) -> ProofOnly<Bool> fails nothing {
+  proved require outsider.role == 0 and db.teams.row((outsider.id, seen.value.id)) is none
+  claim result
+
+  _ = decisions.move_satellite(staff, edit db, edit tx, seen, launch_id, note) catch _ {}
   proof_only(look_alike(old db, db, outsider))
 }

@@ -68,7 +68,7 @@ fn is_plotted(db: State, id: Str, now: Moment) -> Bool {
 }
 
 // A satellite's listed mass and likely total, or none if there's no such satellite.
-fn masses_in(db: State, id: Str) -> (Size, Size)? {
+pub fn masses_in(db: State, id: Str) -> (Size, Size)? {
   launch = try db.launches.get((try inside(try db.satellites.get(id))).launch_id)
   row = db.part_lists.get(id) else return some((0, 0))
   parts = (try inside(row)).parts

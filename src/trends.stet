@@ -23,8 +23,24 @@ pub fn record_update(edit db: State, user: User, now: Moment, id: Str, parts: Pa
 }
 
 // For new percentages, which a broker has set or a move has brought, and which aren't an update.
-// The rules' proof can't follow the loop, so the claims say what becomes of each trend.
 pub fn record_growth(
+  edit db: State,
+  user: User,
+  now: Moment,
+  id: Str,
+  was: Growth,
+  growth: Growth,
+) {
+  parts = access.part_list(db, user, id, :see).parts
+  if budget.likely_total(parts, growth) != budget.likely_total(parts, was) {
+    var trend = access.trend(db, user, id, :see)
+    trend.points = with_point(trend.points, now, parts, growth)
+    db.trends.put(id, Private(id, trend))
+  }
+}
+
+// The rules' proof can't follow the loop, so the claims say what becomes of each trend.
+pub fn record_growth_for_each(
   edit db: State,
   user: User,
   now: Moment,
@@ -56,13 +72,7 @@ pub fn record_growth(
     }
 
     prove not ids[..done].has(id)
-    parts = access.part_list(db, user, id, :see).parts
-    if budget.likely_total(parts, growth) != budget.likely_total(parts, was) {
-      var trend = access.trend(db, user, id, :see)
-      trend.points = with_point(trend.points, now, parts, growth)
-      db.trends.put(id, Private(id, trend))
-    }
-
+    record_growth(edit db, user, now, id, was, growth)
     prove follows_growth(before, id, db.trends.row(id), now, was, growth)
   }
 }

@@ -211,10 +211,7 @@ test "a list from before there were trends has no points and isn't stale, until 
 test "new percentages give such a list a point, and still no day of last update" {
   (ann, now) = (backend.fake_user("ann"), in_june.start_of_day())
   var db = kite_with_no_trend()
-  record_growth(edit db, ann, now, ["kite"], usual_growth, Growth {
-    ..usual_growth,
-    calculated: 15,
-  })
+  record_growth(edit db, ann, now, "kite", usual_growth, Growth { ..usual_growth, calculated: 15 })
 
   expect of_satellite(ann, db, "kite") == [Point { day: in_june, listed: 8464, likely: 9711 }]
   expect satellites.summarize(db, ann, now, "kite").updated_on is none
