@@ -90,6 +90,8 @@ pub fn move_is_exact(
   }
 
   prove is_allowed
+  prove db.satellites.differs_only_at((old db).satellites, id)
+  prove satellite_in(db, id)?.launch_id == launch_id
   prove only_moves(old db, db, id, launch_id)
   prove newest_note(old db, db, id) == note
   proof_only(

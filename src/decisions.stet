@@ -6,7 +6,7 @@ import ../share/units { kilograms }
 import ./access
 import ./history
 import ./launches
-import ./records { Load, Note, Request, Satellite }
+import ./records { Launch, Load, Note, Request, Satellite }
 import ./satellites { Booking }
 import ./state { State }
 import ./trends
@@ -95,18 +95,7 @@ export mutation move_satellite(
   satellite = satellites.as_seen(db, user, seen, :decide)
   if launch_id == satellite.launch_id { fail calls.invalid("It's already on that launch.") }
   (from, to) = (launches.find(db, satellite.launch_id), launches.find_open(db, launch_id, tx.now))
-  if satellite.booked > 0 and not from.is_open(tx.now) {
-    fail calls.invalid(
-      "The date of {from.name} has passed, so its bookings are closed. Give it a new date first."
-    )
-  }
-
-  unbooked = access.load(db, user, launch_id).unbooked()
-  if satellite.booked > unbooked {
-    fail calls.invalid(
-      "It has {kilograms(satellite.booked)} booked, and only {kilograms(unbooked)} is unbooked on {to.name}."
-    )
-  }
+  check_move(satellite.booked, from, to, access.load(db, user, launch_id), tx.now)
 
   history.record(edit db, tx, id, :moved(from.name, to.name, to.growth), note: note)
   access.save_satellite(edit db, id, Satellite { ..satellite, launch_id })
@@ -116,6 +105,22 @@ export mutation move_satellite(
   prove identical(db.trends, (old db).trends) or db.part_lists.row(id) is not none
   prove identical(db.trends, (old db).trends)
     or state.masses_in(db, id) != state.masses_in(old db, id)
+}
+
+fn check_move(booked: Grams, from: Launch, to: Launch, load: Load, now: Moment) {
+  claim succeeds == (booked == 0 or (from.is_open(now) and load.booked + booked <= load.capacity))
+
+  if booked > 0 and not from.is_open(now) {
+    fail calls.invalid(
+      "The date of {from.name} has passed, so its bookings are closed. Give it a new date first."
+    )
+  }
+
+  if booked > load.unbooked() {
+    fail calls.invalid(
+      "It has {kilograms(booked)} booked, and only {kilograms(load.unbooked())} is unbooked on {to.name}."
+    )
+  }
 }
 
 // What a broker saw of a satellite when they chose to delete it. Mass may have been granted and
