@@ -103,18 +103,23 @@ pub fn load(db: State, user: User, launch_id: Str) -> Load {
   row.read(private_rows.read_as(state.brokers)) else panic("every load is the brokers'")
 }
 
-// Saves a change to a satellite, and keeps the loads in step. This reads the load even for a
-// customer who gives mass back, so it mustn't return anything.
+// Saves a change to a satellite, and keeps its rocket's load in step. This reads the load even for
+// a customer who gives mass back, so it mustn't return anything.
 pub fn save_satellite(edit db: State, id: Str, take changed: Satellite) {
   saved = db.satellites.get(id)?.read(private_rows.read_as(id)) else panic("it was just read")
-  if changed.launch_id != saved.launch_id {
-    add_to_load(edit db, saved.launch_id, -saved.booked)
-    add_to_load(edit db, changed.launch_id, changed.booked)
-  } else if changed.booked != saved.booked {
+  if changed.booked != saved.booked {
     add_to_load(edit db, saved.launch_id, changed.booked - saved.booked)
   }
 
   db.satellites.put(id, Private(id, changed))
+}
+
+// Puts a satellite on another launch, and takes its booking from one rocket's load to the other's.
+pub fn save_move(edit db: State, id: Str, launch_id: Text) {
+  saved = db.satellites.get(id)?.read(private_rows.read_as(id)) else panic("it was just read")
+  add_to_load(edit db, saved.launch_id, -saved.booked)
+  add_to_load(edit db, launch_id, saved.booked)
+  db.satellites.put(id, Private(id, Satellite { ..saved, launch_id }))
 }
 
 fn add_to_load(edit db: State, launch_id: Str, grams: Int) {

@@ -97,14 +97,14 @@ export mutation move_satellite(
   (from, to) = (launches.find(db, satellite.launch_id), launches.find_open(db, launch_id, tx.now))
   check_move(satellite.booked, from, to, access.load(db, user, launch_id), tx.now)
 
+  spec was = from.growth
+  spec growth = to.growth
   history.record(edit db, tx, id, :moved(from.name, to.name, to.growth), note: note)
-  access.save_satellite(edit db, id, Satellite { ..satellite, launch_id })
+  access.save_move(edit db, id, launch_id)
   trends.record_growth(edit db, user, tx.now, id, from.growth, to.growth)
-
-  // The rules' proof needs to be told that a trend only changes along with the likely total.
-  prove identical(db.trends, (old db).trends) or db.part_lists.row(id) is not none
-  prove identical(db.trends, (old db).trends)
-    or state.masses_in(db, id) != state.masses_in(old db, id)
+  prove state.keeps_trends_true(old db, db, id, tx.now) by {
+    trends.moving_keeps_the_rules(old db, db, tx.now, id, was, growth)
+  }
 }
 
 fn check_move(booked: Grams, from: Launch, to: Launch, load: Load, now: Moment) {

@@ -24,6 +24,7 @@ claim never uses private_rows.read_as except [
   access.reader_for,
   access.load,
   access.save_satellite,
+  access.save_move,
   state.State.rules,
   state.State.invariants,
 ]

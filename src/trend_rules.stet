@@ -61,6 +61,20 @@ spec fn trends_are_current(db: State) -> Bool {
   }
 }
 
+// Whether a change that isn't an update leaves this trend true, along with all the others.
+pub spec fn keeps_trends_true(before: State, after: State, id: Text, now: Moment) -> Bool {
+  opaque
+
+  (old_row, new_row) = (before.trends.row(id), after.trends.row(id))
+  follows_masses = if masses_in(after, id) == masses_in(before, id) {
+    identical(new_row, old_row)
+  } else {
+    is_plotted(after, id, now) and updated_in(new_row) == updated_in(old_row)
+  }
+
+  follows_masses and if trends_are_current(before) { trends_are_current(after) }
+}
+
 // Whether the newest point gives the present masses, and isn't from before today.
 fn is_plotted(db: State, id: Str, now: Moment) -> Bool {
   newest = points_in(db.trends.get(id)).last() else return false
@@ -68,7 +82,7 @@ fn is_plotted(db: State, id: Str, now: Moment) -> Bool {
 }
 
 // A satellite's listed mass and likely total, or none if there's no such satellite.
-pub fn masses_in(db: State, id: Str) -> (Size, Size)? {
+fn masses_in(db: State, id: Str) -> (Size, Size)? {
   launch = try db.launches.get((try inside(try db.satellites.get(id))).launch_id)
   row = db.part_lists.get(id) else return some((0, 0))
   parts = (try inside(row)).parts

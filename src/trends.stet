@@ -77,6 +77,29 @@ pub fn record_growth_for_each(
   }
 }
 
+// Among all of a move's edits, the rules' proof can't find this by itself.
+pub proof fn moving_keeps_the_rules(
+  before: State,
+  after: State,
+  now: Moment,
+  id: Text,
+  was: Growth,
+  growth: Growth,
+) {
+  require identical(after.launches, before.launches)
+    and identical(after.part_lists, before.part_lists)
+  require after.satellites.differs_only_at(before.satellites, id)
+  require after.trends.differs_only_at(before.trends, id)
+  require growth_for(before, id) == was and growth_for(after, id) == growth
+  require follows_growth(before, id, after.trends.row(id), now, was, growth)
+  claim state.keeps_trends_true(before, after, id, now)
+}
+
+spec fn growth_for(db: State, id: Text) -> Growth? {
+  row = try db.satellites.row(id)
+  (try db.launches.row((try row.read(private_rows.read_as(row.owner))).launch_id)).growth
+}
+
 // Whether `row` is what new percentages should make of a satellite's trend.
 spec fn follows_growth(
   db: State,
