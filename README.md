@@ -13,9 +13,12 @@ A customer can't start another satellite while they have 100 with no booking, an
 In an imported CSV sheet, a comma that's not in quotes always ends a cell. So under `Name,Stage,Quantity,Grams each,Notes`, the row `Frame,weighed,1,1,200` is a frame of 1 g with the note "200". Write `1200`, and check the preview, which lists every row as it was read. A sheet whose cells are separated by tabs or semicolons isn't cut at commas.
 
 ## What's proved
-`stet prove` shows these for every input. It takes Stet's store on trust, including that changes take effect one at a time, and that sign-in finds the right person and role. A proof says nothing of a call that panics or runs out of memory, which saves nothing.
+`stet prove` shows these for every input. They have some limits in common:
+- They cover the server and the shared sums. Reading what's typed or imported, and all that the page shows, is only tested.
+- They trust Stet's store, including that changes take effect one at a time, and that sign-in finds the right person and role.
+- They say nothing of a call that panics or runs out of memory, which saves nothing.
 
-**For every mutation,** including any that's added later. They're also checked at each change (src/state.stet), and none is skipped.
+**Every change keeps these rules,** even a kind of change that's added later (src/state.stet). Data that an earlier release saved is only checked for two things, at a start: that each rocket's booked mass is the sum of its bookings, and that each booking is the sum of its history.
 - The bookings on a rocket never total more than its capacity.
 - A booking only grows when a broker grants its team's request, by no more than was asked, and that uses the request up. An open request is never replaced by another.
 - A customer never lowers a booking below the likely total of the parts that are listed at that moment. A broker can cancel one, but can't trim it.
@@ -25,35 +28,40 @@ In an imported CSV sheet, a comma that's not in quotes always ends a cell. So un
 - A launch closes at the end of its day in UTC. After that no booking changes or is asked for, and its percentages are fixed, until it's given a new date. That date can't be in the past.
 - Only a broker moves a satellite, and only to an open launch. One that has mass booked never leaves a closed launch. A move never changes its parts, team, booked mass or open request.
 - A launch that has satellites isn't removed, nor a satellite that has mass booked. A satellite's parts, trend, history and team are deleted with it.
-- Each move, and each change to a booking, a request or the percentages, adds one entry to the satellite's history, with the right kind, amount, person and time. A move's has both launches' names as they were then, and the new percentages. No other entry is added, and none is rewritten. An entry's note is only tested.
-- A trend's newest point always gives its satellite's present listed mass and likely total. A point from before today is never changed or made up, and only goes with its satellite.
-- Each change to a satellite's parts makes today its day of last update, and gives its trend a point. New percentages or a move that change its likely total give it a point, and aren't an update. Nothing but those, or a save by its team, changes a trend. If the clock has been set back, the point may have a later day than today.
+- Each move, and each change to a booking, a request or the percentages, adds one entry to the satellite's history, with the right kind, amount, account and time. A move's entry has both launches' names as they were then, and the new percentages. An entry's note is only tested.
+- No other entry is added, and no saved entry is rewritten. But the screen shows just the latest 200, each under the name that its account has now, which its owner can change.
+- A trend's newest point always gives its satellite's present listed mass and likely total. A point from before today is never changed or made up, and is only deleted with its satellite.
+- Changing a satellite's parts is an update, so it sets the day of last update and gives the trend a point for today. New percentages or a move that change the likely total give it a point too, but aren't an update. Only those, or a save by its team, change a trend. If the clock has been set back, the point may have a later day than today.
 
-These are about changes. Of the rows that an earlier release saved, a start checks only that loads and histories add up.
+**These calls are accepted exactly when they should be** (src/amounts.stet), assuming that a satellite's parts and trend were saved under its own id. Here "as they saw it" means that the satellite's launch, booking and request are those that the sender's screen showed. Its parts and percentages may have changed since.
+- A broker can grant mass to a satellite that's as they saw it, on an open launch, up to what was asked for and what's unbooked. Its booking grows by just that amount.
+- A team can give mass back from a satellite that's as they saw it, on an open launch, if what's left covers its likely total. Its booking falls by just that amount.
+- A broker can move a satellite that's as they saw it to another open launch with room for its booking, if its own launch is open or it has nothing booked. It ends up on the launch that they chose.
+- A team can delete a satellite that's as they saw it, if it has nothing booked and has never had a grant.
+- A broker can delete a satellite that's as they saw it, if it has nothing booked and its history has no new entry.
+- A team can revise its list with 1 to 500 rows, if the parts are as they were in its preview. That saves just the list that the preview was worked out from (src/parts.stet). It counts as an update even if it changes nothing, and it changes no booking, request or history.
+- None of these changes another satellite's booking, request or launch, and a move or a revision leaves other satellites' parts alone.
 
-**For the amounts** (src/amounts.stet).
-- A grant adds just what was typed to the booking, and a give-back takes just that off it. Neither changes another satellite.
-- Each is accepted exactly when the right person sends it from a screen that's up to date, the launch is open, and the amount is allowed.
-- A move is accepted exactly when a broker sends it, the satellite's launch, booking and request are as they saw them, the new launch is another open one with room for the booking, and the old one is open or nothing is booked. That assumes that its parts and trend were saved under its own id. A move puts it on the launch that was chosen, and changes no other satellite.
-- A team's delete is accepted exactly when its screen is up to date, nothing is booked and the history has no grant. A broker's is accepted exactly when nothing is booked, and the launch, the booking, the request and the number of entries in the history are as they saw them. Each removes that satellite and changes no other.
-- A revision is accepted exactly when its team sends it, the parts are as they were in its preview, and the sheet has 1 to 500 parts. It counts as an update even if it changes nothing, and it changes no booking, request or history, and no other satellite's parts. It saves just the list that the preview is worked out from, which is claimed in src/parts.stet. Drawing that preview is only tested.
-- A trend's reply gives its saved points.
-- A history's reply says that there has been a booking exactly when the history has a grant, however old.
-- A request for more, a capacity and the percentages are saved as they were typed. For a satellite's first request, and for parts that aren't from a revision, that's only tested.
-- A satellite's summary gives its saved booking and request, and the sums below for its saved parts and its launch's percentages. It gives the saved day of its last update, and says that it's stale exactly when that's more than 30 days ago, mass is booked and the launch is open.
+**These figures are saved and sent as they should be** (src/amounts.stet).
+- A request for more, a capacity and the percentages are saved as they were sent. For a satellite's first request, and for parts that aren't from a revision, that's only tested.
+- A satellite's summary has its saved booking, request and day of last update, and the sums below for its saved parts and its launch's percentages.
+- It's marked stale exactly when its last update was more than 30 days ago, it has mass booked and its launch is open.
+- A trend is sent with just its saved points.
+- A satellite is said to have had a booking exactly when its history has a grant, however old.
 
-**For the sums** (share/).
+**The sums are right** (share/).
 - A line's allowance is its stage's percentage of its mass, rounded up to a gram. The likely total adds up the lines and their allowances.
 - The weighed, calculated and estimated subtotals each add up just that stage's parts, and the rest of the likely total is allowance.
 - A satellite with parts and a booking is "Within booking" exactly when its likely total fits, "Likely over" when only its listed mass does, and "Over" when that doesn't either.
-- No part would free more allowance than the one that's advised, a tie goes to the one that was listed first, and none is advised only if none would free any.
-- A revision uses each row of its sheet once, with that row's values, and only matches it with a part of the same name. Each part is either matched once or listed as removed. That it finds every match, pairs repeated names in order and keeps each part's place is only tested, against a plain model.
+- No part would free more allowance than the one that's advised, a tie goes to the one that was listed first, and none is advised only if none would free any. What weighing everything would free is only tested.
+- A revision uses each row that was read from its sheet once, with that row's values, and only matches it with a part of the same name. Each part is either matched once or listed as removed. That it finds every match, pairs repeated names in order and keeps each part's place is only tested, against a plain model.
 
-**For privacy** (src/privacy.stet). No reply or refusal that's listed here depends on any rocket's load, or on another team's satellites, parts, trends, updates, histories or members, or on how many there are.
-- It covers what a customer reads: the launches on offer, their list of satellites, and a satellite's summary, parts, trend, history and team.
-- It covers what they do: starting, renaming or deleting a satellite, asking, withdrawing, giving back, and each change to parts, including a revision. Apart from deleting, where just the reply is covered, it also shows that none copies anything hidden into their own rows.
-- When a team or a broker deletes a satellite, or a broker moves one, nothing that those replies depend on changes for a customer outside its team.
-- It treats launches and people's names as known, and a new satellite's random id as unused. It says nothing of how long a reply takes, or of what a broker's decision or note gives away. An export that's added later needs a proof of its own.
+**Customers learn nothing of each other's satellites** from the calls below (src/privacy.stet). No reply or refusal depends on how full a rocket is, or on other teams' satellites, parts, trends, updates, histories or members, or on how many there are.
+- That covers what a customer reads: the launches on offer, their list of satellites, and a satellite's summary, parts, trend, history and team.
+- It covers what they do: starting, renaming or deleting a satellite, asking, withdrawing, giving back, and each change to parts, including a revision. None of those copies another team's data into their own, though for deleting only the reply is covered.
+- When a satellite is deleted or moved, none of those replies changes for a customer outside its team.
+- It doesn't cover who else has an account, since the proof treats people's names, like launches, as public. Nor does it cover how long a reply takes, or what a broker's decision or note gives away.
+- It assumes that a new satellite's random id is unused. A call that's added later needs a proof of its own.
 
 The compiler also checks that only src/access.stet and the rules can grant the right to read a private row. That doesn't cover an index, such as the one that tells whether a satellite has had a grant.
 
@@ -68,7 +76,7 @@ The limit on a customer's satellites that have no booking is checked whenever on
 - That the mutations other than a grant, a give-back, a move, a revision and deleting a satellite accept what they should, and the figures in a broker's manifest and the entries in a history's reply. src/model.tests compares the server with a plain model of bookings, moves and trends, and a search sends generated requests to every route, looking for a panic.
 - That saving a part by hand counts as an update even if it changes nothing.
 - Everything on the page, including its words, figures, bars, tables and chart, a revision's counts and warnings, a move's confirmation, the likely mass aboard, and how many weighings would bring a satellite back within its booking.
-- Importing and downloading parts. Generated sheets with stray quotes, commas in numbers or a repeated heading have to be read as they were meant, or refused, unless the slip leaves a valid table, as above. The preview has to list just the parts that are then saved.
+- Importing and downloading parts. Generated sheets with stray quotes, commas in numbers or a repeated heading have to be read as they were meant, or refused, unless the slip leaves a valid table, as above. In those sheets no row leaves off its last cells, and stray quotes can hide a row of a sheet where one does (REVIEWS.md). The preview has to list just the parts that are then saved.
 - People who act at once. With `--thorough`, each race is run many times in varied orders, and three calls at once have to match the model in some order.
 - Stale screens, lost replies, crashes and restarts.
 
