@@ -34,3 +34,43 @@ I saw each of these. No rule forbids them, but they could hurt someone.
 - **A customer who is made a broker can grant their own open request,** as NOTES.md says.
 - **An unquoted `1,200` under Grams each, before a Notes column, is read as 1 g,** as README.md says.
 - **After a reload with an unsaved sheet, the notice that quotes it covers the next import's button** and much of its preview.
+
+## 2027-01-09, a second look, of 91e717a
+The code is the same as above, so those two bugs are still open. I ran the built server, over HTTP and in Chromium, and used a scene for the clock. These gave right answers:
+- **Upgrades:** data from three earlier releases, a page left open across an upgrade, and going back after a move.
+- **Running it:** a data file cut short, a linked or missing data folder, two servers on one folder, a restart with mail waiting on a silent relay, and ADMIN_EMAIL set to a demoted admin, a customer or an invitee.
+- **Accounts:** open screens of people who are taken off a team, demoted or disabled, and two admins demoting each other at once, 20 times.
+- **Two people editing:** the same part, a part that a revision removes, removing a part that has just been weighed, and the percentages.
+- **Input:** grams typed in four languages, the year 9999 and beyond, odd addresses, a dozen odd sheets, a file that isn't UTF-8, and one of 50,000 rows.
+
+### Bugs
+**1. A stranger can appear under someone else's address when a broker adds to a team.** Create an account as eve@example.com, with the name `Bo (bo@example.com)` followed by 80 em spaces (U+2003). Bo has no account yet. As the broker, in a window 1,280 pixels wide, open the Team tab of Ann's Kite, type `bo@example.com`, pick the one match, and press "Add to the team".
+- Right answer: the broker sees that the account's address is eve@example.com before adding it. That address is all that they have to go by, and customers must never see each other's parts or bookings.
+- What it did: both the option and the filled field showed just "Bo (bo@example.com)", in the form of a real account. The true address was out of sight to the right, with only a scroll bar under the list as a hint. The team's list showed it once Eve was on the team. She then read Kite's parts, and gave back 4 kg of its 10 kg.
+- If Bo does have an account, the list has two options that begin alike.
+
+**2. After a lost reply, a grant's dialog can stay open as if nothing was saved, and a second press grants again.** Kite has 10 kg booked, and asks for 2 kg. The broker presses Grant in its dialog, and their browser's replies are lost for 14 seconds. Meanwhile Ann, who has her 2 kg, asks for 5 kg more. The connection comes back, and the broker presses Grant again.
+- Right answer: 12 kg booked, and the request for 5 kg still open. The broker made one decision, so the dialog should close once that's saved, or the second press should be stopped, as it is when a request changes under an open dialog.
+- What it did: the dialog stayed open with 2.000 in its field and no notice, though its sentence now had the new figures. The second press made the booking 14 kg, and closed the new request as "granted 2.000 kg of the 5.000 kg asked for". A broker can't trim a booking, so they can't undo that.
+- Decline does the same, and its second press declined the new request.
+
+**3. An import doesn't warn of a part that's already listed, if its name was typed with a space at the end.** Add a part by hand as `Telescope `, of 5,000 g. Then choose Import, leave it on "Add to the list", and paste this:
+
+    Name,Stage,Quantity,Grams each
+    Telescope,estimated,1,5000
+
+- Right answer: "1 name is already on the list", as for a name that was typed without the space. Nobody can see the space, and a revision takes the two for the same part.
+- What it did: it offered to add a second telescope, with no warning. It does so even if the sheet has the space too.
+
+**4. The picture of a rocket draws small bookings as empty space.** On a launch of 300 kg, book 100 satellites at 2 kg each, and list 2,500 g for 20 of them and 1,000 g for the rest. Open the launch on a screen 390 pixels wide.
+- Right answer: two thirds of the rocket is colored, and some of that is red for "Over", as its legend says.
+- What it did: the booked part was blank, and paler than "Unbooked", so the rocket looked empty. The figures above it were right. At 1,280 pixels the same happened to 60 bookings of 1.33 kg on a launch of 1,000 kg.
+
+### For the owner to decide
+I saw each of these. No rule forbids them, but they could hurt someone.
+- **Signing in again lets a revision remove a part that was added meanwhile.** Ann's session ended with a preview open, and Bo added a weighed Radio. She signed in, and her first press of Save removed it. The preview had changed to say so, but it's only while she stays signed in that such a change stops the press.
+- **A request doesn't say whose account it's from.** Two customers each asked for 3 kg for "Kite", of "Lab", and the broker's two rows were identical. Only the satellite's Team tab has an address.
+- **A change to a team isn't in the history,** so nothing there shows who could once see a satellite, or who let them in.
+- **A disabled customer's request can still be granted,** and the Team tab doesn't say that they're disabled.
+- **One save while the server's clock is ahead stops a trend until that date.** After a save with the clock a year ahead, updates in March, April and May all went into one point, dated the next March. NOTES.md has that rule, but nothing can mend the trend afterward.
+- **Nothing marks a likely mass aboard that's over the capacity.** A rocket of 10 kg gave 14.400 kg as a plain figure, beside 5.000 kg unbooked. Only the satellite was marked as over.
