@@ -1,9 +1,5 @@
 # Notes
 
-## Open questions
-- **May a booked satellite be moved off a launch that has closed,** as when it missed its flight? The ticket on moves doesn't refuse that, but it would unbook mass after the launch day, which a rule below forbids. So it's refused until that launch is given a new date. A satellite with nothing booked can be moved off a closed launch.
-- **What should happen when the new launch has no room for the whole booking?** The ticket doesn't say. Bookings never total more than a capacity, and a move never trims one, so it's refused, and the broker is told how much is unbooked there. An open request needn't fit.
-
 ## Rules that must always hold
 
 ### Who may see and do what
@@ -47,6 +43,8 @@
 - A satellite is "likely over" if only its allowance takes it past its booking, and "over" if its listed parts do.
 - A launch closes at the end of its day in UTC. Its percentages are then fixed too, but parts can still change, and requests can be declined or withdrawn. A new date, which can't be in the past, opens it again.
 - A satellite can be moved to any other open launch that has room for its booking. It takes its whole booking, its open request, and its parts, team, history and trend, and its mass on the old launch becomes unbooked. The new launch's percentages then apply, even if that takes it over its booking.
+- A move needs room for the whole booking, though not for an open request. Without that it's refused, and the broker is told how much is unbooked there.
+- A booked satellite can't leave a closed launch until that has a new date. One with nothing booked can.
 - The confirmation for a move gives the booking, any open request, and the likely total now and with the new launch's percentages. The move is refused if the satellite's launch, booking or request isn't as the broker saw it. New parts or percentages don't stop it.
 - Any other decision about a booking or a request, by a broker or the team, is refused if the satellite isn't on the launch that their screen showed.
 - A move's entry in the history has the broker, the time, any note, the new percentages, and both launches' names as they were then.
