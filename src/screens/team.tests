@@ -1,9 +1,11 @@
 // A broker knows an account by its address, since anyone can take any name.
 import test_tabs { BrowserTab, css, role }
 import server/scenarios { TestClient, becomes_true }
-import ../account { joined_as }
+import ../account { UserName, joined, joined_as, signed_in }
+import ../launches { add_launch }
 import ../main { play }
 import ../parts { kite_with_battery }
+import ../satellites { ask_for_place }
 import ../teams
 
 with scenarios, test_tabs
@@ -67,5 +69,71 @@ test "a phone shows all of an address that only begins like a colleague's, befor
     desk.click("Add")
     expect team(broker, kite) == ["ann@example.com", "bo@example.com"]
     expect becomes_true(5s, () => colleague.is_visible("Kite"))
+  })
+}
+
+// What a name could be made of, to hide an address, reorder it or pass for it.
+table Trick | typed: Str         | times: Size {
+  plain     | "Bo"               | 1
+  address   | "(bo@example.com)" | 1
+  wide      | "W"                | 43
+  em_spaces | "\u{2003}"         | 43
+  blanks    | "\u{2800}"         | 43
+  new_lines | "\n\u{2028}"       | 5
+  override  | "\u{202e}"         | 1
+  isolates  | "\u{2069}\u{2067}" | 1
+  hebrew    | "\u{5d0}1"         | 3
+  accents   | "\u{30d}"          | 43
+}
+
+// It has 254 characters, and no hyphen to break a line at.
+fn longest_address() -> Text { "{"w".repeat(64)}@{"{"w".repeat(60)}.".repeat(3)}museum" }
+
+// Whether the page shows an address in one piece, with none of it cut off or beyond the window.
+fn is_whole(tab: BrowserTab, within: Str, email: Str, width: Int) -> Bool {
+  address = css("{within} *", text: email)
+  tab.is_visible(address)
+    and not tab.overflows_horizontally(address)
+    and tab.bounding_boxes(address).all(box => 0.0 <= box.x and box.x + box.width <= F64(width))
+}
+
+test "whatever an account's name, a broker who gives it access goes by its whole address" {
+  set_time_limit(5m)
+  (trick, is_long, width) = (each(Trick.all), each(false, true), each(390, 1280))
+  padding = trick.typed.repeat(trick.times)
+  name = UserName.of("{padding}bo@example.com{padding}") else panic("each trick is short enough")
+  email = if is_long { longest_address() } else { "eve@example.com" }
+  play(() => {
+    (broker, _) = (signed_in("admin"), joined_as(name, email))
+    satellite = if is_long { "W".repeat(55) } else { "Kite" }
+    kite = ask_for_place(joined("ann"), add_launch(broker), satellite, 10)
+    desk = look_for_bo(broker, kite, width)
+    expect desk.texts(role(:option)).map(it => it.starts_with(email)) == [true]
+    expect is_whole(desk, "[role=option]", email, width)
+
+    // The name gets one line under the address, so no part of it looks like another option.
+    option = desk.bounding_box(role(:option))
+    address = desk.bounding_box(css("[role=option] *", text: email))
+    expect address.x - option.x < 16.0 and address.y - option.y < 16.0
+    expect option.height - address.height < 40.0
+
+    desk.click(role(:option))
+    expect desk.value(field) == email
+    desk.click("Add to the team")
+    expect desk.texts(css("dialog :is(h2, p)")) == [
+      "Add {email} to the team?",
+      "They'll be able to see and change the parts of {satellite}, and give back its mass.",
+    ]
+    expect not desk.overflows_horizontally(css("html, dialog, dialog *"))
+    desk.click("Add")
+    expect team(broker, kite) == ["ann@example.com", email]
+
+    // On the People screen, an admin can make an account a broker.
+    for screen in ["/satellites/{kite}?tab=team", "/people"] {
+      desk.visit(screen)
+      expect is_whole(desk, ".list", email, width)
+      row = desk.bounding_box(css(".list li", showing: email))
+      expect desk.bounding_box(css(".list *", text: email)).y - row.y < 60.0
+    }
   })
 }
