@@ -8,6 +8,7 @@
 - **A satellite's team** sees its parts, booking, history and trend. Only they can rename it, change its parts, ask for more mass, withdraw a request or give mass back. They can delete it if it has never had a booking.
 - **A broker** sees every satellite, and its parts and trend, which they can't change. Only a broker can add or change a launch, set its growth percentages, grant or decline a request, cancel a booking, move a satellite to another launch, or change a team. A broker can delete any satellite that has no mass booked, whether or not it once had, and whether its launch is open or closed. A broker never acts for a team, even one that they were on. They stay on its list, and may grant a request that was already open, since the history names who granted it.
 - **An admin** is a broker who also gives out roles.
+- A broker is shown an account's whole, true address before it's added to a team, whatever its name.
 
 ### Mass
 - The bookings on a rocket never total more than its capacity, even when two increases are granted at the same moment, a satellite is moved to it, or the capacity is lowered.
@@ -68,5 +69,8 @@
 - "Likely mass aboard" adds up the booked satellites. It counts one with no parts at its booking, and says how many it counted that way.
 - An import's buttons stay in view, however long its preview. A mass and its unit are never split over two lines.
 - Disabling someone who has been invited ends their link. Once they're enabled, they need inviting again.
+- A broker finds an account to add to a team by its name or its address, and addresses that match are offered first. Each option begins with the address, and has the name on one line below. The field, once it's filled, has the address alone.
+- Adding to a team takes a confirmation, which names the satellite, and names the account by its whole address alone.
+- A team's list and the People screen show each address whole, under at most two lines of its name.
 - Teammates see each other's names and email addresses.
 - Nobody is emailed about a request or a decision. Open screens show them at once.

@@ -33,9 +33,16 @@
 .tiles { display: grid; grid-template-columns: repeat(auto-fill, minmax(min(26rem, 100%), 1fr)); gap: 1rem }
 .tile { --gap: .6rem; align-content: start; color: inherit; text-decoration: none }
 .tile:hover { border-color: var(--primary) }
-h1, h2, hgroup p, .tile p, .list li > div { overflow-wrap: anywhere }
+h1, h2, hgroup p, dialog p, .tile p, .list li > div { overflow-wrap: anywhere }
 
 .offers li small { white-space: normal }
+
+/* Anyone can take any name, so a name is kept within bounds, and an address is always shown whole. */
+.account > span { display: -webkit-box; -webkit-box-orient: vertical; -webkit-line-clamp: 2; overflow: hidden }
+.account > small, .candidate > div { white-space: normal; overflow-wrap: anywhere }
+.candidate { display: block; max-width: min(32rem, 100vw - 3rem); padding-block: .35rem }
+.candidate > div { font-weight: 600 }
+.candidate > small { display: block; height: 1lh; overflow: hidden; color: var(--muted-foreground); text-overflow: ellipsis; white-space: nowrap }
 
 .form-dialog { width: 30rem }
 .form-dialog > h2 { margin-bottom: 1rem }
@@ -78,7 +85,7 @@ fieldset[name=code] { display: contents }
 .trio { display: grid; grid-template-columns: repeat(3, 1fr); gap: 1rem; align-items: start }
 .impacts .badge { min-width: 7.5rem; justify-content: center }
 .add-teammate { align-items: start; max-width: 36rem }
-.add-teammate input { width: 100% }
+.add-teammate input { width: 100%; text-overflow: ellipsis }
 .sheet { min-height: 8rem; max-height: 16rem; font-family: ui-monospace, monospace; font-size: .8rem; white-space: pre }
 .form-dialog:has(.sheet) { width: 46rem; padding-bottom: 0; scroll-padding-bottom: 5rem }
 .form-dialog:has(.sheet) form > footer { position: sticky; bottom: 0; z-index: 5; padding-block: .8rem; border-top: 1px solid var(--border); background: var(--popover) }

@@ -57,7 +57,7 @@ view InviteForm(is_admin: Bool) {
 view PersonRow(person: Person, is_admin: Bool) {
   <li tabindex="-1">
     <Avatar name={person.name}/>
-    <div>{person.name}<small>{person.email}</small></div>
+    <div class="account"><span>{person.name}</span><small>{person.email}</small></div>
     if person.is_invited { <span class="badge warning">"invited"</span> }
     if person.is_disabled { <span class="badge danger">"disabled"</span> }
     <span class="badge" class.primary={person.role is not :customer}>{person.role.name}</span>

@@ -85,7 +85,12 @@ view SatelliteScreen(id: Text, edit tab: Tab = :parts) at "/satellites/{id}" in 
       />
       :trend => <TrendPanel id={id} booked={@satellite.booking.booked}/>
       :history => <HistoryPanel past={@past}/>
-      :team => <TeamPanel id={id} team={@team} may_change={not @satellite.is_on_team}/>
+      :team => <TeamPanel
+        id={id}
+        satellite_name={@satellite.details.name}
+        team={@team}
+        may_change={not @satellite.is_on_team}
+      />
     }
   </tabs.Panel>
 }

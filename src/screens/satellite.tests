@@ -132,8 +132,9 @@ test "a broker finds a customer and adds them to the team, and later takes them 
     (broker, _, kite) = kite_with_battery()
     (colleague, desk) = (joined("bo").open_tab("/"), broker.open_tab("/satellites/{kite}?tab=team"))
     desk.type("Customer to add", "bo")
-    desk.click("bo (bo@example.com)")
+    desk.click(css("[role=option]", text: "bo@example.com bo"))
     desk.click("Add to the team")
+    desk.click("Add")
     expect desk.texts(css(".team small")) == ["ann@example.com", "bo@example.com"]
     expect becomes_true(5s, () => colleague.is_visible("Kite"))
 
