@@ -3,10 +3,12 @@ import test_server { every_time }
 import test_tabs { css }
 import server/scenarios { TestClient, becomes_true, wait }
 import ../account { joined, signed_in }
-import ../decisions { ask_now, book }
+import ../bookings { give_back_now }
+import ../decisions { ask_now, book, grant_now, moving }
 import ../history
 import ../launches { add_launch }
 import ../main { play }
+import ../moves { add_named }
 import ../satellites { booking }
 
 with scenarios, test_tabs
@@ -49,4 +51,61 @@ test "a grant or a refusal whose reply is lost leaves the team's next request op
     desk.click("Grant")
     expect position(ann, kite) == (booked + 5000, 0)
   })
+}
+
+// Each dialog that changes a booking or a request, with anything that has to be typed in it.
+table Decision | opener: Str               | field: Str               | typed: Str           | accept: Str {
+  grant        | "Grant Kite"              | ""                       | ""                   | "Grant"
+  decline      | "Decline Kite"            | ""                       | ""                   | "Decline"
+  cancel       | "Cancel booking…"         | ""                       | ""                   | "Cancel the booking"
+  move         | "Move to another launch…" | "New launch"             | "Dusk · Nov 1, 2027" | "Move"
+  ask          | "Ask for more"            | "Extra mass (kg)"        | "2"                  | "Send request"
+  give_back    | "Give mass back"          | "Mass to give back (kg)" | "2"                  | "Give it back"
+}
+
+// A page tries again for 30 seconds. If only its saves go unanswered, it then can't tell what
+// became of one.
+table Outage      | seconds: Int | only: Str {
+  brief           | 14           | "/_calls/"
+  long            | 90           | "/_calls/"
+  brief_for_saves | 14           | ""
+  long_for_saves  | 90           | ""
+}
+
+test "once any decision is saved, its dialog closes, even if it could be made again" {
+  (decision, outage) = (each(Decision.all), each(Outage.all))
+  play(() => {
+    (broker, ann) = (signed_in("admin"), joined("ann"))
+    (launch, _) = (add_launch(broker), add_named(broker, "Dusk", "2027-11-01", 50))
+    kite = book(broker, ann, launch, "Kite", 10)
+    if decision is :grant | :decline { ask_now(ann, kite, 2) }
+    tab = match decision {
+      :grant | :decline => broker.open_tab("/launches/{launch}")
+      :cancel | :move => broker.open_tab("/satellites/{kite}")
+      :ask | :give_back => ann.open_tab("/satellites/{kite}")
+    }
+
+    tab.click(decision.opener)
+    if decision.field != "" { tab.type(decision.field, decision.typed) }
+    entries = history_size(ann, kite)
+    tab.set_network(:lost_reply(every_time), only: outage.only)
+    tab.click(decision.accept)
+    expect history_size(ann, kite) == entries + 1
+
+    match decision {
+      :grant | :decline | :cancel => ask_now(ann, kite, 5)
+      :move => broker.send(moving(broker, kite, launch))
+      :ask => grant_now(broker, kite, 2)
+      :give_back => give_back_now(ann, kite, 1)
+    }
+
+    wait(1s * outage.seconds)
+    tab.set_network(:ok)
+    expect becomes_true(20s, () => tab.count(css("dialog")) == 0)
+    expect history_size(ann, kite) == entries + 2
+  })
+}
+
+fn history_size(team: TestClient, id: Str) -> Int {
+  team.send(Server.history.of_satellite(id)).latest.size
 }
