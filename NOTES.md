@@ -48,6 +48,7 @@
 - A booked satellite can't leave a closed launch until that has a new date. One with nothing booked can.
 - The confirmation for a move gives the booking, any open request, and the likely total now and with the new launch's percentages. The move is refused if the satellite's launch, booking or request isn't as the broker saw it. New parts or percentages don't stop it.
 - Any other decision about a booking or a request, by a broker or the team, is refused if the satellite isn't on the launch that their screen showed.
+- Once a decision about a booking or a request is saved, its dialog closes, and no further press in it decides anything. It also closes, with a notice, if the page can't find out whether the decision was saved.
 - A move's entry in the history has the broker, the time, any note, the new percentages, and both launches' names as they were then.
 - A launch can only be removed while it has no satellites. A satellite's parts, history, trend, team and open request are deleted with it. Both confirmations for deleting name its trend among what will be lost.
 - A satellite has had a booking if its history has a grant. Its team is then not offered Delete, and once nothing is booked, their screen says that it's kept as a record.

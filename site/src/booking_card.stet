@@ -8,7 +8,7 @@ import ../../src/bookings
 import ../../src/history { History }
 import ../../src/satellites { Booking, Summary }
 import ./decision_dialogs { CancelDialog }
-import ./form_dialog { FormButtons, FormDialog }
+import ./form_dialog { FormButtons, FormDialog, may_be_saved }
 import ./history_panel { HappeningText }
 import ./layout { Field }
 
@@ -104,8 +104,11 @@ view AskDialog(booking: Booking, shortfall: Int, on.close) {
   <FormDialog title="Ask for more mass" on.close={on.close()}>
     <form
       on.submit={
-        await Server.bookings.ask_for_more(@decision.seen, form)
-        on.close()
+        await Server.bookings.ask_for_more(@decision.seen, form) catch problem {
+          if may_be_saved(problem) { await on.close() }
+          fail problem
+        }
+        await on.close()
       }
     >
       <p>
@@ -133,9 +136,12 @@ view GiveBackDialog(booking: Booking, spare: Int, on.close) {
   <FormDialog title="Give mass back" on.close={on.close()}>
     <form
       on.submit={
-        await Server.bookings.give_back(@decision.seen, form)
+        await Server.bookings.give_back(@decision.seen, form) catch problem {
+          if may_be_saved(problem) { await on.close() }
+          fail problem
+        }
         toasts.show("Your booking has been lowered.", kind: :success)
-        on.close()
+        await on.close()
       }
     >
       <p>

@@ -1,10 +1,9 @@
-// The forms in which a broker decides about a booking. A grant or a refusal ends the request, and
-// its dialog goes with the request's row.
+// The forms in which a broker decides about a booking.
 import calls
 import ../../share/units { kilograms, typed_kilograms }
 import ../../src/decisions
 import ../../src/satellites { Summary }
-import ./form_dialog { FormButtons, FormDialog }
+import ./form_dialog { FormButtons, FormDialog, may_be_saved }
 import ./layout { Field }
 
 pub view GrantDialog(satellite: Summary, asked: Int, unbooked: Int, on.close) {
@@ -14,7 +13,15 @@ pub view GrantDialog(satellite: Summary, asked: Int, unbooked: Int, on.close) {
   var suggested = typed_kilograms(min(asked, unbooked))
 
   <FormDialog title="Grant mass to {satellite.details.name}" on.close={on.close()}>
-    <form on.submit={await Server.decisions.grant(@decision.seen, form)}>
+    <form
+      on.submit={
+        await Server.decisions.grant(@decision.seen, form) catch problem {
+          if may_be_saved(problem) { await on.close() }
+          fail problem
+        }
+        await on.close()
+      }
+    >
       <p>
         "They asked for {kilograms(asked)}, and {kilograms(unbooked)} is unbooked. Granting less also closes the request."
       </p>
@@ -37,7 +44,15 @@ pub view DeclineDialog(satellite: Summary, asked: Int, on.close) {
   live decision = calls.deciding_on(satellite.booking)
 
   <FormDialog title="Decline {kilograms(asked)} for {satellite.details.name}" on.close={on.close()}>
-    <form on.submit={await Server.decisions.decline(@decision.seen, form)}>
+    <form
+      on.submit={
+        await Server.decisions.decline(@decision.seen, form) catch problem {
+          if may_be_saved(problem) { await on.close() }
+          fail problem
+        }
+        await on.close()
+      }
+    >
       <NoteField/>
       <FormButtons submit="Decline" on.cancel={on.close()}/>
     </form>
@@ -50,8 +65,11 @@ pub view CancelDialog(satellite: Summary, on.close) {
   <FormDialog title="Cancel the booking for {satellite.details.name}?" on.close={on.close()}>
     <form
       on.submit={
-        await Server.decisions.cancel_booking(@decision.seen, form)
-        on.close()
+        await Server.decisions.cancel_booking(@decision.seen, form) catch problem {
+          if may_be_saved(problem) { await on.close() }
+          fail problem
+        }
+        await on.close()
       }
     >
       <p>

@@ -8,7 +8,7 @@ import ../../src/decisions
 import ../../src/launches { Offer }
 import ../../src/satellites { Summary }
 import ./decision_dialogs { NoteField }
-import ./form_dialog { FormButtons, FormDialog }
+import ./form_dialog { FormButtons, FormDialog, may_be_saved }
 
 pub view MoveButton(satellite: Summary, lines: Parts) {
   var is_moving = false
@@ -34,8 +34,11 @@ view MoveDialog(satellite: Summary, lines: Parts, on.close) {
   >
     <form
       on.submit={
-        await Server.decisions.move_satellite(@decision.seen, form)
-        on.close()
+        await Server.decisions.move_satellite(@decision.seen, form) catch problem {
+          if may_be_saved(problem) { await on.close() }
+          fail problem
+        }
+        await on.close()
       }
     >
       <label>

@@ -99,7 +99,14 @@ test "once any decision is saved, its dialog closes, even if it could be made ag
       :give_back => give_back_now(ann, kite, 1)
     }
 
+    // After 30 seconds, someone can give up on a dialog, and open it again for another try.
     wait(1s * outage.seconds)
+    if outage is :long and each(false, true) {
+      tab.press("escape")
+      expect tab.count(css("dialog")) == 0
+      tab.click(decision.opener)
+    }
+
     tab.set_network(:ok)
     expect becomes_true(20s, () => tab.count(css("dialog")) == 0)
     expect history_size(ann, kite) == entries + 2
