@@ -116,3 +116,50 @@ test "a row may leave off its last cells, and a note may have commas and several
 test "a mistake's row is the one that a spreadsheet shows, which counts blank lines" {
   expect problem("Bolt,weighed,4,2\n\n\nNut,guessed,4,1").starts_with("Row 5: the stage")
 }
+
+fn runs_on(row: Int) -> Text {
+  "Row {row}: a quoted cell runs past the end of its line. Remove the stray quote mark (\") or the line break."
+}
+
+test "a quoted cell that runs past its line is refused at the row where it starts" {
+  (separator, ending) = (each(",", ";", "\t"), each("\n", "\r\n", "\r"))
+  (row, sheet) = each(
+    (3, dittos),
+    (
+      2,
+      """
+        Name,Stage,Quantity,Grams each,Notes,Supplier,Finish
+        A,weighed,1,5,,Acme,"
+        B,weighed,1,900,"
+        """,
+    ),
+    (
+      2,
+      """
+        Name,Stage,Quantity,Grams each,Notes
+        A,weighed,1,5,"two
+        lines"
+        """,
+    ),
+  )
+  expect read(sheet.replace(",", separator).replace("\n", ending)) fails e
+    and e.reason == runs_on(row)
+}
+
+pub const dittos = """
+  Name,Subsystem,Stage,Quantity,Grams each,Notes
+  Frame,Structure,weighed,1,2100
+  Panel,",weighed,4,900
+  Bolt,",weighed,1,5,spare
+  """
+
+test "quote marks that stay within a line are read as they were meant" {
+  sheet = """
+    Name,Stage,Quantity,Grams each,Notes
+    "Bolt, M3",weighed,1,5,"from stock, May"
+    Tube 3",weighed,1,900,
+    """
+  expect read(sheet.replace("\n", each("\n", "\r\n", "\r"))).rows
+      .map(it => (it.name, it.grams_each))
+    == [("Bolt, M3", 5), ("Tube 3\"", 900)]
+}

@@ -3,6 +3,7 @@ import test_tabs { BrowserTab, css }
 import server/scenarios
 import ../../share/mass { Stage }
 import ../../share/part { Subsystem }
+import ../../share/parts_sheet { dittos }
 import ../account { joined, signed_in }
 import ../launches { add_launch }
 import ../main { play }
@@ -113,5 +114,29 @@ test "the last row of the largest import can be reached on a phone, and added fr
     tab.resize(390, 800)
     tab.click("Add these parts")
     expect ann.send(Server.parts.list(kite)).size == 500
+  })
+}
+
+test "a sheet whose ditto marks would hide a part is refused, and nothing is saved" {
+  (mode, button) =
+    each(("Add to the list", "Add these parts"), ("Revise the list", "Save this revision"))
+  separator = each(",", ";", "\t")
+  play(() => {
+    ann = joined("ann")
+    kite = ask_for_place(ann, add_launch(signed_in("admin")), "Kite", 3)
+    (tab, sheet) = (ann.open_tab("/satellites/{kite}"), dittos.replace(",", separator))
+    tab.click("Import")
+    tab.click(mode)
+    tab.paste(css("textarea"), sheet)
+    expect tab.texts(css("dialog [role=alert]")) == [
+      "Row 3: a quoted cell runs past the end of its line. Remove the stray quote mark (\") or the line break.",
+    ]
+    expect tab.is_disabled(button) and ann.send(Server.parts.list(kite)).is_empty()
+
+    tab.press_in(css("textarea"), "ctrl+a")
+    tab.paste(css("textarea"), sheet.replace("\"", "Structure"))
+    tab.click(button)
+    saved = ann.send(Server.parts.list(kite))
+    expect saved.size == 3 and saved.sum(it => it.listed()) == 5705
   })
 }
