@@ -163,3 +163,58 @@ test "quote marks that stay within a line are read as they were meant" {
       .map(it => (it.name, it.grams_each))
     == [("Bolt, M3", 5), ("Tube 3\"", 900)]
 }
+
+// A plain reading of one line, to tell whether a cell's opening quote is still open at its end.
+fn ends_in_quotes(line: Str, separator: Str) -> Bool {
+  var is_open = false
+  for piece in line.split_text(separator) {
+    quotes = piece.bytes.count(byte => byte == '"')
+    if is_open or piece.starts_with("\"") {
+      is_open = is_open != (quotes % 2 == 1)
+      if not is_open and not piece.ends_with("\"") { return false }  // It's refused as no table.
+    }
+  }
+
+  is_open
+}
+
+data LooseRow { remarks: [Remark; 3], kept: u8, follows_a_gap: Bool }
+
+test "each line of a sheet is one part, or the sheet is refused where a quote is left open" (
+  rows: [LooseRow; 4],
+  last_heading: Remark,
+) {
+  (separator, ending) = (each(",", ";", "\t", "|"), each("\n", "\r\n", "\r"))
+  headings: List<Text> = [
+    "Name",
+    "Stage",
+    "Quantity",
+    "Grams each",
+    "Notes",
+    "Supplier",
+    last_heading.typed,
+  ]
+  var lines: List<Text> = [headings.join(separator)]
+  for i, row in rows {
+    if row.follows_a_gap { lines.push("") }
+    needed: List<Text> = ["Part {i}", "weighed", "1", "{i + 1}"]
+    remarks = row.remarks[..3 - Int(row.kept) % 4].map(it => Text(it.typed))
+    lines.push((needed + remarks).join(separator))
+  }
+
+  sheet = lines.join(ending) + each("", ending)
+  if lines.find_where(line => ends_in_quotes(line, separator)) is some(at) {
+    expect read(sheet) fails e and e.reason == runs_on(at + 1)
+    return
+  }
+
+  found = read(sheet) catch problem {
+    // A pair of marks within one line may have joined its cells.
+    expect lines.any(line => line.bytes.count(byte => byte == '"') > 1)
+    expect not problem.reason.contains("runs past")
+    return
+  }
+
+  expect found.rows.map(it => "{it.name}: {it.grams_each}")
+    == ["Part 0: 1", "Part 1: 2", "Part 2: 3", "Part 3: 4"]
+}
