@@ -29,7 +29,8 @@
 - A move never changes a satellite's parts, team, booked mass or open request.
 - A move changes nothing that a customer outside the satellite's team can see.
 
-### Revisions and trends
+### Imports, revisions and trends
+- An import never joins two lines of a sheet into one part.
 - A saved revision leaves exactly the list that its preview showed, and changes no booking or request.
 - A trend's newest point always gives the satellite's present listed mass and likely total, and a point from an earlier day never changes.
 - No customer outside a satellite's team learns anything of its trend or its updates.
@@ -57,7 +58,8 @@
 - A satellite lists up to 500 parts, each of up to 10,000 pieces of up to 10,000 kg. Its screen shows the latest 200 entries of its history.
 - An import either adds to the list or revises it, and saves all of its rows or none. Adding is the default, and never replaces a part. A sheet needs one column each of Name, Stage, Quantity and Grams each. A subsystem that's missing or unknown becomes Other.
 - Before anything is saved, an import's preview lists every row as it was read, in the sheet's order, with its name, subsystem, stage, quantity and grams each.
-- An import is refused if a row has more cells than the first, or if quote marks seem to have joined cells or rows. That also refuses a few sound CSV files, such as one with a note of several lines and many commas, whose cells can be pasted instead.
+- Each line of a sheet is one row. A sheet is refused if a quoted cell runs past the end of its line, in any column, when adding or revising. The message gives the row where that cell starts, and says to remove the stray quote mark or the line break.
+- An import is also refused if a row has more cells than the first, or if quote marks seem to have joined a row's cells.
 - A revision matches rows to parts by name, ignoring spaces at either end but not capitals. Where a name repeats, its rows and parts pair off in order.
 - A matched part takes its row's values, and keeps its place and its name as it was typed. It keeps its subsystem only if the sheet has no Subsystem column. Other rows are added at the end, and other parts are removed.
 - A revision's preview marks each row as new, changed or unchanged, with the old value beside each changed one, and lists the parts to be removed. It counts each kind, can show just the changes, and gives the likely total before and after, with the outlook against the booking. It names each weighed part that would be removed or stop being weighed.

@@ -12,6 +12,8 @@ A customer can't start another satellite while they have 100 with no booking, an
 
 In an imported CSV sheet, a comma that's not in quotes always ends a cell. So under `Name,Stage,Quantity,Grams each,Notes`, the row `Frame,weighed,1,1,200` is a frame of 1 g with the note "200". Write `1200`, and check the preview, which lists every row as it was read. A sheet whose cells are separated by tabs or semicolons isn't cut at commas.
 
+Each line of a sheet is one row, since a stray quote mark can't always be told from a real one. So a sheet is refused if a quoted cell runs past the end of its line. That refuses notes of several lines too, even when they're pasted, and a downloaded list in which a part's name has a line break. Remove the line break, and try again.
+
 ## What's proved
 `stet prove` shows these for every input. They have some limits in common:
 - They cover the server and the shared sums. Reading what's typed or imported, and all that the page shows, is only tested.
@@ -76,7 +78,7 @@ The limit on a customer's satellites that have no booking is checked whenever on
 - That the mutations other than a grant, a give-back, a move, a revision and deleting a satellite accept what they should, and the figures in a broker's manifest and the entries in a history's reply. src/model.tests compares the server with a plain model of bookings, moves and trends, and a search sends generated requests to every route, looking for a panic.
 - That saving a part by hand counts as an update even if it changes nothing.
 - Everything on the page, including its words, figures, bars, tables and chart, a revision's counts and warnings, a move's confirmation, the likely mass aboard, and how many weighings would bring a satellite back within its booking.
-- Importing and downloading parts. Generated sheets with stray quotes, commas in numbers or a repeated heading have to be read as they were meant, or refused, unless the slip leaves a valid table, as above. In those sheets no row leaves off its last cells, and stray quotes can hide a row of a sheet where one does (REVIEWS.md). The preview has to list just the parts that are then saved.
+- Importing and downloading parts. Generated sheets with stray quotes, commas in numbers or a repeated heading have to be read as they were meant, or refused, unless the slip leaves a valid table, as above. In others, whose rows may leave off their last cells, each line has to become one part, or the sheet be refused, and a quote that's left open has to be reported at its row. The preview has to list just the parts that are then saved.
 - People who act at once. With `--thorough`, each race is run many times in varied orders, and three calls at once have to match the model in some order.
 - Stale screens, lost replies, crashes and restarts.
 

@@ -36,7 +36,9 @@ pub fn write(parts: [Part], growth: Growth) -> Text {
 
 // Reads a CSV file or pasted cells. The first row names the columns, which may be in any order.
 pub fn read(text: Str) -> Sheet fails Unreadable {
-  separator = csv.guess_separator(text)
+  lines = text.replace("\r\r\n", "\n").replace("\r\n", "\n").replace("\r", "\n").lines()
+  separator = separator_of_headings(lines) else csv.guess_separator(text)
+  check_each_line_is_a_row(lines, separator)
   rows = numbered_rows(text, separator) catch problem {
     fail Unreadable { reason: "That isn't a table: {problem}." }
   }
@@ -56,6 +58,30 @@ pub fn read(text: Str) -> Sheet fails Unreadable {
   }
 
   Sheet { rows: parts, has_subsystems: header.any(name => is_same(name, "Subsystem")) }
+}
+
+// A guess from the whole sheet can be misled by a stray quote, which would then go unreported.
+fn separator_of_headings(lines: [Str]) -> csv.Separator? {
+  headings = (try lines.first_where(line => not line.is_empty())).replace("\"", "")
+  separators: [csv.Separator] = [',', ';', '\t', '|']
+  separators.first_where(separator => {
+    names = headings.split(separator).list()
+    needed_columns.all(column => names.any(name => is_same(name, column)))
+  })
+}
+
+// A stray quote, such as a ditto mark, can't be told from one that opens a cell of several lines.
+// So each line is read alone, and has to close the quotes that it opens.
+fn check_each_line_is_a_row(lines: [Str], separator: csv.Separator) {
+  for index, line in lines {
+    // The blank line stops a byte order mark from being skipped, as it isn't within a sheet.
+    _ = numbered_rows("\n{line}", separator) catch problem {
+      if problem.kind is not :unclosed_quote { continue }
+      fail Unreadable {
+        reason: "Row {index + 1}: a quoted cell runs past the end of its line. Remove the stray quote mark (\") or the line break.",
+      }
+    }
+  }
 }
 
 // Each row comes with the number that a spreadsheet shows beside it.
@@ -79,13 +105,10 @@ fn check_header(header: [Text]) {
   }
 }
 
-// Refuses a row whose cells may be under the wrong headings, or that has swallowed another row.
+// Refuses a row whose cells may be under the wrong headings.
 fn check_cells_line_up(cells: [Text], width: Size, separator: csv.Separator) {
   // A stray quote, such as a ditto mark, makes one cell of everything up to the next.
-  text = cells.join("")
-  separators = text.bytes.count(byte => byte == separator)
-  holds_a_row = separators >= width - 1 and (text.has('\n') or text.has('\r'))
-  if holds_a_row or (separators > 0 and cells.size < width) {
+  if cells.size < width and cells.any(it => it.has(separator)) {
     fail Unreadable { reason: "a quote mark (\") seems to have joined several cells into one." }
   }
 

@@ -46,7 +46,8 @@ test "a downloaded sheet reads back as the same parts" (details: PartDetails) {
 test "two ditto marks don't hide the cells between them" {
   header = "Name\tSubsystem\tStage\tQuantity\tGrams each\nFrame\tStructure\tweighed\t1\t100"
   expect read("{header}\nPanel\t\"\tweighed\t4\t900\nBolt\t\"\tweighed\t1\t5") fails e
-    and e.reason.starts_with("Row 3: a quote mark")
+    and e.reason == runs_on(3)
+  expect problem("Bolt,\",weighed,\",4").starts_with("Row 2: a quote mark")
 
   // Here one pair of marks joins two rows, and another takes away the cell that's left over.
   twice = "Bolt,weighed,\",\",1,1,7,\"\nNut,weighed,\",\"spare,1,1,7,\""
@@ -107,8 +108,8 @@ test "a sheet that a person has typed gives just the parts that they meant, or i
   expect found.rows == meant
 }
 
-test "a row may leave off its last cells, and a note may have commas and several lines" {
-  note = each("", ",\"Bought in May, from stock.\nCheck the thread, too.\"")
+test "a row may leave off its last cells, and a note may have commas" {
+  note = each("", ",\"Bought in May, from stock. Check the thread, too.\"")
   expect read("Name,Stage,Quantity,Grams each,Notes\nBolt,weighed,4,2{note}").rows
     == [PartDetails { name: "Bolt", quantity: 4, grams_each: 2, stage: :weighed }]
 }
@@ -217,4 +218,16 @@ test "each line of a sheet is one part, or the sheet is refused where a quote is
 
   expect found.rows.map(it => "{it.name}: {it.grams_each}")
     == ["Part 0: 1", "Part 1: 2", "Part 2: 3", "Part 3: 4"]
+}
+
+test "a byte order mark doesn't hide an open quote, and a lone CR is still refused" {
+  expect read("\u{feff}\"Name,Stage\nBolt\",weighed") fails e and e.reason == runs_on(1)
+  expect problem("\u{feff}\",a,\"\nBolt\",weighed") == runs_on(2)
+  expect problem("\"Bolt\rM3\",weighed,1,5") == runs_on(2)
+  expect problem("Bolt,weighed,1,5\rNut,weighed,1,5").starts_with("That isn't a table")
+}
+
+test "a stray quote among the headings doesn't hide the sheet's separator" {
+  expect read("Name;Stage;Quantity;Grams each;\"Notes\nBolt;weighed;1;5") fails e
+    and e.reason == runs_on(1)
 }
