@@ -1,0 +1,46 @@
+// What a satellite's screen says that weighing everything would do.
+import calls { Edit, Seen }
+import test_tabs { css }
+import server/scenarios { TestClient, becomes_true }
+import ../../share/mass { Growth, TypedMass, usual_growth }
+import ../account { joined, signed_in }
+import ../decisions { book }
+import ../launches { add_launch }
+import ../main { play }
+import ../parts { add_part }
+
+with scenarios, test_tabs
+
+const backward = Growth { estimated: 20, calculated: 0, weighed: 5 }
+
+// Returns Ann, and the id of her satellite.
+fn kite_with(growth: Growth, booked: TypedMass) -> (TestClient, Text) {
+  (broker, ann) = (signed_in("admin"), joined("ann"))
+  launch = add_launch(broker)
+  _ = broker.send(Server.launches.set_growth(launch, Edit.of(usual_growth, growth)))
+  (ann, book(broker, ann, launch, "Kite", booked))
+}
+
+// Weighing A frees 150 g, and weighing B adds a twentieth of its mass.
+table Example  | booked: TypedMass | b_grams: Int | said: Str {
+  goes_over    | 11.3              | 10_000       | "Weighing everything would add 0.350 kg, which would leave it 0.250 kg over."
+  just_fits    | 11.55             | 10_000       | "Weighing everything would add 0.350 kg, if each part comes out as listed."
+  no_change    | 11.3              | 3000         | "Weighing everything would change nothing, if each part comes out as listed."
+  frees        | 11.3              | 1000         | "Weighing everything would free 0.100 kg, if each part comes out as listed."
+  further_over | 11                | 10_000       | "Weighing everything would add 0.350 kg, which would leave it 0.550 kg over."
+  as_far_over  | 4                 | 3000         | "Weighing everything would change nothing, which would still leave it 0.200 kg over."
+  top_part     | 11.1              | 10_000       | "If the top part comes out as listed, the satellite is back within its booking."
+}
+
+test "weighing everything counts the parts whose allowance would grow" {
+  example = each(Example.all)
+  play(() => {
+    (ann, kite) = kite_with(backward, example.booked)
+    add_part(ann, kite, "A", 1000, :estimated)
+    add_part(ann, kite, "B", example.b_grams, :calculated)
+    tab = ann.open_tab("/satellites/{kite}")
+    expect tab.texts(css(".outlook")) == [example.said]
+    expect tab.texts(css(".best p")) == ["A would free 150 g of allowance."]
+    expect tab.count(css(".weigh-next li")) == 0
+  })
+}
