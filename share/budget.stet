@@ -124,6 +124,15 @@ pub fn worth_weighing(parts: Parts, growth: Growth) -> List<Part> {
     .sorted_by(line => -line.freed_by_weighing(growth))
 }
 
+// How far the likely total would fall if every part were weighed, and came out as listed. That's
+// negative if it would rise.
+pub fn freed_by_weighing_all(parts: Parts, growth: Growth) -> Int {
+  claim likely_total(parts, growth) - result
+    == likely_total(parts.map(line => line.as_weighed()), growth)
+
+  worth_weighing(parts, growth).sum(line => line.freed_by_weighing(growth))
+}
+
 // The fewest parts whose weighing would free `grams`, or none if weighing them all wouldn't.
 pub fn weighings_to_free(grams: Int, parts: Parts, growth: Growth) -> Int? {
   if grams <= 0 { return 0 }

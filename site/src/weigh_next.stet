@@ -51,7 +51,7 @@ pub view WeighNext(id: Text, lines: Parts, growth: Growth, totals: Budget, may_c
 
 // Says whether weighing alone could bring a satellite within its booking.
 fn outlook(lines: Parts, growth: Growth, totals: Budget) -> Text {
-  freed = budget.worth_weighing(lines, growth).sum(line => line.freed_by_weighing(growth))
+  freed = budget.freed_by_weighing_all(lines, growth)
   everything = "Weighing everything would free {kilograms(freed)}"
   if not totals.is_over() { return "{everything}, if each part comes out as listed." }
 

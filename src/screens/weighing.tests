@@ -1,13 +1,15 @@
 // What a satellite's screen says that weighing everything would do.
 import calls { Edit, Seen }
 import test_tabs { css }
-import server/scenarios { TestClient, becomes_true }
-import ../../share/mass { Growth, TypedMass, usual_growth }
+import server/scenarios { TestClient }
+import ../../share/mass { Growth, Kilograms, Stage, TypedMass, usual_growth }
+import ../../share/units { kilograms }
 import ../account { joined, signed_in }
 import ../decisions { book }
 import ../launches { add_launch }
 import ../main { play }
 import ../parts { add_part }
+import ../satellites
 
 with scenarios, test_tabs
 
@@ -42,5 +44,45 @@ test "weighing everything counts the parts whose allowance would grow" {
     expect tab.texts(css(".outlook")) == [example.said]
     expect tab.texts(css(".best p")) == ["A would free 150 g of allowance."]
     expect tab.count(css(".weigh-next li")) == 0
+  })
+}
+
+data Piece { stage: Stage, grams: Int } where 1 <= grams <= 10_000
+
+test "what the screen says that weighing everything would do is what it then does" (
+  growth: Growth,
+  pieces: [Piece; 3],
+  booked_percent: u8,
+) {
+  set_time_limit(2m)
+  booked = 1 + pieces.sum(it => it.grams) * (100 + Int(booked_percent) % 100) / 100
+  play(() => {
+    (ann, kite) = kite_with(growth, Kilograms.units(booked))
+    for piece in pieces { add_part(ann, kite, "Part", piece.grams, piece.stage) }
+    said = ann.open_tab("/satellites/{kite}").texts(css(".weigh-next p")).join(" ")
+    before = ann.send(Server.satellites.summary(kite)).budget.likely
+    for line in ann.send(Server.parts.list(kite)) {
+      ann.send(Server.parts.weigh(kite, Seen.of(line), line.details.grams_each))
+    }
+
+    after = ann.send(Server.satellites.summary(kite)).budget.likely
+    (_, some(forecast)) = said.cut_text("Weighing everything would ") else {
+      is_settled = after == before and said == "Weighing wouldn't free any more allowance."
+      expect is_settled or (before > booked and said.ends_with("back within its booking."))
+      return
+    }
+
+    change = kilograms((after - before).abs()).replace("\u{a0}", " ")
+    expect forecast.starts_with(
+      if after < before {
+        "free {change}"
+      } else if after > before {
+        "add {change}"
+      } else {
+        "change nothing"
+      }
+    )
+    over = "leave it {kilograms(after - booked).replace("\u{a0}", " ")} over."
+    expect if after > booked { forecast.ends_with(over) } else { not forecast.contains("over") }
   })
 }
