@@ -17,6 +17,7 @@
 - A broker can cancel a whole booking, but can't trim one. The team keeps its parts, and can ask again.
 - An allowance is rounded up to a whole gram, and never down. That's done for each line of the parts list, so four brackets of 11 g at 10% get 5 g, and not 8 g. The likely total adds up the rounded lines.
 - The part that we say to weigh next frees at least as much allowance as any other would.
+- What the screen says that weighing everything would do is what it does, if each part comes out as listed.
 - Customers never see each other's parts or bookings, or anything that's worked out from them, such as how much of the rocket is unbooked. So a request is never refused for being more than is left, though a broker who grants only part of one may hint at it.
 - No booking changes after its launch day, or is moved off that launch.
 - Every change to a booking is in the satellite's history, which is never rewritten. A booking is what its history adds up to.
@@ -41,6 +42,7 @@
 - Each percentage can be from 0% to 100%. The broker is warned if a less certain stage has a smaller one, but may save it.
 - A part or a percentage is saved even if it takes a satellite over its booking, since the list has to tell the truth. The team and the broker are shown how far over it is.
 - What weighing would free is the part's allowance now, less its allowance as a weighed part of the same mass. Of two parts that free the same, the one that was listed first is advised.
+- Weighing everything counts every part, including those whose allowance would grow. The screen says what it would free or add, or that it would change nothing, and how far over its booking that would leave the satellite. If weighing the top parts would bring it back within its booking, the screen says that instead. If no part is worth weighing, it only speaks of weighing everything where that would add mass.
 - A satellite has one open request at a time. Granting part of it closes it, and so does canceling the booking. The confirmations for canceling and deleting say so when a request is open, and give its mass.
 - A satellite is "likely over" if only its allowance takes it past its booking, and "over" if its listed parts do.
 - A launch closes at the end of its day in UTC. Its percentages are then fixed too, but parts can still change, and requests can be declined or withdrawn. A new date, which can't be in the past, opens it again.

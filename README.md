@@ -55,7 +55,8 @@ Each line of a sheet is one row, since a stray quote mark can't always be told f
 - A line's allowance is its stage's percentage of its mass, rounded up to a gram. The likely total adds up the lines and their allowances.
 - The weighed, calculated and estimated subtotals each add up just that stage's parts, and the rest of the likely total is allowance.
 - A satellite with parts and a booking is "Within booking" exactly when its likely total fits, "Likely over" when only its listed mass does, and "Over" when that doesn't either.
-- No part would free more allowance than the one that's advised, a tie goes to the one that was listed first, and none is advised only if none would free any. What weighing everything would free is only tested.
+- No part would free more allowance than the one that's advised, a tie goes to the one that was listed first, and none is advised only if none would free any.
+- What weighing everything would free or add is the true change in the likely total, if each part comes out as listed. Putting that in words, with how far over it would leave the satellite, is only tested.
 - A revision uses each row that was read from its sheet once, with that row's values, and only matches it with a part of the same name. Each part is either matched once or listed as removed. That it finds every match, pairs repeated names in order and keeps each part's place is only tested, against a plain model.
 
 **Customers learn nothing of each other's satellites** from the calls below (src/privacy.stet). No reply or refusal depends on how full a rocket is, or on other teams' satellites, parts, trends, updates, histories or members, or on how many there are.

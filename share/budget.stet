@@ -130,7 +130,7 @@ pub fn freed_by_weighing_all(parts: Parts, growth: Growth) -> Int {
   claim likely_total(parts, growth) - result
     == likely_total(parts.map(line => line.as_weighed()), growth)
 
-  worth_weighing(parts, growth).sum(line => line.freed_by_weighing(growth))
+  parts.sum(line => line.freed_by_weighing(growth))
 }
 
 // The fewest parts whose weighing would free `grams`, or none if weighing them all wouldn't.

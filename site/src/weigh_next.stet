@@ -36,6 +36,9 @@ pub view WeighNext(id: Text, lines: Parts, growth: Growth, totals: Budget, may_c
       <p class="muted">"Once there are parts, this shows which is most worth weighing."</p>
     } else {
       <p class="muted">"Weighing wouldn't free any more allowance."</p>
+      if budget.freed_by_weighing_all(lines, growth) < 0 {
+        <p class="muted outlook">{outlook(lines, growth, totals)}</p>
+      }
     }
     if lines.first_where(line => line.number == @weighing) is some(line) {
       <WeighDialog
@@ -51,15 +54,27 @@ pub view WeighNext(id: Text, lines: Parts, growth: Growth, totals: Budget, may_c
 
 // Says whether weighing alone could bring a satellite within its booking.
 fn outlook(lines: Parts, growth: Growth, totals: Budget) -> Text {
-  freed = budget.freed_by_weighing_all(lines, growth)
-  everything = "Weighing everything would free {kilograms(freed)}"
-  if not totals.is_over() { return "{everything}, if each part comes out as listed." }
-
-  over = -totals.spare()
-  match budget.weighings_to_free(over, lines, growth) {
-    none => "{everything}, which would still leave it {kilograms(over - freed)} over."
+  needed = if totals.is_over() { budget.weighings_to_free(-totals.spare(), lines, growth) } else { none }
+  match needed {
+    none => weighing_everything(budget.freed_by_weighing_all(lines, growth), totals)
     some(1) => "If the top part comes out as listed, the satellite is back within its booking."
     some(count) =>
       "If the top {count} parts come out as listed, the satellite is back within its booking."
   }
+}
+
+fn weighing_everything(freed: Int, totals: Budget) -> Text {
+  change = match freed {
+    0 => "change nothing"
+    _ if freed > 0 => "free {kilograms(freed)}"
+    else => "add {kilograms(-freed)}"
+  }
+
+  over = totals.likely - freed - totals.booked
+  if totals.booked == 0 or over <= 0 {
+    return "Weighing everything would {change}, if each part comes out as listed."
+  }
+
+  leave = if freed < 0 { "leave" } else { "still leave" }
+  "Weighing everything would {change}, which would {leave} it {kilograms(over)} over."
 }

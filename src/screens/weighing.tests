@@ -5,6 +5,7 @@ import server/scenarios { TestClient }
 import ../../share/mass { Growth, Kilograms, Stage, TypedMass, usual_growth }
 import ../../share/units { kilograms }
 import ../account { joined, signed_in }
+import ../bookings { give_back_now }
 import ../decisions { book }
 import ../launches { add_launch }
 import ../main { play }
@@ -44,6 +45,18 @@ test "weighing everything counts the parts whose allowance would grow" {
     expect tab.texts(css(".outlook")) == [example.said]
     expect tab.texts(css(".best p")) == ["A would free 150 g of allowance."]
     expect tab.count(css(".weigh-next li")) == 0
+  })
+}
+
+test "a team with nothing worth weighing is told what weighing would add, even with no booking" {
+  play(() => {
+    (ann, kite) = kite_with(backward, 11.3)
+    give_back_now(ann, kite, 11.3)
+    add_part(ann, kite, "B", 10_000, :calculated)
+    expect ann.open_tab("/satellites/{kite}").texts(css(".weigh-next p")) == [
+      "Weighing wouldn't free any more allowance.",
+      "Weighing everything would add 0.500 kg, if each part comes out as listed.",
+    ]
   })
 }
 
