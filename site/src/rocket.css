@@ -2,8 +2,9 @@
 svg { flex: none; width: calc(var(--height) / 2); height: 100%; fill: var(--hull) }
 .nose { width: var(--height) }
 .hold { display: flex; flex: 1; min-width: 0; border-block: 3px solid var(--hull); background: var(--muted) }
-.band { container-type: inline-size; display: flex; align-items: center; justify-content: center; box-shadow: inset -2px 0 var(--card); background: var(--band); color: white; font-size: .8rem; font-weight: 550 }
+.band { container-type: inline-size; position: relative; display: flex; align-items: center; justify-content: center; background: var(--band); color: white; font-size: .8rem; font-weight: 550 }
 .band > span { overflow: hidden; padding-inline: .4rem; text-overflow: ellipsis; white-space: nowrap }
+.divider { position: absolute; inset: 0 0 0 auto; width: min(2px, 100%); background: var(--card) }
 .band-success { --band: #1f7a5c }
 .band-warning { --band: #f2b04a; color: #2b1c00 }
 .band-danger { --band: #c2372f }

@@ -20,6 +20,7 @@ pub view Rocket(manifest: Manifest) {
           data-tip="{satellite.details.name}: {kilograms(booked)}"
         >
           <span>{satellite.details.name}</span>
+          <i class="divider"></i>
         </span>
       }
     </div>

@@ -1,0 +1,77 @@
+// The picture of a rocket, as it comes out in whole pixels.
+import test_tabs { BoundingBox, BrowserTab, css }
+import server/scenarios { TestClient }
+import ../../share/mass { Kilograms, TypedMass }
+import ../account { joined, signed_in }
+import ../decisions { book }
+import ../main { play }
+import ../moves { add_named }
+import ../parts { add_part }
+
+with scenarios, test_tabs
+
+// A satellite's booking, and its one weighed part, in grams.
+data Rider { booked: Int, listed: Int }
+
+// Returns the broker, and the id of the launch.
+pub fn launch_with(capacity: TypedMass, riders: [Rider]) -> (TestClient, Text) {
+  (broker, ann) = (signed_in("admin"), joined("ann"))
+  launch = add_named(broker, "Dawn", "2027-09-01", capacity)
+  for i, rider in riders {
+    id = book(broker, ann, launch, "Sat {i.zero_pad(3)}", Kilograms.units(rider.booked))
+    add_part(ann, id, "Bus", rider.listed, :weighed)
+  }
+
+  (broker, launch)
+}
+
+// How many columns of pixels the hold has, and how many of them are in each color.
+data Columns { all: F64, green: F64, red: F64 }
+
+fn columns(tab: BrowserTab) -> Columns {
+  hold = tab.bounding_box(css(".hold"))
+  (green, red) = (boxes(tab, ".hold .band-success"), boxes(tab, ".hold .band-danger"))
+  dividers = boxes(tab, ".divider")
+  middles = List.filled_by(hold.width.round().to_int() else 0, i => hold.x.round() + F64(i) + 0.5)
+  colored = middles.filter(x => not covers(dividers, x))
+  Columns {
+    all: F64(middles.size),
+    green: F64(colored.count(x => covers(green, x) and not covers(red, x))),
+    red: F64(colored.count(x => covers(red, x))),
+  }
+}
+
+fn boxes(tab: BrowserTab, selector: Str) -> List<BoundingBox> {
+  if tab.is_visible(css(selector)) { tab.bounding_boxes(css(selector)) } else { [] }
+}
+
+fn covers(all: [BoundingBox], x: F64) -> Bool { all.any(box => box.x < x <= box.x + box.width) }
+
+test "a rocket that's two thirds full of small bookings looks it on a phone, a fifth in red" {
+  set_time_limit(5m)
+  play(() => {
+    riders =
+      List.filled_by(100, i => Rider { booked: 2000, listed: if i % 5 == 0 { 2500 } else { 1000 } })
+    (broker, launch) = launch_with(300, riders)
+    for address in ["/launches/{launch}", "/"] {
+      tab = broker.open_tab(address)
+      tab.resize(390, 800)
+      Columns { all, green, red } = columns(tab)
+      expect all * 0.5 <= green + red <= all * 2.0 / 3.0 + 2.0
+      expect 0.18 <= red / (green + red) <= 0.22
+    }
+  })
+}
+
+test "sixty small bookings on a large rocket are colored on a wide screen" {
+  set_time_limit(5m)
+  play(() => {
+    (broker, launch) = launch_with(1000, List.filled(60, Rider { booked: 1330, listed: 1000 }))
+    for address in ["/launches/{launch}", "/"] {
+      tab = broker.open_tab(address)
+      tab.resize(1280, 800)
+      Columns { all, green, red } = columns(tab)
+      expect all * 0.0798 * 0.75 <= green <= all * 0.0798 + 2.0 and red == 0.0
+    }
+  })
+}
