@@ -4,6 +4,7 @@ import server/scenarios { TestClient }
 import ../../share/mass { Kilograms, TypedMass }
 import ../account { joined, signed_in }
 import ../decisions { book }
+import ../launches { launch_edit }
 import ../main { play }
 import ../moves { add_named }
 import ../parts { add_part }
@@ -14,7 +15,7 @@ with scenarios, test_tabs
 data Rider { booked: Int, listed: Int }
 
 // Returns the broker, and the id of the launch.
-pub fn launch_with(capacity: TypedMass, riders: [Rider]) -> (TestClient, Text) {
+fn launch_with(capacity: TypedMass, riders: [Rider]) -> (TestClient, Text) {
   (broker, ann) = (signed_in("admin"), joined("ann"))
   launch = add_named(broker, "Dawn", "2027-09-01", capacity)
   for i, rider in riders {
@@ -72,6 +73,44 @@ test "sixty small bookings on a large rocket are colored on a wide screen" {
       tab.resize(1280, 800)
       Columns { all, green, red } = columns(tab)
       expect all * 0.0798 * 0.75 <= green <= all * 0.0798 + 2.0 and red == 0.0
+    }
+  })
+}
+
+// Every third satellite is over. In `mixed`, the bookings run from 20 g to 6 kg.
+type Fleet = few | many | mixed
+
+fn Fleet.riders(self) -> List<Rider> {
+  List.filled_by(if self is :few { 30 } else { 120 }, i => {
+    booked = if self is :mixed { 20 + i * i * i / 280 } else { 1000 }
+    Rider { booked, listed: if i % 3 == 0 { booked * 2 } else { booked / 2 } }
+  })
+}
+
+// Dividing lines may take a quarter of a color, and its ends fall on whole pixels.
+fn is_in_proportion(shown: F64, exact: F64) -> Bool {
+  exact * 0.75 - 1.5 <= shown <= exact * 1.1 + 1.5
+}
+
+test "each color has its share of the rocket, however small the bookings and the screen" {
+  set_time_limit(5m)
+  riders = each(Fleet.all).riders()
+  booked = riders.sum(it => it.booked)
+  over = riders.filter(it => it.listed > it.booked).sum(it => it.booked)
+  play(() => {
+    (broker, launch) = launch_with(1000, riders)
+    for times in [1, 2, 3, 5, 13, 40, 210] {
+      capacity = booked * times
+      _ = broker.send(launch_edit(broker, launch, "2027-09-01", Kilograms.units(capacity)))
+      tab = broker.open_tab("/launches/{launch}")
+      for width in [320, 390, 768, 1280] {
+        tab.resize(width, 800)
+        Columns { all, green, red } = columns(tab)
+        expect is_in_proportion(red, all * F64(over) / F64(capacity))
+        expect is_in_proportion(green, all * F64(booked - over) / F64(capacity))
+      }
+
+      tab.close()
     }
   })
 }
