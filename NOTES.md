@@ -72,6 +72,7 @@
 - A trend is shown as a chart, with today's booking as a line, and as a table of every point, newest first, with how far the likely total moved.
 - A broker's launch screen gives the day of each satellite's last update, where that's known. A booked satellite on an open launch is marked stale once that day is more than 30 days ago, in UTC. One with no known update isn't.
 - "Likely mass aboard" adds up the booked satellites. It counts one with no parts at its booking, and says how many it counted that way.
+- A rocket's picture has the booked share in the legend's colors, in proportion, however small its bookings. Dividing lines take a quarter of it at most, and a narrow band has none. The largest booking comes first, but those under a fiftieth of the capacity are gathered by color.
 - An import's buttons stay in view, however long its preview. A mass and its unit are never split over two lines.
 - Disabling someone who has been invited ends their link. Once they're enabled, they need inviting again.
 - A broker finds an account to add to a team by its name or its address, and addresses that match are offered first. Each option begins with the address, and has the name on one line below. The field, once it's filled, has the address alone.

@@ -2,6 +2,7 @@
 import ../../share/budget { Verdict }
 import ../../share/units { kilograms }
 import ../../src/manifests { Manifest }
+import ../../src/satellites { Summary }
 import ./mass_bar { percent_of, tone }
 
 pub view Rocket(manifest: Manifest) {
@@ -12,10 +13,11 @@ pub view Rocket(manifest: Manifest) {
       <path d="M30 0 14 12V20L0 14V46L14 40V48L30 60Z"/>
     </svg>
     <div class="hold">
-      for satellite in manifest.satellites if satellite.booking.booked > 0 {
+      for (satellite, start) in bands(manifest) key satellite.id {
         booked = satellite.booking.booked
         <span
           class="band band-{tone(satellite.budget.verdict())}"
+          style.left="{percent_of(start, manifest.capacity)}%"
           style.width="{percent_of(booked, manifest.capacity)}%"
           data-tip="{satellite.details.name}: {kilograms(booked)}"
         >
@@ -28,6 +30,24 @@ pub view Rocket(manifest: Manifest) {
       <path d="M0 0C25 0 48 14 60 30 48 46 25 60 0 60Z"/>
     </svg>
   </div>
+}
+
+// Each booked satellite, with the grams that are drawn before it. Bands that are placed by those
+// can't drift as their widths are rounded. A booking of under a fiftieth of the rocket may have to
+// share a pixel, so those are gathered by color, with red last, where nothing is drawn over it.
+fn bands(manifest: Manifest) -> List<(Summary, Int)> {
+  in_order = manifest.satellites.filter(it => it.booking.booked > 0).sorted_by(it => {
+    is_small = it.booking.booked * 50 < manifest.capacity
+    (is_small, if is_small { -Int(it.budget.verdict()) } else { 0 })
+  })
+
+  var placed = List<(Summary, Int)>(), start = 0
+  for satellite in in_order {
+    placed.push((satellite, start))
+    start += satellite.booking.booked
+  }
+
+  placed
 }
 
 pub view RocketLegend() {
