@@ -8,6 +8,8 @@ Open http://127.0.0.1:8081, sign in as that admin, who is the first broker, and 
 
 Anyone can create a customer's account, unless share/joining.stet says otherwise. Admins give out roles, and can demote or disable each other. NOTES.md has the rules.
 
+Anyone can take any name, so a broker who adds someone to a team goes by their address, which is shown whole and has to be confirmed. An address may be in any script, and the app doesn't warn of one whose letters only look like another's.
+
 A customer can't start another satellite while they have 100 with no booking, and those that once had a booking count too. Histories and accounts have no limit. If strangers abuse that, the remedy is to make the site invitation only, by setting `anyone_may_join` to false in share/joining.stet. Do that early, since a satellite with much over 500,000 entries in its history is too large to delete.
 
 In an imported CSV sheet, a comma that's not in quotes always ends a cell. So under `Name,Stage,Quantity,Grams each,Notes`, the row `Frame,weighed,1,1,200` is a frame of 1 g with the note "200". Write `1200`, and check the preview, which lists every row as it was read. A sheet whose cells are separated by tabs or semicolons isn't cut at commas.
@@ -79,9 +81,11 @@ The limit on a customer's satellites that have no booking is checked whenever on
 - That the mutations other than a grant, a give-back, a move, a revision and deleting a satellite accept what they should, and the figures in a broker's manifest and the entries in a history's reply. src/model.tests compares the server with a plain model of bookings, moves and trends, and a search sends generated requests to every route, looking for a panic.
 - That saving a part by hand counts as an update even if it changes nothing.
 - Everything on the page, including its words, figures, bars, tables and chart, a revision's counts and warnings, a move's confirmation, the likely mass aboard, and how many weighings would bring a satellite back within its booking.
+- That a broker is shown an account's whole address before adding it to a team, which is tried with ten kinds of name.
+- That a rocket's colors are in proportion, which is worked out from where Chromium puts its bands.
 - Importing and downloading parts. Generated sheets with stray quotes, commas in numbers or a repeated heading have to be read as they were meant, or refused, unless the slip leaves a valid table, as above. In others, whose rows may leave off their last cells, each line has to become one part, or the sheet be refused, and a quote that's left open has to be reported at its row. The preview has to list just the parts that are then saved.
 - People who act at once. With `--thorough`, each race is run many times in varied orders, and three calls at once have to match the model in some order.
-- Stale screens, lost replies, crashes and restarts.
+- Stale screens, lost replies, crashes and restarts. Each dialog that changes a booking or a request has to close once that's saved, in short outages and long ones.
 
 ## Finding your way
 - share/ has the arithmetic and the matching of a sheet with a list, which the server and the page both use.
@@ -89,7 +93,7 @@ The limit on a customer's satellites that have no booking is checked whenever on
 - site/src/ is the page, which starts in app.stet. Its tests are in src/screens/, since they run the real server too.
 - `stet test` runs the tests, some of them in Chromium. Run `stet accept` after changing a saved type.
 
-The page uses Stet's look, data table, dialogs, menus, tabs, toasts, tooltips, combobox and file button. It leaves out the data table's editable grid, since a part's form previews its allowance and asks about a colleague's change, and the upload queue, since a sheet is read in the browser. It leaves out the diff view, which compares lines of text, since a revision's preview compares parts' values. A move's launch is picked from a plain select, since the combobox is for lists that are too long to scroll through. Stet has no chart part, so the bars are plain markup and the trend is plain SVG.
+The page uses Stet's look, data table, dialogs, menus, tabs, toasts, tooltips, combobox and file button. It leaves out the data table's editable grid, since a part's form previews its allowance and asks about a colleague's change, and the upload queue, since a sheet is read in the browser. It leaves out the diff view, which compares lines of text, since a revision's preview compares parts' values. A move's launch is picked from a plain select, since the combobox is for lists that are too long to scroll through. A teammate is picked from the plain combobox, since SearchableSelect can't keep a name apart from its address. Stet has no chart part, so the bars are plain markup and the trend is plain SVG.
 
 ## Putting it online
 Stet's pages are experimental.
