@@ -54,7 +54,12 @@ pub view WeighNext(id: Text, lines: Parts, growth: Growth, totals: Budget, may_c
 
 // Says whether weighing alone could bring a satellite within its booking.
 fn outlook(lines: Parts, growth: Growth, totals: Budget) -> Text {
-  needed = if totals.is_over() { budget.weighings_to_free(-totals.spare(), lines, growth) } else { none }
+  needed = if totals.is_over() {
+    budget.weighings_to_free(-totals.spare(), lines, growth)
+  } else {
+    none
+  }
+
   match needed {
     none => weighing_everything(budget.freed_by_weighing_all(lines, growth), totals)
     some(1) => "If the top part comes out as listed, the satellite is back within its booking."
