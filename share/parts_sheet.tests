@@ -231,3 +231,19 @@ test "a stray quote among the headings doesn't hide the sheet's separator" {
   expect read("Name;Stage;Quantity;Grams each;\"Notes\nBolt;weighed;1;5") fails e
     and e.reason == runs_on(1)
 }
+
+test "a blank line before the headings counts as a row, whether lines end in LF or CR CR LF" {
+  lines: [Str] = [
+    "",
+    `"Name";"Stage";"Quantity";"Grams each"`,
+    "Bolt, M3;weighed;4;2",
+    "Nut;weighed;4;1",
+  ]
+  sheet = lines.join(each("\n", "\r\r\n"))
+  expect read(sheet).rows.map(it => (it.name, it.quantity, it.grams_each))
+    == [("Bolt, M3", 4, 2), ("Nut", 4, 1)]
+
+  guessed = sheet.replace("M3;weighed", "M3;guessed")
+  expect read(guessed) fails e and e.reason.starts_with("Row 3: the stage")
+  expect read(guessed.replace("Nut", "\"Nut")) fails e and e.reason == runs_on(4)
+}

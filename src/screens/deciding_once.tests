@@ -116,3 +116,29 @@ test "once any decision is saved, its dialog closes, even if it could be made ag
 fn history_size(team: TestClient, id: Str) -> Int {
   team.send(Server.history.of_satellite(id)).latest.size
 }
+
+test "a team is only told that its booking has been lowered if the page knows that it has" {
+  is_lost = each(false, true)
+  (lowered, unsure) =
+    ("Your booking has been lowered.", "This may or may not have been saved. Please check.")
+  play(() => {
+    (broker, ann) = (signed_in("admin"), joined("ann"))
+    kite = book(broker, ann, add_launch(broker), "Kite", 10)
+    tab = ann.open_tab("/satellites/{kite}")
+    tab.click("Give mass back")
+    tab.type("Mass to give back (kg)", "2")
+    if is_lost { tab.set_network(:lost_reply(every_time)) }
+    tab.click("Give it back")
+    if is_lost {
+      // A toast fades, so this looks for one every second.
+      for _ in 0..60 {
+        expect not tab.screen().contains(lowered)
+        wait(1s)
+      }
+    }
+
+    expect tab.count(css("dialog")) == 0 and booking(ann, kite).booked == 8000
+    expect tab.screen().contains(lowered) == not is_lost
+    expect tab.screen().contains(unsure) == is_lost
+  })
+}

@@ -1,5 +1,5 @@
 import test_tabs { css, open_blank_tab }
-import server/scenarios { becomes_true, wait }
+import server/scenarios { TestClient, becomes_true, wait }
 import ../account { joined, sign_in_by_form, signed_in }
 import ../bookings
 import ../decisions { ask_now, book, grant_now }
@@ -133,5 +133,65 @@ test "a suggested amount means the same in a browser that writes a comma for the
     desk.click("Grant Kite")
     desk.click("Grant")
     expect booking(ann, kite).booked == 31_234
+  })
+}
+
+fn newest_entry(team: TestClient, id: Str) -> List<Text> {
+  team.open_tab("/satellites/{id}?tab=history").texts(css(".history li:first-child p"))
+}
+
+test "a grant of more than was asked keeps its dialog and what was typed, for another try" {
+  play(() => {
+    (broker, ann) = (signed_in("admin"), joined("ann"))
+    launch = add_launch(broker)
+    kite = book(broker, ann, launch, "Kite", 10)
+    ask_now(ann, kite, 2)
+    desk = broker.open_tab("/launches/{launch}")
+    desk.click("Grant Kite")
+    desk.type("Mass to grant (kg)", "3")
+    desk.type("Note for the customer (optional)", "For now")
+    desk.click("Grant")
+    expect desk.texts(css("dialog .field-error")) == ["They only asked for 2.000 kg."]
+    expect desk.value("Mass to grant (kg)") == "3"
+    expect desk.value("Note for the customer (optional)") == "For now"
+
+    desk.type("Mass to grant (kg)", "1.5")
+    desk.click("Grant")
+    expect desk.count(css("dialog")) == 0 and booking(ann, kite).booked == 11_500
+    expect newest_entry(ann, kite)
+      == ["Admin granted 1.500 kg of the 2.000 kg asked for.", "For now"]
+  })
+}
+
+test "a broker keeps a booking after all, and then cancels it with a note" {
+  play(() => {
+    (broker, ann) = (signed_in("admin"), joined("ann"))
+    kite = book(broker, ann, add_launch(broker), "Kite", 10)
+    desk = broker.open_tab("/satellites/{kite}")
+    desk.click("Cancel booking…")
+    desk.click("Keep it")
+    expect desk.count(css("dialog")) == 0 and booking(ann, kite).booked == 10_000
+
+    desk.click("Cancel booking…")
+    desk.type("Note for the customer (optional)", "Not paid")
+    desk.click("Cancel the booking")
+    expect newest_entry(ann, kite) == ["Admin canceled the booking of 10.000 kg.", "Not paid"]
+  })
+}
+
+test "a request on a full rocket can be declined, but not granted" {
+  play(() => {
+    (broker, ann) = (signed_in("admin"), joined("ann"))
+    launch = add_launch(broker)
+    kite = book(broker, ann, launch, "Kite", 10)
+    _ = book(broker, joined("bo"), launch, "Hawk", 90)
+    ask_now(ann, kite, 2)
+    desk = broker.open_tab("/launches/{launch}")
+    expect desk.is_disabled("Grant Kite") and desk.is_enabled("Decline Kite")
+    expect desk.texts(css(".requests .warning"))
+      == ["2.000 kg has been asked for, which is 2.000 kg more than is unbooked."]
+    expect desk.texts(css(".requests small")) == ["Kite Lab · no parts listed · now"]
+    desk.visit("/")
+    expect desk.texts(css(".tile .figures")) == ["0.000 kg unbooked of 100.000 kg"]
   })
 }

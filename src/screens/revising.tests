@@ -8,7 +8,7 @@ import ../launches { add_launch }
 import ../main { play }
 import ../parts { Project, add_part, kite_with_telescope, many_parts, march_sheet, revise_now }
 import ../people { id_of }
-import ../satellites { booking }
+import ../satellites { ask_for_place, booking }
 import ../teams
 
 with scenarios, test_tabs
@@ -228,5 +228,32 @@ test "500 new and 500 removed parts can all be reached on a phone, with the butt
     tab.click("Revise the list")
     tab.click("Save this revision")
     expect saved(ann, kite) == List.filled_by(500, i => "Nut {i + 1}, Other, estimated, 1 × 10")
+  })
+}
+
+test "a satellite with no booking adds a sheet, and the same sheet then revises nothing" {
+  sheet = "Name,Stage,Quantity,Grams each\nRivet,weighed,2500,2\nTank,estimated,1,12000"
+  play(() => {
+    ann = joined("ann")
+    wren = ask_for_place(ann, add_launch(signed_in("admin")), "Wren", 20)
+    tab = ann.open_tab("/satellites/{wren}")
+    tab.click("Import")
+    tab.paste(css("textarea"), sheet)
+    expect tab.texts(css(".preview")) == ["2 parts, 17,000 g before allowance"]
+    expect tab.texts(css("dialog tbody tr > :nth-child(4)")) == ["2500", "1"]
+    tab.click("Add these parts")
+
+    start_revising(tab, sheet)
+    expect summary(tab) == [
+      "0 new, 0 changed, 2 unchanged, 0 removed",
+      "Likely total: from 19,500 g to 19,500 g",
+      "No booking No mass is booked.",
+    ]
+    expect rows(tab) == [
+      "Rivet | Unchanged | Other | Weighed | 2,500 | 2 g",
+      "Tank | Unchanged | Other | Estimated | 1 | 12,000 g",
+    ]
+    tab.click("Show only the changes")
+    expect tab.has_text(css(".revised"), "No row is new or changed.")
   })
 }

@@ -114,3 +114,37 @@ test "each color has its share of the rocket, however small the bookings and the
     }
   })
 }
+
+test "bookings under a fiftieth of the rocket are gathered by color, after the larger ones" {
+  play(() => {
+    (broker, ann) = (signed_in("admin"), joined("ann"))
+    launch = add_named(broker, "Dawn", "2027-09-01", 100)
+    for (name, booked, listed) in [
+      ("Auk", 1900, 2500),
+      ("Booby", 1500, 1000),
+      ("Crane", 1200, 1200),
+      ("Dove", 1000, 0),
+      ("Egret", 2000, 2500),
+      ("Finch", 30_000, 1000),
+    ] {
+      id = book(broker, ann, launch, name, Kilograms.units(booked))
+      if listed > 0 { add_part(ann, id, "Bus", listed, :weighed) }
+    }
+
+    tab = broker.open_tab("/launches/{launch}")
+    for i, (name, start) in [
+      ("Finch", "0"),
+      ("Egret", "30"),
+      ("Dove", "32"),
+      ("Booby", "33"),
+      ("Crane", "34.5"),
+      ("Auk", "35.7"),
+    ] {
+      band = css(".band:nth-child({i + 1})")
+      expect tab.attribute(band, "data-tip")?.starts_with("{name}:") == true
+      expect tab.attribute(band, "style")?.contains("left: {start}%") == true
+    }
+
+    expect tab.texts(css(".row-link")) == ["Finch", "Egret", "Auk", "Booby", "Crane", "Dove"]
+  })
+}

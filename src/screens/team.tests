@@ -2,9 +2,11 @@
 import test_tabs { BrowserTab, css, role }
 import server/scenarios { TestClient, becomes_true }
 import ../account { UserName, joined, joined_as, signed_in }
+import ../decisions { book }
 import ../launches { add_launch }
 import ../main { play }
 import ../parts { kite_with_battery }
+import ../people { id_of }
 import ../satellites { ask_for_place }
 import ../teams
 
@@ -135,5 +137,26 @@ test "whatever an account's name, a broker who gives it access goes by its whole
       row = desk.bounding_box(css(".list li", showing: email))
       expect desk.bounding_box(css(".list *", text: email)).y - row.y < 60.0
     }
+  })
+}
+
+test "only a customer who could join is offered, and an address has to be picked or typed in full" {
+  play(() => {
+    (broker, ann, _, _) = (signed_in("admin"), joined("ann"), joined("bo"), joined("cy"))
+    kite = book(broker, ann, add_launch(broker), "Kite", 10)
+    broker.send(Server.people.set_disabled(id_of(broker, "cy"), true))
+    desk = broker.open_tab("/satellites/{kite}?tab=team")
+    desk.type(field, "example")
+    expect desk.texts(role(:option)) == ["bo@example.com bo"]
+
+    desk.type(field, "bo")
+    desk.click("Add to the team")
+    expect desk.is_visible("Choose one of the options.") and desk.count(css("dialog")) == 0
+
+    desk.type(field, "bo@example.com")
+    desk.click("Add to the team")
+    expect desk.is_visible("Add bo@example.com to the team?")
+    desk.click("Add")
+    expect team(broker, kite) == ["ann@example.com", "bo@example.com"] and desk.value(field) == ""
   })
 }
