@@ -7,8 +7,8 @@ import server/two_worlds
 import ../share/mass { Growth, usual_growth }
 import ../share/part { Part, PartDetails }
 import ./account { joined, mailed_code, signed_in }
-import ./bookings
-import ./decisions { ask_now, book, deleting, moving }
+import ./bookings { ask_now }
+import ./decisions { book, deleting, moving }
 import ./launches { add_launch, launch_edit }
 import ./main { play }
 import ./parts { add_part, first_part, revise_now }

@@ -10,6 +10,10 @@ import ./satellites { ask_for_place, booking, seen }
 
 with scenarios
 
+pub fn ask_now(customer: TestClient, id: Str, mass: TypedMass) {
+  customer.send(Server.bookings.ask_for_more(seen(customer, id), mass, "A larger battery"))
+}
+
 pub fn give_back_now(team: TestClient, id: Str, mass: TypedMass) {
   team.send(Server.bookings.give_back(seen(team, id), mass))
 }

@@ -2,15 +2,13 @@ import sim
 import tasks
 import server/scenarios { TestClient, wait }
 import ./account { joined, signed_in }
-import ./bookings { give_back_now }
+import ./bookings { ask_now, give_back_now }
 import ./launches { add_launch }
 import ./main { play }
 import ./manifests
 import ./parts { add_part }
 import ./people { invited }
-import ./satellites { ask_for_place, booking, delete_now, seen }
-import ./teams
-import ./trends
+import ./satellites { ask_for_place, booking, delete_now, replies_about, seen }
 
 with scenarios
 
@@ -29,10 +27,6 @@ pub fn book(
 
 pub fn grant_now(broker: TestClient, id: Str, mass: TypedMass) {
   broker.send(Server.decisions.grant(seen(broker, id), mass))
-}
-
-pub fn ask_now(customer: TestClient, id: Str, mass: TypedMass) {
-  customer.send(Server.bookings.ask_for_more(seen(customer, id), mass, "A larger battery"))
 }
 
 // Returns the call that moves a satellite as it is now.
@@ -156,21 +150,6 @@ test "a grant is saved once, even if the server crashes or its disk fails" {
     same_call.send(granting)
     expect booking(ann, kite).booked == 10_000
   })
-}
-
-// The status and the body of each reply that a customer can get about a satellite.
-pub fn replies_about(customer: TestClient, id: Str) -> List<(Int, Text)> {
-  replies = [
-    customer.post_call(Server.launches.offers()),
-    customer.post_call(Server.satellites.mine()),
-    customer.post_call(Server.satellites.summary(id)),
-    customer.post_call(Server.parts.list(id)),
-    customer.post_call(Server.trends.of_satellite(id)),
-    customer.post_call(Server.history.of_satellite(id)),
-    customer.post_call(Server.teams.of_satellite(id)),
-  ]
-
-  replies.map(reply => (reply.status(), copy reply.body))
 }
 
 test "only a broker deletes a satellite whose booking was canceled, and a neighbor can't tell" {

@@ -2,6 +2,7 @@ import sim
 import tasks
 import server/scenarios { TestClient, anonymous, wait }
 import ./account { joined, signed_in }
+import ./clock { day }
 import ./decisions { book }
 import ./main { play }
 import ./manifests
@@ -9,34 +10,15 @@ import ./satellites
 
 with scenarios
 
-pub fn day(text: Str) -> time.Date { time.Date.parse(text) else panic("that isn't a date") }
-
-fn details(name: Name, date: Str) -> LaunchDetails {
-  LaunchDetails { name, rocket: "Heron 2", date: day(date), capacity: 100 }
-}
-
-// Adds a launch that has room for 100 kg, and returns its id.
-pub fn add_launch(broker: TestClient, date: Str = "2027-09-01") -> Text {
-  broker.send(Server.launches.add(details("Dawn", date)))
-}
-
-test "a customer sees the broker's launches, soonest first" {
-  play(() => {
-    (broker, ann) = (signed_in("admin"), joined("ann"))
-    _ = broker.send(Server.launches.add(details("Dusk", "2028-01-15")))
-    _ = broker.send(Server.launches.add(details("Dawn", "2027-03-01")))
-    expect ann.send(Server.launches.offers()).map(offer => offer.name) == ["Dawn", "Dusk"]
-    expect anonymous().send(Server.launches.offers()) fails e and e.kind is :signed_out
-  })
-}
-
-test "only a broker can add a launch, and not in the past" {
-  play(() => {
-    expect joined("ann").send(Server.launches.add(details("Dawn", "2027-09-01"))) fails e
-      and e.kind is :forbidden
-    expect signed_in("admin").send(Server.launches.add(details("Dawn", "2027-02-28"))) fails e
-      and e.message == "That date has passed."
-  })
+// Returns the new launch's id.
+pub fn add_launch(
+  broker: TestClient,
+  name: Name = "Dawn",
+  date: Str = "2027-09-01",
+  capacity: TypedMass = 100,
+) -> Text {
+  details = LaunchDetails { name, rocket: "Heron 2", date: day(date), capacity }
+  broker.send(Server.launches.add(details))
 }
 
 pub fn launch_edit(
@@ -47,6 +29,36 @@ pub fn launch_edit(
 ) -> calls.ExportCall<LaunchDetails> {
   saved = broker.send(Server.manifests.of_launch(id)).details
   Server.launches.update(id, Edit.of(saved, LaunchDetails { ..saved, date: day(date), capacity }))
+}
+
+pub fn set_calculated(broker: TestClient, launch: Str, percent: Int) {
+  was = broker.send(Server.manifests.of_launch(launch)).launch.growth
+  growth = Growth { ..was, calculated: mass.Tenths.units(percent * 10) }
+  _ = broker.send(Server.launches.set_growth(launch, Edit.of(was, growth)))
+}
+
+// The grams that are booked on a launch, and the names of its satellites.
+pub fn aboard(broker: TestClient, launch: Str) -> Text {
+  manifest = broker.send(Server.manifests.of_launch(launch))
+  "{manifest.booked}: {manifest.satellites.map(it => it.details.name).join(", ")}"
+}
+
+test "a customer sees the broker's launches, soonest first" {
+  play(() => {
+    (broker, ann) = (signed_in("admin"), joined("ann"))
+    _ = add_launch(broker, name: "Dusk", date: "2028-01-15")
+    _ = add_launch(broker, date: "2027-03-01")
+    expect ann.send(Server.launches.offers()).map(offer => offer.name) == ["Dawn", "Dusk"]
+    expect anonymous().send(Server.launches.offers()) fails e and e.kind is :signed_out
+  })
+}
+
+test "only a broker can add a launch, and not in the past" {
+  play(() => {
+    expect add_launch(joined("ann")) fails e and e.kind is :forbidden
+    expect add_launch(signed_in("admin"), date: "2027-02-28") fails e
+      and e.message == "That date has passed."
+  })
 }
 
 test "the capacity can be lowered to what is booked, and no further" {

@@ -9,12 +9,12 @@ import ../share/part { PartDetails, Parts }
 import ../share/parts_sheet { Sheet }
 import ./account { joined, signed_in }
 import ./bookings
+import ./clock { set_clock }
 import ./decisions
 import ./history
-import ./launches { LaunchDetails }
+import ./launches { LaunchDetails, add_launch }
 import ./main { play }
 import ./manifests { Manifest }
-import ./moves { add_named }
 import ./parts
 import ./records { Event }
 import ./satellites { Summary, ask_for_place }
@@ -309,8 +309,10 @@ const first_steps: List<Step> = [
 fn set_up() -> (Portal, Model) {
   (broker, teams) = (signed_in("admin"), [joined("ann"), joined("bo")])
   capacity: List<Int> = [18, 12]
-  flights =
-    Flight.all.map(it => add_named(broker, it.title, "2027-03-0{it.day}", typed(capacity[Int(it)])))
+  flights = Flight.all.map(it => {
+    add_launch(broker, it.title, "2027-03-0{it.day}", typed(capacity[Int(it)]))
+  })
+
   ids = teams.map(team => ask_for_place(team, flights[0], "Kite", 0.007))
   portal = Portal { broker, teams, flights, ids }
   var model = Model { places: List.filled(2, Place { asked: 7, events: [:asked(7)] }), capacity }
@@ -325,7 +327,7 @@ fn take_in_both(portal: Portal, edit model: Model, step: Step) {
 
 fn start_next_day(edit model: Model) {
   model.today += 1
-  trends.set_clock("2027-03-{model.today.zero_pad(2)}T00:00:00Z")
+  set_clock("2027-03-{model.today.zero_pad(2)}T00:00:00Z")
 }
 
 type Steps = List<Step> where it.size <= 24

@@ -5,17 +5,17 @@ import tasks
 import server/scenarios { StoredRow, TestClient, kill, start, stored_rows }
 import ../share/mass { Growth, TypedMass, usual_growth }
 import ./account { joined }
-import ./bookings { give_back_now }
-import ./decisions { ask_now, book, grant_now, moving, replies_about }
+import ./bookings { ask_now, give_back_now }
+import ./clock { day, set_clock }
+import ./decisions { book, grant_now, moving }
 import ./history
-import ./launches { LaunchDetails, add_launch, day, launch_edit }
+import ./launches { LaunchDetails, aboard, add_launch, launch_edit }
 import ./main { play }
 import ./manifests
 import ./parts { Project, add_part, kite_with_telescope }
 import ./people { invited }
-import ./records { Event, Name }
-import ./satellites { Booking, ask_for_place, booking, seen }
-import ./trends { points, set_clock }
+import ./satellites { Booking, ask_for_place, booking, replies_about, seen }
+import ./trends { points }
 
 with scenarios
 
@@ -36,21 +36,10 @@ pub data Season {
 // higher percentages, and has Bo's Hawk, with 20 kg booked.
 pub fn three_launches(dawn_date: Str = "2027-09-01") -> Season {
   (Project { broker, ann, launch: dawn, kite }, bo) = (kite_with_telescope(dawn_date), joined("bo"))
-  noon = add_named(broker, "Noon", "2027-10-01", 100)
-  dusk = add_named(broker, "Dusk", "2027-11-01", 50)
+  noon = add_launch(broker, name: "Noon", date: "2027-10-01")
+  dusk = add_launch(broker, name: "Dusk", date: "2027-11-01", capacity: 50)
   _ = broker.send(Server.launches.set_growth(dusk, Edit.of(usual_growth, dusk_growth)))
   Season { broker, ann, bo, dawn, noon, dusk, kite, hawk: book(broker, bo, dusk, "Hawk", 20) }
-}
-
-pub fn add_named(broker: TestClient, name: Name, date: Str, capacity: TypedMass) -> Text {
-  details = LaunchDetails { name, rocket: "Heron 2", date: day(date), capacity }
-  broker.send(Server.launches.add(details))
-}
-
-// The grams that are booked on a launch, and the names of its satellites.
-pub fn aboard(broker: TestClient, launch: Str) -> Text {
-  manifest = broker.send(Server.manifests.of_launch(launch))
-  "{manifest.booked}: {manifest.satellites.map(it => it.details.name).join(", ")}"
 }
 
 // The rows that a move might change.

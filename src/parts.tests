@@ -5,7 +5,8 @@ import ../share/budget { Budget }
 import ../share/mass { Stage }
 import ../share/part { Subsystem }
 import ./account { joined, signed_in }
-import ./decisions { ask_now, book }
+import ./bookings { ask_now }
+import ./decisions { book }
 import ./history
 import ./launches { add_launch }
 import ./main { play }

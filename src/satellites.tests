@@ -2,12 +2,14 @@ import sim
 import tasks
 import server/scenarios { TestClient, kill, wait }
 import ./account { joined, signed_in }
-import ./bookings { give_back_now }
+import ./bookings { ask_now, give_back_now }
 import ./launches { add_launch }
-import ./decisions { ask_now, book, grant_now }
+import ./decisions { book, grant_now }
 import ./main { play }
 import ./manifests
 import ./parts { add_part, kite_with_battery }
+import ./trends
+import ./teams
 
 with scenarios
 
@@ -25,6 +27,21 @@ pub fn booking(viewer: TestClient, id: Str) -> Booking {
 }
 
 pub fn delete_now(team: TestClient, id: Str) { team.send(Server.satellites.delete(seen(team, id))) }
+
+// The status and the body of each reply that a customer can get about a satellite.
+pub fn replies_about(customer: TestClient, id: Str) -> List<(Int, Text)> {
+  replies = [
+    customer.post_call(Server.launches.offers()),
+    customer.post_call(Server.satellites.mine()),
+    customer.post_call(Server.satellites.summary(id)),
+    customer.post_call(Server.parts.list(id)),
+    customer.post_call(Server.trends.of_satellite(id)),
+    customer.post_call(Server.history.of_satellite(id)),
+    customer.post_call(Server.teams.of_satellite(id)),
+  ]
+
+  replies.map(reply => (reply.status(), copy reply.body))
+}
 
 test "a customer who asks for a place has a satellite with nothing booked yet" {
   play(() => {

@@ -2,7 +2,7 @@
 // rule were weakened or removed.
 import ../share/mass { Grams, Growth, usual_growth }
 import ../share/part { Part, PartDetails }
-import ./launches { day }
+import ./clock { day }
 
 const dawn = Launch { name: "Dawn", rocket: "Heron", date: day("2027-09-01"), growth: usual_growth }
 const request = Request { extra: 500, reason: "", asked_at: Moment.epoch() }

@@ -1,5 +1,5 @@
 import server/scenarios
-import ./decisions { ask_now }
+import ./bookings { ask_now }
 import ./main { play }
 import ./parts { add_part, kite_with_battery }
 import ./people { id_of, invited }

@@ -6,29 +6,17 @@ import server/scenarios { TestClient, checkpoint, kill, move_clock, start, store
 import ../share/mass { usual_growth }
 import ../share/part { Part }
 import ./account { joined, signed_in }
+import ./clock { day, set_clock }
 import ./decisions { book, deleting }
-import ./launches { add_launch, day }
+import ./launches { add_launch, set_calculated }
 import ./main { play }
 import ./parts {
   Project, add_part, first_part, kite_with_telescope, many_parts, march_sheet, revise_now, revising,
 }
 import ./records { Launch, PartList, Satellite, Seat }
 import ./satellites { ask_for_place, delete_now, seen }
-import ./manifests
 
 with scenarios
-
-// Sets the server's clock to a time such as "2027-03-20T23:59:00Z".
-pub fn set_clock(text: Str) {
-  moment = time.parse(text) else panic("that isn't a time")
-  move_clock(Duration.from_ms(moment.ms() - checkpoint().at))
-}
-
-pub fn set_calculated(broker: TestClient, launch: Str, percent: Int) {
-  was = broker.send(Server.manifests.of_launch(launch)).launch.growth
-  growth = Growth { ..was, calculated: mass.Tenths.units(percent * 10) }
-  _ = broker.send(Server.launches.set_growth(launch, Edit.of(was, growth)))
-}
 
 pub fn points(viewer: TestClient, id: Str) -> List<Text> {
   viewer.send(Server.trends.of_satellite(id)).map(it => "{it.day} {it.listed} {it.likely}")

@@ -3,12 +3,11 @@ import test_server { every_time }
 import test_tabs { css }
 import server/scenarios { TestClient, becomes_true, wait }
 import ../account { joined, signed_in }
-import ../bookings { give_back_now }
-import ../decisions { ask_now, book, grant_now, moving }
+import ../bookings { ask_now, give_back_now }
+import ../decisions { book, grant_now, moving }
 import ../history
 import ../launches { add_launch }
 import ../main { play }
-import ../moves { add_named }
 import ../satellites { booking }
 
 with scenarios, test_tabs
@@ -76,7 +75,8 @@ test "once any decision is saved, its dialog closes, even if it could be made ag
   (decision, outage) = (each(Decision.all), each(Outage.all))
   play(() => {
     (broker, ann) = (signed_in("admin"), joined("ann"))
-    (launch, _) = (add_launch(broker), add_named(broker, "Dusk", "2027-11-01", 50))
+    (launch, _) =
+      (add_launch(broker), add_launch(broker, name: "Dusk", date: "2027-11-01", capacity: 50))
     kite = book(broker, ann, launch, "Kite", 10)
     if decision is :grant | :decline { ask_now(ann, kite, 2) }
     tab = match decision {

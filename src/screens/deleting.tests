@@ -2,8 +2,8 @@
 import test_tabs { css }
 import server/scenarios { becomes_true, wait }
 import ../account { joined, signed_in }
-import ../bookings { give_back_now }
-import ../decisions { ask_now, book, grant_now }
+import ../bookings { ask_now, give_back_now }
+import ../decisions { book, grant_now }
 import ../launches { add_launch }
 import ../main { play }
 import ../parts { add_part }

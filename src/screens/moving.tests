@@ -1,15 +1,16 @@
 // A broker moves a satellite from its screen, and everyone else's screens follow.
 import test_tabs { BrowserTab, css }
 import server/scenarios { TestClient, becomes_true }
-import ../bookings { give_back_now }
-import ../decisions { ask_now, moving }
-import ../launches { add_launch, launch_edit }
+import ../bookings { ask_now, give_back_now }
+import ../clock { set_clock }
+import ../decisions { moving }
+import ../launches { aboard, add_launch, launch_edit, set_calculated }
 import ../main { play }
-import ../moves { Season, aboard, saved_rows, three_launches }
+import ../moves { Season, saved_rows, three_launches }
 import ../parts { Project, kite_with_telescope }
 import ../people { invited }
 import ../satellites { ask_for_place, booking }
-import ../trends { points, set_calculated, set_clock }
+import ../trends { points }
 import ./trend { trend_rows }
 
 with scenarios, test_tabs

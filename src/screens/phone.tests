@@ -1,11 +1,10 @@
 import test_tabs { css }
 import server/scenarios { TestClient }
 import ../../share/part { PartDetails }
-import ../bookings { give_back_now }
-import ../decisions { ask_now, book }
-import ../launches { launch_edit }
+import ../bookings { ask_now, give_back_now }
+import ../decisions { book }
+import ../launches { add_launch, launch_edit }
 import ../main { play }
-import ../moves { add_named }
 import ../parts { add_part }
 import ./launch { Rideshare, rideshare }
 import ./moving { start_moving }
@@ -52,7 +51,7 @@ test "the confirmation for a move and its entry fit a phone, even with the longe
   play(() => {
     Rideshare { broker, ann, launch, .. } = rideshare()
     id = book(broker, ann, launch, "W".repeat(55), 10)
-    next = add_named(broker, "M".repeat(60), "2027-11-01", 5)
+    next = add_launch(broker, name: "M".repeat(60), date: "2027-11-01", capacity: 5)
     tab = start_moving(broker, id, "{"M".repeat(60)} · Nov 1, 2027")
     tab.resize(390, 800)
     tab.click("Move")

@@ -1,8 +1,8 @@
 import test_tabs { css, open_blank_tab }
 import server/scenarios { TestClient, becomes_true, wait }
 import ../account { joined, sign_in_by_form, signed_in }
-import ../bookings
-import ../decisions { ask_now, book, grant_now }
+import ../bookings { ask_now }
+import ../decisions { book, grant_now }
 import ../launches { add_launch }
 import ../main { play }
 import ../manifests

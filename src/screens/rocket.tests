@@ -4,9 +4,8 @@ import server/scenarios { TestClient }
 import ../../share/mass { Kilograms, TypedMass }
 import ../account { joined, signed_in }
 import ../decisions { book }
-import ../launches { launch_edit }
+import ../launches { add_launch, launch_edit }
 import ../main { play }
-import ../moves { add_named }
 import ../parts { add_part }
 
 with scenarios, test_tabs
@@ -17,7 +16,7 @@ data Rider { booked: Int, listed: Int }
 // Returns the broker, and the id of the launch.
 fn launch_with(capacity: TypedMass, riders: [Rider]) -> (TestClient, Text) {
   (broker, ann) = (signed_in("admin"), joined("ann"))
-  launch = add_named(broker, "Dawn", "2027-09-01", capacity)
+  launch = add_launch(broker, capacity: capacity)
   for i, rider in riders {
     id = book(broker, ann, launch, "Sat {i.zero_pad(3)}", Kilograms.units(rider.booked))
     add_part(ann, id, "Bus", rider.listed, :weighed)
@@ -118,7 +117,7 @@ test "each color has its share of the rocket, however small the bookings and the
 test "bookings under a fiftieth of the rocket are gathered by color, after the larger ones" {
   play(() => {
     (broker, ann) = (signed_in("admin"), joined("ann"))
-    launch = add_named(broker, "Dawn", "2027-09-01", 100)
+    launch = add_launch(broker)
     for (name, booked, listed) in [
       ("Auk", 1900, 2500),
       ("Booby", 1500, 1000),

@@ -1,8 +1,8 @@
 import test_tabs { BrowserTab, css }
 import server/scenarios { becomes_true }
 import ../account { joined, signed_in }
-import ../bookings { give_back_now }
-import ../decisions { ask_now, grant_now }
+import ../bookings { ask_now, give_back_now }
+import ../decisions { grant_now }
 import ../launches { add_launch }
 import ../main { play }
 import ../parts { add_part, kite_with_battery }

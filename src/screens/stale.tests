@@ -3,11 +3,12 @@ import calls { Seen }
 import test_tabs { css }
 import server/scenarios { becomes_true }
 import ../account { joined, signed_in }
+import ../clock { set_clock }
 import ../decisions { book }
+import ../launches { set_calculated }
 import ../main { play }
 import ../parts { Project, add_part, first_part, kite_with_telescope, march_sheet }
 import ../satellites { ask_for_place }
-import ../trends { set_calculated, set_clock }
 import ./parts as parts_screen { column }
 import ./revising { start_revising }
 import ./trend { kite_in_march, trend_rows }

@@ -3,11 +3,11 @@ import calls { Seen }
 import test_tabs { BrowserTab, css }
 import server/scenarios { becomes_true, move_clock }
 import ../account { joined, signed_in }
-import ../launches { add_launch }
+import ../clock { set_clock }
+import ../launches { add_launch, set_calculated }
 import ../main { play }
 import ../parts { Project, add_part, first_part, kite_with_telescope, march_sheet, revise_now }
 import ../satellites { ask_for_place }
-import ../trends { set_calculated, set_clock }
 
 with scenarios, test_tabs
 
