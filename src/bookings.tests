@@ -5,7 +5,8 @@ import ./account { joined, signed_in }
 import ./decisions { book, grant_now }
 import ./launches { add_launch }
 import ./main { play }
-import ./parts { add_part, kite_with_battery }
+import ./parts { add_part }
+import ./samples { Project, kite_with_battery }
 import ./satellites { ask_for_place, booking, seen }
 
 with scenarios
@@ -20,7 +21,7 @@ pub fn give_back_now(team: TestClient, id: Str, mass: TypedMass) {
 
 test "a team can give back its spare mass, and not a gram more" {
   play(() => {
-    (broker, ann, kite) = kite_with_battery()
+    Project { broker, ann, kite, .. } = kite_with_battery()
     expect give_back_now(ann, kite, 0.799) fails e
       and e.message
         == "Your likely total is 1.202\u{a0}kg, so you can give back at most 0.798\u{a0}kg."
@@ -44,7 +45,7 @@ test "mass that's given back can be granted to someone else" {
 
 test "mass that was spare when the screen was drawn is kept if a new part needs it" {
   play(() => {
-    (_, ann, kite) = kite_with_battery()
+    Project { ann, kite, .. } = kite_with_battery()
     stale = seen(ann, kite)
     add_part(ann, kite, "Antenna", 500, :calculated)
     expect ann.send(Server.bookings.give_back(stale, 0.798)) fails e
@@ -54,7 +55,7 @@ test "mass that was spare when the screen was drawn is kept if a new part needs 
 
 test "two people who give back the same mass at once only give it once" (_seed: sim.Seed) {
   play(() => {
-    (_, ann, kite) = kite_with_battery()
+    Project { ann, kite, .. } = kite_with_battery()
     giving = Server.bookings.give_back(seen(ann, kite), 0.3)
     simulate(only: [], () => {
       replies = tasks.map_index(2, _ => ann.post_call(giving))

@@ -4,7 +4,6 @@ import sim
 import tasks
 import server/scenarios { StoredRow, TestClient, kill, start, stored_rows }
 import ../share/mass { Growth, TypedMass, usual_growth }
-import ./account { joined }
 import ./bookings { ask_now, give_back_now }
 import ./clock { day, set_clock }
 import ./decisions { book, grant_now, moving }
@@ -12,35 +11,13 @@ import ./history
 import ./launches { LaunchDetails, aboard, add_launch, launch_edit }
 import ./main { play }
 import ./manifests
-import ./parts { Project, add_part, kite_with_telescope }
+import ./parts { add_part }
 import ./people { invited }
+import ./samples { Season, dusk_growth, three_launches }
 import ./satellites { Booking, ask_for_place, booking, replies_about, seen }
 import ./trends { points }
 
 with scenarios
-
-const dusk_growth = Growth { estimated: 30, calculated: 15, weighed: 2 }
-
-pub data Season {
-  broker: TestClient,
-  ann: TestClient,
-  bo: TestClient,
-  dawn: Text,
-  noon: Text,
-  dusk: Text,
-  kite: Text,
-  hawk: Text,
-}
-
-// Dawn and Noon each hold 100 kg, and Dawn has Ann's Kite, with 10 kg booked. Dusk holds 50 kg, has
-// higher percentages, and has Bo's Hawk, with 20 kg booked.
-pub fn three_launches(dawn_date: Str = "2027-09-01") -> Season {
-  (Project { broker, ann, launch: dawn, kite }, bo) = (kite_with_telescope(dawn_date), joined("bo"))
-  noon = add_launch(broker, name: "Noon", date: "2027-10-01")
-  dusk = add_launch(broker, name: "Dusk", date: "2027-11-01", capacity: 50)
-  _ = broker.send(Server.launches.set_growth(dusk, Edit.of(usual_growth, dusk_growth)))
-  Season { broker, ann, bo, dawn, noon, dusk, kite, hawk: book(broker, bo, dusk, "Hawk", 20) }
-}
 
 // The rows that a move might change.
 pub fn saved_rows() -> List<List<StoredRow>> {

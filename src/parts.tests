@@ -6,10 +6,12 @@ import ../share/mass { Stage }
 import ../share/part { Subsystem }
 import ./account { joined, signed_in }
 import ./bookings { ask_now }
-import ./decisions { book }
 import ./history
 import ./launches { add_launch }
 import ./main { play }
+import ./samples {
+  Project, first_sheet, kite_with_battery, kite_with_telescope, many_parts, march_sheet, sheet_from,
+}
 import ./satellites { ask_for_place, booking }
 
 with scenarios
@@ -20,14 +22,12 @@ pub fn add_part(team: TestClient, id: Str, name: Str, grams_each: PieceMass, sta
 
 pub fn first_part(team: TestClient, id: Str) -> Part { team.send(Server.parts.list(id))[0] }
 
-// Returns the broker, Ann, and the id of her satellite Kite, which has 2 kg booked on a rocket that
-// takes 100 kg. Its one part is an estimated 1,001 g, so its likely total is 1,202 g.
-pub fn kite_with_battery() -> (TestClient, TestClient, Text) {
-  (broker, ann) = (signed_in("admin"), joined("ann"))
-  kite = book(broker, ann, add_launch(broker), "Kite", 2)
-  add_part(ann, kite, "Battery", 1001, :estimated)
-  (broker, ann, kite)
+// Returns the call that revises a list as it is now.
+pub fn revising(viewer: TestClient, id: Str, text: Str) -> calls.ExportCall<()> {
+  Server.parts.revise(id, Seen.of(viewer.send(Server.parts.list(id))), sheet_from(text))
 }
+
+pub fn revise_now(team: TestClient, id: Str, text: Str) { team.send(revising(team, id, text)) }
 
 fn likely(team: TestClient, id: Str) -> Int {
   team.send(Server.satellites.summary(id)).budget.likely
@@ -35,7 +35,7 @@ fn likely(team: TestClient, id: Str) -> Int {
 
 test "the likely total follows a part as it's added, edited, weighed and removed" {
   play(() => {
-    (_, ann, kite) = kite_with_battery()
+    Project { ann, kite, .. } = kite_with_battery()
     expect likely(ann, kite) == 1202
 
     Part { number, details } = first_part(ann, kite)
@@ -56,7 +56,7 @@ test "the likely total follows a part as it's added, edited, weighed and removed
 
 test "a stale screen can't change a part that has been edited, or one that has taken its place" {
   play(() => {
-    (_, ann, kite) = kite_with_battery()
+    Project { ann, kite, .. } = kite_with_battery()
     stale = first_part(ann, kite)
     ann.send(Server.parts.weigh(kite, Seen.of(stale), 990))
     renaming = Edit.of(stale.details, PartDetails { ..stale.details, name: "Cells" })
@@ -75,7 +75,7 @@ test "a stale screen can't change a part that has been edited, or one that has t
 
 test "parts that are added at the same time are all kept" (_seed: sim.Seed) {
   play(() => {
-    (_, ann, kite) = kite_with_battery()
+    Project { ann, kite, .. } = kite_with_battery()
     bolt = PartDetails { name: "Bolt", grams_each: 5 }
     simulate(only: [], () => {
       _ = tasks.map_index(4, _ => ann.post_call(Server.parts.add(kite, bolt)))
@@ -86,7 +86,7 @@ test "parts that are added at the same time are all kept" (_seed: sim.Seed) {
 
 test "the broker can read a parts list but not change it, and another customer can do neither" {
   play(() => {
-    ((broker, _, kite), bo) = (kite_with_battery(), joined("bo"))
+    (Project { broker, kite, .. }, bo) = (kite_with_battery(), joined("bo"))
     battery = first_part(broker, kite)
     expect bo.send(Server.parts.list(kite)) fails e and e.kind is :not_found
     for (other, kind) in [
@@ -104,7 +104,7 @@ test "the broker can read a parts list but not change it, and another customer c
 
 test "an import that would pass the limit on parts adds nothing, and the largest list still adds up" {
   play(() => {
-    (broker, ann, kite) = kite_with_battery()
+    Project { broker, ann, kite, .. } = kite_with_battery()
     heaviest = PartDetails { name: "é".repeat(80), quantity: 10_000, grams_each: 10_000_000 }
     expect broker.send(Server.parts.add_all(kite, [heaviest])) fails e and e.kind is :forbidden
     expect ann.send(Server.parts.add_all(kite, List.filled(500, heaviest))) fails e
@@ -116,52 +116,6 @@ test "an import that would pass the limit on parts adds nothing, and the largest
 }
 
 // ## Revising
-
-// These list at 8,464 g, and their likely total is 9,643 g.
-pub const first_sheet = """
-  Name,Subsystem,Stage,Quantity,Grams each
-  Telescope,Payload,estimated,1,5000
-  Frame,Structure,weighed,1,2100
-  Wheel,Attitude control,calculated,4,330
-  Bracket,Structure,calculated,4,11
-  """
-
-// These list at 9,271 g, and their likely total is 10,076 g.
-pub const march_sheet = """
-  Name,Stage,Quantity,Grams each
-  Radio,estimated,1,451
-  Wheel,calculated,4,330
-  Telescope,calculated,1,5400
-  Frame,weighed,1,2100
-  """
-
-pub fn sheet_from(text: Str) -> Sheet {
-  parts_sheet.read(text) catch _ { panic("it's readable") }
-}
-
-pub data Project { broker: TestClient, ann: TestClient, launch: Text, kite: Text }
-
-// Ann's Kite has 10 kg booked, and she has entered the first sheet's parts one at a time.
-pub fn kite_with_telescope(launch_date: Str = "2027-09-01") -> Project {
-  (broker, ann) = (signed_in("admin"), joined("ann"))
-  launch = add_launch(broker, date: launch_date)
-  kite = book(broker, ann, launch, "Kite", 10)
-  for details in sheet_from(first_sheet).rows { ann.send(Server.parts.add(kite, details)) }
-  Project { broker, ann, launch, kite }
-}
-
-// Returns the call that revises a list as it is now.
-pub fn revising(viewer: TestClient, id: Str, text: Str) -> calls.ExportCall<()> {
-  Server.parts.revise(id, Seen.of(viewer.send(Server.parts.list(id))), sheet_from(text))
-}
-
-pub fn revise_now(team: TestClient, id: Str, text: Str) { team.send(revising(team, id, text)) }
-
-// A sheet of estimated parts of 10 g, each with a name of its own.
-pub fn many_parts(name: Str, count: Size) -> Text {
-  rows = List.filled_by(count, i => "{name} {i + 1},estimated,1,10")
-  "Name,Stage,Quantity,Grams each\n{rows.join("\n")}"
-}
 
 test "a revision may go over the booking, even after the launch, and leaves the booking alone" {
   play(() => {

@@ -7,7 +7,8 @@ import ./launches { add_launch }
 import ./decisions { book, grant_now }
 import ./main { play }
 import ./manifests
-import ./parts { add_part, kite_with_battery }
+import ./parts { add_part }
+import ./samples { Project, kite_with_battery }
 import ./trends
 import ./teams
 
@@ -74,7 +75,7 @@ test "a launch takes requests to the end of its day, and is then no longer offer
 
 test "only its team can rename a satellite, and they can't delete one that has had a booking" {
   play(() => {
-    (broker, ann, kite) = kite_with_battery()
+    Project { broker, ann, kite, .. } = kite_with_battery()
     details = ann.send(Server.satellites.summary(kite)).details
     renaming =
       Server.satellites.rename(kite, Edit.of(details, SatelliteDetails { ..details, name: "Hawk" }))

@@ -1,15 +1,16 @@
 import server/scenarios
 import ./bookings { ask_now }
 import ./main { play }
-import ./parts { add_part, kite_with_battery }
+import ./parts { add_part }
 import ./people { id_of, invited }
+import ./samples { Project, kite_with_battery }
 import ./satellites
 
 with scenarios
 
 test "a colleague can work on a satellite only while the broker has them on its team" {
   play(() => {
-    ((broker, ann, kite), (bo, bo_id)) = (kite_with_battery(), invited("bo"))
+    (Project { broker, ann, kite, .. }, (bo, bo_id)) = (kite_with_battery(), invited("bo"))
     for customer in [copy ann, copy bo] {
       expect customer.send(Server.teams.add(kite, bo_id)) fails e and e.kind is :forbidden
     }
@@ -28,7 +29,7 @@ test "a colleague can work on a satellite only while the broker has them on its 
 
 test "a broker can't join a team, and a customer who becomes one stops acting for theirs" {
   play(() => {
-    (broker, ann, kite) = kite_with_battery()
+    Project { broker, ann, kite, .. } = kite_with_battery()
     expect broker.send(Server.teams.add(kite, id_of(broker, "admin"))) fails e
       and e.message == "A broker can't be on a customer's team."
     broker.send(Server.people.set_role(id_of(broker, "ann"), :broker))
@@ -38,7 +39,7 @@ test "a broker can't join a team, and a customer who becomes one stops acting fo
 
 test "withdrawing an invitation takes that person off their teams" {
   play(() => {
-    (broker, ann, kite) = kite_with_battery()
+    Project { broker, ann, kite, .. } = kite_with_battery()
     broker.send(Server.people.invite("cy", "cy@example.com", :customer))
     cy_id = id_of(broker, "cy")
     broker.send(Server.teams.add(kite, cy_id))

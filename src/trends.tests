@@ -10,10 +10,9 @@ import ./clock { day, set_clock }
 import ./decisions { book, deleting }
 import ./launches { add_launch, set_calculated }
 import ./main { play }
-import ./parts {
-  Project, add_part, first_part, kite_with_telescope, many_parts, march_sheet, revise_now, revising,
-}
+import ./parts { add_part, first_part, revise_now, revising }
 import ./records { Launch, PartList, Satellite, Seat }
+import ./samples { Project, first_sheet, kite_with_telescope, many_parts, march_sheet, sheet_from }
 import ./satellites { ask_for_place, delete_now, seen }
 
 with scenarios
@@ -59,8 +58,7 @@ test "each way of saving parts adds a point, even if it changes nothing" {
     move_clock(24h)
     match save {
       :add => add_part(ann, kite, "Bolt", 10, :estimated)
-      :import_rows =>
-        ann.send(Server.parts.add_all(kite, parts.sheet_from(many_parts("Bolt", 2)).rows))
+      :import_rows => ann.send(Server.parts.add_all(kite, sheet_from(many_parts("Bolt", 2)).rows))
       :edit_nothing => {
         _ = ann.send(Server.parts.update(kite, 1, Edit.of(telescope.details, telescope.details)))
       }
@@ -172,7 +170,7 @@ fn kite_with_no_trend() -> State {
   var db = State {}
   launch = Launch { name: "Dawn", rocket: "Heron", date: day("2027-09-01"), growth: usual_growth }
   kite = Satellite { name: "Kite", customer: "Kite Lab", launch_id: "dawn", booked: 10_000 }
-  rows = parts.sheet_from(parts.first_sheet).rows
+  rows = sheet_from(first_sheet).rows
   listed = List.filled_by(rows.size, i => Part { number: i + 1, details: rows[i] })
   db.launches.put("dawn", launch)
   db.satellites.put("kite", Private("kite", kite))

@@ -3,7 +3,7 @@ import server/scenarios
 import ../account { joined, signed_in }
 import ../launches { add_launch }
 import ../main { play }
-import ../parts { kite_with_battery }
+import ../samples { kite_with_battery }
 
 with scenarios, test_tabs
 
@@ -33,7 +33,7 @@ test "a new customer asks for a place, after a mistake that's explained" {
 
 test "a satellite's tile has its likely total beside its booking" {
   play(() => {
-    tab = kite_with_battery().1.open_tab("/")
+    tab = kite_with_battery().ann.open_tab("/")
     expect tab.texts(css(".tile .figures")) == ["1.202 kg likely of 2.000 kg · 0.798 kg spare"]
     expect tab.texts(css(".tile .badge")) == ["Within booking"]
   })

@@ -8,6 +8,7 @@ import ../decisions { book, grant_now, moving }
 import ../history
 import ../launches { add_launch }
 import ../main { play }
+import ../samples { Project, kite_with_no_parts }
 import ../satellites { booking }
 
 with scenarios, test_tabs
@@ -21,9 +22,7 @@ fn position(team: TestClient, id: Str) -> (Int, Int) {
 test "a grant or a refusal whose reply is lost leaves the team's next request open" {
   (button, presses_again) = (each("Grant", "Decline"), each(false, true))
   play(() => {
-    (broker, ann) = (signed_in("admin"), joined("ann"))
-    launch = add_launch(broker)
-    kite = book(broker, ann, launch, "Kite", 10)
+    Project { broker, ann, launch, kite } = kite_with_no_parts()
     ask_now(ann, kite, 2)
     desk = broker.open_tab("/launches/{launch}")
     desk.click("{button} Kite")
@@ -74,10 +73,8 @@ table Outage      | seconds: Int | only: Str {
 test "once any decision is saved, its dialog closes, even if it could be made again" {
   (decision, outage) = (each(Decision.all), each(Outage.all))
   play(() => {
-    (broker, ann) = (signed_in("admin"), joined("ann"))
-    (launch, _) =
-      (add_launch(broker), add_launch(broker, name: "Dusk", date: "2027-11-01", capacity: 50))
-    kite = book(broker, ann, launch, "Kite", 10)
+    Project { broker, ann, launch, kite } = kite_with_no_parts()
+    _ = add_launch(broker, name: "Dusk", date: "2027-11-01", capacity: 50)
     if decision is :grant | :decline { ask_now(ann, kite, 2) }
     tab = match decision {
       :grant | :decline => broker.open_tab("/launches/{launch}")
@@ -122,8 +119,7 @@ test "a team is only told that its booking has been lowered if the page knows th
   (lowered, unsure) =
     ("Your booking has been lowered.", "This may or may not have been saved. Please check.")
   play(() => {
-    (broker, ann) = (signed_in("admin"), joined("ann"))
-    kite = book(broker, ann, add_launch(broker), "Kite", 10)
+    Project { ann, kite, .. } = kite_with_no_parts()
     tab = ann.open_tab("/satellites/{kite}")
     tab.click("Give mass back")
     tab.type("Mass to give back (kg)", "2")

@@ -7,7 +7,8 @@ import ../../share/parts_sheet { dittos }
 import ../account { joined, signed_in }
 import ../launches { add_launch }
 import ../main { play }
-import ../parts { kite_with_battery }
+import ../parts
+import ../samples { Project, kite_with_battery }
 import ../satellites { ask_for_place }
 
 with scenarios, test_tabs
@@ -19,7 +20,7 @@ fn shown_rows(tab: BrowserTab) -> List<Text> {
 
 test "a preview shows the row in which 1,200 g was read as 1 g, and Cancel saves nothing" {
   play(() => {
-    (_, ann, kite) = kite_with_battery()
+    Project { ann, kite, .. } = kite_with_battery()
     tab = ann.open_tab("/satellites/{kite}")
     tab.click("Import")
     tab.paste(css("textarea"), """
@@ -79,7 +80,7 @@ test "a preview lists just the parts that are then saved, in order, however many
 
 test "sorting a preview saves nothing, and a shorter sheet isn't hidden on an earlier page" {
   play(() => {
-    (_, ann, kite) = kite_with_battery()
+    Project { ann, kite, .. } = kite_with_battery()
     tab = ann.open_tab("/satellites/{kite}")
     tab.click("Import")
     tab.paste(css("textarea"), sheet_of(26))

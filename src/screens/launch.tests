@@ -6,25 +6,11 @@ import ../launches { add_launch }
 import ../main { play }
 import ../manifests
 import ../parts { add_part }
+import ../samples { Project, rideshare }
 import ../satellites { ask_for_place }
 import ./parts as parts_screen { column }
 
 with scenarios, test_tabs
-
-pub data Rideshare { broker: TestClient, ann: TestClient, launch: Text, kite: Text }
-
-// On a rocket for 100 kg, Kite has 30 kg booked and needs 24, and Hawk has 50 and needs 52.8. Wren
-// needs 5.1 kg, and has only asked for a place, for 25. Tern is on another rocket.
-pub fn rideshare() -> Rideshare {
-  (broker, ann, bo) = (signed_in("admin"), joined("ann"), joined("bo"))
-  launch = add_launch(broker)
-  kite = book(broker, ann, launch, "Kite", 30)
-  add_part(ann, kite, "Bus", 20_000, :estimated)
-  add_part(bo, book(broker, bo, launch, "Hawk", 50), "Bus", 48_000, :calculated)
-  add_part(bo, ask_for_place(bo, launch, "Wren", 25), "Bus", 5000, :weighed)
-  _ = book(broker, bo, add_launch(broker, date: "2028-01-01"), "Tern", 7)
-  Rideshare { broker, ann, launch, kite }
-}
 
 test "a broker adds a launch, and is told if its date has passed" {
   play(() => {
@@ -44,7 +30,7 @@ test "a broker adds a launch, and is told if its date has passed" {
 
 test "a broker sees how full each rocket is, and who is likely to be over" {
   play(() => {
-    Rideshare { broker, launch, .. } = rideshare()
+    Project { broker, launch, .. } = rideshare()
     tab = broker.open_tab("/")
     expect tab.texts(css(".tile .figures"))
       == ["20.000 kg unbooked of 100.000 kg", "93.000 kg unbooked of 100.000 kg"]
@@ -65,7 +51,7 @@ test "a broker sees how full each rocket is, and who is likely to be over" {
 
 test "a broker previews new percentages, and the customer is told of them once they're saved" {
   play(() => {
-    Rideshare { broker, ann, launch, kite } = rideshare()
+    Project { broker, ann, launch, kite } = rideshare()
     (desk, lab) = (broker.open_tab("/launches/{launch}"), ann.open_tab("/satellites/{kite}"))
     desk.click("Set growth percentages")
     desk.type("Estimated (%)", "52.5")
@@ -102,7 +88,7 @@ test "a broker edits a launch, and removes one that has no satellites" {
 
 test "a customer can't open a launch's manifest" {
   play(() => {
-    Rideshare { ann, launch, .. } = rideshare()
+    Project { ann, launch, .. } = rideshare()
     expect ann.send(Server.manifests.all()) fails e and e.kind is :forbidden
     tab = ann.open_tab("/launches/{launch}")
     expect tab.is_visible("Go to the first screen") and not tab.screen().contains("Hawk")

@@ -6,9 +6,9 @@ import ../clock { set_clock }
 import ../decisions { moving }
 import ../launches { aboard, add_launch, launch_edit, set_calculated }
 import ../main { play }
-import ../moves { Season, saved_rows, three_launches }
-import ../parts { Project, kite_with_telescope }
+import ../moves { saved_rows }
 import ../people { invited }
+import ../samples { Project, Season, kite_with_telescope, three_launches }
 import ../satellites { ask_for_place, booking }
 import ../trends { points }
 import ./trend { trend_rows }

@@ -3,7 +3,8 @@ import test_tabs { BrowserTab, css }
 import server/scenarios
 import ../../share/part { PartDetails }
 import ../main { play }
-import ../parts { add_part, first_part, kite_with_battery }
+import ../parts { add_part, first_part }
+import ../samples { Project, kite_with_battery }
 
 with scenarios, test_tabs
 
@@ -16,7 +17,7 @@ fn subtotal(tab: BrowserTab) -> Text { tab.texts(css(".subtotal")).join("") }
 
 test "a team adds a part, and sees its allowance before and after saving it" {
   play(() => {
-    (_, ann, kite) = kite_with_battery()
+    Project { ann, kite, .. } = kite_with_battery()
     tab = ann.open_tab("/satellites/{kite}")
     tab.click("Add a part")
     tab.type("Name", "Bracket")
@@ -47,7 +48,7 @@ test "a team adds a part, and sees its allowance before and after saving it" {
 
 test "a team edits a part, weighs it and removes it" {
   play(() => {
-    (_, ann, kite) = kite_with_battery()
+    Project { ann, kite, .. } = kite_with_battery()
     add_part(ann, kite, "Frame", 5000, :weighed)
     tab = ann.open_tab("/satellites/{kite}")
     tab.click("Edit Battery")
@@ -68,7 +69,7 @@ test "a team edits a part, weighs it and removes it" {
 
 test "an edit doesn't undo a weight that a colleague has recorded meanwhile" {
   play(() => {
-    (_, ann, kite) = kite_with_battery()
+    Project { ann, kite, .. } = kite_with_battery()
     tab = ann.open_tab("/satellites/{kite}")
     tab.click("Edit Battery")
     tab.type("Name", "Cells")
@@ -83,7 +84,7 @@ test "an edit doesn't undo a weight that a colleague has recorded meanwhile" {
 
 test "a team imports parts once it has mended a mistake, and downloads the whole list" {
   play(() => {
-    (_, ann, kite) = kite_with_battery()
+    Project { ann, kite, .. } = kite_with_battery()
     tab = ann.open_tab("/satellites/{kite}")
     tab.click("Import")
     tab.type(css("textarea"), "Name\tStage\tQuantity\tGrams each\nBolt\tguessed\t4\t11")
@@ -106,7 +107,7 @@ test "a team imports parts once it has mended a mistake, and downloads the whole
 
 test "a broker sees the parts, with no buttons to change them" {
   play(() => {
-    (broker, _, kite) = kite_with_battery()
+    Project { broker, kite, .. } = kite_with_battery()
     tab = broker.open_tab("/satellites/{kite}")
     expect column(tab, 1) == ["Battery"]
     expect not tab.is_visible("Add a part") and not tab.is_visible("Edit Battery")
@@ -115,7 +116,7 @@ test "a broker sees the parts, with no buttons to change them" {
 
 test "a long list is in pages, and its subtotal covers them all" {
   play(() => {
-    (_, ann, kite) = kite_with_battery()
+    Project { ann, kite, .. } = kite_with_battery()
     ann.send(Server.parts.add_all(kite, List.filled(25, PartDetails {
       name: "Bolt",
       grams_each: 10,
@@ -131,7 +132,7 @@ test "a long list is in pages, and its subtotal covers them all" {
 
 test "a downloaded list says that it's UTF-8, so that Excel shows its names as they were typed" {
   play(() => {
-    (_, ann, kite) = kite_with_battery()
+    Project { ann, kite, .. } = kite_with_battery()
     add_part(ann, kite, "Düse, 50 µm", 5, :weighed)
     tab = ann.open_tab("/satellites/{kite}")
     tab.click("Download")
@@ -142,7 +143,7 @@ test "a downloaded list says that it's UTF-8, so that Excel shows its names as t
 
 test "a list that's shown ten at a time keeps its pages when it gets shorter" {
   play(() => {
-    (_, ann, kite) = kite_with_battery()
+    Project { ann, kite, .. } = kite_with_battery()
     bolt = PartDetails { name: "Bolt", grams_each: 10 }
     ann.send(Server.parts.add_all(kite, List.filled(25, bolt)))
     tab = ann.open_tab("/satellites/{kite}")

@@ -6,7 +6,7 @@ import ../decisions { book }
 import ../launches { add_launch, launch_edit }
 import ../main { play }
 import ../parts { add_part }
-import ./launch { Rideshare, rideshare }
+import ../samples { Project, rideshare }
 import ./moving { start_moving }
 
 with scenarios, test_tabs
@@ -14,7 +14,7 @@ with scenarios, test_tabs
 test "every screen fits a phone, even with the longest names" {
   set_time_limit(5m)
   play(() => {
-    Rideshare { broker, ann, launch, .. } = rideshare()
+    Project { broker, ann, launch, .. } = rideshare()
     id = book(broker, ann, launch, "W".repeat(55), 10)
     add_part(ann, id, "W".repeat(80), 9_000_000, :estimated)
     add_part(ann, id, "M".repeat(80), 8_000_000, :estimated)
@@ -33,7 +33,7 @@ test "every screen fits a phone, even with the longest names" {
 test "a broker's confirmation for deleting fits a phone, even with the longest names" {
   set_time_limit(5m)
   play(() => {
-    Rideshare { broker, ann, launch, .. } = rideshare()
+    Project { broker, ann, launch, .. } = rideshare()
     id = book(broker, ann, launch, "W".repeat(55), 10)
     give_back_now(ann, id, 10)
     ask_now(ann, id, 20_000)
@@ -49,7 +49,7 @@ test "a broker's confirmation for deleting fits a phone, even with the longest n
 test "the confirmation for a move and its entry fit a phone, even with the longest names" {
   set_time_limit(5m)
   play(() => {
-    Rideshare { broker, ann, launch, .. } = rideshare()
+    Project { broker, ann, launch, .. } = rideshare()
     id = book(broker, ann, launch, "W".repeat(55), 10)
     next = add_launch(broker, name: "M".repeat(60), date: "2027-11-01", capacity: 5)
     tab = start_moving(broker, id, "{"M".repeat(60)} · Nov 1, 2027")
@@ -82,7 +82,7 @@ test "a phone shows an upcoming launch's percentages whole" {
 test "a phone keeps even a very large mass on one line with its unit" {
   set_time_limit(5m)
   play(() => {
-    Rideshare { broker, ann, launch, kite } = rideshare()
+    Project { broker, ann, launch, kite } = rideshare()
     _ = broker.send(launch_edit(broker, launch, "2027-09-01", 1_000_000))
     ann.send(Server.parts.add(kite, PartDetails {
       name: "Lead",

@@ -7,14 +7,14 @@ import ../launches { add_launch }
 import ../main { play }
 import ../manifests
 import ../people { invited }
+import ../samples { Project, kite_with_no_parts, rideshare }
 import ../satellites { ask_for_place, booking, seen }
-import ./launch { Rideshare, rideshare }
 
 with scenarios, test_tabs
 
 test "a broker grants one request and declines another, and the customer sees it at once" {
   play(() => {
-    Rideshare { broker, ann, launch, kite } = rideshare()
+    Project { broker, ann, launch, kite } = rideshare()
     ask_now(ann, kite, 4)
     (desk, lab) = (broker.open_tab("/launches/{launch}"), ann.open_tab("/satellites/{kite}"))
     expect desk.texts(css(".requests .sentence"))
@@ -43,7 +43,7 @@ test "a broker grants one request and declines another, and the customer sees it
 
 test "of two brokers who grant the same unbooked mass, the second is told what's left" {
   play(() => {
-    Rideshare { broker, ann, launch, kite } = rideshare()
+    Project { broker, ann, launch, kite } = rideshare()
     ask_now(ann, kite, 15)
     first = broker.open_tab("/launches/{launch}")
     second = invited("cy", :broker).0.open_tab("/launches/{launch}")
@@ -61,7 +61,7 @@ test "of two brokers who grant the same unbooked mass, the second is told what's
 
 test "a broker cancels a booking from the satellite's screen" {
   play(() => {
-    Rideshare { broker, ann, kite, .. } = rideshare()
+    Project { broker, ann, kite, .. } = rideshare()
     tab = broker.open_tab("/satellites/{kite}")
     tab.click("Cancel booking…")
     tab.click("Cancel the booking")
@@ -124,7 +124,7 @@ test "no confirmation closes a request without giving its mass" {
 
 test "a suggested amount means the same in a browser that writes a comma for the point" {
   play(() => {
-    Rideshare { ann, launch, kite, .. } = rideshare()
+    Project { ann, launch, kite, .. } = rideshare()
     ask_now(ann, kite, 1.234)
     desk = open_blank_tab()
     desk.set_language("de")
@@ -142,9 +142,7 @@ fn newest_entry(team: TestClient, id: Str) -> List<Text> {
 
 test "a grant of more than was asked keeps its dialog and what was typed, for another try" {
   play(() => {
-    (broker, ann) = (signed_in("admin"), joined("ann"))
-    launch = add_launch(broker)
-    kite = book(broker, ann, launch, "Kite", 10)
+    Project { broker, ann, launch, kite } = kite_with_no_parts()
     ask_now(ann, kite, 2)
     desk = broker.open_tab("/launches/{launch}")
     desk.click("Grant Kite")
@@ -165,8 +163,7 @@ test "a grant of more than was asked keeps its dialog and what was typed, for an
 
 test "a broker keeps a booking after all, and then cancels it with a note" {
   play(() => {
-    (broker, ann) = (signed_in("admin"), joined("ann"))
-    kite = book(broker, ann, add_launch(broker), "Kite", 10)
+    Project { broker, ann, kite, .. } = kite_with_no_parts()
     desk = broker.open_tab("/satellites/{kite}")
     desk.click("Cancel booking…")
     desk.click("Keep it")
@@ -181,9 +178,7 @@ test "a broker keeps a booking after all, and then cancels it with a note" {
 
 test "a request on a full rocket can be declined, but not granted" {
   play(() => {
-    (broker, ann) = (signed_in("admin"), joined("ann"))
-    launch = add_launch(broker)
-    kite = book(broker, ann, launch, "Kite", 10)
+    Project { broker, ann, launch, kite } = kite_with_no_parts()
     _ = book(broker, joined("bo"), launch, "Hawk", 90)
     ask_now(ann, kite, 2)
     desk = broker.open_tab("/launches/{launch}")

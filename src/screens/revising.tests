@@ -6,8 +6,9 @@ import ../account { joined, signed_in }
 import ../decisions { book }
 import ../launches { add_launch }
 import ../main { play }
-import ../parts { Project, add_part, kite_with_telescope, many_parts, march_sheet, revise_now }
+import ../parts { add_part, revise_now }
 import ../people { id_of }
+import ../samples { Project, kite_with_telescope, many_parts, march_sheet }
 import ../satellites { ask_for_place, booking }
 import ../teams
 

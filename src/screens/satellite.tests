@@ -5,7 +5,8 @@ import ../bookings { ask_now, give_back_now }
 import ../decisions { grant_now }
 import ../launches { add_launch }
 import ../main { play }
-import ../parts { add_part, kite_with_battery }
+import ../parts { add_part }
+import ../samples { Project, kite_with_battery }
 import ../satellites { ask_for_place, seen }
 
 with scenarios, test_tabs
@@ -16,7 +17,7 @@ fn style(tab: BrowserTab, selector: Str) -> Text { tab.attribute(css(selector), 
 
 test "the totals, the bar and the verdict follow the parts" {
   play(() => {
-    (_, ann, kite) = kite_with_battery()
+    Project { ann, kite, .. } = kite_with_battery()
     add_part(ann, kite, "Frame", 400, :weighed)
     add_part(ann, kite, "Radio", 200, :calculated)
     tab = ann.open_tab("/satellites/{kite}")
@@ -50,7 +51,7 @@ test "the totals, the bar and the verdict follow the parts" {
 
 test "the part to weigh next is the one that frees most, and the list moves on once it's weighed" {
   play(() => {
-    (_, ann, kite) = kite_with_battery()
+    Project { ann, kite, .. } = kite_with_battery()
     add_part(ann, kite, "Camera", 700, :calculated)
     add_part(ann, kite, "Boom", 200, :estimated)
     tab = ann.open_tab("/satellites/{kite}")
@@ -70,7 +71,7 @@ test "the part to weigh next is the one that frees most, and the list moves on o
 
 test "a team that tries to give back too much is told how much it can" {
   play(() => {
-    (_, ann, kite) = kite_with_battery()
+    Project { ann, kite, .. } = kite_with_battery()
     tab = ann.open_tab("/satellites/{kite}")
     expect tab.has_text(css(".position"), "Up to 0.798\u{a0}kg could be given back.")
     expect tab.texts(css(".outlook"))
@@ -90,7 +91,7 @@ test "a team that tries to give back too much is told how much it can" {
 
 test "a team that's over is offered its shortfall to ask for, and can withdraw the request" {
   play(() => {
-    (_, ann, kite) = kite_with_battery()
+    Project { ann, kite, .. } = kite_with_battery()
     add_part(ann, kite, "Camera", 1000, :calculated)
     tab = ann.open_tab("/satellites/{kite}")
     expect tab.has_text(css(".position"), "It would take 0.302\u{a0}kg more")
@@ -105,7 +106,7 @@ test "a team that's over is offered its shortfall to ask for, and can withdraw t
 
 test "a team sees the broker's answer, and all that has happened to its booking" {
   play(() => {
-    (broker, ann, kite) = kite_with_battery()
+    Project { broker, ann, kite, .. } = kite_with_battery()
     ann.send(Server.bookings.give_back(seen(ann, kite), 0.5))
     ask_now(ann, kite, 3)
     broker.send(Server.decisions.grant(seen(broker, kite), 1))
@@ -129,7 +130,7 @@ test "a team sees the broker's answer, and all that has happened to its booking"
 
 test "a broker finds a customer and adds them to the team, and later takes them off" {
   play(() => {
-    (broker, _, kite) = kite_with_battery()
+    Project { broker, kite, .. } = kite_with_battery()
     (colleague, desk) = (joined("bo").open_tab("/"), broker.open_tab("/satellites/{kite}?tab=team"))
     desk.type("Customer to add", "bo")
     desk.click(css("[role=option]", text: "bo@example.com bo"))
@@ -187,7 +188,7 @@ test "a team isn't offered Delete once it has had a booking, and is told why" {
 
 test "another customer who follows the link finds nothing there" {
   play(() => {
-    (_, _, kite) = kite_with_battery()
+    Project { kite, .. } = kite_with_battery()
     tab = joined("bo").open_tab("/satellites/{kite}")
     expect tab.texts(css("h1")) == ["That satellite can't be found."]
   })

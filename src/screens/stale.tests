@@ -7,11 +7,12 @@ import ../clock { set_clock }
 import ../decisions { book }
 import ../launches { set_calculated }
 import ../main { play }
-import ../parts { Project, add_part, first_part, kite_with_telescope, march_sheet }
+import ../parts { add_part, first_part }
+import ../samples { Project, kite_in_march, kite_with_telescope, march_sheet }
 import ../satellites { ask_for_place }
 import ./parts as parts_screen { column }
 import ./revising { start_revising }
-import ./trend { kite_in_march, trend_rows }
+import ./trend { trend_rows }
 
 with scenarios, test_tabs
 

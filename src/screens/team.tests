@@ -5,8 +5,8 @@ import ../account { UserName, joined, joined_as, signed_in }
 import ../decisions { book }
 import ../launches { add_launch }
 import ../main { play }
-import ../parts { kite_with_battery }
 import ../people { id_of }
+import ../samples { Project, kite_with_battery, kite_with_no_parts }
 import ../satellites { ask_for_place }
 import ../teams
 
@@ -34,7 +34,7 @@ test "a stranger who puts a colleague's address in her name is shown under her o
     "\u{202e}Bo (bo@example.com){"\u{2003}".repeat(80)}",
   )
   play(() => {
-    ((broker, _, kite), _) = (kite_with_battery(), joined_as(name, "eve@example.com"))
+    (Project { broker, kite, .. }, _) = (kite_with_battery(), joined_as(name, "eve@example.com"))
     for width in [1280, 390] {
       desk = look_for_bo(broker, kite, width)
       expect desk.texts(role(:option)).map(it => it.starts_with("eve@example.com")) == [true]
@@ -56,7 +56,7 @@ test "a stranger who puts a colleague's address in her name is shown under her o
 test "a phone shows all of an address that only begins like a colleague's, before it's added" {
   set_time_limit(5m)
   play(() => {
-    ((broker, _, kite), _) = (kite_with_battery(), joined_as("Bo", long_address))
+    (Project { broker, kite, .. }, _) = (kite_with_battery(), joined_as("Bo", long_address))
     colleague = joined_as("Bo", "bo@example.com").open_tab("/")
     desk = look_for_bo(broker, kite, 390)
     desk.click(css("[role=option]", showing: long_address))
@@ -142,8 +142,8 @@ test "whatever an account's name, a broker who gives it access goes by its whole
 
 test "only a customer who could join is offered, and an address has to be picked or typed in full" {
   play(() => {
-    (broker, ann, _, _) = (signed_in("admin"), joined("ann"), joined("bo"), joined("cy"))
-    kite = book(broker, ann, add_launch(broker), "Kite", 10)
+    Project { broker, kite, .. } = kite_with_no_parts()
+    _ = (joined("bo"), joined("cy"))
     broker.send(Server.people.set_disabled(id_of(broker, "cy"), true))
     desk = broker.open_tab("/satellites/{kite}?tab=team")
     desk.type(field, "example")

@@ -6,23 +6,14 @@ import ../account { joined, signed_in }
 import ../clock { set_clock }
 import ../launches { add_launch, set_calculated }
 import ../main { play }
-import ../parts { Project, add_part, first_part, kite_with_telescope, march_sheet, revise_now }
+import ../parts { add_part, first_part, revise_now }
+import ../samples { Project, kite_in_march, kite_with_telescope }
 import ../satellites { ask_for_place }
 
 with scenarios, test_tabs
 
 pub fn trend_rows(tab: BrowserTab) -> List<Text> {
   tab.texts(css(".points tbody tr > *")).chunks(4).map(cells => cells.join(" | "))
-}
-
-// Kite is revised just before midnight on 20 March, and the percentages are raised just after.
-pub fn kite_in_march(launch_date: Str = "2027-09-01") -> Project {
-  project = kite_with_telescope(launch_date)
-  set_clock("2027-03-20T23:59:00Z")
-  revise_now(project.ann, project.kite, march_sheet)
-  move_clock(2m)
-  set_calculated(project.broker, project.launch, 15)
-  project
 }
 
 test "the table has every point by its day in UTC, newest first, and follows a change" {

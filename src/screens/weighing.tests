@@ -7,21 +7,20 @@ import ../../share/units { kilograms }
 import ../account { joined, signed_in }
 import ../bookings { give_back_now }
 import ../decisions { book }
-import ../launches { add_launch }
+import ../launches
 import ../main { play }
 import ../parts { add_part }
+import ../samples { Project, kite_with_no_parts }
 import ../satellites
 
 with scenarios, test_tabs
 
 const backward = Growth { estimated: 20, calculated: 0, weighed: 5 }
 
-// Returns Ann, and the id of her satellite.
-fn kite_with(growth: Growth, booked: TypedMass) -> (TestClient, Text) {
-  (broker, ann) = (signed_in("admin"), joined("ann"))
-  launch = add_launch(broker)
-  _ = broker.send(Server.launches.set_growth(launch, Edit.of(usual_growth, growth)))
-  (ann, book(broker, ann, launch, "Kite", booked))
+fn kite_with_growth(growth: Growth, booked: TypedMass) -> Project {
+  project = kite_with_no_parts(booked)
+  _ = project.broker.send(Server.launches.set_growth(project.launch, Edit.of(usual_growth, growth)))
+  project
 }
 
 // Weighing A frees 150 g, and weighing B adds a twentieth of its mass.
@@ -38,7 +37,7 @@ table Example  | booked: TypedMass | b_grams: Int | said: Str {
 test "weighing everything counts the parts whose allowance would grow" {
   example = each(Example.all)
   play(() => {
-    (ann, kite) = kite_with(backward, example.booked)
+    Project { ann, kite, .. } = kite_with_growth(backward, example.booked)
     add_part(ann, kite, "A", 1000, :estimated)
     add_part(ann, kite, "B", example.b_grams, :calculated)
     tab = ann.open_tab("/satellites/{kite}")
@@ -50,7 +49,7 @@ test "weighing everything counts the parts whose allowance would grow" {
 
 test "a team with nothing worth weighing is told what weighing would add, even with no booking" {
   play(() => {
-    (ann, kite) = kite_with(backward, 11.3)
+    Project { ann, kite, .. } = kite_with_growth(backward, 11.3)
     give_back_now(ann, kite, 11.3)
     add_part(ann, kite, "B", 10_000, :calculated)
     expect ann.open_tab("/satellites/{kite}").texts(css(".weigh-next p")) == [
@@ -70,7 +69,7 @@ test "what the screen says that weighing everything would do is what it then doe
   set_time_limit(2m)
   booked = 1 + pieces.sum(it => it.grams) * (100 + Int(booked_percent) % 100) / 100
   play(() => {
-    (ann, kite) = kite_with(growth, Kilograms.units(booked))
+    Project { ann, kite, .. } = kite_with_growth(growth, Kilograms.units(booked))
     for piece in pieces { add_part(ann, kite, "Part", piece.grams, piece.stage) }
     said = ann.open_tab("/satellites/{kite}").texts(css(".weigh-next p")).join(" ")
     before = ann.send(Server.satellites.summary(kite)).budget.likely
