@@ -10,13 +10,9 @@ import ../main { play }
 import ../parts
 import ../samples { Project, kite_with_battery }
 import ../satellites { ask_for_place }
+import ./tables { on_every_page, table_rows }
 
 with scenarios, test_tabs
-
-// The cells of each row on the preview's current page.
-fn shown_rows(tab: BrowserTab) -> List<Text> {
-  tab.texts(css("dialog tbody tr > *")).chunks(5).map(cells => cells.join(" | "))
-}
 
 test "a preview shows the row in which 1,200 g was read as 1 g, and Cancel saves nothing" {
   play(() => {
@@ -28,7 +24,7 @@ test "a preview shows the row in which 1,200 g was read as 1 g, and Cancel saves
       Wheel,ADCS,calculated,4,330,spare
       Frame,Structure,weighed,1,1,200
       """)
-    expect shown_rows(tab)
+    expect table_rows(tab, "dialog")
       == ["Wheel | Other | Calculated | 4 | 330 g", "Frame | Structure | Weighed | 1 | 1 g"]
     expect tab.texts(css(".preview")) == ["2 parts, 1,321 g before allowance"]
     tab.click("Cancel")
@@ -47,16 +43,6 @@ fn sheet_of(count: Size) -> Text {
   "Name,Subsystem,Stage,Quantity,Grams each,Notes\n{rows.join("\n")}"
 }
 
-fn rows_on_every_page(tab: BrowserTab) -> List<Text> {
-  var rows = shown_rows(tab)
-  while tab.is_visible("Next page") and tab.is_enabled("Next page") {
-    tab.click("Next page")
-    rows.append(shown_rows(tab))
-  }
-
-  rows
-}
-
 test "a preview lists just the parts that are then saved, in order, however many there are" {
   set_time_limit(2m)
   count = each(1, 25, 26, 500)
@@ -66,7 +52,7 @@ test "a preview lists just the parts that are then saved, in order, however many
     tab = ann.open_tab("/satellites/{kite}")
     tab.click("Import")
     tab.paste(css("textarea"), sheet_of(count))
-    shown = rows_on_every_page(tab)
+    shown = on_every_page(tab, "dialog", () => table_rows(tab, "dialog"))
     expect ann.send(Server.parts.list(kite)).is_empty()
 
     tab.click("Add these parts")
@@ -86,11 +72,11 @@ test "sorting a preview saves nothing, and a shorter sheet isn't hidden on an ea
     tab.paste(css("textarea"), sheet_of(26))
     tab.click(css("dialog th button", text: "Each"))
     tab.click("Next page")
-    expect shown_rows(tab).size == 1 and ann.send(Server.parts.list(kite)).size == 1
+    expect table_rows(tab, "dialog").size == 1 and ann.send(Server.parts.list(kite)).size == 1
 
     tab.press_in(css("textarea"), "ctrl+a")
     tab.paste(css("textarea"), sheet_of(2))
-    expect shown_rows(tab).size == 2
+    expect table_rows(tab, "dialog").size == 2
   })
 }
 
@@ -104,7 +90,7 @@ test "the last row of the largest import can be reached on a phone, and added fr
     tab.click("Import")
     widest = "{"W".repeat(80)},Attitude control,calculated,10000,10000000"
     tab.paste(css("textarea"), "{sheet_of(499)}\n{widest}")
-    expect rows_on_every_page(tab).size == 500
+    expect on_every_page(tab, "dialog", () => table_rows(tab, "dialog")).size == 500
     tab.hover(css("dialog tbody tr:last-child"))
     last = tab.bounding_box(css("dialog tbody tr:last-child"))
     expect 0.0 <= last.y and last.y + last.height <= 800.0

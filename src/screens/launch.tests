@@ -8,7 +8,7 @@ import ../manifests
 import ../parts { add_part }
 import ../samples { Project, rideshare }
 import ../satellites { ask_for_place }
-import ./parts as parts_screen { column }
+import ./tables { column }
 
 with scenarios, test_tabs
 

@@ -5,13 +5,9 @@ import ../../share/part { PartDetails }
 import ../main { play }
 import ../parts { add_part, first_part }
 import ../samples { Project, kite_with_battery }
+import ./tables { column }
 
 with scenarios, test_tabs
-
-// Returns the text in each row of a table's column, which counts from 1.
-pub fn column(tab: BrowserTab, number: Int) -> List<Text> {
-  tab.texts(css("tbody tr > :nth-child({number})"))
-}
 
 fn subtotal(tab: BrowserTab) -> Text { tab.texts(css(".subtotal")).join("") }
 

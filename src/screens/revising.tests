@@ -11,6 +11,7 @@ import ../people { id_of }
 import ../samples { Project, kite_with_telescope, many_parts, march_sheet }
 import ../satellites { ask_for_place, booking }
 import ../teams
+import ./tables { column, on_every_page, table_rows }
 
 with scenarios, test_tabs
 
@@ -22,14 +23,6 @@ pub fn start_revising(tab: BrowserTab, sheet: Str) {
 
 fn summary(tab: BrowserTab) -> List<Text> { tab.texts(css(".preview p")) }
 fn warnings(tab: BrowserTab) -> List<Text> { tab.texts(css("dialog .alert.warning")) }
-
-fn rows(tab: BrowserTab) -> List<Text> {
-  tab.texts(css(".revised tbody tr > *")).chunks(6).map(cells => cells.join(" | "))
-}
-
-fn removed(tab: BrowserTab) -> List<Text> {
-  tab.texts(css(".removed tbody tr > *")).chunks(5).map(cells => cells.join(" | "))
-}
 
 fn saved(team: TestClient, id: Str) -> List<Text> {
   team.send(Server.parts.list(id)).map(line => line.details).map(it => {
@@ -55,10 +48,10 @@ test "a preview shows what's new, changed and removed, and just that is saved" {
       "Telescope | Changed | Payload | Calculated was Estimated | 1 | 5,400 g was 5,000 g",
       "Frame | Unchanged | Structure | Weighed | 1 | 2,100 g",
     ]
-    expect rows(tab) == shown and warnings(tab).is_empty()
+    expect table_rows(tab, ".revised") == shown and warnings(tab).is_empty()
     tab.click("Show only the changes")
-    expect rows(tab) == [copy shown[0], copy shown[2]]
-    expect removed(tab) == ["Bracket | Structure | Calculated | 4 | 11 g"]
+    expect table_rows(tab, ".revised") == [copy shown[0], copy shown[2]]
+    expect table_rows(tab, ".removed") == ["Bracket | Structure | Calculated | 4 | 11 g"]
     tab.click("Cancel")
     expect saved(ann, kite) == at_first
 
@@ -112,11 +105,11 @@ test "a matched part keeps its place, and so wins a tie for what to weigh next" 
       tab,
       "Name,Stage,Quantity,Grams each\nBoom,estimated,1,500\nPanel,estimated,1,500",
     )
-    expect rows(tab) == [
+    expect table_rows(tab, ".revised") == [
       "Boom | Unchanged | Other | Estimated | 1 | 500 g",
       "Panel | Changed | Other | Estimated | 1 | 500 g was 100 g",
     ]
-    expect removed(tab) == ["Panel | Other | Estimated | 1 | 500 g"]
+    expect table_rows(tab, ".removed") == ["Panel | Other | Estimated | 1 | 500 g"]
     expect summary(tab)[1] == "Likely total: from 1,320 g to 1,200 g"
     tab.click("Save this revision")
     expect tab.texts(css(".best p")) == ["Panel would free 90 g of allowance."]
@@ -196,18 +189,6 @@ fn is_in_view(tab: BrowserTab, target: Str) -> Bool {
   frame.y <= box.y and box.y + box.height <= min(frame.y + frame.height, 800.0)
 }
 
-fn names_on_every_page(tab: BrowserTab, section: Str) -> List<Text> {
-  (names, next) =
-    (css("{section} tbody tr > :first-child"), css("{section} [aria-label='Next page']"))
-  var found = tab.texts(names)
-  while tab.is_enabled(next) {
-    tab.click(next)
-    found.append(tab.texts(names))
-  }
-
-  found
-}
-
 test "500 new and 500 removed parts can all be reached on a phone, with the buttons in view" {
   set_time_limit(5m)
   play(() => {
@@ -219,9 +200,11 @@ test "500 new and 500 removed parts can all be reached on a phone, with the butt
     start_revising(tab, many_parts("Nut", 500))
     expect summary(tab)[0] == "500 new, 0 changed, 0 unchanged, 500 removed"
     expect is_in_view(tab, "Save this revision") and is_in_view(tab, "Cancel")
-    expect names_on_every_page(tab, ".revised") == List.filled_by(500, i => "Nut {i + 1}")
+    expect on_every_page(tab, ".revised", () => column(tab, 1, ".revised"))
+      == List.filled_by(500, i => "Nut {i + 1}")
     expect is_in_view(tab, "Save this revision")
-    expect names_on_every_page(tab, ".removed") == List.filled_by(500, i => "{long} {i + 1}")
+    expect on_every_page(tab, ".removed", () => column(tab, 1, ".removed"))
+      == List.filled_by(500, i => "{long} {i + 1}")
     expect not tab.overflows_horizontally(css("dialog"))
 
     tab.click("Add to the list")
@@ -241,7 +224,7 @@ test "a satellite with no booking adds a sheet, and the same sheet then revises 
     tab.click("Import")
     tab.paste(css("textarea"), sheet)
     expect tab.texts(css(".preview")) == ["2 parts, 17,000 g before allowance"]
-    expect tab.texts(css("dialog tbody tr > :nth-child(4)")) == ["2500", "1"]
+    expect column(tab, 4, "dialog") == ["2500", "1"]
     tab.click("Add these parts")
 
     start_revising(tab, sheet)
@@ -250,7 +233,7 @@ test "a satellite with no booking adds a sheet, and the same sheet then revises 
       "Likely total: from 19,500 g to 19,500 g",
       "No booking No mass is booked.",
     ]
-    expect rows(tab) == [
+    expect table_rows(tab, ".revised") == [
       "Rivet | Unchanged | Other | Weighed | 2,500 | 2 g",
       "Tank | Unchanged | Other | Estimated | 1 | 12,000 g",
     ]

@@ -10,8 +10,8 @@ import ../main { play }
 import ../parts { add_part, first_part }
 import ../samples { Project, kite_in_march, kite_with_telescope, march_sheet }
 import ../satellites { ask_for_place }
-import ./parts as parts_screen { column }
 import ./revising { start_revising }
+import ./tables { column }
 import ./trend { trend_rows }
 
 with scenarios, test_tabs

@@ -1,4 +1,5 @@
-// Whatever page size someone has chosen, they can get to every row of a table that then shrinks.
+// How a scene reads a table. The tests show that whatever page size someone has chosen, they can
+// get to every row of a table that then shrinks.
 import calls { Seen }
 import test_tabs { BrowserTab, css }
 import server/scenarios { wait }
@@ -7,22 +8,36 @@ import ../launches { add_launch }
 import ../main { play }
 import ../parts { add_part, first_part }
 import ../satellites { ask_for_place, seen }
-import ./parts as parts_screen { column }
 
 with scenarios, test_tabs
 
-// One more than a table's usual page holds, so that it offers a choice of page sizes.
-const rows_at_first = 26
+// The text in each row of a column, which counts from 1. `within` is a selector for an element
+// around the table, for a screen that has several.
+pub fn column(tab: BrowserTab, number: Int, within: Str = "") -> List<Text> {
+  tab.texts(css("{within} tbody tr > :nth-child({number})"))
+}
 
-fn names_on_every_page(tab: BrowserTab) -> Set<Text> {
-  var names = column(tab, 1)
-  while tab.is_visible("Next page") and tab.is_enabled("Next page") {
-    tab.click("Next page")
-    names.append(column(tab, 1))
+// Each row on the current page, with a bar between its cells.
+pub fn table_rows(tab: BrowserTab, within: Str) -> List<Text> {
+  width = tab.count(css("{within} tbody tr:first-child > *"))
+  if width == 0 { return [] }
+  tab.texts(css("{within} tbody tr > *")).chunks(width).map(cells => cells.join(" | "))
+}
+
+// Turns to the last page, and returns all that `read_page` found on the way.
+pub fn on_every_page(tab: BrowserTab, within: Str, read_page: fn() -> List<Text>) -> List<Text> {
+  next = css("{within} [aria-label='Next page']")
+  var found = read_page()
+  while tab.is_visible(next) and tab.is_enabled(next) {
+    tab.click(next)
+    found.append(read_page())
   }
 
-  Set.of(names)
+  found
 }
+
+// One more than a table's usual page holds, so that it offers a choice of page sizes.
+const rows_at_first = 26
 
 test "every part can be reached" {
   (page_size, left) = (each("10", "25", "50"), each(10, 11, 25, 26))
@@ -37,7 +52,7 @@ test "every part can be reached" {
     }
 
     wait(3s)
-    expect names_on_every_page(tab).size == left
+    expect Set.of(on_every_page(tab, "", () => column(tab, 1))).size == left
   })
 }
 
@@ -51,6 +66,6 @@ test "every satellite on a launch can be reached" {
     tab.type(css("select"), page_size)
     for id in flock[left..] { ann.send(Server.satellites.delete(seen(ann, id))) }
     wait(3s)
-    expect names_on_every_page(tab).size == left
+    expect Set.of(on_every_page(tab, "", () => column(tab, 1))).size == left
   })
 }

@@ -9,12 +9,11 @@ import ../main { play }
 import ../parts { add_part, first_part, revise_now }
 import ../samples { Project, kite_in_march, kite_with_telescope }
 import ../satellites { ask_for_place }
+import ./tables { table_rows }
 
 with scenarios, test_tabs
 
-pub fn trend_rows(tab: BrowserTab) -> List<Text> {
-  tab.texts(css(".points tbody tr > *")).chunks(4).map(cells => cells.join(" | "))
-}
+pub fn trend_rows(tab: BrowserTab) -> List<Text> { table_rows(tab, ".points") }
 
 test "the table has every point by its day in UTC, newest first, and follows a change" {
   set_time_limit(5m)
