@@ -15,7 +15,7 @@ import ./history
 import ./launches { LaunchDetails, add_launch }
 import ./main { play }
 import ./manifests { Manifest }
-import ./parts
+import ./parts { add_part }
 import ./records { Event }
 import ./satellites { Summary, ask_for_place }
 import ./trends

@@ -5,7 +5,7 @@ import server/saved_state
 import server/scenarios { TestClient, checkpoint, kill, move_clock, start, stored_rows }
 import ../share/mass { usual_growth }
 import ../share/part { Part }
-import ./account { joined, signed_in }
+import ./account { joined }
 import ./clock { day, set_clock }
 import ./decisions { book, deleting }
 import ./launches { add_launch, set_calculated }

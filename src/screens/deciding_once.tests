@@ -2,9 +2,8 @@
 import test_server { every_time }
 import test_tabs { css }
 import server/scenarios { TestClient, becomes_true, wait }
-import ../account { joined, signed_in }
 import ../bookings { ask_now, give_back_now }
-import ../decisions { book, grant_now, moving }
+import ../decisions { grant_now, moving }
 import ../history
 import ../launches { add_launch }
 import ../main { play }

@@ -1,4 +1,4 @@
-// A broker clears away satellites that have no mass booked.
+// A broker clears away satellites that have no mass booked, and a team those that never had any.
 import test_tabs { css }
 import server/scenarios { becomes_true, wait }
 import ../account { joined, signed_in }
@@ -126,5 +126,45 @@ test "whatever has happened to a satellite, a broker can delete it exactly when 
     for table in ["satellites", "part_lists", "trends", "history", "teams"] {
       expect scenarios.stored_rows(table).is_empty()
     }
+  })
+}
+
+test "a team renames a satellite that has no booking, and then deletes it" {
+  play(() => {
+    ann = joined("ann")
+    tab = ann.open_tab(
+      "/satellites/{ask_for_place(ann, add_launch(signed_in("admin")), "Kite", 5)}"
+    )
+    tab.click("More")
+    tab.click("Rename…")
+    tab.type("Satellite's name", "Hawk")
+    tab.click("Save")
+    expect tab.texts(css("h1")) == ["Hawk"]
+    tab.click("More")
+    tab.click("Delete…")
+    expect tab.has_text(css("dialog"), "Its parts, its history and its trend go too")
+    tab.click("Delete")
+    expect tab.address() == "/" and tab.count(css(".tile")) == 0
+  })
+}
+
+test "a team isn't offered Delete once it has had a booking, and is told why" {
+  play(() => {
+    (broker, ann) = (signed_in("admin"), joined("ann"))
+    kite = ask_for_place(ann, add_launch(broker), "Kite", 18)
+    tab = ann.open_tab("/satellites/{kite}")
+    expect tab.count(css(".kept")) == 0
+    grant_now(broker, kite, 18)
+    if each(true, false) {
+      give_back_now(ann, kite, 18)
+    } else {
+      broker.send(Server.decisions.cancel_booking(seen(broker, kite)))
+    }
+
+    wait(2s)
+    expect tab.texts(css(".kept"))
+      == ["This satellite has had a booking, so it's kept as a record. The broker can delete it."]
+    tab.click("More")
+    expect tab.is_visible("Rename…") and not tab.is_visible("Delete…")
   })
 }

@@ -10,7 +10,7 @@ import ../main { play }
 import ../parts
 import ../samples { Project, kite_with_battery }
 import ../satellites { ask_for_place }
-import ./tables { on_every_page, table_rows }
+import ./tables { column, on_every_page, table_rows }
 
 with scenarios, test_tabs
 
@@ -125,5 +125,28 @@ test "a sheet whose ditto marks would hide a part is refused, and nothing is sav
     tab.click(button)
     saved = ann.send(Server.parts.list(kite))
     expect saved.size == 3 and saved.sum(it => it.listed()) == 5705
+  })
+}
+
+test "a team imports parts once it has mended a mistake, and downloads the whole list" {
+  play(() => {
+    Project { ann, kite, .. } = kite_with_battery()
+    tab = ann.open_tab("/satellites/{kite}")
+    tab.click("Import")
+    tab.type(css("textarea"), "Name\tStage\tQuantity\tGrams each\nBolt\tguessed\t4\t11")
+    expect tab.is_visible("Row 2: the stage has to be estimated, calculated or weighed.")
+    expect tab.is_disabled("Add these parts")
+
+    tab.type(
+      css("textarea"),
+      "Name,Stage,Quantity,Grams each\nBolt,calculated,4,11\nBattery,weighed,1,100",
+    )
+    expect tab.texts(css(".preview")) == ["2 parts, 144 g before allowance"]
+    expect tab.has_text(css("dialog"), "1 name is already on the list.")
+    tab.click("Add these parts")
+    expect column(tab, 7) == ["1,202 g", "102 g", "49 g"]
+
+    tab.click("Download")
+    expect tab.downloads()[0].text().contains("Bolt,Other,Calculated,4,11,5,49")
   })
 }

@@ -1,3 +1,4 @@
+import calls { Seen }
 import test_tabs { css }
 import server/scenarios { TestClient, becomes_true }
 import ../account { joined, signed_in }
@@ -5,8 +6,8 @@ import ../decisions { book }
 import ../launches { add_launch }
 import ../main { play }
 import ../manifests
-import ../parts { add_part }
-import ../samples { Project, rideshare }
+import ../parts { add_part, first_part, revise_now }
+import ../samples { Project, kite_with_telescope, march_sheet, rideshare }
 import ../satellites { ask_for_place }
 import ./tables { column }
 
@@ -46,6 +47,30 @@ test "a broker sees how full each rocket is, and who is likely to be over" {
     expect column(tab, 4) == ["52.800 kg", "24.000 kg", "5.100 kg"]
     expect column(tab, 5) == ["50.000 kg", "30.000 kg", "0.000 kg"]
     expect column(tab, 6) == ["−2.800 kg", "6.000 kg", "–"]
+  })
+}
+
+test "the likely mass aboard counts a satellite with no parts at its booking, and says so" {
+  play(() => {
+    Project { broker, ann, launch, kite } = kite_with_telescope()
+    _ = book(broker, joined("bo"), launch, "Hawk", 70)
+    desk = broker.open_tab("/launches/{launch}")
+    revise_now(ann, kite, march_sheet)
+    expect becomes_true(5s, () => desk.texts(css(".load dd"))[3] == "80.076 kg")
+    expect desk.texts(css(".load dd"))[4..]
+      == ["1 satellite with no parts is counted at its booking"]
+  })
+}
+
+test "only a booked satellite with no parts is counted at its booking, even if it once had some" {
+  play(() => {
+    Project { broker, ann, launch, .. } = kite_with_telescope()
+    _ = (book(broker, ann, launch, "Hawk", 70), ask_for_place(ann, launch, "Wren", 3))
+    tern = book(broker, ann, launch, "Tern", 5)
+    add_part(ann, tern, "Bus", 100, :weighed)
+    ann.send(Server.parts.remove(tern, Seen.of(first_part(ann, tern))))
+    expect broker.open_tab("/launches/{launch}").texts(css(".load dd"))[3..]
+      == ["84.643 kg", "2 satellites with no parts are counted at their bookings"]
   })
 }
 

@@ -78,29 +78,6 @@ test "an edit doesn't undo a weight that a colleague has recorded meanwhile" {
   })
 }
 
-test "a team imports parts once it has mended a mistake, and downloads the whole list" {
-  play(() => {
-    Project { ann, kite, .. } = kite_with_battery()
-    tab = ann.open_tab("/satellites/{kite}")
-    tab.click("Import")
-    tab.type(css("textarea"), "Name\tStage\tQuantity\tGrams each\nBolt\tguessed\t4\t11")
-    expect tab.is_visible("Row 2: the stage has to be estimated, calculated or weighed.")
-    expect tab.is_disabled("Add these parts")
-
-    tab.type(
-      css("textarea"),
-      "Name,Stage,Quantity,Grams each\nBolt,calculated,4,11\nBattery,weighed,1,100",
-    )
-    expect tab.texts(css(".preview")) == ["2 parts, 144 g before allowance"]
-    expect tab.has_text(css("dialog"), "1 name is already on the list.")
-    tab.click("Add these parts")
-    expect column(tab, 7) == ["1,202 g", "102 g", "49 g"]
-
-    tab.click("Download")
-    expect tab.downloads()[0].text().contains("Bolt,Other,Calculated,4,11,5,49")
-  })
-}
-
 test "a broker sees the parts, with no buttons to change them" {
   play(() => {
     Project { broker, kite, .. } = kite_with_battery()

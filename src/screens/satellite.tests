@@ -1,13 +1,12 @@
 import test_tabs { BrowserTab, css }
 import server/scenarios { becomes_true }
-import ../account { joined, signed_in }
-import ../bookings { ask_now, give_back_now }
-import ../decisions { grant_now }
-import ../launches { add_launch }
+import ../account { joined }
+import ../bookings { ask_now }
+import ../decisions
 import ../main { play }
 import ../parts { add_part }
 import ../samples { Project, kite_with_battery }
-import ../satellites { ask_for_place, seen }
+import ../satellites { seen }
 
 with scenarios, test_tabs
 
@@ -49,33 +48,11 @@ test "the totals, the bar and the verdict follow the parts" {
   })
 }
 
-test "the part to weigh next is the one that frees most, and the list moves on once it's weighed" {
-  play(() => {
-    Project { ann, kite, .. } = kite_with_battery()
-    add_part(ann, kite, "Camera", 700, :calculated)
-    add_part(ann, kite, "Boom", 200, :estimated)
-    tab = ann.open_tab("/satellites/{kite}")
-    expect tab.texts(css(".best p")) == ["Battery would free 180 g of allowance."]
-    expect tab.texts(css(".weigh-next li")) == ["Camera 56 g", "Boom 36 g"]
-
-    // It's 212 g over, so the battery alone isn't enough.
-    expect tab.has_text(css(".outlook"), "If the top 2 parts come out as listed")
-    tab.click("Record its weight")
-    tab.type("Weighed mass of one (g)", "1100")
-    tab.click("Record weight")
-    expect tab.texts(css(".best p")) == ["Camera would free 56 g of allowance."]
-    expect tab.texts(css(".outlook"))
-      == ["Weighing everything would free 0.092 kg, which would still leave it 0.040 kg over."]
-  })
-}
-
 test "a team that tries to give back too much is told how much it can" {
   play(() => {
     Project { ann, kite, .. } = kite_with_battery()
     tab = ann.open_tab("/satellites/{kite}")
     expect tab.has_text(css(".position"), "Up to 0.798\u{a0}kg could be given back.")
-    expect tab.texts(css(".outlook"))
-      == ["Weighing everything would free 0.180 kg, if each part comes out as listed."]
     tab.click("Give mass back")
     tab.type("Mass to give back (kg)", "0.8")
     tab.click("Give it back")
@@ -125,64 +102,6 @@ test "a team sees the broker's answer, and all that has happened to its booking"
       "Admin granted 2.000 kg.",
       "ann asked for 2.000 kg.",
     ]
-  })
-}
-
-test "a broker finds a customer and adds them to the team, and later takes them off" {
-  play(() => {
-    Project { broker, kite, .. } = kite_with_battery()
-    (colleague, desk) = (joined("bo").open_tab("/"), broker.open_tab("/satellites/{kite}?tab=team"))
-    desk.type("Customer to add", "bo")
-    desk.click(css("[role=option]", text: "bo@example.com bo"))
-    desk.click("Add to the team")
-    desk.click("Add")
-    expect desk.texts(css(".team small")) == ["ann@example.com", "bo@example.com"]
-    expect becomes_true(5s, () => colleague.is_visible("Kite"))
-
-    colleague.visit("/satellites/{kite}")
-    desk.click("Remove bo@example.com")
-    desk.click(css("dialog button", text: "Remove"))
-    expect becomes_true(5s, () => colleague.is_visible("That satellite can't be found."))
-  })
-}
-
-test "a team renames a satellite that has no booking, and then deletes it" {
-  play(() => {
-    ann = joined("ann")
-    tab = ann.open_tab(
-      "/satellites/{ask_for_place(ann, add_launch(signed_in("admin")), "Kite", 5)}"
-    )
-    tab.click("More")
-    tab.click("Rename…")
-    tab.type("Satellite's name", "Hawk")
-    tab.click("Save")
-    expect tab.texts(css("h1")) == ["Hawk"]
-    tab.click("More")
-    tab.click("Delete…")
-    expect tab.has_text(css("dialog"), "Its parts, its history and its trend go too")
-    tab.click("Delete")
-    expect tab.address() == "/" and tab.count(css(".tile")) == 0
-  })
-}
-
-test "a team isn't offered Delete once it has had a booking, and is told why" {
-  play(() => {
-    (broker, ann) = (signed_in("admin"), joined("ann"))
-    kite = ask_for_place(ann, add_launch(broker), "Kite", 18)
-    tab = ann.open_tab("/satellites/{kite}")
-    expect tab.count(css(".kept")) == 0
-    grant_now(broker, kite, 18)
-    if each(true, false) {
-      give_back_now(ann, kite, 18)
-    } else {
-      broker.send(Server.decisions.cancel_booking(seen(broker, kite)))
-    }
-
-    test_tabs.wait(2s)
-    expect tab.texts(css(".kept"))
-      == ["This satellite has had a booking, so it's kept as a record. The broker can delete it."]
-    tab.click("More")
-    expect tab.is_visible("Rename…") and not tab.is_visible("Delete…")
   })
 }
 

@@ -1,4 +1,4 @@
-// The broker's launch screen says which lists are old, and which satellites have none.
+// The broker's launch screen says which lists are old.
 import calls { Seen }
 import test_tabs { css }
 import server/scenarios { becomes_true }
@@ -7,7 +7,7 @@ import ../clock { set_clock }
 import ../decisions { book }
 import ../launches { set_calculated }
 import ../main { play }
-import ../parts { add_part, first_part }
+import ../parts { add_part }
 import ../samples { Project, kite_in_march, kite_with_telescope, march_sheet }
 import ../satellites { ask_for_place }
 import ./revising { start_revising }
@@ -31,8 +31,6 @@ test "a list is stale on the 31st day after its last update, until it's saved ag
     start_revising(lab, march_sheet)
     lab.click("Save this revision")
     expect becomes_true(5s, () => column(desk, 7) == ["–", "Apr 20, 2027"])
-    expect desk.texts(css(".load dd"))[3..]
-      == ["80.076 kg", "1 satellite with no parts is counted at its booking"]
     lab.click("Trend")
     expect trend_rows(lab).size == 4
       and trend_rows(lab)[0] == "Apr 20, 2027 | 9,271 g | 10,076 g | 0 g"
@@ -59,17 +57,5 @@ test "saving a part's form without changing it is an update" {
     lab.click("Edit Frame")
     lab.click("Save")
     expect column(broker.open_tab("/launches/{launch}"), 7) == ["Mar 5, 2027"]
-  })
-}
-
-test "only a booked satellite with no parts is counted at its booking, even if it once had some" {
-  play(() => {
-    Project { broker, ann, launch, .. } = kite_with_telescope()
-    _ = (book(broker, ann, launch, "Hawk", 70), ask_for_place(ann, launch, "Wren", 3))
-    tern = book(broker, ann, launch, "Tern", 5)
-    add_part(ann, tern, "Bus", 100, :weighed)
-    ann.send(Server.parts.remove(tern, Seen.of(first_part(ann, tern))))
-    expect broker.open_tab("/launches/{launch}").texts(css(".load dd"))[3..]
-      == ["84.643 kg", "2 satellites with no parts are counted at their bookings"]
   })
 }

@@ -2,7 +2,6 @@
 import test_tabs { BrowserTab, css, role }
 import server/scenarios { TestClient, becomes_true }
 import ../account { UserName, joined, joined_as, signed_in }
-import ../decisions { book }
 import ../launches { add_launch }
 import ../main { play }
 import ../people { id_of }
@@ -158,5 +157,23 @@ test "only a customer who could join is offered, and an address has to be picked
     expect desk.is_visible("Add bo@example.com to the team?")
     desk.click("Add")
     expect team(broker, kite) == ["ann@example.com", "bo@example.com"] and desk.value(field) == ""
+  })
+}
+
+test "a broker finds a customer and adds them to the team, and later takes them off" {
+  play(() => {
+    Project { broker, kite, .. } = kite_with_battery()
+    (colleague, desk) = (joined("bo").open_tab("/"), broker.open_tab("/satellites/{kite}?tab=team"))
+    desk.type("Customer to add", "bo")
+    desk.click(css("[role=option]", text: "bo@example.com bo"))
+    desk.click("Add to the team")
+    desk.click("Add")
+    expect desk.texts(css(".team small")) == ["ann@example.com", "bo@example.com"]
+    expect becomes_true(5s, () => colleague.is_visible("Kite"))
+
+    colleague.visit("/satellites/{kite}")
+    desk.click("Remove bo@example.com")
+    desk.click(css("dialog button", text: "Remove"))
+    expect becomes_true(5s, () => colleague.is_visible("That satellite can't be found."))
   })
 }

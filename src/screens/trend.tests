@@ -6,7 +6,7 @@ import ../account { joined, signed_in }
 import ../clock { set_clock }
 import ../launches { add_launch, set_calculated }
 import ../main { play }
-import ../parts { add_part, first_part, revise_now }
+import ../parts { add_part, first_part }
 import ../samples { Project, kite_in_march, kite_with_telescope }
 import ../satellites { ask_for_place }
 import ./tables { table_rows }

@@ -1,19 +1,45 @@
-// What a satellite's screen says that weighing everything would do.
+// What a satellite's screen says to weigh next, and what weighing everything would do.
 import calls { Edit, Seen }
 import test_tabs { css }
 import server/scenarios { TestClient }
 import ../../share/mass { Growth, Kilograms, Stage, TypedMass, usual_growth }
 import ../../share/units { kilograms }
-import ../account { joined, signed_in }
 import ../bookings { give_back_now }
-import ../decisions { book }
 import ../launches
 import ../main { play }
 import ../parts { add_part }
-import ../samples { Project, kite_with_no_parts }
+import ../samples { Project, kite_with_battery, kite_with_no_parts }
 import ../satellites
 
 with scenarios, test_tabs
+
+test "the part to weigh next is the one that frees most, and the list moves on once it's weighed" {
+  play(() => {
+    Project { ann, kite, .. } = kite_with_battery()
+    add_part(ann, kite, "Camera", 700, :calculated)
+    add_part(ann, kite, "Boom", 200, :estimated)
+    tab = ann.open_tab("/satellites/{kite}")
+    expect tab.texts(css(".best p")) == ["Battery would free 180 g of allowance."]
+    expect tab.texts(css(".weigh-next li")) == ["Camera 56 g", "Boom 36 g"]
+
+    // It's 212 g over, so the battery alone isn't enough.
+    expect tab.has_text(css(".outlook"), "If the top 2 parts come out as listed")
+    tab.click("Record its weight")
+    tab.type("Weighed mass of one (g)", "1100")
+    tab.click("Record weight")
+    expect tab.texts(css(".best p")) == ["Camera would free 56 g of allowance."]
+    expect tab.texts(css(".outlook"))
+      == ["Weighing everything would free 0.092 kg, which would still leave it 0.040 kg over."]
+  })
+}
+
+test "a satellite that fits is told what weighing everything would free" {
+  play(() => {
+    Project { ann, kite, .. } = kite_with_battery()
+    expect ann.open_tab("/satellites/{kite}").texts(css(".outlook"))
+      == ["Weighing everything would free 0.180 kg, if each part comes out as listed."]
+  })
+}
 
 const backward = Growth { estimated: 20, calculated: 0, weighed: 5 }
 
