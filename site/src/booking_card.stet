@@ -1,14 +1,17 @@
 // A satellite's booking, and what its team can do about it.
-import calls
+import calls { Seen }
 import icons { Icon }
 import widgets/relative_time { RelativeTime }
 import widgets/toasts
+import ../../share/mass { TypedMass }
 import ../../share/units { kilograms, typed_kilograms }
 import ../../src/bookings
 import ../../src/history { History }
+import ../../src/records { Note }
 import ../../src/satellites { Booking, Summary }
+import ./deciding { decide_once }
 import ./decision_dialogs { CancelDialog }
-import ./form_dialog { FormButtons, FormDialog, may_be_saved }
+import ./form_dialog { FormButtons, FormDialog }
 import ./history_panel { HappeningText }
 import ./layout { Field }
 
@@ -101,16 +104,15 @@ view TeamButtons(satellite: Summary) {
 view AskDialog(booking: Booking, shortfall: Int, on.close) {
   live decision = calls.deciding_on(booking)
 
+  fn ask_for_more(seen: Seen<Booking>, mass: TypedMass, reason: Note) {
+    await decide_once(
+      () => await Server.bookings.ask_for_more(seen, mass, reason),
+      () => await on.close(),
+    )
+  }
+
   <FormDialog title="Ask for more mass" on.close={on.close()}>
-    <form
-      on.submit={
-        await Server.bookings.ask_for_more(@decision.seen, form) catch problem {
-          if may_be_saved(problem) { await on.close() }
-          fail problem
-        }
-        await on.close()
-      }
-    >
+    <form on.submit={await ask_for_more(@decision.seen, form)}>
       <p>
         "You have {kilograms(booking.booked)}. The broker can grant all or part of what you ask for."
       </p>
@@ -133,17 +135,18 @@ view AskDialog(booking: Booking, shortfall: Int, on.close) {
 view GiveBackDialog(booking: Booking, spare: Int, on.close) {
   live decision = calls.deciding_on(booking)
 
-  <FormDialog title="Give mass back" on.close={on.close()}>
-    <form
-      on.submit={
-        await Server.bookings.give_back(@decision.seen, form) catch problem {
-          if may_be_saved(problem) { await on.close() }
-          fail problem
-        }
+  fn give_back(seen: Seen<Booking>, mass: TypedMass) {
+    await decide_once(
+      () => {
+        await Server.bookings.give_back(seen, mass)
         toasts.show("Your booking has been lowered.", kind: :success)
-        await on.close()
-      }
-    >
+      },
+      () => await on.close(),
+    )
+  }
+
+  <FormDialog title="Give mass back" on.close={on.close()}>
+    <form on.submit={await give_back(@decision.seen, form)}>
       <p>
         "{kilograms(max(0, spare))} of your {kilograms(booking.booked)} is spare. What you give back can go to another customer at once, so make sure that all your parts are listed."
       </p>

@@ -1,9 +1,12 @@
 // The forms in which a broker decides about a booking.
-import calls
+import calls { Seen }
+import ../../share/mass { TypedMass }
 import ../../share/units { kilograms, typed_kilograms }
 import ../../src/decisions
-import ../../src/satellites { Summary }
-import ./form_dialog { FormButtons, FormDialog, may_be_saved }
+import ../../src/records { Note }
+import ../../src/satellites { Booking, Summary }
+import ./deciding { decide_once }
+import ./form_dialog { FormButtons, FormDialog }
 import ./layout { Field }
 
 pub view GrantDialog(satellite: Summary, asked: Int, unbooked: Int, on.close) {
@@ -12,16 +15,12 @@ pub view GrantDialog(satellite: Summary, asked: Int, unbooked: Int, on.close) {
   // This doesn't follow `unbooked`, or another grant could change the amount under the pointer.
   var suggested = typed_kilograms(min(asked, unbooked))
 
+  fn grant(seen: Seen<Booking>, mass: TypedMass, note: Note) {
+    await decide_once(() => await Server.decisions.grant(seen, mass, note), () => await on.close())
+  }
+
   <FormDialog title="Grant mass to {satellite.details.name}" on.close={on.close()}>
-    <form
-      on.submit={
-        await Server.decisions.grant(@decision.seen, form) catch problem {
-          if may_be_saved(problem) { await on.close() }
-          fail problem
-        }
-        await on.close()
-      }
-    >
+    <form on.submit={await grant(@decision.seen, form)}>
       <p>
         "They asked for {kilograms(asked)}, and {kilograms(unbooked)} is unbooked. Granting less also closes the request."
       </p>
@@ -43,16 +42,12 @@ pub view GrantDialog(satellite: Summary, asked: Int, unbooked: Int, on.close) {
 pub view DeclineDialog(satellite: Summary, asked: Int, on.close) {
   live decision = calls.deciding_on(satellite.booking)
 
+  fn decline(seen: Seen<Booking>, note: Note) {
+    await decide_once(() => await Server.decisions.decline(seen, note), () => await on.close())
+  }
+
   <FormDialog title="Decline {kilograms(asked)} for {satellite.details.name}" on.close={on.close()}>
-    <form
-      on.submit={
-        await Server.decisions.decline(@decision.seen, form) catch problem {
-          if may_be_saved(problem) { await on.close() }
-          fail problem
-        }
-        await on.close()
-      }
-    >
+    <form on.submit={await decline(@decision.seen, form)}>
       <NoteField/>
       <FormButtons submit="Decline" on.cancel={on.close()}/>
     </form>
@@ -62,16 +57,15 @@ pub view DeclineDialog(satellite: Summary, asked: Int, on.close) {
 pub view CancelDialog(satellite: Summary, on.close) {
   live decision = calls.deciding_on(satellite.booking)
 
+  fn cancel_booking(seen: Seen<Booking>, note: Note) {
+    await decide_once(
+      () => await Server.decisions.cancel_booking(seen, note),
+      () => await on.close(),
+    )
+  }
+
   <FormDialog title="Cancel the booking for {satellite.details.name}?" on.close={on.close()}>
-    <form
-      on.submit={
-        await Server.decisions.cancel_booking(@decision.seen, form) catch problem {
-          if may_be_saved(problem) { await on.close() }
-          fail problem
-        }
-        await on.close()
-      }
-    >
+    <form on.submit={await cancel_booking(@decision.seen, form)}>
       <p>
         "All {kilograms(satellite.booking.booked)} becomes unbooked. The team keeps its parts list, and can ask for a place again."
       </p>

@@ -1,14 +1,16 @@
 // How a broker moves a satellite to another launch.
-import calls
+import calls { Seen }
 import locale
 import ../../share/budget { Budget }
 import ../../share/part { Parts }
 import ../../share/units { growth_text, kilograms }
 import ../../src/decisions
 import ../../src/launches { Offer }
-import ../../src/satellites { Summary }
+import ../../src/records { Note }
+import ../../src/satellites { Booking, Summary }
+import ./deciding { decide_once }
 import ./decision_dialogs { NoteField }
-import ./form_dialog { FormButtons, FormDialog, may_be_saved }
+import ./form_dialog { FormButtons, FormDialog }
 
 pub view MoveButton(satellite: Summary, lines: Parts) {
   var is_moving = false
@@ -28,19 +30,18 @@ view MoveDialog(satellite: Summary, lines: Parts, on.close) {
   var chosen_id = ""
   live chosen = @others.first_where(it => it.id == @chosen_id)
 
+  fn move_satellite(seen: Seen<Booking>, launch_id: Text, note: Note) {
+    await decide_once(
+      () => await Server.decisions.move_satellite(seen, launch_id, note),
+      () => await on.close(),
+    )
+  }
+
   <FormDialog
     title="Move {satellite.details.name} from {satellite.launch.name}"
     on.close={on.close()}
   >
-    <form
-      on.submit={
-        await Server.decisions.move_satellite(@decision.seen, form) catch problem {
-          if may_be_saved(problem) { await on.close() }
-          fail problem
-        }
-        await on.close()
-      }
-    >
+    <form on.submit={await move_satellite(@decision.seen, form)}>
       <label>
         "New launch"
         <select
