@@ -34,62 +34,94 @@ pub fn write(parts: [Part], growth: Growth) -> Text {
   "\u{feff}{sheet.take_text()}"  // Without this mark, Excel garbles any letter that isn't ASCII.
 }
 
-// Reads a CSV file or pasted cells. The first row names the columns, which may be in any order.
-pub fn read(text: Str) -> Sheet fails Unreadable {
-  lines = text.replace("\r\r\n", "\n").replace("\r\n", "\n").replace("\r", "\n").lines()
-  separator = separator_of_headings(lines) else csv.guess_separator(text)
-  check_each_line_is_a_row(lines, separator)
-  rows = numbered_rows(text, separator) catch problem {
-    fail Unreadable { reason: "That isn't a table: {problem}." }
-  }
+// One line of a sheet, with the number that a spreadsheet shows beside it.
+data Row { number: Int, cells: List<Text> }
 
-  (_, header) = rows.first() else return Sheet { rows: [], has_subsystems: false }
+// Reads a CSV file or pasted cells. Each line is one row. The first row names the columns, which
+// may be in any order, and each of the others is a part.
+pub fn read(text: Str) -> Sheet fails Unreadable {
+  lines = with_lf_endings(text).lines()
+  separator = find_separator(text, lines)
+  rows = read_rows(text, lines, separator)
+  header = rows.first()?.cells else return Sheet { rows: [], has_subsystems: false }
   check_header(header)
 
   var parts = List<PartDetails>()
-  for index, (number, cells) in rows {
-    if cells.all(it => it.is_blank()) { continue }
-    _ = {
-      check_cells_line_up(cells, header.size, separator)
-      if index > 0 { parts.push(read_row(header, cells)) }
-    } catch problem {
-      fail Unreadable { reason: "Row {number}: {problem.reason}" }
+  for row in rows[1..] {
+    if row.cells.all(it => it.is_blank()) { continue }
+    part = read_part(header, row.cells, separator) catch problem {
+      fail Unreadable { reason: "Row {row.number}: {problem.reason}" }
     }
+
+    parts.push(part)
   }
 
   Sheet { rows: parts, has_subsystems: header.any(name => is_same(name, "Subsystem")) }
 }
 
-// A guess from the whole sheet can be misled by a stray quote, which would then go unreported.
-fn separator_of_headings(lines: [Str]) -> csv.Separator? {
-  headings = (try lines.first_where(line => not line.is_empty())).replace("\"", "")
+// A line ends in LF, in CR LF, or in a lone CR, as on an old Mac. CR CR LF is one ending too. It's
+// what Windows makes of a CR LF that a program writes as text, and isn't a blank row.
+fn with_lf_endings(text: Str) -> Text {
+  text.replace("\r\r\n", "\n").replace("\r\n", "\n").replace("\r", "\n")
+}
+
+// The separator is the one that sets the needed headings apart. If none does, the sheet will be
+// refused, and a guess only serves to name the right fault. It can't do more, since a stray quote
+// can mislead it.
+fn find_separator(text: Str, lines: [Str]) -> csv.Separator {
+  headings = (lines.first_where(line => not line.is_empty()) else "").replace("\"", "")
   separators: [csv.Separator] = [',', ';', '\t', '|']
-  separators.first_where(separator => {
+  for separator in separators {
     names = headings.split(separator).list()
-    needed_columns.all(column => names.any(name => is_same(name, column)))
-  })
+    if needed_columns.all(column => names.any(name => is_same(name, column))) { return separator }
+  }
+
+  csv.guess_separator(text)
 }
 
 // A stray quote, such as a ditto mark, can't be told from one that opens a cell of several lines.
-// So each line is read alone, and has to close the quotes that it opens.
-fn check_each_line_is_a_row(lines: [Str], separator: csv.Separator) {
+// So each line is read alone, and a quote that's left open is reported ahead of any other fault.
+fn read_rows(text: Str, lines: [Str], separator: csv.Separator) -> List<Row> {
+  var rows = List<Row>(), faults = List<csv.ParseError>()
   for index, line in lines {
+    number = index + 1
+
     // The blank line stops a byte order mark from being skipped, as it isn't within a sheet.
-    _ = numbered_rows("\n{line}", separator) catch problem {
-      if problem.kind is not :unclosed_quote { continue }
-      fail Unreadable {
-        reason: "Row {index + 1}: a quoted cell runs past the end of its line. Remove the stray quote mark (\") or the line break.",
+    parsed = parse("\n{line}", separator) catch problem {
+      if problem.kind is :unclosed_quote {
+        fail Unreadable {
+          reason: "Row {number}: a quoted cell runs past the end of its line. Remove the stray quote mark (\") or the line break.",
+        }
       }
+
+      faults.push(csv.ParseError { line: number, kind: problem.kind })
+      continue
     }
+
+    for cells in take parsed { rows.push(Row { number, cells }) }
+  }
+
+  check_endings(text, separator)
+  if faults.first() is some(problem) { fail not_a_table(problem) }
+  rows
+}
+
+// Among LFs, a lone CR may be part of a cell. No one line can show that, so csv judges the whole
+// text, and names its first fault.
+fn check_endings(text: Str, separator: csv.Separator) {
+  has_lone_cr = text.replace("\r\r\n", " ").replace("\r\n", " ").has('\r')
+  if has_lone_cr {
+    _ = parse(text, separator) catch problem { fail not_a_table(problem) }
   }
 }
 
-// Each row comes with the number that a spreadsheet shows beside it.
-fn numbered_rows(text: Str, separator: csv.Separator) -> List<(Size, List<Text>)> {
-  repaired = csv.repair(text, separator, leniency: csv.Leniency { quotes: :allow_bare })
-  var reader = csv.reader(repaired, separator), rows = List<(Size, List<Text>)>()
-  while reader.next() { rows.push((reader.row_number, reader.row)) }
-  rows
+// A quote mark within a cell, as in 3" dish, is ordinary text.
+fn parse(text: Str, separator: csv.Separator) -> List<List<Text>> {
+  csv.rows(csv.repair(text, separator, leniency: csv.Leniency { quotes: :allow_bare }), separator)
+}
+
+fn not_a_table(problem: csv.ParseError) -> Unreadable {
+  Unreadable { reason: "That isn't a table: {problem}." }
 }
 
 fn check_header(header: [Text]) {
@@ -118,7 +150,8 @@ fn check_cells_line_up(cells: [Text], width: Size, separator: csv.Separator) {
   }
 }
 
-fn read_row(header: [Text], cells: [Text]) -> PartDetails {
+fn read_part(header: [Text], cells: [Text], separator: csv.Separator) -> PartDetails {
+  check_cells_line_up(cells, header.size, separator)
   name = PartName.of(csv.unescape_formula(cell(header, cells, "Name")))
     else fail Unreadable { reason: "the name has to be 1 to 80 characters." }
   stage = Stage.all.first_where(it => is_same(it.label, cell(header, cells, "Stage")))

@@ -247,3 +247,17 @@ test "a blank line before the headings counts as a row, whether lines end in LF 
   expect read(guessed) fails e and e.reason.starts_with("Row 3: the stage")
   expect read(guessed.replace("Nut", "\"Nut")) fails e and e.reason == runs_on(4)
 }
+
+test "of several faults, an open quote is reported first, and otherwise the earliest" {
+  expect problem("\"Bolt\"s,weighed,4,2\n\"Nut,weighed,4,1") == runs_on(3)
+  expect problem("Bolt,guessed,4,2\n\"Nut\"s,weighed,4,1\n \"Pin\",weighed,4,1")
+    .contains("on line 3")
+  expect problem("\"Bolt\"s,weighed,4,2\nNut,weighed,4,1\rPin").contains("on line 2")
+  expect problem("Bolt,weighed,4,2\r\"Nut\"s,weighed,4,1").contains("a CR isn't followed by an LF")
+}
+
+test "a misspelled heading is named, whatever separates the cells" {
+  expect read(
+    "Name,Stage,Qty,Grams each\nBolt,weighed,4,2".replace(",", each(";", "\t", "|"))
+  ) fails e and e.reason == "The first row has no column called “Quantity”."
+}
