@@ -4,9 +4,9 @@ import unicode
 import ./part { Part, PartDetails, Parts, max_parts }
 import ./parts_sheet { Sheet, Unreadable }
 
-// One of a sheet's rows, as it will be saved. `row` is its place among them, and `was` is the part
-// that it matches.
-pub data Line { row: Size, was: Part?, details: PartDetails }
+// One of a sheet's rows, as it will be saved. `position` is its place among them, and `was` is the
+// part that it matches.
+pub data RevisedRow { position: Size, was: Part?, details: PartDetails }
 
 pub table Change | label: Str {
   new            | "New"
@@ -14,31 +14,31 @@ pub table Change | label: Str {
   unchanged      | "Unchanged"
 }
 
-pub fn Line.change(self) -> Change {
+pub fn RevisedRow.change(self) -> Change {
   was = @was else return :new
   if was.details == @details { :unchanged } else { :changed }
 }
 
-pub type Lines = List<Line> where it.size <= max_parts
+pub type RevisedRows = List<RevisedRow> where it.size <= max_parts
 
-// The lines are in the order of the revised list.
-pub data Revision { lines: Lines, removed: List<Part> }
+// The rows are in the order of the revised list.
+pub data Revision { rows: RevisedRows, removed: List<Part> }
 
 pub fn Revision.new(parts: Parts, sheet: Sheet) -> Revision fails Unreadable {
   claim succeeds == (1 <= sheet.rows.size <= 500)
-  claim if succeeds { result.lines.size == sheet.rows.size }
+  claim if succeeds { result.rows.size == sheet.rows.size }
   claim if succeeds {
-    every line in result.lines { follows(line, sheet) }
+    every row in result.rows { follows(row, sheet) }
   }
 
   // No row is dropped or used twice, and no part goes without being listed as removed.
   claim if succeeds {
-    every row in 0..sheet.rows.size { result.lines.count(line => line.row == row) == 1 }
+    every at in 0..sheet.rows.size { result.rows.count(row => row.position == at) == 1 }
   }
 
   claim if succeeds {
     every listed: Part {
-      result.lines.count(line => line.was == listed) + result.removed.count_of(listed)
+      result.rows.count(row => row.was == listed) + result.removed.count_of(listed)
         == parts.count_of(listed)
     }
   }
@@ -54,65 +54,69 @@ pub fn Revision.new(parts: Parts, sheet: Sheet) -> Revision fails Unreadable {
   }
 
   names = sheet.rows.map(details => Text(unicode.trim(details.name)))
-  var unmatched =
-    List.filled_by(sheet.rows.size, row => Line { row, was: none, details: sheet.rows[row] })
-  var matched = List<Line>(), removed = List<Part>()
+  var unmatched = List.filled_by(sheet.rows.size, at => RevisedRow {
+    position: at,
+    was: none,
+    details: sheet.rows[at],
+  })
+
+  var matched = List<RevisedRow>(), removed = List<Part>()
   for done, listed in parts {
     invariant matched.size + unmatched.size == sheet.rows.size
-    invariant every line in unmatched { line.was is none and follows(line, sheet) }
-    invariant every row in 0..sheet.rows.size {
-      matched.count(line => line.row == row) + unmatched.count(line => line.row == row) == 1
+    invariant every row in unmatched { row.was is none and follows(row, sheet) }
+    invariant every at in 0..sheet.rows.size {
+      matched.count(row => row.position == at) + unmatched.count(row => row.position == at) == 1
     }
 
     invariant every other: Part {
-      matched.count(line => line.was == other) + removed.count_of(other)
+      matched.count(row => row.was == other) + removed.count_of(other)
         == parts[..done].count_of(other)
     }
 
     name = unicode.trim(listed.details.name)
-    if unmatched.find_where(line => names[line.row] == name) is some(at) {
+    if unmatched.find_where(row => names[row.position] == name) is some(at) {
       matched.push(unmatched.remove(at).matched_with(listed, sheet.has_subsystems))
     } else {
       removed.push(listed)
     }
   }
 
-  Revision { lines: matched + unmatched, removed }
+  Revision { rows: matched + unmatched, removed }
 }
 
-// Whether a line has its row's values, and only matches a part of the same name.
-spec fn follows(line: Line, sheet: Sheet) -> Bool {
-  row = sheet.rows.get(line.row) else return false
-  was = line.was else return line.details == row
-  unicode.trim(was.details.name) == unicode.trim(row.name)
-    and line.details.name == was.details.name
-    and line.details.subsystem
-      == (if sheet.has_subsystems { row.subsystem } else { was.details.subsystem })
-    and (line.details.stage, line.details.quantity, line.details.grams_each)
-      == (row.stage, row.quantity, row.grams_each)
+// Whether a row has the values that the sheet gave, and only matches a part of the same name.
+spec fn follows(row: RevisedRow, sheet: Sheet) -> Bool {
+  given = sheet.rows.get(row.position) else return false
+  was = row.was else return row.details == given
+  unicode.trim(was.details.name) == unicode.trim(given.name)
+    and row.details.name == was.details.name
+    and row.details.subsystem
+      == (if sheet.has_subsystems { given.subsystem } else { was.details.subsystem })
+    and (row.details.stage, row.details.quantity, row.details.grams_each)
+      == (given.stage, given.quantity, given.grams_each)
 }
 
 // The two names differ at most in spaces that nobody can see, so that isn't made a change.
-fn Line.matched_with(self, listed: Part, has_subsystems: Bool) -> Line {
+fn RevisedRow.matched_with(self, listed: Part, has_subsystems: Bool) -> RevisedRow {
   subsystem = if has_subsystems { @details.subsystem } else { listed.details.subsystem }
   details = PartDetails { ..@details, name: listed.details.name, subsystem }
-  Line { row: @row, was: listed, details }
+  RevisedRow { position: @position, was: listed, details }
 }
 
 // The revised list. Each row has a number after `last_number` set aside, in case its part is new.
 pub fn Revision.parts(self, last_number: Int = 0) -> Parts {
-  claim result.map(it => it.details) == @lines.map(it => it.details)
+  claim result.map(it => it.details) == @rows.map(it => it.details)
 
-  @lines.map(line => Part {
-    number: line.was?.number else (last_number + 1 + line.row),
-    details: line.details,
+  @rows.map(row => Part {
+    number: row.was?.number else (last_number + 1 + row.position),
+    details: row.details,
   })
 }
 
 // The weighed parts that would stay on the list, but stop being weighed.
 pub fn Revision.unweighed(self) -> List<Part> {
-  @lines
-    .filter(line => line.details.stage is not :weighed)
-    .filter_map(line => line.was)
+  @rows
+    .filter(row => row.details.stage is not :weighed)
+    .filter_map(row => row.was)
     .filter(was => was.details.stage is :weighed)
 }

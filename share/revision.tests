@@ -12,7 +12,7 @@ test "a name that repeats pairs off in order, and a matched part keeps its place
   sheet = Sheet { rows: [piece("Boom", 500), piece("Panel", 500)], has_subsystems: false }
   revision = Revision(parts, sheet)
   expect revision.parts() == numbered([piece("Panel", 500), piece("Boom", 500)])
-  expect revision.lines.map(line => (line.row, line.change())) == [(1, :changed), (0, :unchanged)]
+  expect revision.rows.map(row => (row.position, row.change())) == [(1, :changed), (0, :unchanged)]
   expect revision.removed == [parts[2]]
 }
 
@@ -33,7 +33,7 @@ test "a downloaded list revises nothing, however its names were typed" (details:
   parts = numbered([PartDetails { ..details, name }, piece("Bolt", 7)])
   revision = Revision(parts, parts_sheet.read(parts_sheet.write(parts, usual_growth)))
   expect revision.parts() == parts and revision.removed.is_empty()
-  expect revision.lines.all(line => line.change() is :unchanged)
+  expect revision.rows.all(row => row.change() is :unchanged)
 }
 
 test "a sheet with no parts, or over 500, is refused" {
@@ -42,7 +42,7 @@ test "a sheet with no parts, or over 500, is refused" {
   if count is 0 | 501 {
     expect Revision([], sheet) fails _
   } else {
-    expect Revision([], sheet).lines.size == count
+    expect Revision([], sheet).rows.size == count
   }
 }
 

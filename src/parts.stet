@@ -47,7 +47,7 @@ export mutation revise(
   claim if succeeds {
     db.part_lists.row(id)?.read(private_rows.read_as(id)) is some(revised)
       and revised.parts.map(it => it.details)
-        == Revision(seen.value, sheet).lines.map(it => it.details)
+        == Revision(seen.value, sheet).rows.map(it => it.details)
   }
 
   saved = access.part_list(db, user, id, :act_for_team)

@@ -9,7 +9,7 @@ import ../../share/revision { Revision }
 import ../../share/units { grams }
 import ../../src/parts
 import ./form_dialog { FormDialog }
-import ./import_table { ImportTable }
+import ./preview_tables { PartsTable }
 import ./revision_preview { RevisionPreview }
 
 table Mode | label: Str        | meaning: Str                   | button: Str {
@@ -138,5 +138,5 @@ view Findings(found: List<PartDetails>, existing: List<Part>) {
       "{repeats.with_noun("name is", "names are")} already on the list. Adding doesn't replace any parts. To do that, revise the list."
     </p>
   }
-  <ImportTable found={found}/>
+  <PartsTable parts={found} label="Rows as they were read"/>
 }

@@ -69,6 +69,23 @@ test "a preview shows what's new, changed and removed, and just that is saved" {
   })
 }
 
+test "a preview is sorted by each row's new values, or by its change" {
+  (heading, expected): (Str, List<Text>) = each(
+    ("Change", ["Radio", "Telescope", "Wheel", "Frame"]),
+    ("Subsystem", ["Wheel", "Radio", "Telescope", "Frame"]),
+    ("Stage", ["Wheel", "Telescope", "Radio", "Frame"]),
+    ("Each", ["Wheel", "Radio", "Frame", "Telescope"]),
+  )
+
+  play(() => {
+    Project { ann, kite, .. } = kite_with_telescope()
+    tab = ann.open_tab("/satellites/{kite}")
+    start_revising(tab, march_sheet)
+    tab.click(css(".revised th button", text: heading))
+    expect column(tab, 1, ".revised") == expected
+  })
+}
+
 test "a downloaded list changes nothing if it revises the list, and doubles it if it's added" {
   play(() => {
     Project { ann, kite, .. } = kite_with_telescope()
