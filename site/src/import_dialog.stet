@@ -17,13 +17,18 @@ table Mode | label: Str        | meaning: Str                   | button: Str {
   revise   | "Revise the list" | "Rows match parts by name, and other parts are removed" | "Save this revision"
 }
 
+// A sheet that would add no parts counts as blank.
 type Reading = blank | addition(List<PartDetails>) | revision(Sheet, Revision) | unreadable(Text)
 
 fn try_reading(text: Str, mode: Mode, existing: Parts) -> Reading {
   if text.is_empty() { return :blank }
   {
     sheet = parts_sheet.read(text)
-    if mode is :add { :addition(sheet.rows) } else { :revision(sheet, Revision(existing, sheet)) }
+    match mode {
+      :add if sheet.rows.is_empty() => :blank
+      :add => :addition(sheet.rows)
+      :revise => :revision(sheet, Revision(existing, sheet))
+    }
   } catch problem {
     :unreadable(problem.reason)
   }
@@ -36,7 +41,6 @@ pub view ImportDialog(id: Text, existing: Parts, growth: Growth, totals: Budget,
   var text = ""
   var mode = Mode.add
   live reading = try_reading(@text, @mode, existing)
-  live found = if @reading is :addition(rows) { rows } else { [] }
 
   fn finish() {
     @text = ""
@@ -53,8 +57,8 @@ pub view ImportDialog(id: Text, existing: Parts, growth: Growth, totals: Budget,
   <FormDialog title="Import parts" on.close={on.close()}>
     <form
       on.submit={
-        if @found.is_empty() { return }
-        await Server.parts.add_all(id, @found)
+        :addition(added) = @reading else return
+        await Server.parts.add_all(id, added)
         finish()
       }
     >
@@ -86,16 +90,17 @@ pub view ImportDialog(id: Text, existing: Parts, growth: Growth, totals: Budget,
           "Or choose a CSV file"
         </uploads.FileButton>
       </div>
-      if @reading is :unreadable(reason) { <p class="alert danger" role="alert">{reason}</p> }
-      if not @found.is_empty() { <Findings found={@found} existing={existing}/> }
-      if @reading is :revision(_, planned) {
-        <RevisionPreview planned={planned} growth={growth} before={totals}/>
+      match @reading {
+        :blank => {}
+        :unreadable(reason) => <p class="alert danger" role="alert">{reason}</p>
+        :addition(added) => <AdditionPreview added={added} existing={existing}/>
+        :revision(_, planned) => <RevisionPreview planned={planned} growth={growth} before={totals}/>
       }
       <footer>
         if @reading is :revision(sheet, _) {
           <ReviseButton id={id} existing={existing} sheet={sheet} on.save={finish()}/>
         } else {
-          <button class="primary" disabled={@found.is_empty()}>{@mode.button}</button>
+          <button class="primary" disabled={@reading is not :addition(_)}>{@mode.button}</button>
         }
         <button type="button" on.click={on.close()}>"Cancel"</button>
       </footer>
@@ -128,15 +133,15 @@ view ReviseButton(id: Text, existing: Parts, sheet: Sheet, on.save) {
   <button type="button" class="primary" on.click={await save()}>{Mode.revise.button}</button>
 }
 
-view Findings(found: List<PartDetails>, existing: List<Part>) {
-  listed = found.sum(details => Part { number: 0, details }.listed())
-  repeats = found.count(details => existing.any(line => line.details.name == details.name))
+view AdditionPreview(added: List<PartDetails>, existing: List<Part>) {
+  listed = added.sum(details => Part { number: 0, details }.listed())
+  repeats = added.count(details => existing.any(line => line.details.name == details.name))
 
-  <p class="preview">"{found.size.with_noun("part", "parts")}, {grams(listed)} before allowance"</p>
+  <p class="preview">"{added.size.with_noun("part", "parts")}, {grams(listed)} before allowance"</p>
   if repeats > 0 {
     <p class="alert warning">
       "{repeats.with_noun("name is", "names are")} already on the list. Adding doesn't replace any parts. To do that, revise the list."
     </p>
   }
-  <PartsTable parts={found} label="Rows as they were read"/>
+  <PartsTable parts={added} label="Rows as they were read"/>
 }

@@ -32,6 +32,17 @@ test "a preview shows the row in which 1,200 g was read as 1 g, and Cancel saves
   })
 }
 
+test "a sheet with only its headings has no preview, and nothing to add" {
+  play(() => {
+    Project { ann, kite, .. } = kite_with_battery()
+    tab = ann.open_tab("/satellites/{kite}")
+    tab.click("Import")
+    tab.paste(css("textarea"), "Name,Stage,Quantity,Grams each")
+    expect tab.count(css("dialog :is(.preview, .alert, table)")) == 0
+    expect tab.is_disabled("Add these parts")
+  })
+}
+
 // Names repeat, some subsystems are unknown, and every seventh mass has a comma in it.
 fn sheet_of(count: Size) -> Text {
   rows = List.filled_by(count, i => {
