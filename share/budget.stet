@@ -64,7 +64,8 @@ pub fn Budget.spare(self) -> Int {
   @booked - @likely
 }
 
-// A satellite that's `likely_over` fits as it's listed, but not once its allowance is added.
+// A satellite that's `likely_over` fits as it's listed, but not once its allowance is added. The
+// most urgent is first, since a launch's table sorts its Outlook column in this order.
 pub table Verdict | label: Str {
   already_over    | "Over"
   likely_over     | "Likely over"

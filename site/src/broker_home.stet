@@ -4,7 +4,7 @@ import locale
 import ../../share/units { kilograms }
 import ../../src/manifests { Manifest }
 import ./launch_dialogs { AddLaunchDialog }
-import ./rocket { Rocket }
+import ./rocket { Rocket, unbooked_on }
 
 pub view BrokerHome() {
   live loaded = Server.manifests.all()
@@ -50,7 +50,7 @@ view LaunchTile(manifest: Manifest) {
     <p class="muted">"{launch.rocket} · {locale.date(launch.date)}"</p>
     <Rocket manifest={manifest}/>
     <p class="figures">
-      <b>"{kilograms(manifest.capacity - manifest.booked)} unbooked"</b>
+      <b>"{kilograms(unbooked_on(manifest))} unbooked"</b>
       " of {kilograms(manifest.capacity)}"
     </p>
   </a>

@@ -134,7 +134,7 @@ view ReviseButton(id: Text, existing: Parts, sheet: Sheet, on.save) {
 }
 
 view AdditionPreview(added: List<PartDetails>, existing: List<Part>) {
-  listed = added.sum(details => Part { number: 0, details }.listed())
+  listed = added.sum(details => details.listed())
   repeats = added.count(details => existing.any(line => line.details.name == details.name))
 
   <p class="preview">"{added.size.with_noun("part", "parts")}, {grams(listed)} before allowance"</p>

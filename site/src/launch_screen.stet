@@ -11,7 +11,7 @@ import ./launch_dialogs { EditLaunchDialog }
 import ./layout { Shell }
 import ./manifest_table { ManifestTable }
 import ./requests { Requests }
-import ./rocket { Rocket, RocketLegend }
+import ./rocket { Rocket, RocketLegend, unbooked_on }
 
 view LaunchScreen(id: Text) at "/launches/{id}" in Shell {
   live manifest = await Server.manifests.of_launch(id)
@@ -62,7 +62,7 @@ view LoadCard(manifest: Manifest) {
     <dl class="stats">
       <div><dt>"Capacity"</dt><dd>{kilograms(manifest.capacity)}</dd></div>
       <div><dt>"Booked"</dt><dd>{kilograms(manifest.booked)}</dd></div>
-      <div><dt>"Unbooked"</dt><dd>{kilograms(manifest.capacity - manifest.booked)}</dd></div>
+      <div><dt>"Unbooked"</dt><dd>{kilograms(unbooked_on(manifest))}</dd></div>
       <div>
         <dt>"Likely mass aboard"</dt>
         <dd>{kilograms(flying.sum(it => mass_aboard(it.budget)))}</dd>

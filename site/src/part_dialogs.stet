@@ -76,9 +76,8 @@ view PartFields(edit details: Draft<PartDetails>, growth: Growth) {
     }
   </fieldset>
   if @details.value() is some(typed) {
-    line = Part { number: 0, details: typed }
     <p class="preview">
-      "{grams(line.listed())} + {grams(line.allowance(growth))} allowance = {grams(line.likely(growth))}"
+      "{grams(typed.listed())} + {grams(typed.allowance(growth))} allowance = {grams(typed.likely(growth))}"
     </p>
   }
 }

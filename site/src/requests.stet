@@ -6,9 +6,10 @@ import ../../src/records { Request }
 import ../../src/satellites { Summary }
 import ./decision_dialogs { DeclineDialog, GrantDialog }
 import ./mass_bar { margin_text }
+import ./rocket { unbooked_on }
 
 pub view Requests(manifest: Manifest) {
-  unbooked = manifest.capacity - manifest.booked
+  unbooked = unbooked_on(manifest)
   oldest_first = manifest.satellites
     .filter_map(it => some((it, try it.booking.request)))
     .sorted_by(((_, request)) => request.asked_at)

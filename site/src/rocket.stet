@@ -5,6 +5,9 @@ import ../../src/manifests { Manifest }
 import ../../src/satellites { Summary }
 import ./mass_bar { percent_of, tone }
 
+// The room that's left on a rocket. A Manifest's own methods would stay on the server.
+pub fn unbooked_on(manifest: Manifest) -> Int { manifest.capacity - manifest.booked }
+
 pub view Rocket(manifest: Manifest) {
   label = "{kilograms(manifest.booked)} booked of {kilograms(manifest.capacity)}"
 
@@ -34,11 +37,11 @@ pub view Rocket(manifest: Manifest) {
 
 // Each booked satellite, with the grams that are drawn before it. Bands that are placed by those
 // can't drift as their widths are rounded. A booking of under a fiftieth of the rocket may have to
-// share a pixel, so those are gathered by color, with red last, where nothing is drawn over it.
+// share a pixel, so those are gathered by color.
 fn bands(manifest: Manifest) -> List<(Summary, Int)> {
   in_order = manifest.satellites.filter(it => it.booking.booked > 0).sorted_by(it => {
     is_small = it.booking.booked * 50 < manifest.capacity
-    (is_small, if is_small { -Int(it.budget.verdict()) } else { 0 })
+    (is_small, if is_small { color_order(it.budget.verdict()) } else { 0 })
   })
 
   var placed = List<(Summary, Int)>(), start = 0
@@ -48,6 +51,14 @@ fn bands(manifest: Manifest) -> List<(Summary, Int)> {
   }
 
   placed
+}
+
+// The more a color warns of, the later it comes, so that nothing is drawn over red.
+table color_order(verdict: Verdict) -> Int {
+  :no_booking or :no_parts => 0
+  :within                  => 1
+  :likely_over             => 2
+  :already_over            => 3
 }
 
 pub view RocketLegend() {

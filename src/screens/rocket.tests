@@ -147,3 +147,13 @@ test "bookings under a fiftieth of the rocket are gathered by color, after the l
     expect tab.texts(css(".row-link")) == ["Finch", "Egret", "Auk", "Booby", "Crane", "Dove"]
   })
 }
+
+test "among small bookings, amber comes between green and red" {
+  play(() => {
+    riders = [2000, 1000, 500].map(listed => Rider { booked: 1000, listed })
+    (broker, launch) = launch_with(100, riders)
+    tab = broker.open_tab("/launches/{launch}")
+    expect [1, 2, 3].map(i => tab.attribute(css(".band:nth-child({i})"), "class") else "")
+      == ["band band-success", "band band-warning", "band band-danger"]
+  })
+}
