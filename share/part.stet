@@ -30,15 +30,8 @@ pub data PartDetails {
   stage: Stage = :estimated,
 }
 
-// These need no number, so a form can preview them before there's a part.
+// This needs no number, so a form can preview it before there's a part.
 pub fn PartDetails.listed(self) -> LineMass { @quantity * @grams_each }
-
-// The whole line is rounded once, and not each piece.
-pub fn PartDetails.allowance(self, growth: Growth) -> LineMass {
-  mass.allowance(@listed(), growth.rate(@stage))
-}
-
-pub fn PartDetails.likely(self, growth: Growth) -> Int { @listed() + @allowance(growth) }
 
 // A part's number is only unique within its satellite, and is never used again.
 pub data Part { key number: Int, details: PartDetails }
@@ -53,15 +46,16 @@ pub fn Part.listed(self) -> LineMass {
   @details.listed()
 }
 
+// The whole line is rounded once, and not each piece.
 pub fn Part.allowance(self, growth: Growth) -> LineMass {
   spec exact_thousandths =
     @details.quantity * @details.grams_each * growth.rate(@details.stage).units
   claim (result - 1) * 1000 < exact_thousandths <= result * 1000
 
-  @details.allowance(growth)
+  mass.allowance(@listed(), growth.rate(@details.stage))
 }
 
-pub fn Part.likely(self, growth: Growth) -> Int { @details.likely(growth) }
+pub fn Part.likely(self, growth: Growth) -> Int { @listed() + @allowance(growth) }
 
 // How much allowance would go if the part were weighed, and came out as listed. That's negative if
 // the broker has given weighed parts the larger percentage.

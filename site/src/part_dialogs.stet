@@ -76,8 +76,10 @@ view PartFields(edit details: Draft<PartDetails>, growth: Growth) {
     }
   </fieldset>
   if @details.value() is some(typed) {
+    listed = typed.listed()
+    allowance = mass.allowance(listed, growth.rate(typed.stage))
     <p class="preview">
-      "{grams(typed.listed())} + {grams(typed.allowance(growth))} allowance = {grams(typed.likely(growth))}"
+      "{grams(listed)} + {grams(allowance)} allowance = {grams(listed + allowance)}"
     </p>
   }
 }
