@@ -1,6 +1,7 @@
 // What a broker decides about a booking, or about a satellite that has none.
 import calls { Seen }
 import server/backend { Staff, Tx, User }
+import server/private_rows { Private }
 import ../share/mass { Grams, TypedMass }
 import ../share/units { kilograms }
 import ./access
@@ -102,6 +103,12 @@ export mutation move_satellite(
   history.record(edit db, tx, id, :moved(from.name, to.name, to.growth), note: note)
   access.save_move(edit db, id, launch_id)
   trends.record_growth(edit db, user, tx.now, id, from.growth, to.growth)
+
+  // Without these steps, the proof that a move keeps the rules reaches the search's limit.
+  spec moved = Satellite { ..satellite, launch_id }
+  prove db.satellites.differs_only_at(old db.satellites, id)
+  prove identical(db.satellites.row(id), some(Private(id, moved)))
+  prove identical((old db).satellites.row(id), some(Private(id, satellite)))
   prove state.keeps_trends_true(old db, db, id, tx.now) by {
     trends.moving_keeps_the_rules(old db, db, tx.now, id, was, growth)
   }

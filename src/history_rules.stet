@@ -1,6 +1,38 @@
-// What State's rules about histories test. Between them, a history tells of all that happened to a
+// State's rules about histories. Between them, a history tells of all that happened to a
 // booking, and of nothing else.
 part of state
+
+fn check_histories(before: State, after: State, caller: Caller, edit tx: saved_state.Tx) {
+  kept_changes_are_recorded = tx.keeps_rule(
+    "each move, and each change to a booking or a request, is added to its history",
+    changes_are_recorded(before, after),
+  )
+  proved require kept_changes_are_recorded
+
+  kept_growth_is_recorded = tx.keeps_rule(
+    "new percentages are added to each satellite's history",
+    growth_is_recorded(before, after),
+  )
+  proved require kept_growth_is_recorded
+
+  kept_history_is_fixed = tx.keeps_rule(
+    "a history is never rewritten, and only goes with its satellite",
+    history_is_fixed(before, after),
+  )
+  proved require kept_history_is_fixed
+
+  kept_grants_outlast_customers = tx.keeps_rule(
+    "no customer removes the record of a booking",
+    grants_outlast_customers(before, after, caller),
+  )
+  proved require kept_grants_outlast_customers
+
+  kept_new_entries_are_true = tx.keeps_rule(
+    "a new entry in a history says just what happened",
+    new_entries_are_true(before, after, caller, tx.now),
+  )
+  proved require kept_new_entries_are_true
+}
 
 fn changes_are_recorded(before: State, after: State) -> Bool {
   after.satellites.all_changes(before.satellites, (id, old_row, new_row) => {

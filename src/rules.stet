@@ -1,5 +1,6 @@
-// What each of State's rules tests. `all_changes` gives each row that changed, as it was and as it
-// is, and either is none if the row didn't exist then.
+// State's rules, other than those about histories and trends. Each section begins with a `check_`
+// function that lists its rules, and then has what each of them tests. `all_changes` gives each row
+// that changed, as it was and as it is, and either is none if the row didn't exist then.
 part of state
 
 data Caller { id: Text, is_broker: Bool }
@@ -9,6 +10,51 @@ fn Caller.acts_for(self, db: State, satellite_id: Str) -> Bool {
 }
 
 // ## Who may change what
+
+fn check_who_changes_what(before: State, after: State, caller: Caller, edit tx: saved_state.Tx) {
+  kept_names_are_own =
+    tx.keeps_rule("only a broker can set someone else's name", names_are_own(before, after, caller))
+  proved require kept_names_are_own
+
+  kept_brokers_run_launches =
+    tx.keeps_rule("only a broker can change a launch", brokers_run_launches(before, after, caller))
+  proved require kept_brokers_run_launches
+
+  kept_brokers_give_seats = tx.keeps_rule(
+    "only a broker can change a satellite's team",
+    brokers_give_seats(before, after, caller),
+  )
+  proved require kept_brokers_give_seats
+
+  kept_outsiders_keep_off = tx.keeps_rule(
+    "nobody can change another customer's satellite",
+    outsiders_keep_off(before, after, caller),
+  )
+  proved require kept_outsiders_keep_off
+
+  kept_teams_own_satellites = tx.keeps_rule(
+    "only its team can start or rename a satellite",
+    teams_own_satellites(before, after, caller),
+  )
+  proved require kept_teams_own_satellites
+
+  tx.guard_rule(
+    "nobody starts a satellite while they have too many with no booking",
+    founders_have_few_unbooked(before, after, caller),
+  )
+
+  kept_teams_list_parts = tx.keeps_rule(
+    "only its team can change a satellite's parts",
+    teams_list_parts(before, after, caller),
+  )
+  proved require kept_teams_list_parts
+
+  kept_teams_make_requests = tx.keeps_rule(
+    "only its team can ask for mass for a satellite",
+    teams_make_requests(before, after, caller),
+  )
+  proved require kept_teams_make_requests
+}
 
 fn names_are_own(before: State, after: State, caller: Caller) -> Bool {
   caller.is_broker or after.names.all_changes(before.names, (id, _, _) => id == caller.id)
@@ -72,6 +118,24 @@ fn teams_make_requests(before: State, after: State, caller: Caller) -> Bool {
 
 // ## How a launch may change
 
+fn check_launches(before: State, after: State, edit tx: saved_state.Tx) {
+  kept_growth_is_set_in_time = tx.keeps_rule(
+    "a closed launch's percentages are fixed",
+    growth_is_set_in_time(before, after, tx.now),
+  )
+  proved require kept_growth_is_set_in_time
+
+  kept_new_dates_are_ahead = tx.keeps_rule(
+    "a launch is never given a date that has passed",
+    new_dates_are_ahead(before, after, tx.now),
+  )
+  proved require kept_new_dates_are_ahead
+
+  kept_used_launches_stay =
+    tx.keeps_rule("a launch that has satellites isn't removed", used_launches_stay(before, after))
+  proved require kept_used_launches_stay
+}
+
 // This goes by the old date, so a broker has to open a launch again before changing its growth.
 fn growth_is_set_in_time(before: State, after: State, now: Moment) -> Bool {
   after.launches.all_changes(before.launches, (_, old_row, new_row) => {
@@ -93,7 +157,59 @@ fn used_launches_stay(before: State, after: State) -> Bool {
   })
 }
 
+// ## How a satellite may be deleted
+
+fn check_deletes(before: State, after: State, edit tx: saved_state.Tx) {
+  kept_booked_satellites_stay = tx.keeps_rule(
+    "a satellite that has a booking isn't deleted",
+    booked_satellites_stay(before, after),
+  )
+  proved require kept_booked_satellites_stay
+
+  kept_nothing_is_left_behind = tx.keeps_rule(
+    "a satellite's parts, trend, history and team are deleted with it",
+    nothing_is_left_behind(before, after),
+  )
+  proved require kept_nothing_is_left_behind
+}
+
+fn booked_satellites_stay(before: State, after: State) -> Bool {
+  after.satellites.all_changes(before.satellites, (_, old_row, new_row) => {
+    new_row is not none or booked_in(old_row) == 0
+  })
+}
+
+fn nothing_is_left_behind(before: State, after: State) -> Bool {
+  after.satellites.all_changes(before.satellites, (id, _, new_row) => {
+    new_row is not none
+      or (not after.part_lists.has(id)
+        and not after.trends.has(id)
+        and after.history.count_under(id) == 0
+        and before.team_of(id).all(user_id => not after.teams.has((user_id, id))))
+  })
+}
+
 // ## How a booking may change
+
+fn check_bookings(before: State, after: State, caller: Caller, edit tx: saved_state.Tx) {
+  kept_increases_are_granted = tx.keeps_rule(
+    "a booking only grows when a broker grants a request",
+    increases_are_granted(before, after, caller),
+  )
+  proved require kept_increases_are_granted
+
+  kept_decreases_leave_enough = tx.keeps_rule(
+    "nobody gives back mass that their likely total needs",
+    decreases_leave_enough(before, after, caller),
+  )
+  proved require kept_decreases_leave_enough
+
+  kept_changes_are_in_time = tx.keeps_rule(
+    "no booking changes or is asked for after its launch day",
+    changes_are_in_time(before, after, tx.now),
+  )
+  proved require kept_changes_are_in_time
+}
 
 fn increases_are_granted(before: State, after: State, caller: Caller) -> Bool {
   after.satellites.all_changes(before.satellites, (_, old_row, new_row) => {
@@ -124,22 +240,6 @@ fn covers_parts(db: State, id: Str, row: Private<Satellite>?) -> Bool {
   booked_in(row) >= budget.likely_total(list.parts, launch.growth)
 }
 
-fn booked_satellites_stay(before: State, after: State) -> Bool {
-  after.satellites.all_changes(before.satellites, (_, old_row, new_row) => {
-    new_row is not none or booked_in(old_row) == 0
-  })
-}
-
-fn nothing_is_left_behind(before: State, after: State) -> Bool {
-  after.satellites.all_changes(before.satellites, (id, _, new_row) => {
-    new_row is not none
-      or (not after.part_lists.has(id)
-        and not after.trends.has(id)
-        and after.history.count_under(id) == 0
-        and before.team_of(id).all(user_id => not after.teams.has((user_id, id))))
-  })
-}
-
 fn changes_are_in_time(before: State, after: State, now: Moment) -> Bool {
   after.satellites.all_changes(before.satellites, (_, old_row, new_row) => {
     is_asking = request_in(new_row) is not none and request_in(new_row) != request_in(old_row)
@@ -149,6 +249,26 @@ fn changes_are_in_time(before: State, after: State, now: Moment) -> Bool {
 }
 
 // ## How a satellite may move
+
+fn check_moves(before: State, after: State, caller: Caller, edit tx: saved_state.Tx) {
+  kept_brokers_move_satellites = tx.keeps_rule(
+    "only a broker can move a satellite to another launch",
+    brokers_move_satellites(before, after, caller),
+  )
+  proved require kept_brokers_move_satellites
+
+  kept_moves_are_in_time = tx.keeps_rule(
+    "no satellite moves to a closed launch, and no booking moves off one",
+    moves_are_in_time(before, after, tx.now),
+  )
+  proved require kept_moves_are_in_time
+
+  kept_satellites_move_whole = tx.keeps_rule(
+    "a satellite moves with its booking, its request and its team as they were",
+    satellites_move_whole(before, after),
+  )
+  proved require kept_satellites_move_whole
+}
 
 fn is_move(old_row: Private<Satellite>?, new_row: Private<Satellite>?) -> Bool {
   old_row is not none and new_row is not none and launch_in(new_row) != launch_in(old_row)

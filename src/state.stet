@@ -110,7 +110,8 @@ pub State is saved_state.Stored {
   staff_role = Role.broker.rank()  // The lowest rank for an export that takes `Staff`.
 
   // This runs after every change, whichever mutation, job or sign-up made it. If a rule is broken,
-  // nothing is saved. Each `proved require` has `stet prove` show that no mutation can break one.
+  // nothing is saved. A new rule goes in the `check_` function for its subject, where a
+  // `proved require` has `stet prove` show that no mutation can break it.
   fn rules(before: State, after: State, edit tx: saved_state.Tx) {
     // A new table won't compile until it's listed here. Give it a rule in rules.stet too.
     State {
@@ -125,181 +126,19 @@ pub State is saved_state.Stored {
     } = after
 
     caller = Caller { id: tx.user_id, is_broker: roles.is_broker(tx.role) }
+    check_who_changes_what(before, after, caller, edit tx)
+    check_launches(before, after, edit tx)
+    check_deletes(before, after, edit tx)
+    check_bookings(before, after, caller, edit tx)
+    check_moves(before, after, caller, edit tx)
+    check_histories(before, after, caller, edit tx)
+    check_trends(before, after, caller, edit tx)
 
-    launch = tx.keeps_rule(
-      "only a broker can change a launch",
-      brokers_run_launches(before, after, caller),
-    )
-    proved require launch
-
-    growth = tx.keeps_rule(
-      "a closed launch's percentages are fixed",
-      growth_is_set_in_time(before, after, tx.now),
-    )
-    proved require growth
-
-    ahead = tx.keeps_rule(
-      "a launch is never given a date that has passed",
-      new_dates_are_ahead(before, after, tx.now),
-    )
-    proved require ahead
-
-    used =
-      tx.keeps_rule("a launch that has satellites isn't removed", used_launches_stay(before, after))
-    proved require used
-
-    team = tx.keeps_rule(
-      "only a broker can change a satellite's team",
-      brokers_give_seats(before, after, caller),
-    )
-    proved require team
-
-    own = tx.keeps_rule(
-      "nobody can change another customer's satellite",
-      outsiders_keep_off(before, after, caller),
-    )
-    proved require own
-
-    named = tx.keeps_rule(
-      "only its team can start or rename a satellite",
-      teams_own_satellites(before, after, caller),
-    )
-    proved require named
-
-    parts = tx.keeps_rule(
-      "only its team can change a satellite's parts",
-      teams_list_parts(before, after, caller),
-    )
-    proved require parts
-
-    asked = tx.keeps_rule(
-      "only its team can ask for mass for a satellite",
-      teams_make_requests(before, after, caller),
-    )
-    proved require asked
-
-    granted = tx.keeps_rule(
-      "a booking only grows when a broker grants a request",
-      increases_are_granted(before, after, caller),
-    )
-    proved require granted
-
-    booked = tx.keeps_rule(
-      "a satellite that has a booking isn't deleted",
-      booked_satellites_stay(before, after),
-    )
-    proved require booked
-
-    enough = tx.keeps_rule(
-      "nobody gives back mass that their likely total needs",
-      decreases_leave_enough(before, after, caller),
-    )
-    proved require enough
-
-    mover = tx.keeps_rule(
-      "only a broker can move a satellite to another launch",
-      brokers_move_satellites(before, after, caller),
-    )
-    proved require mover
-
-    open = tx.keeps_rule(
-      "no satellite moves to a closed launch, and no booking moves off one",
-      moves_are_in_time(before, after, tx.now),
-    )
-    proved require open
-
-    intact = tx.keeps_rule(
-      "a satellite moves with its booking, its request and its team as they were",
-      satellites_move_whole(before, after),
-    )
-    proved require intact
-
-    in_time = tx.keeps_rule(
-      "no booking changes or is asked for after its launch day",
-      changes_are_in_time(before, after, tx.now),
-    )
-    proved require in_time
-
-    own_name = tx.keeps_rule(
-      "only a broker can set someone else's name",
-      names_are_own(before, after, caller),
-    )
-    proved require own_name
-
-    whole = tx.keeps_rule(
-      "a satellite's parts, trend, history and team are deleted with it",
-      nothing_is_left_behind(before, after),
-    )
-    proved require whole
-
-    fixed = tx.keeps_rule(
-      "a history is never rewritten, and only goes with its satellite",
-      history_is_fixed(before, after),
-    )
-    proved require fixed
-
-    lasting = tx.keeps_rule(
-      "no customer removes the record of a booking",
-      grants_outlast_customers(before, after, caller),
-    )
-    proved require lasting
-
-    recorded = tx.keeps_rule(
-      "each move, and each change to a booking or a request, is added to its history",
-      changes_are_recorded(before, after),
-    )
-    proved require recorded
-
-    announced = tx.keeps_rule(
-      "new percentages are added to each satellite's history",
-      growth_is_recorded(before, after),
-    )
-    proved require announced
-
-    truthful = tx.keeps_rule(
-      "a new entry in a history says just what happened",
-      new_entries_are_true(before, after, caller, tx.now),
-    )
-    proved require truthful
-
-    updated = tx.keeps_rule(
-      "each change to a satellite's parts is an update in its trend",
-      updates_are_plotted(before, after, tx.now),
-    )
-    proved require updated
-
-    moved = tx.keeps_rule(
-      "new percentages add a point to each trend that they move",
-      growth_is_plotted(before, after, tx.now),
-    )
-    proved require moved
-
-    followed = tx.keeps_rule(
-      "a move that changes a likely total adds a point to its trend",
-      moves_are_plotted(before, after, tx.now),
-    )
-    proved require followed
-
-    present = tx.keeps_rule(
-      "a trend only changes for an update, new percentages or a move, and to the present masses",
-      new_points_are_true(before, after, caller, tx.now),
-    )
-    proved require present
-
-    past = tx.keeps_rule(
-      "a trend's points from earlier days never change",
-      earlier_points_stay(before, after, tx.now),
-    )
-    proved require past
-
+    // This has to stay here. A function only passes its helpers' `proved require` lines on to the
+    // mutations if it has one of its own.
     if not tx.skips_proof {
       proved require if trends_are_current(before) { trends_are_current(after) }
     }
-
-    tx.guard_rule(
-      "nobody starts a satellite while they have too many with no booking",
-      founders_have_few_unbooked(before, after, caller),
-    )
   }
 
   // A Load can't have more booked than its capacity. So this is what keeps the bookings themselves

@@ -1,6 +1,38 @@
-// What State's rules about trends test. Between them, a trend's newest point stays true, and its
+// State's rules about trends. Between them, a trend's newest point stays true, and its
 // earlier ones stay as they were.
 part of state
+
+fn check_trends(before: State, after: State, caller: Caller, edit tx: saved_state.Tx) {
+  kept_updates_are_plotted = tx.keeps_rule(
+    "each change to a satellite's parts is an update in its trend",
+    updates_are_plotted(before, after, tx.now),
+  )
+  proved require kept_updates_are_plotted
+
+  kept_growth_is_plotted = tx.keeps_rule(
+    "new percentages add a point to each trend that they move",
+    growth_is_plotted(before, after, tx.now),
+  )
+  proved require kept_growth_is_plotted
+
+  kept_moves_are_plotted = tx.keeps_rule(
+    "a move that changes a likely total adds a point to its trend",
+    moves_are_plotted(before, after, tx.now),
+  )
+  proved require kept_moves_are_plotted
+
+  kept_new_points_are_true = tx.keeps_rule(
+    "a trend only changes for an update, new percentages or a move, and to the present masses",
+    new_points_are_true(before, after, caller, tx.now),
+  )
+  proved require kept_new_points_are_true
+
+  kept_earlier_points_stay = tx.keeps_rule(
+    "a trend's points from earlier days never change",
+    earlier_points_stay(before, after, tx.now),
+  )
+  proved require kept_earlier_points_stay
+}
 
 // A save that changes nothing is an update too, but a rule can't see one.
 fn updates_are_plotted(before: State, after: State, now: Moment) -> Bool {

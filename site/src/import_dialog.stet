@@ -94,7 +94,11 @@ pub view ImportDialog(id: Text, existing: Parts, growth: Growth, totals: Budget,
         :blank => {}
         :unreadable(reason) => <p class="alert danger" role="alert">{reason}</p>
         :addition(added) => <AdditionPreview added={added} existing={existing}/>
-        :revision(_, planned) => <RevisionPreview planned={planned} growth={growth} before={totals}/>
+        :revision(_, planned) => <RevisionPreview
+          planned={planned}
+          growth={growth}
+          before={totals}
+        />
       }
       <footer>
         if @reading is :revision(sheet, _) {
