@@ -37,7 +37,7 @@ Each line of a sheet is one row, since a stray quote mark can't always be told f
 - A trend's newest point always gives its satellite's present listed mass and likely total. A point from before today is never changed or made up, and is only deleted with its satellite.
 - Changing a satellite's parts is an update, so it sets the day of last update and gives the trend a point for today. New percentages or a move that change the likely total give it a point too, but aren't an update. Only those, or a save by its team, change a trend. If the clock has been set back, the point may have a later day than today.
 
-**These calls are accepted exactly when they should be** (src/amounts.stet), assuming that a satellite's parts and trend were saved under its own id. Here "as they saw it" means that the satellite's launch, booking and request are those that the sender's screen showed. Its parts and percentages may have changed since.
+**These calls are accepted exactly when they should be** (src/outcomes.stet), assuming that a satellite's parts and trend were saved under its own id. Here "as they saw it" means that the satellite's launch, booking and request are those that the sender's screen showed. Its parts and percentages may have changed since.
 - A broker can grant mass to a satellite that's as they saw it, on an open launch, up to what was asked for and what's unbooked. Its booking grows by just that amount.
 - A team can give mass back from a satellite that's as they saw it, on an open launch, if what's left covers its likely total. Its booking falls by just that amount.
 - A broker can move a satellite that's as they saw it to another open launch with room for its booking, if its own launch is open or it has nothing booked. It ends up on the launch that they chose.
@@ -46,7 +46,7 @@ Each line of a sheet is one row, since a stray quote mark can't always be told f
 - A team can revise its list with 1 to 500 rows, if the parts are as they were in its preview. That saves just the list that the preview was worked out from (src/parts.stet). It counts as an update even if it changes nothing, and it changes no booking, request or history.
 - None of these changes another satellite's booking, request or launch, and a move or a revision leaves other satellites' parts alone.
 
-**These figures are saved and sent as they should be** (src/amounts.stet).
+**These figures are saved and sent as they should be** (src/outcomes.stet).
 - A request for more, a capacity and the percentages are saved as they were sent. For a satellite's first request, and for parts that aren't from a revision, that's only tested.
 - A satellite's summary has its saved booking, request and day of last update, and the sums below for its saved parts and its launch's percentages.
 - It's marked stale exactly when its last update was more than 30 days ago, it has mass booked and its launch is open.
@@ -89,7 +89,7 @@ The limit on a customer's satellites that have no booking is checked whenever on
 
 ## Finding your way
 - share/ has the arithmetic and the matching of a sheet with a list, which the server and the page both use.
-- src/ is the server. Start with records.stet, state.stet and access.stet. amounts.stet and privacy.stet are only proofs, and most of the other files export what the screens call.
+- src/ is the server. Start with records.stet, state.stet and access.stet. outcomes.stet and privacy.stet are only proofs, and most of the other files export what the screens call.
 - site/src/ is the page, which starts in app.stet. Its tests are in src/screens/, since they run the real server too.
 - `stet test` runs the tests, some of them in Chromium. Run `stet accept` after changing a saved type.
 

@@ -1,7 +1,6 @@
-// Proves that the amount that's typed is the one that's saved, and that a summary shows what's
-// saved. State's rules can't see a call or its reply. They'd also hold if every call were refused,
-// so this proves exactly when a grant, a give-back, a move, a revision or a delete is accepted.
-// Nothing calls this code.
+// Proves what comes of a call: when it's accepted, and what it saves and sends. State's rules can't
+// see a call or its reply, and they'd also hold if every call were refused. Nothing calls this
+// code.
 import calls { Edit, Seen }
 import time
 import server/backend { Now, Staff, Tx, User }
@@ -19,6 +18,8 @@ import ./records { Load, Note, Satellite, Trend }
 import ./satellites { Booking, Summary }
 import ./state { State }
 import ./trends
+
+// ## When a grant, a give-back, a move, a delete or a revision is accepted
 
 pub fn grant_is_exact(
   staff: Staff,
@@ -170,6 +171,49 @@ spec fn only_loses(before: State, after: State, id: Str) -> Bool {
   after.satellites.row(id) is none and after.satellites.differs_only_at(before.satellites, id)
 }
 
+pub fn revision_is_exact(
+  user: User,
+  edit db: State,
+  edit tx: Tx,
+  id: Text,
+  seen: Seen<Parts>,
+  sheet: Sheet,
+) -> ProofOnly<Bool> fails nothing {
+  claim result
+
+  spec is_on_team = user.role < 1 and db.teams.row((user.id, id)) is not none
+  spec is_allowed = is_on_team and may_revise(db, id, seen.value) and 1 <= sheet.rows.size <= 500
+  part_lists.revise(user, edit db, edit tx, id, seen, sheet) catch _ {
+    return proof_only(not is_allowed)
+  }
+
+  proof_only(
+    is_allowed and only_changes_parts(old db, db, id) and was_updated(db, id, time.date(tx.now))
+  )
+}
+
+spec fn may_revise(db: State, id: Str, seen: Parts) -> Bool {
+  satellite = satellite_in(db, id) else return false
+  db.launches.row(satellite.launch_id) is not none
+    and trend_in(db, id) is not none
+    and parts_in(db, id) == some(seen)
+}
+
+spec fn only_changes_parts(before: State, after: State, id: Str) -> Bool {
+  identical(after.satellites, before.satellites)
+    and identical(after.loads, before.loads)
+    and identical(after.history, before.history)
+    and after.part_lists.differs_only_at(before.part_lists, id)
+}
+
+// State's rules can't see this for a revision that changes nothing.
+spec fn was_updated(db: State, id: Str, today: time.Date) -> Bool {
+  trend = trend_in(db, id) else return false
+  trend.updated_on == today and trend.points.last() is some(newest) and newest.day >= today
+}
+
+// ## What's saved and sent
+
 pub fn request_is_exact(
   user: User,
   edit db: State,
@@ -233,47 +277,6 @@ pub fn growth_is_exact(
   proof_only(db.launches.row(id)?.growth == typed)
 }
 
-pub fn revision_is_exact(
-  user: User,
-  edit db: State,
-  edit tx: Tx,
-  id: Text,
-  seen: Seen<Parts>,
-  sheet: Sheet,
-) -> ProofOnly<Bool> fails nothing {
-  claim result
-
-  spec is_on_team = user.role < 1 and db.teams.row((user.id, id)) is not none
-  spec is_allowed = is_on_team and may_revise(db, id, seen.value) and 1 <= sheet.rows.size <= 500
-  part_lists.revise(user, edit db, edit tx, id, seen, sheet) catch _ {
-    return proof_only(not is_allowed)
-  }
-
-  proof_only(
-    is_allowed and only_changes_parts(old db, db, id) and was_updated(db, id, time.date(tx.now))
-  )
-}
-
-spec fn may_revise(db: State, id: Str, seen: Parts) -> Bool {
-  satellite = satellite_in(db, id) else return false
-  db.launches.row(satellite.launch_id) is not none
-    and trend_in(db, id) is not none
-    and parts_in(db, id) == some(seen)
-}
-
-spec fn only_changes_parts(before: State, after: State, id: Str) -> Bool {
-  identical(after.satellites, before.satellites)
-    and identical(after.loads, before.loads)
-    and identical(after.history, before.history)
-    and after.part_lists.differs_only_at(before.part_lists, id)
-}
-
-// State's rules can't see this for a revision that changes nothing.
-spec fn was_updated(db: State, id: Str, today: time.Date) -> Bool {
-  trend = trend_in(db, id) else return false
-  trend.updated_on == today and trend.points.last() is some(newest) and newest.day >= today
-}
-
 pub fn trend_is_exact(user: User, db: State, id: Text) -> ProofOnly<Bool> fails nothing {
   claim result
 
@@ -313,6 +316,8 @@ pub fn history_tells_of_bookings(user: User, db: State, id: Text) -> ProofOnly<B
   past = history.of_satellite(user, db, id) catch _ { return proof_only(true) }
   proof_only(past.has_had_booking == was_granted(db, id))
 }
+
+// ## What several proofs share
 
 // Whether the booking is as it was seen, and its launch is still open.
 spec fn is_current(db: State, seen: Booking, now: Moment) -> Bool {
