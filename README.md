@@ -1,28 +1,48 @@
 # Room for Our Satellite
 
-A launch broker's portal for small satellites that share a rocket. Each customer lists their parts as estimated, calculated or weighed. The app adds the broker's growth allowance, and shows whether the satellite is likely to stay within its booked mass, and which part to weigh next. A team can revise its list from a spreadsheet, and a trend shows how its mass has moved. Customers give back spare mass or ask for more, and the broker grants it from what is unbooked. If a satellite runs late, the broker can move it to another launch.
+This is a launch broker's portal for small satellites that share a rocket. Each customer books a mass, and lists their parts as estimated, calculated or weighed. The app adds the broker's growth allowance to each part. It then shows whether the satellite is likely to stay within its booking, and which part to weigh next.
+
+A team can revise its list from a spreadsheet, and a trend shows how its mass has moved. Customers give back spare mass or ask for more, and the broker grants it from what is unbooked. If a satellite runs late, the broker can move it to another launch. Anyone can create a customer's account. An admin is a broker who also gives out roles, and admins can demote or disable each other. NOTES.md has the rules.
+
+## From an empty server to the part to weigh next
+You need Stet, and Node 22.15 or later. Start the server from this folder. Without these two settings it would start with no broker.
 
     ADMIN_EMAIL=you@example.com ADMIN_PASSWORD=a-long-password stet run --watch
 
-Open http://127.0.0.1:8081, sign in as that admin, who is the first broker, and add a launch. Then create a customer's account in another browser, and ask for a place. `stet run` prints the code that it would mail. It needs Node 22.15 or later. The server also starts with no settings, but then has no broker.
+1. **Add a launch.** Open http://127.0.0.1:8081, and sign in with that address and password. You're now the broker. Press "Add a launch", and enter the name `Dawn`, the rocket `Heron 2`, any date that's still to come, and a capacity of `100` kg. Press "Add". A new launch adds 20% to estimated parts, 10% to calculated ones and 2% to weighed ones, until you change that.
+2. **Become a customer.** Open the same address in another browser or a private window, and press "Create an account". Enter `ann@example.com`, a name and a password, and press "Join". The server prints the code that it would have mailed. Enter that, and press "Join" again.
+3. **Ask for a place.** Press "Ask for a place" beside Dawn. Enter the name `Kite`, the organization `Kite Lab` and a mass of `10` kg, and press "Send request".
+4. **Grant it.** The request appears on the broker's screen. Press "Grant…" there, and then "Grant". Dawn now has 10.000 kg booked and 90.000 kg unbooked.
+5. **List the parts.** On the customer's screen, press "Import", and paste this sheet. The preview says "4 parts, 8,464 g before allowance". Press "Add these parts".
 
-Anyone can create a customer's account, unless share/joining.stet says otherwise. Admins give out roles, and can demote or disable each other. NOTES.md has the rules.
+   ```
+   Name,Subsystem,Stage,Quantity,Grams each
+   Telescope,Payload,estimated,1,5000
+   Frame,Structure,weighed,1,2100
+   Wheel,Attitude control,calculated,4,330
+   Bracket,Structure,calculated,4,11
+   ```
 
-Anyone can take any name, so a broker who adds someone to a team goes by their address, which is shown whole and has to be confirmed. An address may be in any script, and the app doesn't warn of one whose letters only look like another's.
+Kite's screen now says "Likely to fit, with 0.357 kg to spare", above these figures.
 
-A customer can't start another satellite while they have 100 with no booking, and those that once had a booking count too. Histories and accounts have no limit. If strangers abuse that, the remedy is to make the site invitation only, by setting `anyone_may_join` to false in share/joining.stet. Do that early, since a satellite with much over 500,000 entries in its history is too large to delete.
+| Parts as listed | Growth allowance | Likely final mass | Booked |
+|-|-|-|-|
+| 8.464 kg | 1.179 kg | 9.643 kg | 10.000 kg |
 
-In an imported CSV sheet, a comma that's not in quotes always ends a cell. So under `Name,Stage,Quantity,Grams each,Notes`, the row `Frame,weighed,1,1,200` is a frame of 1 g with the note "200". Write `1200`, and check the preview, which lists every row as it was read. A sheet whose cells are separated by tabs or semicolons isn't cut at commas.
+The likely final mass is what the rest of this page calls the likely total. Under "Weigh next", the screen says "Telescope would free 900 g of allowance." That's because the telescope's allowance is 1,000 g while it's estimated, and would be 100 g once it was weighed. src/screens/first_use.tests follows these steps, and checks the screen's figures.
 
-Each line of a sheet is one row, since a stray quote mark can't always be told from a real one. So a sheet is refused if a quoted cell runs past the end of its line. That refuses notes of several lines too, even when they're pasted, and a downloaded list in which a part's name has a line break. Remove the line break, and try again.
+## What's proved, and what's only tested
+A rule that's proved has been checked by machine for every possible input, while one that's tested has been tried on examples. It's proved that the bookings on a rocket never total more than its capacity, and that a booking only grows when a broker grants a request. It's proved that allowances are rounded up, that the likely total adds them up correctly, and that no team can give back mass that its listed parts are likely to need. It's also proved that what the server tells a customer about their satellites doesn't depend on anyone else's.
 
-## What's proved
-`stet prove` shows these for every input. They have some limits in common:
+Signing in, reading a spreadsheet and everything that's drawn on the screen are only tested. So check an import's preview before you save it. The exact lists follow.
+
+### What's proved
+`stet prove` shows these for every input. They have some conditions in common:
 - They cover the server and the shared sums. Reading what's typed or imported, and all that the page shows, is only tested.
 - They trust Stet's store, including that changes take effect one at a time, and that sign-in finds the right person and role.
 - They say nothing of a call that panics or runs out of memory, which saves nothing.
 
-**Every change keeps these rules,** even a kind of change that's added later (src/state.stet). Data that an earlier release saved is only checked for two things, at a start: that each rocket's booked mass is the sum of its bookings, and that each booking is the sum of its history.
+**Every change keeps these rules,** even a kind of change that's added later (src/rules.stet, src/history_rules.stet and src/trend_rules.stet). Data that an earlier release saved is only checked for two things, at a start: that each rocket's booked mass is the sum of its bookings, and that each booking is the sum of its history.
 - The bookings on a rocket never total more than its capacity.
 - A booking only grows when a broker grants its team's request, by no more than was asked, and that uses the request up. An open request is never replaced by another.
 - A customer never lowers a booking below the likely total of the parts that are listed at that moment. A broker can cancel one, but can't trim it.
@@ -70,26 +90,57 @@ Each line of a sheet is one row, since a stray quote mark can't always be told f
 
 The compiler also checks that only src/access.stet and the rules can grant the right to read a private row. That doesn't cover an index, such as the one that tells whether a satellite has had a grant.
 
-## What's checked at run time
+### What's checked at run time
 That a booking is what its whole history adds up to is checked at each change, and on all the rows when a new release starts. Each step of that sum is proved, as above.
 
 The limit on a customer's satellites that have no booking is checked whenever one is started.
 
-## What's only tested
-- That the other routes keep customers apart: accounts, password resets, and refusing a customer what's for brokers. One test tries every route as a stranger, and another compares a customer's replies with and without a neighbor.
-- That only an admin gives out roles.
-- That the mutations other than a grant, a give-back, a move, a revision and deleting a satellite accept what they should, and the figures in a broker's manifest and the entries in a history's reply. src/model.tests compares the server with a plain model of bookings, moves and trends, and a search sends generated requests to every route, looking for a panic.
-- That saving a part by hand counts as an update even if it changes nothing.
-- Everything on the page, including its words, figures, bars, tables and chart, a revision's counts and warnings, a move's confirmation, the likely mass aboard, and how many weighings would bring a satellite back within its booking.
-- That a broker is shown an account's whole address before adding it to a team, which is tried with ten kinds of name.
-- That a rocket's colors are in proportion, which is worked out from where Chromium puts its bands.
-- Importing and downloading parts. Generated sheets with stray quotes, commas in numbers or a repeated heading have to be read as they were meant, or refused, unless the slip leaves a valid table, as above. In others, whose rows may leave off their last cells, each line has to become one part, or the sheet be refused, and a quote that's left open has to be reported at its row. The preview has to list just the parts that are then saved.
-- People who act at once. With `--thorough`, each race is run many times in varied orders, and three calls at once have to match the model in some order.
-- Stale screens, lost replies, crashes and restarts. Each dialog that changes a booking or a request has to close once that's saved, in short outages and long ones.
+### What's only tested
+- The other routes keep customers apart. Those are the ones for accounts and password resets, and those that refuse a customer what's for brokers. One test tries every route as a stranger, and another compares a customer's replies with and without a neighbor.
+- Only an admin gives out roles.
+- The mutations other than a grant, a give-back, a move, a revision and deleting a satellite accept what they should. The figures in a broker's manifest and the entries in a history's reply are right. src/model.tests compares the server with a plain model of bookings, moves and trends, and a search sends generated requests to every route, looking for a panic.
+- Saving a part by hand counts as an update even if it changes nothing.
+- Everything on the page is only tested. That includes its words, figures, bars, tables and chart, a revision's counts and warnings, a move's confirmation, the likely mass aboard, and how many weighings would bring a satellite back within its booking.
+- A broker is shown an account's whole address before adding it to a team. That's tried with ten kinds of name.
+- A rocket's colors are in proportion. That's worked out from where Chromium puts its bands.
+- Parts are imported and downloaded as they should be. Generated sheets with stray quotes, commas in numbers or a repeated heading have to be read as they were meant, or refused, unless the slip leaves a valid table, as one of the limits below describes. In others, whose rows may leave off their last cells, each line has to become one part, or the sheet be refused, and a quote that's left open has to be reported at its row. The preview has to list just the parts that are then saved.
+- People can act at once. With `--thorough`, each race is run many times in varied orders, and three calls at once have to match the model in some order.
+- The app copes with stale screens, lost replies, crashes and restarts. Each dialog that changes a booking or a request has to close once that's saved, in short outages and long ones.
+
+## Limits
+**Sizes**
+- A satellite lists up to 500 parts, each of up to 10,000 pieces of up to 10,000 kg.
+- A customer can't start another satellite while they're on the teams of 100 that have no booking. Declined ones, and those that once had a booking, count until they're deleted.
+- Histories and accounts have no limit. A satellite with much over 500,000 entries in its history is too large to delete, so its launch can't be removed either, and a stranger's script can make one in about three minutes. To prevent that, make the site invitation only, by setting `anyone_may_join` to false in share/joining.stet.
+
+**Sheets and parts**
+- In a CSV sheet, a comma that's not in quotes always ends a cell. So under `Name,Stage,Quantity,Grams each,Notes`, the row `Frame,weighed,1,1,200` is a frame of 1 g with the note "200". Write `1200`, and check the preview. A sheet whose cells are separated by tabs or semicolons isn't cut at commas.
+- A cell can't have a line break, since a stray quote mark can't always be told from a real one. That refuses notes of several lines, even when they're pasted, and a downloaded list in which a part's name has a line break. Remove the line break, and try again.
+- Adding from a sheet doesn't warn that a part is already listed if the listed name ends in a space.
+- After a reload with an unsaved sheet, a notice that quotes it can cover the next import's button until it's dismissed.
+- If your session ends with a revision's preview open, then after you sign in again, your first press of Save can remove a part that a teammate added meanwhile.
+- A team's delete isn't stopped by parts that were added while its confirmation was open, and deletes them too.
+
+**Bookings and launches**
+- The app only knows the parts that are listed, so a team can remove one, give back the mass that it needs, and list it again.
+- Moving a booked satellite that missed its flight takes a new date for the flown launch, which reopens that launch for everyone, and its real date can't be put back.
+- Nothing marks a likely mass aboard that's over the rocket's capacity, though each satellite that's over its booking is marked.
+- A request doesn't say whose account it's from, so two with the same names look alike until the broker opens each satellite's Team tab.
+- A disabled customer's request can still be granted, and the Team tab doesn't say that they're disabled.
+- A customer who is made a broker can grant their own open request.
+- Nobody is emailed about a request or a decision, though open screens show them at once.
+
+**Names and records**
+- Anyone can take any name, so a broker who adds someone to a team has to go by their address.
+- An address may be in any script, and one whose letters only look like another's is allowed, with no warning.
+- A history shows each person's present name, so a customer who renames themselves Admin appears in it as Admin.
+- A history shows only its latest 200 entries, so a team can push a grant out of sight by asking and withdrawing 100 times, though it stays saved.
+- A change to a team isn't in the history, so nothing there shows who could once see a satellite, or who let them in.
+- One save while the server's clock is ahead sends all of that satellite's updates into one point of its trend until that date comes, and nothing can mend that.
 
 ## Finding your way
 - share/ has the arithmetic and the matching of a sheet with a list, which the server and the page both use.
-- src/ is the server. Start with records.stet, state.stet and access.stet. outcomes.stet and privacy.stet are only proofs, and most of the other files export what the screens call.
+- src/ is the server. Start with records.stet, state.stet, rules.stet and access.stet. outcomes.stet and privacy.stet are only proofs, and most of the other files export what the screens call.
 - site/src/ is the page, which starts in app.stet. Its tests are in src/screens/, since they run the real server too.
 - `stet test` runs the tests, some of them in Chromium. Run `stet accept` after changing a saved type.
 
