@@ -1,4 +1,4 @@
-// Compares the server with a plain model of NOTES.md, which shares none of its code. Masses are a
+// Compares the server with a plain model of its rules, which shares none of its code. Masses are a
 // few grams, so that random steps often land on a limit.
 import calls { Edit, Seen }
 import sim
